@@ -1,0 +1,98 @@
+// The compressed notation for lists of nodes, such as `cn[008-011,020],gpu1,rack[1-2]n[01-04]`.
+//
+// Numbers are kept as their digits and never as integers, so that `n01` can't turn into `n1`.
+
+const name_characters = ascii_set_where(c => c.is_letter() or c.is_digit() or c is '-' | '_' | '.')
+
+pub table Problem | message: Str {
+  empty_name      | "a name is empty"
+  bad_character   | "a name may only have letters, digits, '-', '_' and '.'"
+  unclosed        | "a '[' is never closed"
+  bad_range       | "brackets may only hold numbers and ranges, as in [1,4-7]"
+  backward_range  | "a range runs backward"
+  uneven_zeros    | "the two ends of a range disagree about leading zeros"
+}
+
+// The numbers from `first` to `last`, each with at least as many digits as `first`.
+data Range { first: Str, last: Str }
+
+// Literal text, and the brackets that follow it. At the end of a name there may be no ranges.
+data Piece { text: Str, ranges: List<Range> }
+
+// A node list that is known to be well formed. Each pattern is one of its comma-separated parts.
+pub type NodeList { patterns: List<List<Piece>> }
+
+// Counts up like an odometer, so "009" becomes "010" and "99" becomes "100".
+fn next_number(digits: Str) -> Text {
+  at = digits.bytes.find_last_where(digit => digit != '9') else return "1" + "0".repeat(digits.size)
+  "{digits[..at]}{Char(digits[at] + 1)}" + "0".repeat(digits.size - at - 1)
+}
+
+fn is_number(text: Str) -> Bool { not text.is_empty() and text.bytes.all(c => c.is_digit()) }
+
+fn parse_range(text: Str) -> Range {
+  (first, after_dash) = text.cut('-')
+  last = after_dash else first
+  if not is_number(first) or not is_number(last) { fail Problem.bad_range }
+  if (last.size, last) < (first.size, first) { fail Problem.backward_range }
+
+  // Counting up never adds a leading zero, so it would run past a `last` such as that of [1-010].
+  if last.size > first.size and last.starts_with("0") { fail Problem.uneven_zeros }
+
+  Range { first, last }
+}
+
+pub fn parse(text: Str) -> NodeList {
+  var patterns = List<List<Piece>>(), pieces = List<Piece>(), rest = text
+  loop {
+    literal = rest[..rest.skip(0, name_characters)]
+    rest = rest[literal.size..]
+    if rest.strip_prefix("[") is some(opened) {
+      (inside, some(after)) = opened.cut(']') else fail Problem.unclosed
+      pieces.push(Piece { text: literal, ranges: inside.split(',').map(part => parse_range(part)) })
+      rest = after
+      continue
+    }
+
+    if not rest.is_empty() and not rest.starts_with(",") { fail Problem.bad_character }
+    if not literal.is_empty() { pieces.push(Piece { text: literal, ranges: [] }) }
+    if pieces.is_empty() { fail Problem.empty_name }
+    patterns.push(replace(edit pieces, []))
+    rest = rest.strip_prefix(",") else return NodeList { patterns }
+  }
+}
+
+fn Range.add_names(self, stem: Str, edit names: List<Text>) {
+  var number: Text = @first
+  while number != @last {
+    names.push("{stem}{number}")
+    number = next_number(number)
+  }
+
+  names.push("{stem}{@last}")
+}
+
+fn Piece.extend_names(self, stems: [Text]) -> List<Text> {
+  var names = List<Text>()
+  for stem in stems {
+    longer = "{stem}{@text}"
+    for range in @ranges { range.add_names(longer, edit names) }
+    if @ranges.is_empty() { names.push(longer) }
+  }
+
+  names
+}
+
+// Returns the names in the order that they're written, with any repeats.
+pub fn NodeList.names(self) -> List<Text> {
+  var all = List<Text>()
+  for pattern in @patterns {
+    var names: List<Text> = [""]
+    for piece in pattern { names = piece.extend_names(names) }
+    all.append(names)
+  }
+
+  all
+}
+
+pub fn expand(text: Str) -> List<Text> { parse(text).names() }
