@@ -6,7 +6,8 @@ import ./nodelist
 
 // Sifts a cluster's job accounting records.
 type Command =
-  | expand(lists: Lists)  // print each name in some node lists
+  | expand(lists: Lists)         // print each name in some node lists
+  | compress(lists: List<Text>)  // merge names or node lists (or standard input's) into one list
 
 type Lists = List<Text> where it.size > 0
 
@@ -25,9 +26,21 @@ fn print_lines(lines: [Text]) {
   io.with_stdout(add => for line in lines { add("{line}\n") })
 }
 
+fn print_compressed(lists: [Text]) {
+  var names = lists.flat_map(list => names_in(list))
+  if lists.is_empty() {
+    io.each_stdin_line(
+      line => for word in line.utf8_lossy().words() { names.append(names_in(word)) }
+    )
+  }
+
+  if not names.is_empty() { print_lines([nodelist.compress(names)]) }
+}
+
 fn run(command: Command) {
   match command {
     :expand(lists) => print_lines(lists.flat_map(list => names_in(list)))
+    :compress(lists) => print_compressed(lists)
   }
 }
 

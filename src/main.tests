@@ -16,6 +16,17 @@ test "expand prints a name on each line" with scenarios {
   })
 }
 
+test "compress reads its operands, or else standard input" with scenarios {
+  with_tool(() => {
+    expect run_command("compress n[01-03] n04 n4") == CommandResult { stdout: "n[4,01-04]\n" }
+    expect run_command("compress", input: "n2 n1\r\n\nn3,m")
+      == CommandResult { stdout: "m,n[1-3]\n" }
+    expect run_command("compress", input: "") == CommandResult {}
+    expect run_command("compress", input: "n[1")
+      == refused(`bad node list "n[1": a '[' is never closed`)
+  })
+}
+
 test "a reader that goes away ends the tool with 141" with scenarios {
   with_tool(() => {
     process = start_command("expand n1")

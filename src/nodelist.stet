@@ -96,3 +96,64 @@ pub fn NodeList.names(self) -> List<Text> {
 }
 
 pub fn expand(text: Str) -> List<Text> { parse(text).names() }
+
+// A name, cut around its last run of digits. A name with no digits is all prefix.
+data Parts { prefix: Str, number: Str, suffix: Str }
+
+fn parts_of(name: Str) -> Parts {
+  last = name.bytes.find_last_where(c => c.is_digit())
+    else return Parts { prefix: name, number: "", suffix: "" }
+  first = name.bytes[..last].find_last_where(c => not c.is_digit()).map(at => at + 1) else 0
+  Parts { prefix: name[..first], number: name[first..last + 1], suffix: name[last + 1..] }
+}
+
+// Names with the same family can share one pair of brackets.
+fn Parts.family(self) -> (Str, Bool, Str) { (@prefix, not @number.is_empty(), @suffix) }
+
+// Sorts names as `compress` lists them, so that n9 comes before n10.
+pub fn sort_names(edit names: List<Text>) {
+  var parts = names.map(name => parts_of(name))
+  parts.sort_by(part => (part.family(), part.number.size, part.number))
+  names = parts.map(part => "{part.prefix}{part.number}{part.suffix}")
+}
+
+fn ranges_of(family: [Parts]) -> List<Range> {
+  var ranges = List<Range>()
+  for member in family {
+    if edit ranges.last() is some(range) and next_number(range.last) == member.number {
+      range.last = member.number
+    } else {
+      ranges.push(Range { first: member.number, last: member.number })
+    }
+  }
+
+  ranges
+}
+
+fn Range.written(self) -> Text {
+  if @first == @last { "{@first}" } else { "{@first}-{@last}" }
+}
+
+fn write_family(family: [Parts]) -> Text {
+  Parts { prefix, number, suffix } = family[0]
+  if family.size == 1 { return "{prefix}{number}{suffix}" }
+  ranges = ranges_of(family).map(range => range.written()).join(",")
+  "{prefix}[{ranges}]{suffix}"
+}
+
+// Writes one or more names, as `expand` returns them, as a sorted list that has each of them once.
+pub fn compress(names: [Text]) -> Text {
+  require not names.is_empty()
+
+  var sorted = copy names
+  sort_names(edit sorted)
+  sorted.dedup()
+  parts = sorted.map(name => parts_of(name))
+  text = parts.chunks_by(part => part.family()).map(family => write_family(family)).join(",")
+
+  // An operator may drain the nodes that this names, so a wrong list must never be printed.
+  read_back = expand(text) catch _ { panic("a compressed list is malformed") }
+  if read_back != sorted { panic("a compressed list doesn't expand to its names") }
+
+  text
+}

@@ -40,3 +40,44 @@ test "a malformed list is refused" {
 test "any text is parsed or refused" (text: Text) {
   _ = parse(text) catch _ { return }
 }
+
+fn recompressed(text: Str) -> Text { compress(expand(text)) }
+
+test "names are sorted, merged and listed once" {
+  expect recompressed("n3,n1,n2,n2,n7,gpu1,login") == "gpu1,login,n[1-3,7]"
+  expect recompressed("n10,n9,n8") == "n[8-10]"
+  expect recompressed("r[1-2]n[01-04]") == "r1n[01-04],r2n[01-04]"
+  expect recompressed("n2-ib,n1,n,n1-ib,n2") == "n,n[1-2],n[1-2]-ib"
+}
+
+test "names that differ only in their zeros stay apart" {
+  expect recompressed("n1,n01,n001,n2,n02") == "n[1-2,01-02,001]"
+  expect recompressed("n9,n010") == "n[9,010]"
+  expect recompressed("n099,n100") == "n[099-100]"
+  expect recompressed("n[08-100]") == "n[08-100]"
+}
+
+table Affix | text: Str {
+  nothing   | ""
+  letter    | "n"
+  rack      | "r01n"
+  dash      | "-"
+  zero      | "0"
+}
+
+data Block { prefix: Affix, first: u8, more: u8, width: u8, suffix: Affix }
+
+test "compressing keeps every name and adds none" (blocks: List<Block>, bare: Bool) {
+  var names: List<Text> = [if bare { "n" } else { "n0" }]
+  for block in blocks {
+    for step in 0..=block.more % 4 {
+      number = (Int(block.first) + step).zero_pad(Int(block.width) % 5)
+      names.push("{block.prefix.text}{number}{block.suffix.text}")
+    }
+  }
+
+  text = compress(names)
+  expect expand(text).sorted() == Set.of(names).keys().sorted()
+  expect recompressed(text) == text
+  expect compress(names.reversed()) == text
+}

@@ -4,5 +4,6 @@ set -eu
 
 "$PROGRAM" expand 'cn[000001-200000]' > names
 seq -f 'cn%06g' 1 200000 | cmp - names
+test "$(sort -r names | "$PROGRAM" compress)" = 'cn[000001-200000]'
 
 "$PROGRAM" --help | grep -q usage
