@@ -1,0 +1,149 @@
+// Reads the lines that `sacct --parsable2 --duplicates` prints. A header names the columns.
+import time
+import ./nodelist
+
+// What an attempt's end says about its nodes. A time limit, a lack of memory or a cancellation
+// comes from the job or from a person, so it says nothing either way.
+pub type Outcome = success | failure | neutral | unfinished
+
+// If two records of one attempt differ only in their state, the state that's lower here wins.
+pub table State | word: Str       | outcome: Outcome {
+  pending       | "PENDING"       | :unfinished
+  running       | "RUNNING"       | :unfinished
+  suspended     | "SUSPENDED"     | :unfinished
+  requeued      | "REQUEUED"      | :neutral
+  resizing      | "RESIZING"      | :neutral
+  revoked       | "REVOKED"       | :neutral
+  cancelled     | "CANCELLED"     | :neutral
+  preempted     | "PREEMPTED"     | :neutral
+  deadline      | "DEADLINE"      | :neutral
+  timeout       | "TIMEOUT"       | :neutral
+  out_of_memory | "OUT_OF_MEMORY" | :neutral
+  completed     | "COMPLETED"     | :success
+  failed        | "FAILED"        | :failure
+  boot_fail     | "BOOT_FAIL"     | :failure
+  node_fail     | "NODE_FAIL"     | :failure
+}
+
+// Seconds since 1970, up to the end of the year 9999.
+pub type Instant = Int where 0 <= it <= 253_402_300_799
+
+// What the line of a job and the line of a step both say. `end` is none while it's still running.
+pub data Run { job: Text, state: State, start: Instant, end: Instant?, node_list: Text }
+
+pub data JobRecord { user: Text, run: Run }
+pub data StepRecord { name: Text, run: Run }
+pub data Records { jobs: List<JobRecord> = [], steps: List<StepRecord> = [] }
+
+pub data BadLine { reason: Text }
+
+// Where each column is in a line of `count` fields.
+data Columns { count: Size, id: Size, user: Size, state: Size, start: Size, end: Size, nodes: Size }
+
+// Reads one file. Each file has a header of its own.
+pub type Reader { columns: Columns? }
+
+fn find_column(fields: [Str], name: Str) -> Size? {
+  fields.find_where(field => field.equals_no_case_ascii(name))
+}
+
+fn parse_header(fields: [Str]) -> Columns? {
+  Columns {
+    count: fields.size,
+    id: try (find_column(fields, "JobID") else find_column(fields, "JobIDRaw")),
+    user: try find_column(fields, "User"),
+    state: try find_column(fields, "State"),
+    start: try find_column(fields, "Start"),
+    end: try find_column(fields, "End"),
+    nodes: try find_column(fields, "NodeList"),
+  }
+}
+
+fn parse_state(text: Str) -> State {
+  word = if text.starts_with("CANCELLED by ") { "CANCELLED" } else { text }
+  State.all.first_where(state => state.word == word)
+    else fail BadLine { reason: "unknown state \"{text}\"" }
+}
+
+fn parse_instant(text: Str) -> Instant? {
+  if text.parse_digits(10) is some(seconds) { return Instant.of(seconds) }
+  (day, some(clock)) = text.cut('T') else return none
+  Instant.of((try time.Date.parse(day)).at(try time.TimeOfDay.parse(clock)).seconds())
+}
+
+// Returns none for a time that hasn't come.
+fn parse_time(text: Str) -> Instant? {
+  if text is "Unknown" | "None" { return none }
+  instant = parse_instant(text) else fail BadLine { reason: "bad time \"{text}\"" }
+  instant
+}
+
+fn is_job_id(text: Str) -> Bool {
+  text.get(0) is some('0'..='9') and text.bytes.all(c => c.is_digit() or c is '_' | '+')
+}
+
+// A replacement character stands for bytes that aren't UTF-8, and could make two names look alike.
+fn is_name(text: Str) -> Bool {
+  not text.is_empty() and text.chars.all(c => not c.is_unsafe_to_print() and c != '\u{fffd}')
+}
+
+// Returns none if the job never got any nodes.
+fn Columns.parse_run(self, job: Str, fields: [Str]) -> Run? {
+  state = parse_state(fields[@state])
+  start_if_any = parse_time(fields[@start])
+  end = parse_time(fields[@end])
+  node_list = fields[@nodes]
+  if state is :pending or node_list == "None assigned" { return none }
+  start = try start_if_any
+
+  if not is_job_id(job) { fail BadLine { reason: "bad job id \"{job}\"" } }
+  if end is some(ended) and ended < start { fail BadLine { reason: "it ends before it starts" } }
+  if end is none and state.outcome is not :unfinished {
+    fail BadLine { reason: "it's {state.word}, but has no end" }
+  }
+
+  _ = nodelist.parse(node_list) catch problem {
+    fail BadLine { reason: "bad node list \"{node_list}\": {problem.message}" }
+  }
+
+  Run { job, state, start, end, node_list }
+}
+
+fn Columns.add_record(self, fields: [Str], edit records: Records) {
+  if fields.size != @count {
+    fail BadLine { reason: "expected {@count} fields, but found {fields.size}" }
+  }
+
+  (job, step) = fields[@id].cut('.')
+  run = @parse_run(job, fields) else return
+  if step is some(name) {
+    if not is_name(name) { fail BadLine { reason: "bad step name \"{name}\"" } }
+    records.steps.push(StepRecord { name, run })
+  } else {
+    user = fields[@user]
+    if not is_name(user) { fail BadLine { reason: "bad user \"{user}\"" } }
+    records.jobs.push(JobRecord { user, run })
+  }
+}
+
+pub fn Reader.new() -> Reader { Reader { columns: none } }
+
+pub fn Reader.has_header(self) -> Bool { @columns is not none }
+
+// A header may come again, as it does when several dumps are joined into one stream.
+pub fn Reader.read_line(edit self, line: [u8], edit records: Records) {
+  text = line.utf8_lossy()
+  if text.is_blank() { return }
+
+  fields = text.split('|').map(field => field.trim())
+  if parse_header(fields) is some(columns) {
+    @columns = columns
+    return
+  }
+
+  columns = @columns else fail BadLine {
+    reason: "expected a header with JobID, User, State, Start, End and NodeList",
+  }
+
+  columns.add_record(fields, edit records)
+}

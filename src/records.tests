@@ -1,0 +1,62 @@
+import ./samples { header, read_lines, read_text }
+
+fn refusal(line: Str) -> Text {
+  _ = read_lines([line]) catch bad { return bad.reason }
+  "accepted"
+}
+
+test "jobs and steps are told apart" {
+  found = read_lines([
+    "7_2|ann|CANCELLED by 1001|1970-01-01T00:01:00|1970-01-02T00:00:00|n[1-2]",
+    "7_2.batch||RUNNING|60|Unknown|n1",
+  ])
+  job = Run { job: "7_2", state: :cancelled, start: 60, end: 86_400, node_list: "n[1-2]" }
+  step = Run { job: "7_2", state: :running, start: 60, end: none, node_list: "n1" }
+  expect found.jobs == [JobRecord { user: "ann", run: job }]
+  expect found.steps == [StepRecord { name: "batch", run: step }]
+}
+
+test "columns are found by name, and a later header replaces an earlier one" {
+  plain = "{header}\n1|ann|FAILED|5|9|n1\n"
+  shuffled = "nodelist|JobName|End|Start|State|User|JobIDRaw|\r\n\r\nn1|é|9|5|FAILED| ann |1|\r\n"
+  expect read_text(shuffled) == read_text(plain)
+  expect read_text(plain + shuffled) == read_text(plain + plain)
+  expect read_text("JobID|User|State\n") fails BadLine { .. }
+  expect read_text("1|ann|FAILED|5|9|n1\n") fails BadLine { .. }
+}
+
+test "a job that never ran leaves no record" {
+  line = each(
+    "8_[1-9%2]|ann|PENDING|Unknown|Unknown|None assigned",
+    "8|ann|PENDING|2030-01-01T00:00:00|Unknown|n1",
+    "8|ann|CANCELLED by 0|None|50|n1",
+    "8|ann|CANCELLED by 0|50|50|None assigned",
+  )
+  expect read_lines([line]) == Records {}
+}
+
+test "each kind of bad line says what's wrong" {
+  expect refusal("1|ann|FAILED|5|9") == "expected 6 fields, but found 5"
+  expect refusal("1|ann|FAILED|5|9|n1|n2") == "expected 6 fields, but found 7"
+  expect refusal("x|ann|FAILED|5|9|n1") == `bad job id "x"`
+  expect refusal("1.||FAILED|5|9|n1") == `bad step name ""`
+  expect refusal("1||FAILED|5|9|n1") == `bad user ""`
+  expect refusal("1|a\tb|FAILED|5|9|n1") == "bad user \"a\tb\""
+  expect refusal("1|ann|CANCELLED+|5|9|n1") == `unknown state "CANCELLED+"`
+  expect refusal("1|ann|FAILED|9|5|n1") == "it ends before it starts"
+  expect refusal("1|ann|FAILED|5|Unknown|n1") == "it's FAILED, but has no end"
+  expect refusal("1|ann|FAILED|5|9|n[1-") == `bad node list "n[1-": a '[' is never closed`
+
+  when = each("", "-1", "2027-02-29T00:00:00", "1969-12-31T23:59:59", "253402300800", "2027-01-01")
+  expect refusal("1|ann|FAILED|{when}|9|n1") == "bad time \"{when}\""
+}
+
+test "a damaged line is read or refused" (position: u8, new_byte: u8?) {
+  var line = copy "12_3.0|ann|NODE_FAIL|2027-01-04T10:00:00|1900000000|r[1-2]n[08-11,3],x".bytes
+  at = Int(position) % line.size
+  if new_byte is some(byte) { line[at] = byte } else { line.truncate(at) }
+
+  var reader = Reader.new(), found = Records {}
+  reader.read_line(header, edit found)
+  reader.read_line(line, edit found) catch _ { expect found == Records {} }
+}

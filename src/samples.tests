@@ -1,0 +1,12 @@
+// Helpers that several modules' tests share.
+import ./records { Reader, Records }
+
+pub const header = "JobID|User|State|Start|End|NodeList"
+
+pub fn read_text(text: Str) -> Records {
+  var reader = Reader.new(), found = Records {}
+  for line in text.lines() { reader.read_line(line, edit found) }
+  found
+}
+
+pub fn read_lines(lines: [Str]) -> Records { read_text("{header}\n{lines.join("\n")}") }
