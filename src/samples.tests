@@ -1,4 +1,5 @@
 // Helpers that several modules' tests share.
+import ./history { History }
 import ./records { Reader, Records }
 
 pub const header = "JobID|User|State|Start|End|NodeList"
@@ -10,3 +11,5 @@ pub fn read_text(text: Str) -> Records {
 }
 
 pub fn read_lines(lines: [Str]) -> Records { read_text("{header}\n{lines.join("\n")}") }
+
+pub fn history_of(lines: [Str]) -> History { History.new(read_lines(lines)) }
