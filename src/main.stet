@@ -2,19 +2,64 @@
 import cli
 import io
 import system
+import ./history { History }
 import ./nodelist
+import ./records { BadLine, Reader, Records }
+import ./report
 
-// Sifts a cluster's job accounting records.
+// Sifts a cluster's job accounting records, from the files or else from standard input.
+data Options {
+  skip_bad: Bool,  // report each line that can't be read, go on without it, and exit with 1
+  command: Command,
+}
+
 type Command =
-  | expand(lists: Lists)         // print each name in some node lists
+  | jobs(files: Files, JobsOptions)  // each job's attempts
+  | expand(lists: Lists)  // print each name in some node lists
   | compress(lists: List<Text>)  // merge names or node lists (or standard input's) into one list
 
+data JobsOptions {
+  job: Text?,  // only this job, or this array's tasks
+}
+
+type Files = List<cli.FileOrDash>
 type Lists = List<Text> where it.size > 0
 
-Command is cli.Cli
+Options is cli.Cli { command as "COMMAND" }
+JobsOptions is cli.Cli { job as "--job ID" }
 
 // A mistake in the records or in a node list.
 type BadInput { message: Text }
+
+fn complain(message: Str) { Log.line("sifter: {system.unquoted_line(message)}") }
+
+// Reads the records, and remembers whether it left any line out.
+type Loader { skips_bad_lines: Bool, has_skipped: Bool = false }
+
+fn Loader.read_file(edit self, name: Str, path: Path?, edit records: Records) {
+  var reader = Reader.new(), line_number = 0
+  io.reader_or_stdin(path).each_line(line => {
+    line_number += 1
+    reader.read_line(line, edit records) catch BadLine(bad) {
+      message = "{name}:{line_number}: {bad.reason}"
+      if not @skips_bad_lines or not reader.has_header() { fail BadInput { message } }
+      complain(message)
+      @has_skipped = true
+    }
+  })
+
+  // sacct prints a header even if no job matches, so an empty file means that it failed.
+  if not reader.has_header() { fail BadInput { message: "{name}: it's empty" } }
+}
+
+fn Loader.load(edit self, files: Files) -> History {
+  var records = Records {}
+  if files.is_empty() { @read_file("-", none, edit records) }
+  for file in files { @read_file(file.text(), file.path(), edit records) }
+  History.new(records)
+}
+
+fn print(text: Str) { io.with_stdout(add => add(text)) }
 
 fn names_in(list: Str) -> List<Text> {
   nodelist.expand(list) catch problem {
@@ -37,18 +82,18 @@ fn print_compressed(lists: [Text]) {
   if not names.is_empty() { print_lines([nodelist.compress(names)]) }
 }
 
-fn run(command: Command) {
+fn run(command: Command, edit loader: Loader) {
   match command {
+    :jobs(files, options) => print(report.jobs(loader.load(files), options.job))
     :expand(lists) => print_lines(lists.flat_map(list => names_in(list)))
     :compress(lists) => print_compressed(lists)
   }
 }
 
-fn complain(message: Str) { Log.line("sifter: {system.unquoted_line(message)}") }
-
 fn main() -> u8 {
-  command = cli.read<Command>("sifter") catch e { return cli.report(e) }
-  run(command) catch failure {
+  options = cli.read<Options>("sifter") catch e { return cli.report(e) }
+  var loader = Loader { skips_bad_lines: options.skip_bad }
+  run(options.command, edit loader) catch failure {
     match failure {
       BadInput(bad) => {
         complain(bad.message)
@@ -61,5 +106,5 @@ fn main() -> u8 {
     }
   }
 
-  0
+  if loader.has_skipped { 1 } else { 0 }
 }

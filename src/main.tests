@@ -1,10 +1,64 @@
 // These tests run the real main on a simulated machine.
 import server/scenarios { CommandResult, run_command, start_command }
+import ./samples { header }
 
-fn with_tool(scene: fn()) { scenarios.run(main, autostart: false, scene) }
+const monday = """
+  JobID|User|State|Start|End|NodeList
+  7|ann|NODE_FAIL|2027-01-04T10:00:00|2027-01-04T11:00:00|n[01-02]
+  7|ann|RUNNING|2027-01-04T12:00:00|Unknown|n[02-03]
+  """
+
+const tuesday = """
+  JobID|User|State|Start|End|NodeList
+  7|ann|COMPLETED|2027-01-04T12:00:00|2027-01-05T00:00:00|n[02-03]
+  70_1|bob|FAILED|2027-01-04T23:00:00|2027-01-05T00:30:00|n02
+  """
+
+fn with_tool(scene: fn()) {
+  scenarios.run(main, autostart: false, files: [("monday", monday), ("tuesday", tuesday)], scene)
+}
+
+fn printed(text: Str) -> CommandResult { CommandResult { stdout: "{text}\n" } }
 
 fn refused(message: Str) -> CommandResult {
   CommandResult { exit_code: 1, stderr: "sifter: {message}\n" }
+}
+
+test "jobs lists the attempts in several dumps" with scenarios {
+  with_tool(() => {
+    expected = """
+      JOB   ATTEMPT  USER  STATE      START                END                  NODES
+      7           1  ann   NODE_FAIL  2027-01-04T10:00:00  2027-01-04T11:00:00  n[01-02]
+      7           2  ann   COMPLETED  2027-01-04T12:00:00  2027-01-05T00:00:00  n[02-03]
+      70_1        1  bob   FAILED     2027-01-04T23:00:00  2027-01-05T00:30:00  n02
+      """
+    expect run_command("jobs monday tuesday") == printed(expected)
+    expect run_command("jobs tuesday -", input: monday) == printed(expected)
+    expect run_command("jobs", input: "{monday}\n{tuesday}") == printed(expected)
+    expect not run_command("jobs --job 7 tuesday").stdout.contains("bob")
+    expect run_command("jobs --job 70 tuesday").stdout.contains("bob")
+  })
+}
+
+test "a bad line stops the run, unless it may be skipped" with scenarios {
+  with_tool(() => {
+    damaged = "{monday}\n8|bob|FAILED|9|5|n1\n"
+    complaint = refused("-:4: it ends before it starts")
+    expect run_command("jobs", input: damaged) == complaint
+    expect run_command("jobs --skip-bad", input: damaged)
+      == CommandResult { ..complaint, stdout: run_command("jobs monday").stdout }
+  })
+}
+
+test "a file has to exist, and to have a header" with scenarios {
+  with_tool(() => {
+    expect run_command("jobs x")
+      == CommandResult { exit_code: 2, stderr: "sifter: \"x\": no such file or folder\n" }
+    expect run_command("jobs", input: "") == refused("-: it's empty")
+    expect run_command("jobs --skip-bad", input: "1|ann|FAILED|5|9|n1")
+      == refused("-:1: expected a header with JobID, User, State, Start, End and NodeList")
+    expect run_command("jobs", input: header).exit_code == 0
+  })
 }
 
 test "expand prints a name on each line" with scenarios {

@@ -1,0 +1,42 @@
+// Lays out what the commands print. No cell has a space in it, so awk can pick out a column.
+import time
+import unicode { Align }
+import ./history { History }
+import ./records { Instant }
+
+// Has the form of the records' own times.
+fn time_text(instant: Instant) -> Text {
+  time.format(Moment.from_seconds(instant)).trim_suffix(".000Z")
+}
+
+// The columns whose headings begin with '>' hold numbers, and are aligned to the right.
+fn table_text(headings: Str, take rows: List<List<Text>>) -> Text {
+  alignments =
+    headings.words().map(word => if word.starts_with(">") { Align.right } else { Align.left })
+  rows.insert(0, headings.words().map(word => "{word.trim_prefix(">")}"))
+  unicode.format_table(rows, alignments)
+}
+
+// An array's id, or that of a job with several components, stands for all of its parts.
+fn is_part_of(job: Str, wanted: Str) -> Bool {
+  job.strip_prefix(wanted) is some(rest) and rest.get(0) is none | some('_' | '+')
+}
+
+// Lists the attempts of the wanted job, or else of every job.
+pub fn jobs(history: History, wanted: Text?) -> Text {
+  var rows = List<List<Text>>()
+  for attempt in history.attempts {
+    if wanted is some(id) and not is_part_of(attempt.job, id) { continue }
+    rows.push([
+      attempt.job,
+      "{attempt.number}",
+      attempt.user,
+      attempt.state.word,
+      time_text(attempt.start),
+      time_text(attempt.end),
+      history.nodes.compress(attempt.nodes.value),
+    ])
+  }
+
+  table_text("JOB >ATTEMPT USER STATE START END NODES", rows)
+}
