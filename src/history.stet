@@ -1,6 +1,9 @@
 // Rebuilds what ran on the cluster from records that may repeat, and may come in any order.
-import ./nodes { NodeSet, NodeTable }
-import ./records { Instant, JobRecord, Records, Run, State }
+import ./nodes { NodeSet, NodeTable, has_node }
+import ./records { Instant, JobRecord, Records, Run, State, StepRecord }
+
+// A part of an attempt. Its times are only shown, and nothing adds them up.
+pub data Step { name: Text, state: State, start: Instant, end: Instant?, nodes: NodeSet }
 
 // One run of a job, which has several if it was restarted. `number` counts them from 1.
 pub data Attempt {
@@ -11,10 +14,11 @@ pub data Attempt {
   start: Instant,
   end: Instant,
   nodes: NodeSet,
+  steps: List<Step> = [],
 } where start <= end
 
-// The attempts are sorted by job, and then by start.
-pub data History { nodes: NodeTable, attempts: List<Attempt> }
+// The attempts are sorted by job, and then by start. A stray step is one that fits none of them.
+pub data History { nodes: NodeTable, attempts: List<Attempt>, stray_steps: Int = 0 }
 
 // A job's record, with its node list expanded.
 data Allocation { user: Str, run: read Run, nodes: NodeSet }
@@ -75,8 +79,57 @@ fn attempts_of(allocations: [Allocation]) -> List<Attempt> {
   attempts
 }
 
-pub fn History.new(records: Records) -> History {
-  var nodes = NodeTable.new(records.jobs.map(job => job.run.node_list[..]))
-  attempts = attempts_of(distinct_allocations(records.jobs, edit nodes))
+// Keeps the latest record of each step, sorted by job and then by start.
+fn distinct_steps(take steps: List<StepRecord>) -> List<StepRecord> {
+  steps.sort_by(step => (step_identity(step), progress(step.run)))
+  steps.reverse()
+  steps.dedup_by(step => step_identity(step))
+  steps.reverse()
+  steps
+}
+
+fn step_identity(step: StepRecord) -> (Str, Instant, Int, Str, Str) {
+  (step.run.job[..], step.run.start, step.name.size, step.name[..], step.run.node_list[..])
+}
+
+// A step may outlast its attempt while it's cleaned up, so only its start has to be inside.
+fn Attempt.can_hold(self, step: Step) -> Bool {
+  is_in_time = @start <= step.start and (step.start <= @end or @state.outcome is :unfinished)
+  is_in_time and step.nodes.value.all(node => has_node(@nodes.value, node))
+}
+
+// Finds the latest attempt of the job that could have run the step.
+fn find_attempt(attempts: [Attempt], job: Str, step: Step) -> Size? {
+  key = (job_order(job), step.start)
+  for at in reverse 0..attempts.partition_point(one => (job_order(one.job), one.start) <= key) {
+    if attempts[at].job != job { break }
+    if attempts[at].can_hold(step) { return at }
+  }
+
+  none
+}
+
+// Returns false if the step fits no attempt.
+fn History.attach(edit self, record: StepRecord) -> Bool {
+  StepRecord { name, run } = record
+  nodes = @nodes.set_of(run.node_list) else return false
+  step = Step { name, state: run.state, start: run.start, end: run.end, nodes }
+  at = find_attempt(@attempts, run.job, step) else return false
+  @attempts[at].steps.push(step)
+  true
+}
+
+fn History.without_steps(jobs: [JobRecord]) -> History {
+  var nodes = NodeTable.new(jobs.map(job => job.run.node_list[..]))
+  attempts = attempts_of(distinct_allocations(jobs, edit nodes))
   History { nodes, attempts }
+}
+
+pub fn History.new(take records: Records) -> History {
+  var history = History.without_steps(records.jobs)
+  for step in distinct_steps(take records.steps) {
+    if not history.attach(step) { history.stray_steps += 1 }
+  }
+
+  history
 }

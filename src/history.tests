@@ -44,3 +44,37 @@ test "an attempt with no end runs until its restart, or the last time that a job
     "2|bob|COMPLETED|5|50|n2",
   ]) == "1#1 RUNNING 10-30, 1#2 RUNNING 30-50, 2#1 COMPLETED 5-50"
 }
+
+// Lists the steps that each of two attempts gets, and then the number of strays.
+fn placed(steps: [Str]) -> Text {
+  var lines: List<Str> = ["1|ann|NODE_FAIL|10|20|n[1-2]", "1|ann|COMPLETED|20|40|n[2-3]"]
+  lines.extend(steps)
+  history = history_of(lines)
+  names = history.attempts.map(one => one.steps.map(step => step.name).join(","))
+  "{names.join("/")}/{history.stray_steps}"
+}
+
+test "a step goes to the attempt that was running on its nodes when it began" {
+  expect placed(["1.0||FAILED|25|30|n2", "1.batch||FAILED|10|22|n1", "1.0||FAILED|11|19|n2"])
+    == "batch,0/0/0"
+  expect placed(["1.0||FAILED|20|20|n2"]) == "/0/0"
+  expect placed(["1.0||FAILED|20|20|n1"]) == "0//0"
+}
+
+test "a step that fits no attempt is a stray" {
+  stray = each(
+    "2.0||FAILED|15|16|n1",
+    "1.0||FAILED|9|16|n1",
+    "1.0||FAILED|41|42|n2",
+    "1.0||FAILED|15|16|n3",
+    "1.0||FAILED|15|16|n[2-9]",
+  )
+  expect placed([stray]) == "//1"
+}
+
+test "a step that's in two dumps is kept once, by its later record" {
+  history = history_of([
+    "1.0||FAILED|15|16|n1", "1|ann|RUNNING|10|Unknown|n1", "1.0||RUNNING|15|Unknown|n1",
+  ])
+  expect history.attempts[0].steps.map(step => step.state) == [:failed]
+}

@@ -14,7 +14,7 @@ data Options {
 }
 
 type Command =
-  | jobs(files: Files, JobsOptions)  // each job's attempts
+  | jobs(files: Files, JobsOptions)  // each job's attempts, with their steps
   | expand(lists: Lists)  // print each name in some node lists
   | compress(lists: List<Text>)  // merge names or node lists (or standard input's) into one list
 
@@ -56,7 +56,12 @@ fn Loader.load(edit self, files: Files) -> History {
   var records = Records {}
   if files.is_empty() { @read_file("-", none, edit records) }
   for file in files { @read_file(file.text(), file.path(), edit records) }
-  History.new(records)
+  history = History.new(records)
+  if history.stray_steps > 0 {
+    complain("left out {history.stray_steps.with_noun("step", "steps")} with no matching attempt")
+  }
+
+  history
 }
 
 fn print(text: Str) { io.with_stdout(add => add(text)) }

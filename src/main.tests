@@ -11,6 +11,7 @@ const monday = """
 const tuesday = """
   JobID|User|State|Start|End|NodeList
   7|ann|COMPLETED|2027-01-04T12:00:00|2027-01-05T00:00:00|n[02-03]
+  7.0||COMPLETED|2027-01-04T12:00:05|2027-01-05T00:00:09|n03
   70_1|bob|FAILED|2027-01-04T23:00:00|2027-01-05T00:30:00|n02
   """
 
@@ -30,6 +31,7 @@ test "jobs lists the attempts in several dumps" with scenarios {
       JOB   ATTEMPT  USER  STATE      START                END                  NODES
       7           1  ann   NODE_FAIL  2027-01-04T10:00:00  2027-01-04T11:00:00  n[01-02]
       7           2  ann   COMPLETED  2027-01-04T12:00:00  2027-01-05T00:00:00  n[02-03]
+      7.0         2  ann   COMPLETED  2027-01-04T12:00:05  2027-01-05T00:00:09  n03
       70_1        1  bob   FAILED     2027-01-04T23:00:00  2027-01-05T00:30:00  n02
       """
     expect run_command("jobs monday tuesday") == printed(expected)
@@ -47,6 +49,15 @@ test "a bad line stops the run, unless it may be skipped" with scenarios {
     expect run_command("jobs", input: damaged) == complaint
     expect run_command("jobs --skip-bad", input: damaged)
       == CommandResult { ..complaint, stdout: run_command("jobs monday").stdout }
+  })
+}
+
+test "a step with no attempt is mentioned, and isn't an error" with scenarios {
+  with_tool(() => {
+    expect run_command("jobs", input: "{monday}\n9.0||FAILED|5|9|n01") == CommandResult {
+      stdout: run_command("jobs monday").stdout,
+      stderr: "sifter: left out 1 step with no matching attempt\n",
+    }
   })
 }
 

@@ -13,6 +13,11 @@ pub type NodeTable {
   sets: Map<Text, NodeSet>,
 }
 
+// Searches the sorted ids of a NodeSet.
+pub fn has_node(ids: [NodeId], node: NodeId) -> Bool {
+  ids.get(ids.partition_point(id => id < node)) == node
+}
+
 fn names_in(list: Str) -> List<Text> {
   nodelist.expand(list) catch _ { panic("a record's node list was checked as it was read") }
 }

@@ -22,7 +22,7 @@ fn is_part_of(job: Str, wanted: Str) -> Bool {
   job.strip_prefix(wanted) is some(rest) and rest.get(0) is none | some('_' | '+')
 }
 
-// Lists the attempts of the wanted job, or else of every job.
+// Lists the attempts of the wanted job, or else of every job, each with its steps below it.
 pub fn jobs(history: History, wanted: Text?) -> Text {
   var rows = List<List<Text>>()
   for attempt in history.attempts {
@@ -36,6 +36,18 @@ pub fn jobs(history: History, wanted: Text?) -> Text {
       time_text(attempt.end),
       history.nodes.compress(attempt.nodes.value),
     ])
+
+    for step in attempt.steps {
+      rows.push([
+        "{attempt.job}.{step.name}",
+        "{attempt.number}",
+        attempt.user,
+        step.state.word,
+        time_text(step.start),
+        step.end.map(end => time_text(end)) else "Unknown",
+        history.nodes.compress(step.nodes.value),
+      ])
+    }
   }
 
   table_text("JOB >ATTEMPT USER STATE START END NODES", rows)
