@@ -4,8 +4,10 @@ import io
 import system
 import ./history { History }
 import ./nodelist
+import ./nodes { NodeId }
 import ./records { BadLine, Reader, Records }
 import ./report
+import ./timeline { Timelines }
 
 // Sifts a cluster's job accounting records, from the files or else from standard input.
 data Options {
@@ -14,9 +16,14 @@ data Options {
 }
 
 type Command =
+  | timeline(files: Files, TimelineOptions)  // what ran on each node, in order
   | jobs(files: Files, JobsOptions)  // each job's attempts, with their steps
   | expand(lists: Lists)  // print each name in some node lists
   | compress(lists: List<Text>)  // merge names or node lists (or standard input's) into one list
+
+data TimelineOptions {
+  nodes: Text?,  // only these nodes, such as 'cn[001-004]'
+}
 
 data JobsOptions {
   job: Text?,  // only this job, or this array's tasks
@@ -26,6 +33,7 @@ type Files = List<cli.FileOrDash>
 type Lists = List<Text> where it.size > 0
 
 Options is cli.Cli { command as "COMMAND" }
+TimelineOptions is cli.Cli { nodes as "--nodes LIST" }
 JobsOptions is cli.Cli { job as "--job ID" }
 
 // A mistake in the records or in a node list.
@@ -87,8 +95,31 @@ fn print_compressed(lists: [Text]) {
   if not names.is_empty() { print_lines([nodelist.compress(names)]) }
 }
 
+// A node that no record names has no timeline, which is mentioned in case it's a typo.
+fn chosen_nodes(history: History, wanted: List<Text>?) -> List<NodeId> {
+  names = wanted else return List.filled_by(history.nodes.names.size, id => NodeId(id))
+  unknown = names.filter(name => history.nodes.id_of(name) is none)
+  if not unknown.is_empty() { complain("nothing ran on {nodelist.compress(unknown)}") }
+  Set.of(names.filter_map(name => history.nodes.id_of(name))).keys()
+}
+
+fn print_timelines(history: History, nodes: [NodeId]) {
+  timelines = Timelines.new(history)
+  io.with_stdout(
+    add => for at, node in nodes {
+      if at > 0 { add("\n") }
+      add(report.node_timeline(history, timelines, node))
+    }
+  )
+}
+
 fn run(command: Command, edit loader: Loader) {
   match command {
+    :timeline(files, options) => {
+      wanted = options.nodes.map(list => names_in(list))
+      history = loader.load(files)
+      print_timelines(history, chosen_nodes(history, wanted))
+    }
     :jobs(files, options) => print(report.jobs(loader.load(files), options.job))
     :expand(lists) => print_lines(lists.flat_map(list => names_in(list)))
     :compress(lists) => print_compressed(lists)

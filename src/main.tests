@@ -42,6 +42,26 @@ test "jobs lists the attempts in several dumps" with scenarios {
   })
 }
 
+test "timeline shows each node's attempts and the gaps between them" with scenarios {
+  with_tool(() => {
+    expected = """
+      NODE  START                END                  STATE      JOB   ATTEMPT  USER  STEPS
+      n02   2027-01-04T10:00:00  2027-01-04T11:00:00  NODE_FAIL  7           1  ann       0
+      n02   2027-01-04T11:00:00  2027-01-04T12:00:00  idle
+      n02   2027-01-04T12:00:00  2027-01-05T00:00:00  COMPLETED  7           2  ann       0
+      n02   2027-01-04T23:00:00  2027-01-05T00:30:00  FAILED     70_1        1  bob       0
+
+      NODE  START                END                  STATE      JOB  ATTEMPT  USER  STEPS
+      n03   2027-01-04T12:00:00  2027-01-05T00:00:00  COMPLETED  7          2  ann       1
+      """
+    expect run_command("timeline --nodes n[02-05],n02 monday tuesday")
+      == CommandResult { ..printed(expected), stderr: "sifter: nothing ran on n[04-05]\n" }
+    expect run_command("timeline monday tuesday")
+      == run_command("timeline --nodes n[01-03] monday tuesday")
+    expect run_command("timeline --nodes n[ monday").exit_code == 1
+  })
+}
+
 test "a bad line stops the run, unless it may be skipped" with scenarios {
   with_tool(() => {
     damaged = "{monday}\n8|bob|FAILED|9|5|n1\n"

@@ -2,7 +2,9 @@
 import time
 import unicode { Align }
 import ./history { History }
+import ./nodes { NodeId, has_node }
 import ./records { Instant }
+import ./timeline { Timelines }
 
 // Has the form of the records' own times.
 fn time_text(instant: Instant) -> Text {
@@ -51,4 +53,31 @@ pub fn jobs(history: History, wanted: Text?) -> Text {
   }
 
   table_text("JOB >ATTEMPT USER STATE START END NODES", rows)
+}
+
+// Lists what ran on one node. STEPS counts those of an attempt's steps that used this node.
+pub fn node_timeline(history: History, timelines: Timelines, node: NodeId) -> Text {
+  name = history.nodes.names[node]
+  var rows = List<List<Text>>()
+  for entry in timelines.entries(history, node) {
+    match entry {
+      :gap(start, end) => rows.push([name, time_text(start), time_text(end), "idle"])
+      :attempt(at) => {
+        attempt = history.attempts[at]
+        steps = attempt.steps.count(step => has_node(step.nodes.value, node))
+        rows.push([
+          name,
+          time_text(attempt.start),
+          time_text(attempt.end),
+          attempt.state.word,
+          attempt.job,
+          "{attempt.number}",
+          attempt.user,
+          "{steps}",
+        ])
+      }
+    }
+  }
+
+  table_text("NODE START END STATE JOB >ATTEMPT USER >STEPS", rows)
 }
