@@ -17,6 +17,8 @@ pub data Attempt {
   steps: List<Step> = [],
 } where start <= end
 
+pub fn Attempt.has_failed(self) -> Bool { @state.outcome is :failure }
+
 // The attempts are sorted by job, and then by start. A stray step is one that fits none of them.
 pub data History { nodes: NodeTable, attempts: List<Attempt>, stray_steps: Int = 0 }
 

@@ -16,10 +16,17 @@ data Options {
 }
 
 type Command =
+  | usage(files: Files, UsageOptions)  // the time used, by user or by node
   | timeline(files: Files, TimelineOptions)  // what ran on each node, in order
   | jobs(files: Files, JobsOptions)  // each job's attempts, with their steps
   | expand(lists: Lists)  // print each name in some node lists
   | compress(lists: List<Text>)  // merge names or node lists (or standard input's) into one list
+
+data UsageOptions {
+  by: Grouping = :user,  // what each row adds up
+}
+
+type Grouping = user | node
 
 data TimelineOptions {
   nodes: Text?,  // only these nodes, such as 'cn[001-004]'
@@ -33,6 +40,7 @@ type Files = List<cli.FileOrDash>
 type Lists = List<Text> where it.size > 0
 
 Options is cli.Cli { command as "COMMAND" }
+UsageOptions is cli.Cli { by as "--by" }
 TimelineOptions is cli.Cli { nodes as "--nodes LIST" }
 JobsOptions is cli.Cli { job as "--job ID" }
 
@@ -115,6 +123,10 @@ fn print_timelines(history: History, nodes: [NodeId]) {
 
 fn run(command: Command, edit loader: Loader) {
   match command {
+    :usage(files, options) => match options.by {
+      :user => print(report.usage_by_user(loader.load(files)))
+      :node => print(report.usage_by_node(loader.load(files)))
+    }
     :timeline(files, options) => {
       wanted = options.nodes.map(list => names_in(list))
       history = loader.load(files)

@@ -62,6 +62,26 @@ test "timeline shows each node's attempts and the gaps between them" with scenar
   })
 }
 
+test "usage adds up by user or by node" with scenarios {
+  with_tool(() => {
+    by_user = """
+      USER     JOBS  ATTEMPTS  FAILED  NODE-HOURS  FAILED-HOURS
+      ann         1         2       1       26.00          2.00
+      bob         1         1       1        1.50          1.50
+      (total)     2         3       2       27.50          3.50
+      """
+    by_node = """
+      ATTEMPTS  FAILED  BUSY-HOURS  NODES
+             1       1        1.00  n01
+             3       2       13.50  n02
+             2       0       12.00  n[03-04]
+      """
+    expect run_command("usage monday tuesday") == printed(by_user)
+    brief = "{header}\n8|cat|COMPLETED|0|0|n[03-04]\n9|cat|COMPLETED|0|43200|n04"
+    expect run_command("usage --by node monday tuesday -", input: brief) == printed(by_node)
+  })
+}
+
 test "a bad line stops the run, unless it may be skipped" with scenarios {
   with_tool(() => {
     damaged = "{monday}\n8|bob|FAILED|9|5|n1\n"

@@ -5,11 +5,21 @@ import ./history { History }
 import ./nodes { NodeId, has_node }
 import ./records { Instant }
 import ./timeline { Timelines }
+import ./usage { Usage }
 
 // Has the form of the records' own times.
 fn time_text(instant: Instant) -> Text {
   time.format(Moment.from_seconds(instant)).trim_suffix(".000Z")
 }
+
+// Rounds to the nearest hundredth of an hour, which is 36 seconds.
+fn hours_text(seconds: i128) -> Text {
+  hundredths = (seconds + 18) / 36
+  "{hundredths / 100}.{Int(hundredths % 100).zero_pad(2)}"
+}
+
+expect [0, 17, 18, 3599, 5400].map(seconds => hours_text(seconds)).join(" ")
+  == "0.00 0.00 0.01 1.00 1.50"
 
 // The columns whose headings begin with '>' hold numbers, and are aligned to the right.
 fn table_text(headings: Str, take rows: List<List<Text>>) -> Text {
@@ -80,4 +90,35 @@ pub fn node_timeline(history: History, timelines: Timelines, node: NodeId) -> Te
   }
 
   table_text("NODE START END STATE JOB >ATTEMPT USER >STEPS", rows)
+}
+
+fn usage_row(name: Str, used: Usage) -> List<Text> {
+  [
+    name,
+    "{used.jobs}",
+    "{used.attempts}",
+    "{used.failures}",
+    hours_text(used.node_seconds),
+    hours_text(used.failed_seconds),
+  ]
+}
+
+pub fn usage_by_user(history: History) -> Text {
+  var rows = usage.by_user(history.attempts).map(((user, used)) => usage_row(user, used))
+  rows.push(usage_row("(total)", usage.total(history.attempts)))
+  table_text("USER >JOBS >ATTEMPTS >FAILED >NODE-HOURS >FAILED-HOURS", rows)
+}
+
+pub fn usage_by_node(history: History) -> Text {
+  var rows = List<List<Text>>()
+  for used, ids in usage.by_node(history) {
+    rows.push([
+      "{used.attempts}",
+      "{used.failures}",
+      hours_text(used.busy_seconds),
+      history.nodes.compress(ids),
+    ])
+  }
+
+  table_text(">ATTEMPTS >FAILED >BUSY-HOURS NODES", rows)
 }
