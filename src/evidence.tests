@@ -1,0 +1,59 @@
+import ./samples { history_of }
+
+fn against(name: Str, lines: [Str]) -> Evidence {
+  history = history_of(lines)
+  Trials.new(history).evidence(history.nodes.id_of(name) else panic("the sample has this node"))
+}
+
+test "each user's rate on the node is set against their rate elsewhere" {
+  evidence = against("n1", [
+    "1|ann|FAILED|0|1|n1", "2|ann|COMPLETED|0|1|n[1-3]",         // 1/2 here, and 0/3 elsewhere
+    "3|bob|NODE_FAIL|0|1|n[1-2]", "4|bob|COMPLETED|0|1|n[3-4]",  // 1/1 and 1/4
+    "5|cat|COMPLETED|0|1|n1", "6|cat|BOOT_FAIL|0|1|n2",          // 0/1 and 1/2
+  ])
+  expect (evidence.observed, evidence.expected) == (1_500_000, 750_000)
+  expect (evidence.witnesses, evidence.failures.size, evidence.successes) == (2, 2, 2)
+  expect evidence.score().to_fixed(3) == "0.567"
+  expect evidence.blames_node() and not evidence.is_strong()
+}
+
+test "a user has one vote, however often they fail" {
+  lines = List.filled_by(500, i => "{i}|ann|FAILED|{i}|{i}|n1")
+  evidence = against("n1", lines.map(line => line[..]))
+  expect (evidence.witnesses, evidence.score()) == (1, 1.0)
+  expect not evidence.blames_node()
+}
+
+test "a user who fails less here than elsewhere is no witness" {
+  expect not against("n1", [
+    "1|ann|FAILED|0|1|n1",
+    "2|bob|FAILED|0|1|n1", "3|bob|COMPLETED|0|1|n1", "4|bob|FAILED|0|1|n[2-9]",
+  ]).blames_node()
+}
+
+test "it takes three users to make strong evidence" {
+  lines = ["1|ann|FAILED|0|1|n1", "2|bob|FAILED|0|1|n1", "3|cat|FAILED|0|1|n1"]
+  expect against("n1", lines).is_strong()
+  expect not against("n1", lines[..2]).is_strong()
+}
+
+test "an end that isn't the node's doing says nothing" {
+  state = each("TIMEOUT", "OUT_OF_MEMORY", "CANCELLED by 7", "PREEMPTED", "REQUEUED", "RUNNING")
+  expect against("n1", ["1|ann|{state}|0|1|n1"]) == Evidence {}
+}
+
+test "a failed step narrows a failure to its own nodes" {
+  lines = [
+    "1|ann|FAILED|0|9|n[1-3]", "1.batch||FAILED|0|9|n1", "1.0||COMPLETED|1|2|n[1-3]",
+    "1.1||FAILED|3|4|n3",
+  ]
+  expect against("n3", lines).failures.size == 1
+  expect against(each("n1", "n2"), lines) == Evidence {}
+  expect against("n2", lines[..3]).failures.size == 1
+}
+
+test "a step that ended differently from its attempt changes nothing" {
+  job = each("1|ann|NODE_FAIL|0|9|n[1-2]", "1|ann|COMPLETED|0|9|n[1-2]")
+  node = each("n1", "n2")
+  expect against(node, [job, "1.0||FAILED|1|2|n1"]) == against(node, [job])
+}
