@@ -20,7 +20,7 @@ data Trial { user: Size, has_failed: Bool, end: Instant, nodes: NodeSet }
 // A user's trials, each counted once for each node.
 data Tally { runs: Size = 0, failures: Size = 0 } where failures <= runs
 
-// `by_node` has each node's trials, with each user's next to each other.
+// `by_node` has each node's unexplained trials, with each user's next to each other.
 pub type Trials { all: List<Trial>, by_node: List<List<Size>>, by_user: List<Tally> }
 
 // - `witnesses` counts the users who failed more often here than elsewhere.
@@ -108,6 +108,22 @@ pub fn Trials.evidence(self, node: NodeId) -> Evidence {
   }
 
   evidence
+}
+
+// Stops these failures from counting against the nodes that they ran on, and returns those nodes.
+pub fn Trials.explain(edit self, failures: [Size]) -> Set<NodeId> {
+  var affected = Set<NodeId>(), is_explained = List.filled(@all.size, false)
+  for at in failures {
+    affected.extend(@all[at].nodes.value)
+    is_explained[at] = true
+  }
+
+  for node in affected { @by_node[node].retain(at => not is_explained[at]) }
+  affected
+}
+
+pub fn Trials.last_end(self, failures: [Size]) -> Instant {
+  failures.map(at => @all[at].end).max() else panic("a suspect has failures")
 }
 
 // The sum of the votes, divided by about how far chance could move it.

@@ -1,0 +1,71 @@
+import random
+import ./samples { history_of }
+
+fn ranked(lines: [Str], max_weak: Size = 10) -> Text {
+  history = history_of(lines)
+  rank(history, max_weak).map(suspect => history.nodes.compress(suspect.nodes)).join(" ")
+}
+
+test "the node that different users' failures have in common is blamed" {
+  expect ranked(["1|ann|FAILED|0|1|n[1-3]", "2|bob|FAILED|2|3|n[3-5]"]) == "n3"
+  expect ranked(["1|ann|FAILED|0|1|n[1-2]", "2|bob|FAILED|2|3|n[3-5]"]) == ""
+  expect ranked([]) == ""
+}
+
+test "one user's restarts, jobs and steps never blame a node" {
+  expect ranked([
+    "1|ann|NODE_FAIL|0|1|n1", "1|ann|NODE_FAIL|2|3|n1", "2_1|ann|FAILED|4|5|n1",
+    "2_1.0|bob|FAILED|4|5|n1", "3|bob|COMPLETED|6|7|n1", "4|cat|TIMEOUT|6|7|n1",
+    "5|dan|FAILED|6|7|n2",
+  ]) == ""
+}
+
+test "nodes that the records can't tell apart are listed together" {
+  lines = ["1|ann|FAILED|0|1|n[01-03]", "2|bob|FAILED|2|3|n[02-04]", "3|cat|COMPLETED|4|5|n02"]
+  expect ranked(lines[..2]) == "n[02-03]"
+  expect ranked(lines) == "n03"
+}
+
+test "a neighbor needs failures of its own" {
+  lines = [
+    "1|ann|FAILED|0|1|n[1-2]", "2|bob|FAILED|2|3|n[1-2]", "3|cat|FAILED|4|5|n2",
+    "4|dan|FAILED|6|7|n1", "5|eve|FAILED|6|7|n2", "6|fay|FAILED|8|9|n1",
+  ]
+  expect ranked(lines[..3]) == "n2"
+  expect ranked(lines[..5]) == "n2"
+  expect ranked(lines) == "n1 n2"
+}
+
+test "the limit only cuts off weak suspects" {
+  lines = [
+    "1|ann|FAILED|0|1|n3", "2|bob|FAILED|0|1|n3", "3|cat|FAILED|0|1|n3",
+    "4|dan|FAILED|0|1|n2", "5|eve|FAILED|0|1|n2", "6|fay|FAILED|0|1|n1", "7|gus|FAILED|0|1|n[0-1]",
+  ]
+  expect ranked(lines) == "n3 n2 n1"
+  expect ranked(lines, 1) == "n3 n2"
+  expect ranked(lines, 0) == "n3"
+}
+
+// 40 users share 64 nodes, and a tenth of their jobs fail anyway. Two more users always fail, and
+// one of them always runs on n05. A bad node kills seven in ten of its jobs.
+fn busy_cluster(seed: u64, bad_nodes: [Int]) -> List<Text> {
+  var rng = random.new(seed), lines = List<Text>()
+  for job in 0..3000 {
+    user = rng.below(42)
+    first = if user == 0 { 5 } else { rng.below(57) }
+    last = if user == 0 { 5 } else { first + rng.below(8) }
+    is_killed = bad_nodes.any(bad => first <= bad <= last) and rng.below(10) < 7
+    state = if user < 2 or is_killed or rng.below(10) == 0 { "FAILED" } else { "COMPLETED" }
+    lines.push("{job}|u{user}|{state}|{job}|{job + 1}|n[{first.zero_pad(2)}-{last.zero_pad(2)}]")
+  }
+
+  lines
+}
+
+test "on a busy cluster, the bad nodes are strong suspects, and no others are" {
+  seed = u64(each(0..5))
+  healthy = busy_cluster(seed, [])
+  expect ranked(healthy.map(line => line[..]), 0) == ""
+  sick = busy_cluster(seed, [20, 41])
+  expect ranked(sick.map(line => line[..]), 0) is "n20 n41" | "n41 n20"
+}
