@@ -7,6 +7,7 @@ import ./nodelist
 import ./nodes { NodeId }
 import ./records { BadLine, Reader, Records }
 import ./report
+import ./suspects
 import ./timeline { Timelines }
 
 // Sifts a cluster's job accounting records, from the files or else from standard input.
@@ -16,11 +17,23 @@ data Options {
 }
 
 type Command =
+  | report(files: Files)  // usage by user, and then the suspects
+  // the nodes that different users' failures have in common
+  | suspects(files: Files, SuspectsOptions)
   | usage(files: Files, UsageOptions)  // the time used, by user or by node
   | timeline(files: Files, TimelineOptions)  // what ran on each node, in order
   | jobs(files: Files, JobsOptions)  // each job's attempts, with their steps
   | expand(lists: Lists)  // print each name in some node lists
   | compress(lists: List<Text>)  // merge names or node lists (or standard input's) into one list
+
+const default_weak = 10
+
+data SuspectsOptions {
+  weak: WeakCount = default_weak,  // list at most N weak suspects, after all the strong ones
+  list: Bool,                      // print only one node list, with all of them in it
+}
+
+type WeakCount = Int where it >= 0
 
 data UsageOptions {
   by: Grouping = :user,  // what each row adds up
@@ -40,6 +53,7 @@ type Files = List<cli.FileOrDash>
 type Lists = List<Text> where it.size > 0
 
 Options is cli.Cli { command as "COMMAND" }
+SuspectsOptions is cli.Cli { weak as "--weak N" }
 UsageOptions is cli.Cli { by as "--by" }
 TimelineOptions is cli.Cli { nodes as "--nodes LIST" }
 JobsOptions is cli.Cli { job as "--job ID" }
@@ -103,6 +117,17 @@ fn print_compressed(lists: [Text]) {
   if not names.is_empty() { print_lines([nodelist.compress(names)]) }
 }
 
+fn print_suspects(history: History, options: SuspectsOptions) {
+  ranked = suspects.rank(history, options.weak)
+  print(
+    if options.list {
+      report.suspect_list(history, ranked)
+    } else {
+      report.suspect_table(history, ranked)
+    }
+  )
+}
+
 // A node that no record names has no timeline, which is mentioned in case it's a typo.
 fn chosen_nodes(history: History, wanted: List<Text>?) -> List<NodeId> {
   names = wanted else return List.filled_by(history.nodes.names.size, id => NodeId(id))
@@ -123,6 +148,11 @@ fn print_timelines(history: History, nodes: [NodeId]) {
 
 fn run(command: Command, edit loader: Loader) {
   match command {
+    :report(files) => {
+      history = loader.load(files)
+      print(report.summary(history, suspects.rank(history, default_weak)))
+    }
+    :suspects(files, options) => print_suspects(loader.load(files), options)
     :usage(files, options) => match options.by {
       :user => print(report.usage_by_user(loader.load(files)))
       :node => print(report.usage_by_node(loader.load(files)))

@@ -82,6 +82,42 @@ test "usage adds up by user or by node" with scenarios {
   })
 }
 
+const crashes = """
+  JobID|User|State|Start|End|NodeList
+  1|ann|FAILED|0|60|gpu9
+  2|bob|FAILED|60|120|gpu9
+  3|cat|NODE_FAIL|120|180|gpu9
+  4|dan|FAILED|0|90|n[007-008]
+  5|eve|FAILED|90|99|n[007-008]
+  6|fay|COMPLETED|100|200|n[007-008]
+  """
+
+test "suspects are ranked, and written as node lists" with scenarios {
+  with_tool(() => {
+    expected = """
+      RANK  SCORE  EVIDENCE  USERS  FAILED  COMPLETED  LAST-FAILURE         NODES
+         1   3.00  strong        3       3          0  1970-01-01T00:03:00  gpu9
+         2   0.71  weak          2       2          1  1970-01-01T00:01:39  n[007-008]
+      """
+    expect run_command("suspects", input: crashes) == printed(expected)
+    expect run_command("suspects --list", input: crashes) == printed("gpu9,n[007-008]")
+    expect run_command("suspects --list --weak 0", input: crashes) == printed("gpu9")
+    expect run_command("suspects monday") == printed("No suspect nodes.")
+    expect run_command("suspects --list monday") == CommandResult {}
+    expect run_command("suspects --weak=-1 monday").exit_code == 2
+  })
+}
+
+test "report has the usage and the suspects" with scenarios {
+  with_tool(() => {
+    input = each(crashes, header)
+    totals = run_command("usage", input: input).stdout
+    ranking = run_command("suspects", input: input).stdout
+    expect run_command("report", input: input)
+      == CommandResult { stdout: "Usage\n{totals}\nSuspects\n{ranking}" }
+  })
+}
+
 test "a bad line stops the run, unless it may be skipped" with scenarios {
   with_tool(() => {
     damaged = "{monday}\n8|bob|FAILED|9|5|n1\n"

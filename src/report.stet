@@ -4,6 +4,7 @@ import unicode { Align }
 import ./history { History }
 import ./nodes { NodeId, has_node }
 import ./records { Instant }
+import ./suspects { Suspect }
 import ./timeline { Timelines }
 import ./usage { Usage }
 
@@ -121,4 +122,34 @@ pub fn usage_by_node(history: History) -> Text {
   }
 
   table_text(">ATTEMPTS >FAILED >BUSY-HOURS NODES", rows)
+}
+
+pub fn suspect_table(history: History, ranked: [Suspect]) -> Text {
+  if ranked.is_empty() { return "No suspect nodes.\n" }
+
+  var rows = List<List<Text>>()
+  for at, Suspect { nodes, evidence, last_failure } in ranked {
+    rows.push([
+      "{at + 1}",
+      evidence.score().to_fixed(2),
+      if evidence.is_strong() { "strong" } else { "weak" },
+      "{evidence.witnesses}",
+      "{evidence.failures.size}",
+      "{evidence.successes}",
+      time_text(last_failure),
+      history.nodes.compress(nodes),
+    ])
+  }
+
+  table_text(">RANK >SCORE EVIDENCE >USERS >FAILED >COMPLETED LAST-FAILURE NODES", rows)
+}
+
+// One node list with every suspect in it, or nothing at all.
+pub fn suspect_list(history: History, ranked: [Suspect]) -> Text {
+  if ranked.is_empty() { return "" }
+  "{history.nodes.compress(ranked.flat_map(suspect => suspect.nodes))}\n"
+}
+
+pub fn summary(history: History, ranked: [Suspect]) -> Text {
+  "Usage\n{usage_by_user(history)}\nSuspects\n{suspect_table(history, ranked)}"
 }

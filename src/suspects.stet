@@ -18,13 +18,13 @@ fn worst(against: [Evidence]) -> Evidence? {
 }
 
 // Returns the suspects from the worst down, and stops before it has over `max_weak` weak ones.
-pub fn rank(history: History, max_weak: Size) -> List<Suspect> {
+pub fn rank(history: History, max_weak: Int) -> List<Suspect> {
   var trials = Trials.new(history)
   var against = List.filled_by(history.nodes.names.size, node => trials.evidence(NodeId(node)))
   var suspects = List<Suspect>(), weak = 0
   while worst(against) is some(evidence) {
     if not evidence.is_strong() {
-      if weak == max_weak { break }
+      if weak >= max_weak { break }
       weak += 1
     }
 
