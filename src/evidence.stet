@@ -20,7 +20,7 @@ data Trial { user: Size, has_failed: Bool, end: Instant, nodes: NodeSet }
 // A user's trials, each counted once for each node.
 data Tally { runs: Size = 0, failures: Size = 0 } where failures <= runs
 
-// `by_node` has each node's unexplained trials, with each user's next to each other.
+// `by_node` has each node's trials, with each user's next to each other.
 pub type Trials { all: List<Trial>, by_node: List<List<Size>>, by_user: List<Tally> }
 
 // - `witnesses` counts the users who failed more often here than elsewhere.
@@ -64,8 +64,12 @@ pub fn Trials.new(history: History) -> Trials {
   }
 
   all.sort_by_int(trial => trial.user)
-  var by_node = List.filled(history.nodes.names.size, List<Size>())
-  var by_user = List.filled(user_ids.size, Tally {})
+  Trials.indexed(all, history.nodes.names.size, user_ids.size)
+}
+
+fn Trials.indexed(take all: List<Trial>, node_count: Size, user_count: Size) -> Trials {
+  var by_node = List.filled(node_count, List<Size>())
+  var by_user = List.filled(user_count, Tally {})
   for at, trial in all {
     for node in trial.nodes.value { by_node[node].push(at) }
     by_user[trial.user].add(trial.nodes.value.size, trial.has_failed)
@@ -110,16 +114,16 @@ pub fn Trials.evidence(self, node: NodeId) -> Evidence {
   evidence
 }
 
-// Stops these failures from counting against the nodes that they ran on, and returns those nodes.
-pub fn Trials.explain(edit self, failures: [Size]) -> Set<NodeId> {
-  var affected = Set<NodeId>(), is_explained = List.filled(@all.size, false)
-  for at in failures {
-    affected.extend(@all[at].nodes.value)
-    is_explained[at] = true
+// Leaves out every trial that ran on one of these nodes. That includes the successes, since
+// to drop only the failures would lower the users' rates elsewhere, and so raise every score.
+pub fn Trials.without(self, nodes: [NodeId]) -> Trials {
+  dropped = Set.of(nodes.flat_map(node => @by_node[node]))
+  var kept = List<Trial>()
+  for at, trial in @all {
+    if not dropped.has(at) { kept.push(trial) }
   }
 
-  for node in affected { @by_node[node].retain(at => not is_explained[at]) }
-  affected
+  Trials.indexed(kept, @by_node.size, @by_user.size)
 }
 
 pub fn Trials.last_end(self, failures: [Size]) -> Instant {

@@ -36,6 +36,14 @@ test "a neighbor needs failures of its own" {
   expect ranked(lines) == "n1 n2"
 }
 
+test "wide jobs that one bad node killed don't hide another" {
+  expect ranked([
+    "1|ann|FAILED|0|1|n[1-99]", "2|bob|FAILED|2|3|n[1-99]", "3|cat|FAILED|4|5|n1",
+    "4|dan|FAILED|4|5|n1", "5|eve|FAILED|4|5|n1", "6|ann|FAILED|6|7|x", "7|ann|COMPLETED|7|8|x",
+    "8|bob|FAILED|8|9|x",
+  ]) is "n1 x" | "x n1"
+}
+
 test "the limit only cuts off weak suspects" {
   lines = [
     "1|ann|FAILED|0|1|n3", "2|bob|FAILED|0|1|n3", "3|cat|FAILED|0|1|n3",
