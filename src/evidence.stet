@@ -4,7 +4,7 @@
 // node, and how often on all the others? The difference is their vote. It's at most one however
 // often they tried, and it's close to nothing if their jobs fail wherever they run.
 import ./history { Attempt, History, Step }
-import ./nodes { NodeId, NodeSet }
+import ./nodes { NodeId, NodeSet, has_node }
 import ./records { Instant }
 
 // Rates are in millionths, so that their sums are exact and equal evidence compares as equal.
@@ -15,22 +15,22 @@ type Rate = Int where 0 <= it <= whole
 const strong_score = 3.0
 
 // An attempt that completed or failed, and the nodes that it says something about.
-data Trial { user: Size, has_failed: Bool, end: Instant, nodes: NodeSet }
+pub data Trial { user: Size, has_failed: Bool, end: Instant, nodes: NodeSet }
 
 // A user's trials, each counted once for each node.
 data Tally { runs: Size = 0, failures: Size = 0 } where failures <= runs
 
-// `by_node` has each node's trials, with each user's next to each other.
-pub type Trials { all: List<Trial>, by_node: List<List<Size>>, by_user: List<Tally> }
+// `by_node` and `by_user` add up the trials in `all`. A node has a tally for each user who ran
+// there.
+pub type Trials { all: List<Trial>, by_node: List<Map<Size, Tally>>, by_user: List<Tally> }
 
 // - `witnesses` counts the users who failed more often here than elsewhere.
 // - `observed` adds up the users' failure rates here, and `expected` their rates elsewhere.
-// - `failures` identifies the trials that failed here.
 pub data Evidence {
   witnesses: Int = 0,
   observed: Int = 0,
   expected: Int = 0,
-  failures: List<Size> = [],
+  failures: Int = 0,
   successes: Int = 0,
 }
 
@@ -50,12 +50,36 @@ fn nodes_on_trial(attempt: Attempt) -> NodeSet {
   Frozen.of(attempt.nodes.value.filter(node => implicated.has(node)))
 }
 
+// A negative count takes runs away.
+fn Tally.add(edit self, runs: Int, has_failed: Bool) {
+  self = Tally {
+    runs: @runs + runs,
+    failures: if has_failed { @failures + runs } else { @failures },
+  }
+}
+
+fn Trials.add(edit self, take trial: Trial) {
+  for node in trial.nodes.value {
+    @by_node[node].get_or_insert(trial.user, Tally {}).add(1, trial.has_failed)
+  }
+
+  @by_user.grow_to(trial.user + 1, Tally {})
+  @by_user[trial.user].add(trial.nodes.value.size, trial.has_failed)
+  @all.push(trial)
+}
+
 pub fn Trials.new(history: History) -> Trials {
-  var all = List<Trial>(), user_ids = Map<Text, Size>()
+  var trials = Trials {
+    all: [],
+    by_node: List.filled(history.nodes.names.size, Map<Size, Tally>()),
+    by_user: [],
+  }
+
+  var user_ids = Map<Text, Size>()
   for attempt in history.attempts {
     if attempt.state.outcome is :neutral | :unfinished { continue }
     user = user_ids.get_or_insert(attempt.user, user_ids.size)
-    all.push(Trial {
+    trials.add(Trial {
       user,
       has_failed: attempt.has_failed(),
       end: attempt.end,
@@ -63,26 +87,26 @@ pub fn Trials.new(history: History) -> Trials {
     })
   }
 
-  all.sort_by_int(trial => trial.user)
-  Trials.indexed(all, history.nodes.names.size, user_ids.size)
+  trials
 }
 
-fn Trials.indexed(take all: List<Trial>, node_count: Size, user_count: Size) -> Trials {
-  var by_node = List.filled(node_count, List<Size>())
-  var by_user = List.filled(user_count, Tally {})
-  for at, trial in all {
-    for node in trial.nodes.value { by_node[node].push(at) }
-    by_user[trial.user].add(trial.nodes.value.size, trial.has_failed)
-  }
-
-  Trials { all, by_node, by_user }
+fn Trial.ran_on_any(self, nodes: [NodeId]) -> Bool {
+  nodes.any(node => has_node(@nodes.value, node))
 }
 
-fn Tally.add(edit self, runs: Size, has_failed: Bool) {
-  self = Tally {
-    runs: @runs + runs,
-    failures: if has_failed { @failures + runs } else { @failures },
+// Leaves out every trial that ran on one of these nodes. That includes the successes, since to drop
+// only the failures would lower the users' rates elsewhere, and so raise every score.
+pub fn Trials.set_aside(edit self, nodes: [NodeId]) {
+  for trial in @all {
+    if not trial.ran_on_any(nodes) { continue }
+    @by_user[trial.user].add(-trial.nodes.value.size, trial.has_failed)
+    for node in trial.nodes.value {
+      edit here = @by_node[node].get(trial.user) else panic("every trial is in its nodes' tallies")
+      here.add(-1, trial.has_failed)
+    }
   }
+
+  @all.retain(trial => not trial.ran_on_any(nodes))
 }
 
 fn rate(failures: Int, runs: Int) -> Rate { Rate(i128(failures) * whole / runs) }
@@ -94,6 +118,8 @@ fn Evidence.add_vote(edit self, here: Tally, everywhere: Tally) {
   // One imagined success gives a rate even to a user who ran nowhere else.
   rate_elsewhere = rate(everywhere.failures - here.failures, everywhere.runs - here.runs + 1)
 
+  @failures += here.failures
+  @successes += here.runs - here.failures
   @observed += rate_here
   @expected += rate_elsewhere
   if rate_here > rate_elsewhere { @witnesses += 1 }
@@ -101,33 +127,15 @@ fn Evidence.add_vote(edit self, here: Tally, everywhere: Tally) {
 
 pub fn Trials.evidence(self, node: NodeId) -> Evidence {
   var evidence = Evidence {}
-  for users_trials in @by_node[node].chunks_by(at => @all[at].user) {
-    var here = Tally {}
-    for at in users_trials {
-      here.add(1, @all[at].has_failed)
-      if @all[at].has_failed { evidence.failures.push(at) } else { evidence.successes += 1 }
-    }
-
-    evidence.add_vote(here, @by_user[@all[users_trials[0]].user])
+  for user, here in @by_node[node] {
+    if here.runs > 0 { evidence.add_vote(here, @by_user[user]) }
   }
 
   evidence
 }
 
-// Leaves out every trial that ran on one of these nodes. That includes the successes, since
-// to drop only the failures would lower the users' rates elsewhere, and so raise every score.
-pub fn Trials.without(self, nodes: [NodeId]) -> Trials {
-  dropped = Set.of(nodes.flat_map(node => @by_node[node]))
-  var kept = List<Trial>()
-  for at, trial in @all {
-    if not dropped.has(at) { kept.push(trial) }
-  }
-
-  Trials.indexed(kept, @by_node.size, @by_user.size)
-}
-
-pub fn Trials.last_end(self, failures: [Size]) -> Instant {
-  failures.map(at => @all[at].end).max() else panic("a suspect has failures")
+pub fn Trials.failures_on(self, node: NodeId) -> List<Trial> {
+  @all.filter(trial => trial.has_failed and has_node(trial.nodes.value, node))
 }
 
 // The sum of the votes, divided by about how far chance could move it.

@@ -12,7 +12,7 @@ test "each user's rate on the node is set against their rate elsewhere" {
     "5|cat|COMPLETED|0|1|n1", "6|cat|BOOT_FAIL|0|1|n2",          // 0/1 and 1/2
   ])
   expect (evidence.observed, evidence.expected) == (1_500_000, 750_000)
-  expect (evidence.witnesses, evidence.failures.size, evidence.successes) == (2, 2, 2)
+  expect (evidence.witnesses, evidence.failures, evidence.successes) == (2, 2, 2)
   expect evidence.score().to_fixed(3) == "0.567"
   expect evidence.blames_node() and not evidence.is_strong()
 }
@@ -47,9 +47,9 @@ test "a failed step narrows a failure to its own nodes" {
     "1|ann|FAILED|0|9|n[1-3]", "1.batch||FAILED|0|9|n1", "1.0||COMPLETED|1|2|n[1-3]",
     "1.1||FAILED|3|4|n3",
   ]
-  expect against("n3", lines).failures.size == 1
+  expect against("n3", lines).failures == 1
   expect against(each("n1", "n2"), lines) == Evidence {}
-  expect against("n2", lines[..3]).failures.size == 1
+  expect against("n2", lines[..3]).failures == 1
 }
 
 test "a step that ended differently from its attempt changes nothing" {

@@ -134,7 +134,7 @@ pub fn suspect_table(history: History, ranked: [Suspect]) -> Text {
       evidence.score().to_fixed(2),
       if evidence.is_strong() { "strong" } else { "weak" },
       "{evidence.witnesses}",
-      "{evidence.failures.size}",
+      "{evidence.failures}",
       "{evidence.successes}",
       time_text(last_failure),
       history.nodes.compress(nodes),

@@ -4,7 +4,7 @@
 // attempts that ran on it are set aside, and any other node has to be blamed by what's left.
 import ./evidence { Evidence, Trials }
 import ./history { History }
-import ./nodes { NodeId }
+import ./nodes { NodeId, has_node }
 import ./records { Instant }
 
 // It has several nodes if the records can't tell them apart.
@@ -15,14 +15,17 @@ fn rank_of(evidence: Evidence) -> (F64, Int) { (-evidence.score(), evidence.succ
 
 fn worst(trials: Trials, node_count: Size) -> Suspect? {
   against = List.filled_by(node_count, node => trials.evidence(NodeId(node)))
-  evidence = try against.filter(one => one.blames_node()).min_by(one => rank_of(one))
+  blamed =
+    List.filled_by(node_count, node => NodeId(node)).filter(node => against[node].blames_node())
+  first = try blamed.min_by(node => rank_of(against[node]))
 
-  var nodes = List<NodeId>()
-  for node, other in against {
-    if other == evidence { nodes.push(node) }
-  }
-
-  Suspect { nodes, evidence, last_failure: trials.last_end(evidence.failures) }
+  evidence = against[first]
+  failures = trials.failures_on(first)
+  nodes = blamed.filter(
+    node => against[node] == evidence and failures.all(trial => has_node(trial.nodes.value, node))
+  )
+  last_failure = failures.map(trial => trial.end).max() else panic("a blamed node has failures")
+  Suspect { nodes, evidence, last_failure }
 }
 
 // Returns the suspects from the worst down, and stops before it has over `max_weak` weak ones.
@@ -34,7 +37,7 @@ pub fn rank(history: History, max_weak: Int) -> List<Suspect> {
       weak += 1
     }
 
-    trials = trials.without(suspect.nodes)
+    trials.set_aside(suspect.nodes)
     suspects.push(suspect)
   }
 
