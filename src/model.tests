@@ -1,0 +1,146 @@
+// Compares the program with a slow model, on a cluster so small that jobs often meet.
+import ./history { History }
+import ./report
+import ./samples { history_of }
+import ./suspects
+import ./usage
+
+// Some of these differ only in their zeros. They're in the order that the program sorts them.
+const names: List<Text> = ["n1", "n2", "n01", "n02", "n001"]
+
+type User = ann | bob | cat | dan
+type Ending = completed | failed | node_fail | timeout
+type Seconds = Int where 0 <= it < 20
+type Mask = Int where 1 <= it < 32
+
+// Bit i of `nodes` says whether it ran on names[i]. Its step ends as it does, on `step_nodes`.
+data Job {
+  user: User,
+  ending: Ending,
+  start: Seconds,
+  length: Seconds,
+  nodes: Mask,
+  step_nodes: Mask,
+}
+
+fn nodes_in(mask: Int) -> List<Int> { [0, 1, 2, 3, 4].filter(node => ((mask >> node) & 1) == 1) }
+
+fn Job.line(self, id: Str, extra_time: Int, mask: Int) -> Text {
+  list = nodes_in(mask).map(node => names[node]).join(",")
+  "{id}|{@user.name}|{@ending.name.upper_ascii()}|{@start}|{@start + @length + extra_time}|{list}"
+}
+
+fn Job.has_failed(self) -> Bool { @ending is :failed | :node_fail }
+
+fn lines_of(jobs: [Job], with_steps: Bool) -> List<Text> {
+  var lines = List<Text>()
+  for id, job in jobs {
+    lines.push(job.line("{id}", 0, job.nodes))
+    if with_steps { lines.push(job.line("{id}.0", 5, job.step_nodes)) }
+  }
+
+  lines
+}
+
+fn rebuilt(lines: [Text]) -> History { history_of(lines.map(line => line[..])) }
+
+test "usage agrees with counting each second on each node" (jobs: List<Job>) {
+  history = rebuilt(lines_of(jobs, true))
+  for (user, used) in usage.by_user(history.attempts) {
+    own = jobs.filter(job => job.user.name == user)
+    expect (used.jobs, used.failures) == (own.size, own.count(job => job.has_failed()))
+    expect used.node_seconds == own.sum(job => job.length * nodes_in(job.nodes).size)
+  }
+
+  var busy = Map<Text, Int>(), expected = Map<Text, Int>()
+  for used, ids in usage.by_node(history) {
+    for id in ids { busy[history.nodes.names[id]] = used.busy_seconds }
+  }
+
+  for node, name in names {
+    here = jobs.filter(job => nodes_in(job.nodes).has(node))
+    if here.is_empty() { continue }
+    expected[name] = List
+      .filled_by(40, second => second)
+      .count(second => here.any(job => job.start <= second < job.start + job.length))
+  }
+
+  expect busy == expected
+}
+
+fn everything(history: History) -> Text {
+  report.summary(history, suspects.rank(history, 10))
+    + report.jobs(history, none)
+    + report.usage_by_node(history)
+}
+
+test "repeating or reordering lines changes nothing" (jobs: List<Job>, cut: u8) {
+  lines = lines_of(jobs, true)
+  overlap = copy lines.last_items(Int(cut) % (lines.size + 1))
+  expect everything(rebuilt(overlap + lines.reversed())) == everything(rebuilt(lines))
+}
+
+// The nodes that a job is evidence about, as README.md describes them.
+fn Job.judged(self) -> List<Int> {
+  if @ending is :timeout { return [] }
+  is_narrowed = @has_failed() and (@step_nodes & @nodes) == @step_nodes
+  nodes_in(if is_narrowed { @step_nodes } else { @nodes })
+}
+
+// Returns none for a node that can't be blamed.
+fn model_score(jobs: [Job], node: Int) -> F64? {
+  var observed = 0.0, expected = 0.0, witnesses = 0
+  for user in User.all {
+    var here = List<Bool>(), elsewhere: List<Bool> = [false]
+    for job in jobs.filter(one => one.user == user) {
+      for other in job.judged() {
+        if other == node { here.push(job.has_failed()) } else { elsewhere.push(job.has_failed()) }
+      }
+    }
+
+    if here.is_empty() { continue }
+    (rate_here, rate_elsewhere) = (share(here), share(elsewhere))
+    observed += rate_here
+    expected += rate_elsewhere
+    if rate_here > rate_elsewhere { witnesses += 1 }
+  }
+
+  if witnesses < 2 or observed <= expected { return none }
+  (observed - expected) / (expected + 1e6).sqrt() / 1e3
+}
+
+// In whole millionths.
+fn share(flags: [Bool]) -> F64 { F64(flags.count(flag => flag) * 1_000_000 / flags.size) }
+
+// The ranking is sorted at the end, so this looks for the suspect that has each round's best score.
+test "the suspects agree with scoring every node afresh" (jobs: List<Job>) {
+  history = rebuilt(lines_of(jobs, true))
+  var unseen = suspects.rank(history, 10), left = copy jobs
+  while [0, 1, 2, 3, 4].filter_map(node => model_score(left, node)).max_by(score => score)
+      is some(best) {
+    found = unseen.find_where(suspect => suspect.nodes.all(id => {
+      score = model_score(left, position_of(history, id)) else return false
+      (score - best).abs() < 1e-9 and (suspect.evidence.score() - best).abs() < 1e-9
+    })) else panic("no suspect has the best score")
+
+    listed = unseen.remove(found).nodes.map(id => position_of(history, id))
+    left.retain(job => not job.judged().any(node => listed.has(node)))
+  }
+
+  expect unseen.is_empty()
+}
+
+fn position_of(history: History, id: Size) -> Int {
+  names.find(history.nodes.names[id]) else panic("the model has every node")
+}
+
+test "a node is never blamed unless two users failed on it" (jobs: List<Job>, with_steps: Bool) {
+  history = rebuilt(lines_of(jobs, with_steps))
+  for suspect in suspects.rank(history, 10) {
+    for id in suspect.nodes {
+      here =
+        jobs.filter(job => job.has_failed() and nodes_in(job.nodes).has(position_of(history, id)))
+      expect Set.of(here.map(job => job.user)).size >= 2
+    }
+  }
+}
