@@ -1,0 +1,36 @@
+#!/bin/sh
+# Runs each command of $PROGRAM on 200,000 jobs with 400,000 steps, on 2,000 nodes. A tenth of the
+# jobs fail by chance, one user always fails on cn0007, and cn0999 and cn1500 kill every job.
+set -eu
+
+awk 'function draw(n) { seed = seed * 16807 % 2147483647; return seed % n }
+BEGIN {
+  seed = 1
+  print "JobID|User|State|Start|End|NodeList"
+  for (job = 1; job <= 200000; job++) {
+    user = draw(100)
+    first = user ? draw(1993) : 7
+    last = user ? first + draw(8) : 7
+    killed = (first <= 999 && 999 <= last) || (first <= 1500 && 1500 <= last)
+    state = (!user || killed || !draw(10)) ? "FAILED" : "COMPLETED"
+    start = 1800000000 + job * 10
+    nodes = sprintf("cn[%04d-%04d]", first, last)
+    printf "%d|u%d|%s|%d|%d|%s\n", job, user, state, start, start + 3600, nodes
+    printf "%d.batch||%s|%d|%d|cn%04d\n", job, state, start, start + 3660, first
+    printf "%d.0||%s|%d|%d|%s\n", job, state, start, start + 3600, nodes
+    hours += last - first + 1
+  }
+  printf "%d.00\n", hours > "hours"
+}' > records
+
+"$PROGRAM" report records > report
+awk '$1 == "(total)" { print $5 }' report | cmp - hours
+test "$("$PROGRAM" suspects --weak 0 --list < records)" = 'cn[0999,1500]'
+
+# The second copy of each line adds nothing.
+"$PROGRAM" usage --by node records records > by_node
+test "$(awk 'NR > 1 { print $4 }' by_node | "$PROGRAM" compress)" = 'cn[0000-1999]'
+"$PROGRAM" usage --by node records | cmp - by_node
+
+test "$("$PROGRAM" jobs records | wc -l)" -eq 600001
+test "$("$PROGRAM" timeline records | grep -c -e FAILED -e COMPLETED).00" = "$(cat hours)"
