@@ -111,8 +111,20 @@ fn find_attempt(attempts: [Attempt], job: Str, step: Step) -> Size? {
   none
 }
 
+// In node-seconds.
+pub spec fn time_held(attempts: [Attempt]) -> Int {
+  attempts.sum(attempt => (attempt.end - attempt.start) * attempt.nodes.value.size)
+}
+
+spec fn same_but_for_steps(a: [Attempt], b: [Attempt]) -> Bool {
+  a.size == b.size
+    and every at in 0..a.size { identical(a[at], Attempt { ..b[at], steps: a[at].steps }) }
+}
+
 // Returns false if the step fits no attempt.
 fn History.attach(edit self, record: StepRecord) -> Bool {
+  claim same_but_for_steps(@attempts, old @attempts)
+
   StepRecord { name, run } = record
   nodes = @nodes.set_of(run.node_list) else return false
   step = Step { name, state: run.state, start: run.start, end: run.end, nodes }
@@ -128,6 +140,10 @@ fn History.without_steps(jobs: [JobRecord]) -> History {
 }
 
 pub fn History.new(take records: Records) -> History {
+  // Steps never add an attempt, or change one's user, state, times or nodes.
+  claim same_but_for_steps(result.attempts, History.without_steps(old records.jobs).attempts)
+  claim time_held(result.attempts) == time_held(History.without_steps(old records.jobs).attempts)
+
   var history = History.without_steps(records.jobs)
   for step in distinct_steps(take records.steps) {
     if not history.attach(step) { history.stray_steps += 1 }

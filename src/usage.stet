@@ -1,5 +1,5 @@
 // Adds up the time that attempts held their nodes. Nothing here reads a step.
-import ./history { Attempt, History }
+import ./history { Attempt, History, time_held }
 import ./nodes { NodeId }
 import ./timeline { Timelines }
 
@@ -28,6 +28,8 @@ fn Usage.add(edit self, attempt: Attempt) {
 }
 
 pub fn total(attempts: [Attempt]) -> Usage {
+  claim result.node_seconds == time_held(attempts)
+
   var usage = Usage {}
   for attempt in attempts { usage.add(attempt) }
   usage
