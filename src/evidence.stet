@@ -22,7 +22,56 @@ data Tally { runs: Size = 0, failures: Size = 0 } where failures <= runs
 
 // `by_node` and `by_user` add up the trials in `all`. A node has a tally for each user who ran
 // there.
-pub type Trials { all: List<Trial>, by_node: List<Map<Size, Tally>>, by_user: List<Tally> }
+pub type Trials {
+  user_ids: Map<Text, Size>,
+  all: List<Trial>,
+  by_node: List<Map<Size, Tally>>,
+  by_user: List<Tally>,
+}
+
+spec fn failed_on(attempt: Attempt, node: Int) -> Bool {
+  attempt.state is :failed | :boot_fail | :node_fail and attempt.nodes.value.has(node)
+}
+
+pub spec fn two_users_failed_on(attempts: [Attempt], node: Int) -> Bool {
+  any a in attempts {
+    any b in attempts {
+      a.user != b.user and failed_on(a, node) and failed_on(b, node)
+    }
+  }
+}
+
+spec fn user_failed_on(
+  attempts: [Attempt],
+  user_ids: Map<Text, Size>,
+  user: Int,
+  node: Int,
+) -> Bool {
+  any attempt in attempts {
+    user_ids.get(attempt.user) == user and failed_on(attempt, node)
+  }
+}
+
+spec fn Trials.counts_failure(self, user: Size, node: Int) -> Bool {
+  0 <= node < @by_node.size and @by_node[node].get(user) is some(tally) and tally.failures > 0
+}
+
+pub spec fn Trials.counts_two_users(self, node: Int) -> Bool {
+  any a: Size {
+    any b: Size {
+      a != b and @counts_failure(a, node) and @counts_failure(b, node)
+    }
+  }
+}
+
+// No tally has a failure unless that user really failed on that node.
+pub spec fn Trials.is_backed_by(self, attempts: [Attempt]) -> Bool {
+  every node: Int {
+    every user: Size {
+      if @counts_failure(user, node) { user_failed_on(attempts, @user_ids, user, node) }
+    }
+  }
+}
 
 // - `witnesses` counts the users who failed more often here than elsewhere.
 // - `observed` adds up the users' failure rates here, and `expected` their rates elsewhere.
@@ -39,6 +88,8 @@ fn is_numbered(step: Step) -> Bool { step.name.get(0) is some('0'..='9') }
 
 // If some of a failed attempt's steps failed in the same way, only their nodes are implicated.
 fn nodes_on_trial(attempt: Attempt) -> NodeSet {
+  claim every node in result.value { attempt.nodes.value.has(node) }
+
   if not attempt.has_failed() { return attempt.nodes }
 
   var implicated = Set<NodeId>()
@@ -59,6 +110,15 @@ fn Tally.add(edit self, runs: Int, has_failed: Bool) {
 }
 
 fn Trials.add(edit self, take trial: Trial) {
+  claim identical(@user_ids, old @user_ids)
+  claim every node: Int {
+    every user: Size {
+      if @counts_failure(user, node) and not (old self).counts_failure(user, node) {
+        (old trial).has_failed and user == (old trial).user and (old trial).nodes.value.has(node)
+      }
+    }
+  }
+
   for node in trial.nodes.value {
     @by_node[node].get_or_insert(trial.user, Tally {}).add(1, trial.has_failed)
   }
@@ -69,16 +129,18 @@ fn Trials.add(edit self, take trial: Trial) {
 }
 
 pub fn Trials.new(history: History) -> Trials {
+  claim result.is_backed_by(history.attempts)
+
   var trials = Trials {
+    user_ids: Map(),
     all: [],
     by_node: List.filled(history.nodes.names.size, Map<Size, Tally>()),
     by_user: [],
   }
 
-  var user_ids = Map<Text, Size>()
   for attempt in history.attempts {
     if attempt.state.outcome is :neutral | :unfinished { continue }
-    user = user_ids.get_or_insert(attempt.user, user_ids.size)
+    user = trials.user_ids.get_or_insert(attempt.user, trials.user_ids.size)
     trials.add(Trial {
       user,
       has_failed: attempt.has_failed(),
@@ -97,6 +159,13 @@ fn Trial.ran_on_any(self, nodes: [NodeId]) -> Bool {
 // Leaves out every trial that ran on one of these nodes. That includes the successes, since to drop
 // only the failures would lower the users' rates elsewhere, and so raise every score.
 pub fn Trials.set_aside(edit self, nodes: [NodeId]) {
+  claim identical(@user_ids, old @user_ids)
+  claim every node: Int {
+    every user: Size {
+      if @counts_failure(user, node) { (old self).counts_failure(user, node) }
+    }
+  }
+
   for trial in @all {
     if not trial.ran_on_any(nodes) { continue }
     @by_user[trial.user].add(-trial.nodes.value.size, trial.has_failed)
@@ -113,6 +182,9 @@ fn rate(failures: Int, runs: Int) -> Rate { Rate(i128(failures) * whole / runs) 
 
 // Adds the vote of a user, given their tally on this node and on all nodes.
 fn Evidence.add_vote(edit self, here: Tally, everywhere: Tally) {
+  // A user is one witness at most, and only if they failed here.
+  claim @witnesses <= old @witnesses + Int(here.failures > 0)
+
   rate_here = rate(here.failures, here.runs)
 
   // One imagined success gives a rate even to a user who ran nowhere else.
@@ -126,9 +198,19 @@ fn Evidence.add_vote(edit self, here: Tally, everywhere: Tally) {
 }
 
 pub fn Trials.evidence(self, node: NodeId) -> Evidence {
+  claim if result.witnesses >= 2 { @counts_two_users(node) }
+
   var evidence = Evidence {}
-  for user, here in @by_node[node] {
+  spec var first: Size = 0
+  spec var second: Size = 0
+  tallies = @by_node[node]
+  for user, here in tallies {
+    invariant if evidence.witnesses >= 1 { @counts_failure(first, node) and not _rest.has(first) }
+    invariant if evidence.witnesses >= 2 { @counts_failure(second, node) and first != second }
+
     if here.runs > 0 { evidence.add_vote(here, @by_user[user]) }
+    spec second = if here.failures > 0 { first } else { second }
+    spec first = if here.failures > 0 { user } else { first }
   }
 
   evidence

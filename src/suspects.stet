@@ -2,7 +2,7 @@
 //
 // A bad node's neighbors share its jobs, and so its failures. So once a node is listed, the
 // attempts that ran on it are set aside, and any other node has to be blamed by what's left.
-import ./evidence { Evidence, Trials }
+import ./evidence { Evidence, Trials, two_users_failed_on }
 import ./history { History }
 import ./nodes { NodeId, has_node }
 import ./records { Instant }
@@ -14,6 +14,10 @@ pub data Suspect { nodes: List<NodeId>, evidence: Evidence, last_failure: Instan
 fn rank_of(evidence: Evidence) -> (F64, Int) { (-evidence.score(), evidence.successes) }
 
 fn worst(trials: Trials, node_count: Size) -> Suspect? {
+  claim if result is some(suspect) {
+    every node in suspect.nodes { trials.counts_two_users(node) }
+  }
+
   against = List.filled_by(node_count, node => trials.evidence(NodeId(node)))
   blamed =
     List.filled_by(node_count, node => NodeId(node)).filter(node => against[node].blames_node())
@@ -30,8 +34,15 @@ fn worst(trials: Trials, node_count: Size) -> Suspect? {
 
 // Returns the suspects from the worst down, and stops before it has over `max_weak` weak ones.
 pub fn rank(history: History, max_weak: Int) -> List<Suspect> {
+  // One user's failures are never enough to blame a node.
+  claim every suspect in result {
+    every node in suspect.nodes { two_users_failed_on(history.attempts, node) }
+  }
+
   var trials = Trials.new(history), suspects = List<Suspect>(), weak = 0
   while worst(trials, history.nodes.names.size) is some(suspect) {
+    invariant trials.is_backed_by(history.attempts)
+
     if not suspect.evidence.is_strong() {
       if weak >= max_weak { break }
       weak += 1
