@@ -110,12 +110,13 @@ fn parts_of(name: Str) -> Parts {
 // Names with the same family can share one pair of brackets.
 fn Parts.family(self) -> (Str, Bool, Str) { (@prefix, not @number.is_empty(), @suffix) }
 
-// Sorts names as `compress` lists them, so that n9 comes before n10.
-pub fn sort_names(edit names: List<Text>) {
-  var parts = names.map(name => parts_of(name))
-  parts.sort_by(part => (part.family(), part.number.size, part.number))
-  names = parts.map(part => "{part.prefix}{part.number}{part.suffix}")
+fn name_order(name: Str) -> ((Str, Bool, Str), Int, Str) {
+  parts = parts_of(name)
+  (parts.family(), parts.number.size, parts.number)
 }
+
+// Sorts names as `compress` lists them, so that n9 comes before n10.
+pub fn sort_names(edit names: List<Text>) { names.sort_by(name => name_order(name)) }
 
 fn ranges_of(family: [Parts]) -> List<Range> {
   var ranges = List<Range>()
@@ -144,6 +145,10 @@ fn write_family(family: [Parts]) -> Text {
 // Writes one or more names, as `expand` returns them, as a sorted list that has each of them once.
 pub fn compress(names: [Text]) -> Text {
   require not names.is_empty()
+
+  // No name is lost or made up. These hold because of the check at the end.
+  claim every name in names { expand(result).has(name) }
+  claim every name in expand(result) { names.has(name) }
 
   var sorted = copy names
   sort_names(edit sorted)
