@@ -205,7 +205,10 @@ pub fn Trials.evidence(self, node: NodeId) -> Evidence {
   spec var second: Size = 0
   tallies = @by_node[node]
   for user, here in tallies {
+    // `first` is the latest user who had a failure here. No user comes up twice.
     invariant if evidence.witnesses >= 1 { @counts_failure(first, node) and not _rest.has(first) }
+
+    // `second` is the one before.
     invariant if evidence.witnesses >= 2 { @counts_failure(second, node) and first != second }
 
     if here.runs > 0 { evidence.add_vote(here, @by_user[user]) }
