@@ -97,7 +97,7 @@ test "suspects are ranked, and written as node lists" with scenarios {
     expected = """
       RANK  SCORE  EVIDENCE  USERS  FAILED  COMPLETED  LAST-FAILURE         NODES
          1   3.00  strong        3       3          0  1970-01-01T00:03:00  gpu9
-         2   0.71  weak          2       2          1  1970-01-01T00:01:39  n[007-008]
+         2   0.70  weak          2       2          1  1970-01-01T00:01:39  n[007-008]
       """
     expect run_command("suspects", input: crashes) == printed(expected)
     expect run_command("suspects --list", input: crashes) == printed("gpu9,n[007-008]")

@@ -1,4 +1,4 @@
-// Lays out what the commands print. No cell has a space in it, so awk can pick out a column.
+// Lays out what the commands print.
 import time
 import unicode { Align }
 import ./history { History }
@@ -124,6 +124,11 @@ pub fn usage_by_node(history: History) -> Text {
   table_text(">ATTEMPTS >FAILED >BUSY-HOURS NODES", rows)
 }
 
+// Rounds down, so that a weak suspect never shows the score of a strong one.
+fn score_text(score: F64) -> Text { ((score * 100.0).floor() / 100.0).to_fixed(2) }
+
+expect score_text(2.999) == "2.99" and score_text(3.0) == "3.00"
+
 pub fn suspect_table(history: History, ranked: [Suspect]) -> Text {
   if ranked.is_empty() { return "No suspect nodes.\n" }
 
@@ -131,7 +136,7 @@ pub fn suspect_table(history: History, ranked: [Suspect]) -> Text {
   for at, Suspect { nodes, evidence, last_failure } in ranked {
     rows.push([
       "{at + 1}",
-      evidence.score().to_fixed(2),
+      score_text(evidence.score()),
       if evidence.is_strong() { "strong" } else { "weak" },
       "{evidence.witnesses}",
       "{evidence.failures}",
