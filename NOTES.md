@@ -4,7 +4,10 @@
 - **Which accounting format?** SPEC.md names none. Its description fits Slurm's
   `sacct --parsable2 --duplicates`, so that is what the program reads.
 - **How much evidence blames a node?** SPEC.md only says that one user isn't enough. On a busy
-  cluster every node has failures from two users, so the program also has to rank them.
+  cluster every node has failures from two users, so the program scores them, as README.md
+  describes. The line between weak and strong was chosen on generated clusters.
+- **Should a node list have a largest size?** SPEC.md gives none, so there is none. A damaged list
+  that's still well formed, such as `n[1-99999999999]`, is expanded until memory runs out.
 
 ## Rules that must always hold
 1. A job's steps never add to the time already counted for the job.
@@ -12,3 +15,28 @@
 3. One user's repeatedly failing job is never enough to blame a node.
 4. Every attempt that ran is counted once, even if the dumps overlap or come in another order.
 5. A line that can't be read is never left out without my being told.
+
+## Other rules
+- A name has only ASCII letters, digits, `-`, `_` and `.`. A range takes its width from its first
+  number, and one that counting can't finish, such as `[1-010]` or `[5-2]`, is refused.
+- `expand` keeps a list's order and repeats. `compress` sorts, drops repeats, and brackets only a
+  name's last number. With no operands it reads standard input.
+- A time is `2027-01-04T10:00:00` or seconds since 1970, and is taken as UTC.
+- A line that ends before it starts, has finished with no end, or has an unknown state is bad.
+- A file with no header is refused, even an empty one, and even with `--skip-bad`. A later header
+  replaces an earlier one.
+- A job that's pending, has no start or was assigned no nodes isn't counted anywhere.
+- Records with the same job id, user, start and nodes are one attempt. A finished record wins over
+  an unfinished one, then the later end, and then a failure over any other state.
+- Each task of an array, and each component of a heterogeneous job, is a job. An id that comes up
+  again under another user is another job.
+- An attempt with no end counts until the job's next attempt starts, or else until the latest time
+  in any job's record. That time is shown as its end.
+- A step goes to its job's latest attempt that was running when it began and has all its nodes.
+  Steps that fit none are left out and counted on standard error, and the exit code stays 0.
+- NODE-HOURS counts a whole node for each attempt on it, even if it was shared or suspended.
+  BUSY-HOURS counts shared time once. Each cell is rounded by itself.
+- `idle` in a timeline only means that no record has the node then. It may have been down.
+- A suspect's FAILED and COMPLETED leave out the attempts set aside for an earlier suspect, and the
+  failures that steps placed on other nodes. So they can be lower than in `usage --by node`.
+- Of two nodes with one score, the one with fewer completed attempts is the suspect first.

@@ -175,3 +175,13 @@ test "a reader that goes away ends the tool with 141" with scenarios {
     expect process.wait_for_exit(1m) == 141
   })
 }
+
+const day: [u8] = embed "../examples/day.txt"
+const readme: [u8] = embed "../README.md"
+
+test "README.md shows what its example prints" with scenarios {
+  with_tool(() => {
+    shown = run_command("report", input: day.utf8_lossy()).stdout
+    expect readme.contains("```\n{shown}```")
+  })
+}
