@@ -24,7 +24,7 @@
 - A time is `2027-01-04T10:00:00` or seconds since 1970, and is taken as UTC.
 - A line that ends before it starts, has finished with no end, or has an unknown state is bad.
 - A file with no header is refused, even an empty one, and even with `--skip-bad`. A later header
-  replaces an earlier one.
+  replaces an earlier one. A line isn't a header if one of its fields begins with a digit.
 - A job that's pending, has no start or was assigned no nodes isn't counted anywhere.
 - Records with the same job id, user, start and nodes are one attempt. A finished record wins over
   an unfinished one, then the later end, and then a failure over any other state.

@@ -47,7 +47,11 @@ fn find_column(fields: [Str], name: Str) -> Size? {
   fields.find_where(field => field.equals_no_case_ascii(name))
 }
 
+// No column's name begins with a digit, and every job id does. So a record is never taken for a
+// header, even if its job is named after the columns, or its line has run into a header's.
 fn parse_header(fields: [Str]) -> Columns? {
+  if fields.any(field => field.get(0) is some('0'..='9')) { return none }
+
   Columns {
     count: fields.size,
     id: try (find_column(fields, "JobID") else find_column(fields, "JobIDRaw")),

@@ -51,12 +51,59 @@ test "each kind of bad line says what's wrong" {
   expect refusal("1|ann|FAILED|{when}|9|n1") == "bad time \"{when}\""
 }
 
-test "a damaged line is read or refused" (position: u8, new_byte: u8?) {
-  var line = copy "12_3.0|ann|NODE_FAIL|2027-01-04T10:00:00|1900000000|r[1-2]n[08-11,3],x".bytes
-  at = Int(position) % line.size
-  if new_byte is some(byte) { line[at] = byte } else { line.truncate(at) }
+test "a line that has a record in it is never taken for a header" {
+  text = each(
+    "{header}|JobName\n1|ann|FAILED|5|9|n1|{header}",  // a job that's named after the columns
+    "{header}|\n1|ann|FAILED|5|9|n1|{header}|",        // a dump that lost its last newline
+    "{header}|JobName\r1|ann|FAILED|5|9|n1|x\r",       // lines that end in CR alone
+  )
+  expect read_text(text) fails BadLine { .. }
+}
 
+fn is_time(field: Str, instant: Instant?) -> Bool {
+  seconds = instant else return field is "Unknown" | "None"
+  field.to_int() == seconds or time.format(Moment.from_seconds(seconds)) == "{field}.000Z"
+}
+
+// A line has to be refused, or else give one record that says just what the line does.
+fn expect_read_or_refused(line: [u8]) {
   var reader = Reader.new(), found = Records {}
   reader.read_line(header, edit found)
-  reader.read_line(line, edit found) catch _ { expect found == Records {} }
+  reader.read_line(line, edit found) catch _ {
+    expect found == Records {}
+    return
+  }
+
+  expect found.jobs.size + found.steps.size == Int(not line.is_empty())
+  text = line.utf8_lossy()
+  [id, user, state, start, end, list] = text.split('|').map(field => field.trim()) else return
+  for job in found.jobs { expect job.run.job == id and job.user == user }
+  for step in found.steps { expect "{step.run.job}.{step.name}" == id }
+  for run in found.jobs.map(job => job.run) + found.steps.map(step => step.run) {
+    expect run.state.word == state and run.node_list == list
+    expect is_time(start, run.start) and is_time(end, run.end)
+  }
+}
+
+table Sample | line: Str {
+  step       | "12_3.0|ann|NODE_FAIL|2027-01-04T10:00:00|1900000000|r[1-2]n[08-11,3],x"
+  job        | "12+1|ann|FAILED|1700000000|2027-01-04T10:00:00|n1"
+  running    | "7|bob|RUNNING|5|Unknown|n[1-2]"
+}
+
+test "a damaged line is read or refused" (sample: Sample, position: u8, new_byte: u8?) {
+  var line = copy sample.line.bytes
+  at = Int(position) % line.size
+  if new_byte is some(byte) { line[at] = byte } else { line.truncate(at) }
+  expect_read_or_refused(line)
+}
+
+test "a line with any one byte lost or changed is read or refused" {
+  line = each(Sample.all).line.bytes
+  for at in 0..line.size {
+    expect_read_or_refused(line[..at])
+    for other in ["", " ", "|", ".", "0", "9", "x", "[", ",", "\0", "é"] {
+      expect_read_or_refused(concat([line[..at], other, line[at + 1..]]))
+    }
+  }
 }
