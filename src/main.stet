@@ -61,12 +61,20 @@ JobsOptions is cli.Cli { job as "--job ID" }
 // A mistake in the records or in a node list.
 type BadInput { message: Text }
 
-fn complain(message: Str) { Log.line("sifter: {system.unquoted_line(message)}") }
+fn complain(message: Str) {
+  claim Log.line called
+
+  Log.line("sifter: {system.unquoted_line(message)}")
+}
 
 // Reads the records, and remembers whether it left any line out.
 type Loader { skips_bad_lines: Bool, has_skipped: Bool = false }
 
 fn Loader.read_file(edit self, name: Str, path: Path?, edit records: Records) {
+  claim if succeeds {
+    @has_skipped == (old @has_skipped or Reader.read_line failed _)
+  }
+
   var reader = Reader.new(), line_number = 0
   io.reader_or_stdin(path).each_line(line => {
     line_number += 1
@@ -83,6 +91,10 @@ fn Loader.read_file(edit self, name: Str, path: Path?, edit records: Records) {
 }
 
 fn Loader.load(edit self, files: Files) -> History {
+  claim if succeeds {
+    @has_skipped == (old @has_skipped or Reader.read_line failed _)
+  }
+
   var records = Records {}
   if files.is_empty() { @read_file("-", none, edit records) }
   for file in files { @read_file(file.text(), file.path(), edit records) }
@@ -169,6 +181,10 @@ fn run(command: Command, edit loader: Loader) {
 }
 
 fn main() -> u8 {
+  // A line that can't be read is followed by a complaint, and the exit code isn't 0.
+  claim after Reader.read_line(_, _, _) failed _ { complain called }
+  claim if result == 0 { Reader.read_line never failed }
+
   options = cli.read<Options>("sifter") catch e { return cli.report(e) }
   var loader = Loader { skips_bad_lines: options.skip_bad }
   run(options.command, edit loader) catch failure {

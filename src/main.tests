@@ -1,5 +1,5 @@
 // These tests run the real main on a simulated machine.
-import server/scenarios { CommandResult, run_command, start_command }
+import server/scenarios { CommandResult, run_command, start_command, write_file }
 import ./samples { header }
 
 const monday = """
@@ -125,6 +125,44 @@ test "a bad line stops the run, unless it may be skipped" with scenarios {
     expect run_command("jobs", input: damaged) == complaint
     expect run_command("jobs --skip-bad", input: damaged)
       == CommandResult { ..complaint, stdout: run_command("jobs monday").stdout }
+  })
+}
+
+table Line | text: Str                  | reason: Str? {
+  good     | "1|ann|FAILED|5|9|n1"      | none
+  blank    | " "                        | none
+  pending  | "2|bob|PENDING|None|None|" | none
+  short    | "3|cat|FAILED|5"           | "expected 6 fields, but found 4"
+  bad_step | "1.0||FAILED|9|5|n1"       | "it ends before it starts"
+}
+
+type Lines = List<Line> where it.size <= 4
+
+fn dump_of(lines: [Line]) -> Text { "{header}\n{lines.map(line => line.text).join("\n")}" }
+
+fn complaints(file: Str, lines: [Line]) -> List<Text> {
+  var found = List<Text>()
+  for at, line in lines {
+    if line.reason is some(reason) { found.push("sifter: {file}:{at + 2}: {reason}\n") }
+  }
+
+  found
+}
+
+test "every command reports each bad line" (first: Lines, second: Lines) with scenarios {
+  with_tool(() => {
+    write_file("a", dump_of(first))
+    write_file("b", dump_of(second))
+    good = dump_of((first + second).filter(line => line.reason is none))
+    told = complaints("a", first) + complaints("b", second)
+    for command in ["report", "suspects", "usage", "usage --by node", "timeline", "jobs"] {
+      stdout = run_command(command, input: good).stdout
+      expect run_command("{command} --skip-bad a b")
+        == CommandResult { exit_code: Int(not told.is_empty()), stdout, stderr: told.join("") }
+      if told.first() is some(stderr) {
+        expect run_command("{command} a b") == CommandResult { exit_code: 1, stderr }
+      }
+    }
   })
 }
 

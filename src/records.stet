@@ -91,6 +91,31 @@ fn is_name(text: Str) -> Bool {
   not text.is_empty() and text.chars.all(c => not c.is_unsafe_to_print() and c != '\u{fffd}')
 }
 
+// The line is whole, and says that its job is pending, has no start or was assigned no nodes.
+spec fn Columns.says_never_ran(self, fields: [[u8]]) -> Bool {
+  fields.size == @count
+    and (fields.get(@state) == "PENDING"
+      or fields.get(@start) == "Unknown"
+      or fields.get(@start) == "None"
+      or fields.get(@nodes) == "None assigned")
+}
+
+// `after` is `before` and one more record, which has the line's id, user and node list.
+spec fn Columns.is_recorded(self, fields: [[u8]], before: Records, after: Records) -> Bool {
+  is_new_job = after.jobs.last() is some(job)
+    and after.jobs == before.jobs + [job]
+    and after.steps == before.steps
+    and fields.get(@id) == job.run.job.bytes
+    and fields.get(@user) == job.user.bytes
+    and fields.get(@nodes) == job.run.node_list.bytes
+  is_new_step = after.steps.last() is some(step)
+    and after.steps == before.steps + [step]
+    and after.jobs == before.jobs
+    and fields.get(@id) == step.run.job.bytes + "." + step.name.bytes
+    and fields.get(@nodes) == step.run.node_list.bytes
+  is_new_job or is_new_step
+}
+
 // Returns none if the job never got any nodes.
 fn Columns.parse_run(self, job: Str, fields: [Str]) -> Run? {
   state = parse_state(fields[@state])
@@ -114,6 +139,15 @@ fn Columns.parse_run(self, job: Str, fields: [Str]) -> Run? {
 }
 
 fn Columns.add_record(self, fields: [Str], edit records: Records) {
+  claim if fails { records == old records }
+  claim if succeeds {
+    if @says_never_ran(fields) {
+      records == old records
+    } else {
+      @is_recorded(fields, old records, records)
+    }
+  }
+
   if fields.size != @count {
     fail BadLine { reason: "expected {@count} fields, but found {fields.size}" }
   }
@@ -134,8 +168,30 @@ pub fn Reader.new() -> Reader { Reader { columns: none } }
 
 pub fn Reader.has_header(self) -> Bool { @columns is not none }
 
+spec fn fields_in(line: [u8]) -> [[u8]] { line.utf8_lossy().parts('|').map(field => field.trim()) }
+
+// It names a column, and has nothing that could be a job id.
+spec fn looks_like_header(fields: [[u8]]) -> Bool {
+  (any field in fields { field.equals_no_case_ascii("NodeList") })
+    and every field in fields { field.size == 0 or not ('0' <= field[0] <= '9') }
+}
+
 // A header may come again, as it does when several dumps are joined into one stream.
 pub fn Reader.read_line(edit self, line: [u8], edit records: Records) {
+  // A line that isn't refused adds one record, unless it's blank, a header or a job that never ran.
+  claim if succeeds {
+    if not line.utf8_lossy().is_blank() and not looks_like_header(fields_in(line)) {
+      @columns is some(columns)
+        and (columns.says_never_ran(fields_in(line))
+          or columns.is_recorded(fields_in(line), old records, records))
+    }
+  }
+
+  // No line removes or changes an earlier record, and a refused one changes nothing at all.
+  claim (old records.jobs).is_prefix_of(records.jobs)
+  claim (old records.steps).is_prefix_of(records.steps)
+  claim if fails { records == old records and self == old self }
+
   text = line.utf8_lossy()
   if text.is_blank() { return }
 
