@@ -27,9 +27,10 @@
   replaces an earlier one. A line isn't a header if one of its fields begins with a digit.
 - A job that's pending, has no start or was assigned no nodes isn't counted anywhere.
 - Records with the same job id, user, start and nodes are one attempt. A finished record wins over
-  an unfinished one, then the later end, and then a failure over any other state.
+  an unfinished one, then the later end, and then a failure over any other state. No end counts as
+  earlier than any end.
 - Each task of an array, and each component of a heterogeneous job, is a job. An id that comes up
-  again under another user is another job.
+  again under another user is another job, and if it then returns to the first user, a third.
 - An attempt with no end counts until the job's next attempt starts, or else until the latest time
   in any job's record. That time is shown as its end.
 - A step goes to its job's latest attempt that was running when it began and has all its nodes.

@@ -31,9 +31,10 @@ fn job_order(job: Str) -> (Int, Str, Int, Str) {
   (number.size, number, job.size, job)
 }
 
-// Of two records of one run, the one that has got further is from the later dump.
+// Of two records of one run, the one that has got further is from the later dump. Records only tie
+// if they say the same, or else the order of the dumps would decide.
 fn progress(run: Run) -> (Bool, Int, Int) {
-  (run.state.outcome is not :unfinished, run.end else run.start, Int(run.state))
+  (run.state.outcome is not :unfinished, run.end else -1, Int(run.state))
 }
 
 fn Allocation.identity(self) -> (Str, Instant, Str, [Size]) {

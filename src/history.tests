@@ -26,6 +26,13 @@ test "an attempt that's in two dumps counts once, by its later record" {
   expect attempts_in([later, earlier]) == "1#1 FAILED 10-20"
 }
 
+test "a record with an end wins over one with none, even if it ends as it starts" {
+  (open, closed) = ("1|ann|RUNNING|10|Unknown|n1", "1|ann|RUNNING|10|10|n1")
+  other = "2|bob|FAILED|0|90|n2"
+  expect attempts_in([open, closed, other]) == "1#1 RUNNING 10-10, 2#1 FAILED 0-90"
+  expect attempts_in([closed, open, other]) == "1#1 RUNNING 10-10, 2#1 FAILED 0-90"
+}
+
 test "a restart within the same second is another attempt" {
   expect attempts_in(["1|ann|RUNNING|10|Unknown|n1", "1|ann|NODE_FAIL|10|10|n2"])
     == "1#1 NODE_FAIL 10-10, 1#2 RUNNING 10-10"

@@ -1,0 +1,130 @@
+// Draws dumps that overlap, and compares what's printed with a slow model of NOTES.md's rules.
+// There are so few ids, times and nodes that restarts, ties and reused ids are common.
+import ./history { History }
+import ./report
+import ./samples { history_of }
+
+// Each set of three nodes, written as the program prints it and in two other ways. They're in the
+// order of their nodes, in which n9 comes first, then n09, and then n10.
+table Nodes | printed: Str | spelled_out: Str | reordered: Str {
+  a         | "n9"         | "n9"             | "n[9,9]"
+  ab        | "n[9,09]"    | "n9,n09"         | "n09,n[9-9]"
+  abc       | "n[9,09-10]" | "n9,n09,n10"     | "n[09-10],n[9-10]"
+  ac        | "n[9-10]"    | "n9,n10"         | "n[10,9]"
+  b         | "n09"        | "n09"            | "n0[9]"
+  bc        | "n[09-10]"   | "n09,n10"        | "n[1]0,n09"
+  c         | "n10"        | "n10"            | "n[1][0]"
+}
+
+// In the order that jobs are listed.
+table Job | id: Str {
+  task    | "9_2"
+  plain   | "10"
+}
+
+type User = ann | bob
+
+// Of two that end in the same second, the later one here wins.
+type State = running | suspended | requeued | completed | failed | node_fail
+
+type Second = Int where 0 <= it <= 5
+type Spelling = printed | spelled_out | reordered
+
+// What one dump says about an attempt. `place` decides where its line comes in the input.
+data Sighting { state: State, length: Second, shows_end: Bool, spelling: Spelling, place: u8 }
+type Sightings = List<Sighting> where 1 <= it.size <= 3
+
+data DrawnAttempt { job: Job, user: User, start: Second, nodes: Nodes, seen: Sightings }
+type Attempts = List<DrawnAttempt> where it.size <= 6
+data Dumps { attempts: Attempts }
+
+fn Sighting.is_finished(self) -> Bool { @state is not (:running | :suspended) }
+
+fn Sighting.end(self, start: Int) -> Int? {
+  if @is_finished() or @shows_end { start + @length } else { none }
+}
+
+fn Sighting.fields(self, start: Int, nodes: Nodes) -> Text {
+  list = match @spelling {
+    :printed => nodes.printed
+    :spelled_out => nodes.spelled_out
+    :reordered => nodes.reordered
+  }
+
+  end = @end(start).map(second => "{second}") else "Unknown"
+  "{@state.name.upper_ascii()}|{start}|{end}|{list}"
+}
+
+fn Dumps.lines(self) -> List<Text> {
+  var lines = List<(u8, Text)>()
+  for DrawnAttempt { job, user, start, nodes, seen } in @attempts {
+    for one in seen {
+      lines.push((one.place, "{job.id}|{user.name}|{one.fields(start, nodes)}"))
+    }
+  }
+
+  lines.sorted_by(line => line.0).map(line => line.1)
+}
+
+fn rebuilt(lines: [Text]) -> History { history_of(lines.map(line => line[..])) }
+
+// A finished record wins, then the later end, and then the state.
+fn winner(seen: [Sighting]) -> Sighting? {
+  try seen.max_by(one => (one.is_finished(), one.end(0) else -1, Int(one.state)))
+}
+
+data Try { job: Job, user: User, start: Int, nodes: Nodes, last: Sighting, number: Int, end: Int }
+
+const no_end = 99
+
+fn Dumps.tries(self) -> List<Try> {
+  var seen = Map<(Job, User, Int, Nodes), List<Sighting>>()
+  for one in @attempts {
+    seen.get_or_insert((one.job, one.user, one.start, one.nodes), []).extend(one.seen)
+  }
+
+  var tries = List<Try>()
+  for (job, user, start, nodes), all in seen {
+    last = winner(all) else panic("each has a sighting")
+    tries.push(Try { job, user, start, nodes, last, number: 1, end: last.end(start) else no_end })
+  }
+
+  tries.sort_by(one => (Int(one.job), one.start, one.end, -Int(one.user), -Int(one.nodes)))
+  latest = tries.map(one => one.last.end(one.start) else one.start).max() else 0
+  for at in 0..tries.size {
+    Try { job, user, number, end, .. } = tries[at]
+    is_restarted = tries.get(at + 1) is some(next) and next.job == job and next.user == user
+    if is_restarted { tries[at + 1].number = number + 1 }
+    if end == no_end {
+      tries[at].end = if is_restarted { tries[at + 1].start } else { latest }
+    }
+  }
+
+  tries
+}
+
+fn time_text(second: Int) -> Text { "1970-01-01T00:00:{second.zero_pad(2)}" }
+
+// A table's rows, without its headings and its padding.
+fn rows_of(printed: Str) -> List<Text> {
+  printed.lines()[1..].map(line => line.words().list().join(" "))
+}
+
+fn Dumps.job_rows(self) -> List<Text> {
+  var rows = List<Text>()
+  for Try { job, user, start, nodes, last, number, end } in @tries() {
+    rows.push(
+      "{job.id} {number} {user.name} {last.state.name.upper_ascii()} "
+        + "{time_text(start)} {time_text(end)} {nodes.printed}"
+    )
+  }
+
+  rows
+}
+
+test "jobs lists each attempt once, whatever the order of its records" (dumps: Dumps) {
+  lines = dumps.lines()
+  for input in [lines, lines.reversed(), lines + lines] {
+    expect rows_of(report.jobs(rebuilt(input), none)) == dumps.job_rows()
+  }
+}
