@@ -1,5 +1,5 @@
 // Rebuilds what ran on the cluster from records that may repeat, and may come in any order.
-import ./nodes { NodeSet, NodeTable, has_node }
+import ./nodes { NodeSet, NodeTable, has_node, recompressed }
 import ./records { Instant, JobRecord, Records, Run, State, StepRecord }
 
 // A part of an attempt. Its times are only shown, and nothing adds them up.
@@ -22,8 +22,8 @@ pub fn Attempt.has_failed(self) -> Bool { @state.outcome is :failure }
 // The attempts are sorted by job, and then by start. A stray step is one that fits none of them.
 pub data History { nodes: NodeTable, attempts: List<Attempt>, stray_steps: Int = 0 }
 
-// A job's record, with its node list expanded.
-data Allocation { user: Str, run: read Run, nodes: NodeSet }
+// A record, with its node list expanded. `label` is a job's user, or a step's name.
+data Allocation { label: Str, run: read Run, nodes: NodeSet }
 
 // Sorts ids as numbers, so that 9_2 comes before 9_10, and both come before 10.
 fn job_order(job: Str) -> (Int, Str, Int, Str) {
@@ -37,8 +37,16 @@ fn progress(run: Run) -> (Bool, Int, Int) {
   (run.state.outcome is not :unfinished, run.end else -1, Int(run.state))
 }
 
-fn Allocation.identity(self) -> (Str, Instant, Str, [Size]) {
-  (@run.job[..], @run.start, @user, @nodes.value[..])
+// It has the nodes and not their list, since two dumps may write one list in different ways.
+fn Allocation.identity(self) -> (Str, Instant, Int, Str, [Size]) {
+  (@run.job[..], @run.start, @label.size, @label, @nodes.value[..])
+}
+
+// Keeps the latest record of each run, from the greatest identity down.
+fn keep_latest(edit all: List<Allocation>) {
+  all.sort_by(one => (one.identity(), progress(one.run)))
+  all.reverse()
+  all.dedup_by(one => one.identity())
 }
 
 // Keeps the latest record of each attempt, in the order of a History.
@@ -46,12 +54,10 @@ fn distinct_allocations(jobs: [JobRecord], edit nodes: NodeTable) -> List<Alloca
   var all = List<Allocation>()
   for job in jobs {
     set = nodes.set_of(job.run.node_list) else panic("the table has every job's nodes")
-    all.push(Allocation { user: job.user, run: job.run, nodes: set })
+    all.push(Allocation { label: job.user, run: job.run, nodes: set })
   }
 
-  all.sort_by(one => (one.identity(), progress(one.run)))
-  all.reverse()
-  all.dedup_by(one => one.identity())
+  keep_latest(edit all)
   all.sort_by(one => (job_order(one.run.job), one.run.start, end_order(one.run)))
   all
 }
@@ -64,8 +70,8 @@ fn attempts_of(allocations: [Allocation]) -> List<Attempt> {
   last_seen = allocations.map(one => one.run.end else one.run.start).max() else return []
 
   var attempts = List<Attempt>()
-  for tries in allocations.chunks_by(one => (one.run.job[..], one.user)) {
-    for at, Allocation { user, run, nodes } in tries {
+  for tries in allocations.chunks_by(one => (one.run.job[..], one.label)) {
+    for at, Allocation { label: user, run, nodes } in tries {
       end = run.end else tries.get(at + 1)?.run.start else last_seen
       attempts.push(Attempt {
         job: run.job,
@@ -82,17 +88,20 @@ fn attempts_of(allocations: [Allocation]) -> List<Attempt> {
   attempts
 }
 
-// Keeps the latest record of each step, sorted by job and then by start.
-fn distinct_steps(take steps: List<StepRecord>) -> List<StepRecord> {
-  steps.sort_by(step => (step_identity(step), progress(step.run)))
-  steps.reverse()
-  steps.dedup_by(step => step_identity(step))
-  steps.reverse()
-  steps
-}
+// Keeps the latest record of each step, from the latest start down. A step with a node that no job
+// had can't fit any attempt, so those are only counted.
+fn distinct_steps(steps: [StepRecord], edit nodes: NodeTable) -> (List<Allocation>, Int) {
+  var all = List<Allocation>(), elsewhere = Set<(Str, Instant, Str, Text)>()
+  for StepRecord { name, run } in steps {
+    if nodes.set_of(run.node_list) is some(set) {
+      all.push(Allocation { label: name, run, nodes: set })
+    } else {
+      elsewhere.add((run.job[..], run.start, name[..], recompressed(run.node_list)))
+    }
+  }
 
-fn step_identity(step: StepRecord) -> (Str, Instant, Int, Str, Str) {
-  (step.run.job[..], step.run.start, step.name.size, step.name[..], step.run.node_list[..])
+  keep_latest(edit all)
+  (all, elsewhere.size)
 }
 
 // A step may outlast its attempt while it's cleaned up, so only its start has to be inside.
@@ -123,11 +132,10 @@ spec fn same_but_for_steps(a: [Attempt], b: [Attempt]) -> Bool {
 }
 
 // Returns false if the step fits no attempt.
-fn History.attach(edit self, record: StepRecord) -> Bool {
+fn History.attach(edit self, record: Allocation) -> Bool {
   claim same_but_for_steps(@attempts, old @attempts)
 
-  StepRecord { name, run } = record
-  nodes = @nodes.set_of(run.node_list) else return false
+  Allocation { label: name, run, nodes } = record
   step = Step { name, state: run.state, start: run.start, end: run.end, nodes }
   at = find_attempt(@attempts, run.job, step) else return false
   @attempts[at].steps.push(step)
@@ -140,13 +148,15 @@ fn History.without_steps(jobs: [JobRecord]) -> History {
   History { nodes, attempts }
 }
 
-pub fn History.new(take records: Records) -> History {
+pub fn History.new(records: Records) -> History {
   // Steps never add an attempt, or change one's user, state, times or nodes.
-  claim same_but_for_steps(result.attempts, History.without_steps(old records.jobs).attempts)
-  claim time_held(result.attempts) == time_held(History.without_steps(old records.jobs).attempts)
+  claim same_but_for_steps(result.attempts, History.without_steps(records.jobs).attempts)
+  claim time_held(result.attempts) == time_held(History.without_steps(records.jobs).attempts)
 
   var history = History.without_steps(records.jobs)
-  for step in distinct_steps(take records.steps) {
+  (steps, elsewhere) = distinct_steps(records.steps, edit history.nodes)
+  history.stray_steps = elsewhere
+  for step in reverse steps {
     if not history.attach(step) { history.stray_steps += 1 }
   }
 

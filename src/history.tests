@@ -85,3 +85,10 @@ test "a step that's in two dumps is kept once, by its later record" {
   ])
   expect history.attempts[0].steps.map(step => step.state) == [:failed]
 }
+
+test "a step whose node list is written in two ways is kept once" {
+  expect placed(["1.0||RUNNING|11|Unknown|n1,n2", "1.0||FAILED|11|19|n[1-2]"]) == "0//0"
+  expect placed(["1.0||RUNNING|11|Unknown|n3,n1", "1.0||FAILED|11|19|n[1,3]"]) == "//1"
+  expect placed(["1.0||RUNNING|11|Unknown|x1,x2", "1.0||FAILED|11|19|x[1-2]"]) == "//1"
+  expect placed(["1.0||FAILED|11|19|x1", "1.0||FAILED|11|19|x01"]) == "//2"
+}

@@ -22,6 +22,9 @@ fn names_in(list: Str) -> List<Text> {
   nodelist.expand(list) catch _ { panic("a record's node list was checked as it was read") }
 }
 
+// Well-formed lists that have the same nodes give the same text.
+pub fn recompressed(list: Str) -> Text { nodelist.compress(names_in(list)) }
+
 // Makes a table of every node in these well-formed lists.
 pub fn NodeTable.new(lists: [Str]) -> NodeTable {
   var distinct = Set<Text>()
