@@ -33,8 +33,10 @@
   again under another user is another job, and if it then returns to the first user, a third.
 - An attempt with no end counts until the job's next attempt starts, or else until the latest time
   in any job's record. That time is shown as its end.
-- A step goes to its job's latest attempt that was running when it began and has all its nodes.
-  Steps that fit none are left out and counted on standard error, and the exit code stays 0.
+- Records with the same job id, step name, start and nodes are one step, and merge as attempts do.
+- A step goes to its job's latest attempt that was running when it began and has all its nodes. An
+  unfinished attempt that wasn't restarted counts as still running. Steps that fit none are left out
+  and counted on standard error, and the exit code stays 0.
 - NODE-HOURS counts a whole node for each attempt on it, even if it was shared or suspended.
   BUSY-HOURS counts shared time once. Each cell is rounded by itself.
 - `idle` in a timeline only means that no record has the node then. It may have been down.

@@ -104,9 +104,11 @@ fn distinct_steps(steps: [StepRecord], edit nodes: NodeTable) -> (List<Allocatio
   (all, elsewhere.size)
 }
 
-// A step may outlast its attempt while it's cleaned up, so only its start has to be inside.
-fn Attempt.can_hold(self, step: Step) -> Bool {
-  is_in_time = @start <= step.start and (step.start <= @end or @state.outcome is :unfinished)
+// A step may outlast its attempt while it's cleaned up, so only its start has to be inside. An
+// unfinished attempt may have run on after the last that's known of it, but not after its restart.
+fn Attempt.can_hold(self, step: Step, is_restarted: Bool) -> Bool {
+  is_open = @state.outcome is :unfinished and not is_restarted
+  is_in_time = @start <= step.start and (step.start <= @end or is_open)
   is_in_time and step.nodes.value.all(node => has_node(@nodes.value, node))
 }
 
@@ -115,7 +117,8 @@ fn find_attempt(attempts: [Attempt], job: Str, step: Step) -> Size? {
   key = (job_order(job), step.start)
   for at in reverse 0..attempts.partition_point(one => (job_order(one.job), one.start) <= key) {
     if attempts[at].job != job { break }
-    if attempts[at].can_hold(step) { return at }
+    is_restarted = attempts.get(at + 1) is some(next) and next.number > 1
+    if attempts[at].can_hold(step, is_restarted) { return at }
   }
 
   none

@@ -79,6 +79,12 @@ test "a step that fits no attempt is a stray" {
   expect placed([stray]) == "//1"
 }
 
+test "an unfinished attempt gets no step that began after its restart" {
+  lines = ["1|ann|RUNNING|10|Unknown|n1", "1.0||FAILED|35|36|n1", "1|ann|FAILED|30|40|n2"]
+  expect history_of(lines[..2]).stray_steps == 0
+  expect history_of(lines).stray_steps == 1
+}
+
 test "a step that's in two dumps is kept once, by its later record" {
   history = history_of([
     "1.0||FAILED|15|16|n1", "1|ann|RUNNING|10|Unknown|n1", "1.0||RUNNING|15|Unknown|n1",

@@ -6,15 +6,17 @@ import ./samples { history_of }
 
 // Each set of three nodes, written as the program prints it and in two other ways. They're in the
 // order of their nodes, in which n9 comes first, then n09, and then n10.
-table Nodes | printed: Str | spelled_out: Str | reordered: Str {
-  a         | "n9"         | "n9"             | "n[9,9]"
-  ab        | "n[9,09]"    | "n9,n09"         | "n09,n[9-9]"
-  abc       | "n[9,09-10]" | "n9,n09,n10"     | "n[09-10],n[9-10]"
-  ac        | "n[9-10]"    | "n9,n10"         | "n[10,9]"
-  b         | "n09"        | "n09"            | "n0[9]"
-  bc        | "n[09-10]"   | "n09,n10"        | "n[1]0,n09"
-  c         | "n10"        | "n10"            | "n[1][0]"
+table Nodes | mask: Int | printed: Str | spelled_out: Str | reordered: Str {
+  a         | 0b001     | "n9"         | "n9"             | "n[9,9]"
+  ab        | 0b011     | "n[9,09]"    | "n9,n09"         | "n09,n[9-9]"
+  abc       | 0b111     | "n[9,09-10]" | "n9,n09,n10"     | "n[09-10],n[9-10]"
+  ac        | 0b101     | "n[9-10]"    | "n9,n10"         | "n[10,9]"
+  b         | 0b010     | "n09"        | "n09"            | "n0[9]"
+  bc        | 0b110     | "n[09-10]"   | "n09,n10"        | "n[1]0,n09"
+  c         | 0b100     | "n10"        | "n10"            | "n[1][0]"
 }
+
+fn Nodes.has_all(self, other: Nodes) -> Bool { (@mask & other.mask) == other.mask }
 
 // In the order that jobs are listed.
 table Job | id: Str {
@@ -30,13 +32,27 @@ type State = running | suspended | requeued | completed | failed | node_fail
 type Second = Int where 0 <= it <= 5
 type Spelling = printed | spelled_out | reordered
 
-// What one dump says about an attempt. `place` decides where its line comes in the input.
+// What one dump says about an attempt or a step. `place` decides where its line comes in the input.
 data Sighting { state: State, length: Second, shows_end: Bool, spelling: Spelling, place: u8 }
 type Sightings = List<Sighting> where 1 <= it.size <= 3
 
 data DrawnAttempt { job: Job, user: User, start: Second, nodes: Nodes, seen: Sightings }
 type Attempts = List<DrawnAttempt> where it.size <= 6
-data Dumps { attempts: Attempts }
+
+// In the order that an attempt's steps are listed, if they start together.
+table StepName | text: Str {
+  second       | "2"
+  tenth        | "10"
+  batch        | "batch"
+}
+
+type StepStart = Int where 0 <= it <= 8
+data DrawnStep { job: Job, name: StepName, start: StepStart, nodes: Nodes, seen: Sightings }
+type Steps = List<DrawnStep> where it.size <= 6
+
+data Dumps { attempts: Attempts, steps: Steps }
+
+fn Sighting.word(self) -> Text { @state.name.upper_ascii() }
 
 fn Sighting.is_finished(self) -> Bool { @state is not (:running | :suspended) }
 
@@ -52,7 +68,7 @@ fn Sighting.fields(self, start: Int, nodes: Nodes) -> Text {
   }
 
   end = @end(start).map(second => "{second}") else "Unknown"
-  "{@state.name.upper_ascii()}|{start}|{end}|{list}"
+  "{@word()}|{start}|{end}|{list}"
 }
 
 fn Dumps.lines(self) -> List<Text> {
@@ -60,6 +76,12 @@ fn Dumps.lines(self) -> List<Text> {
   for DrawnAttempt { job, user, start, nodes, seen } in @attempts {
     for one in seen {
       lines.push((one.place, "{job.id}|{user.name}|{one.fields(start, nodes)}"))
+    }
+  }
+
+  for DrawnStep { job, name, start, nodes, seen } in @steps {
+    for one in seen {
+      lines.push((one.place, "{job.id}.{name.text}||{one.fields(start, nodes)}"))
     }
   }
 
@@ -103,6 +125,38 @@ fn Dumps.tries(self) -> List<Try> {
   tries
 }
 
+// `owner` is the position of its attempt among the tries, and none for a stray.
+data Part { name: StepName, start: Int, nodes: Nodes, last: Sighting, owner: Int? }
+
+// An unfinished attempt that nothing restarted may have run on after the last that's known of it.
+fn was_running(tries: [Try], at: Int, second: Int) -> Bool {
+  is_open = not tries[at].last.is_finished() and (tries.get(at + 1)?.number else 1) == 1
+  tries[at].start <= second and (second <= tries[at].end or is_open)
+}
+
+fn Dumps.parts(self) -> List<Part> {
+  var seen = Map<(Job, StepName, Int, Nodes), List<Sighting>>()
+  for one in @steps {
+    seen.get_or_insert((one.job, one.name, one.start, one.nodes), []).extend(one.seen)
+  }
+
+  tries = @tries()
+  var parts = List<Part>()
+  for (job, name, start, nodes), all in seen {
+    var owner: Int? = none
+    for at, one in tries {
+      if one.job == job and was_running(tries, at, start) and one.nodes.has_all(nodes) {
+        owner = at
+      }
+    }
+
+    last = winner(all) else panic("each has a sighting")
+    parts.push(Part { name, start, nodes, last, owner })
+  }
+
+  parts.sorted_by(part => (part.start, Int(part.name), Int(part.nodes)))
+}
+
 fn time_text(second: Int) -> Text { "1970-01-01T00:00:{second.zero_pad(2)}" }
 
 // A table's rows, without its headings and its padding.
@@ -112,19 +166,27 @@ fn rows_of(printed: Str) -> List<Text> {
 
 fn Dumps.job_rows(self) -> List<Text> {
   var rows = List<Text>()
-  for Try { job, user, start, nodes, last, number, end } in @tries() {
-    rows.push(
-      "{job.id} {number} {user.name} {last.state.name.upper_ascii()} "
-        + "{time_text(start)} {time_text(end)} {nodes.printed}"
-    )
+  parts = @parts()
+  for at, Try { job, user, start, nodes, last, number, end } in @tries() {
+    times = "{time_text(start)} {time_text(end)}"
+    rows.push("{job.id} {number} {user.name} {last.word()} {times} {nodes.printed}")
+    for part in parts.filter(one => one.owner == at) {
+      part_end = part.last.end(part.start).map(second => time_text(second)) else "Unknown"
+      rows.push(
+        "{job.id}.{part.name.text} {number} {user.name} {part.last.word()} "
+          + "{time_text(part.start)} {part_end} {part.nodes.printed}"
+      )
+    }
   }
 
   rows
 }
 
-test "jobs lists each attempt once, whatever the order of its records" (dumps: Dumps) {
+test "jobs lists each attempt and step once, whatever the order of its records" (dumps: Dumps) {
   lines = dumps.lines()
   for input in [lines, lines.reversed(), lines + lines] {
-    expect rows_of(report.jobs(rebuilt(input), none)) == dumps.job_rows()
+    history = rebuilt(input)
+    expect rows_of(report.jobs(history, none)) == dumps.job_rows()
+    expect history.stray_steps == dumps.parts().count(part => part.owner is none)
   }
 }
