@@ -3,6 +3,7 @@
 import ./history { History }
 import ./report
 import ./samples { history_of }
+import ./timeline { Timelines }
 
 // Each set of three nodes, written as the program prints it and in two other ways. They're in the
 // order of their nodes, in which n9 comes first, then n09, and then n10.
@@ -60,28 +61,29 @@ fn Sighting.end(self, start: Int) -> Int? {
   if @is_finished() or @shows_end { start + @length } else { none }
 }
 
-fn Sighting.fields(self, start: Int, nodes: Nodes) -> Text {
+fn Sighting.fields(self, start: Int, nodes: Nodes, unit: Int) -> Text {
   list = match @spelling {
     :printed => nodes.printed
     :spelled_out => nodes.spelled_out
     :reordered => nodes.reordered
   }
 
-  end = @end(start).map(second => "{second}") else "Unknown"
-  "{@word()}|{start}|{end}|{list}"
+  end = @end(start).map(second => "{second * unit}") else "Unknown"
+  "{@word()}|{start * unit}|{end}|{list}"
 }
 
-fn Dumps.lines(self) -> List<Text> {
+// With a `unit` of 3600, each of the model's seconds is written as an hour.
+fn Dumps.lines(self, unit: Int = 1) -> List<Text> {
   var lines = List<(u8, Text)>()
   for DrawnAttempt { job, user, start, nodes, seen } in @attempts {
     for one in seen {
-      lines.push((one.place, "{job.id}|{user.name}|{one.fields(start, nodes)}"))
+      lines.push((one.place, "{job.id}|{user.name}|{one.fields(start, nodes, unit)}"))
     }
   }
 
   for DrawnStep { job, name, start, nodes, seen } in @steps {
     for one in seen {
-      lines.push((one.place, "{job.id}.{name.text}||{one.fields(start, nodes)}"))
+      lines.push((one.place, "{job.id}.{name.text}||{one.fields(start, nodes, unit)}"))
     }
   }
 
@@ -189,4 +191,75 @@ test "jobs lists each attempt and step once, whatever the order of its records" 
     expect rows_of(report.jobs(history, none)) == dumps.job_rows()
     expect history.stray_steps == dumps.parts().count(part => part.owner is none)
   }
+}
+
+// The single nodes that some attempt had, in order.
+fn Dumps.used_nodes(self) -> List<Nodes> {
+  [Nodes.a, :b, :c].filter(node => @attempts.any(one => one.nodes.has_all(node)))
+}
+
+fn Dumps.timeline_rows(self, node: Nodes) -> List<Text> {
+  var rows = List<(Int, Int, Text)>()
+  (tries, parts) = (@tries(), @parts())
+  for at, Try { job, user, start, nodes, last, number, end } in tries {
+    if not nodes.has_all(node) { continue }
+    steps = parts.count(part => part.owner == at and part.nodes.has_all(node))
+    rows.push((start, end, "{last.word()} {job.id} {number} {user.name} {steps}"))
+  }
+
+  // It's idle from any end to any later start, if nothing ran in between.
+  here = tries.filter(one => one.nodes.has_all(node))
+  for from in Set.of(here.map(one => one.end)) {
+    for to in Set.of(here.map(one => one.start)) {
+      is_idle = from < to and here.all(one => one.end <= from or to <= one.start)
+      if is_idle { rows.push((from, to, "idle")) }
+    }
+  }
+
+  rows.sort_by(row => (row.0, row.1))
+  rows.map(((start, end, rest)) => "{node.printed} {time_text(start)} {time_text(end)} {rest}")
+}
+
+test "a node's timeline has its attempts, their steps and the gaps between them" (dumps: Dumps) {
+  history = rebuilt(dumps.lines())
+  timelines = Timelines.new(history)
+  expect history.nodes.names == dumps.used_nodes().map(node => "{node.printed}")
+  for id, node in dumps.used_nodes() {
+    expect rows_of(report.node_timeline(history, timelines, id)) == dumps.timeline_rows(node)
+  }
+}
+
+fn Try.has_failed(self) -> Bool { @last.state is :failed | :node_fail }
+
+fn node_hours(tries: [Try]) -> Int {
+  tries.sum(one => (one.end - one.start) * [Nodes.a, :b, :c].count(node => one.nodes.has_all(node)))
+}
+
+fn usage_row(name: Str, tries: [Try]) -> Text {
+  failed = tries.filter(one => one.has_failed())
+  "{name} {tries.count(one => one.number == 1)} {tries.size} {failed.size} "
+    + "{node_hours(tries)}.00 {node_hours(failed)}.00"
+}
+
+test "usage has a row for each user, which no step or repeated record changes" (dumps: Dumps) {
+  tries = dumps.tries()
+  var users = tries.group_by(one => one.user).map((user, own) => (user, own))
+  users.sort_by(((user, own)) => (-node_hours(own), Int(user)))
+  expect rows_of(report.usage_by_user(rebuilt(dumps.lines(3600))))
+    == users.map(((user, own)) => usage_row(user.name, own)) + [usage_row("(total)", tries)]
+}
+
+test "usage has each node in one row, which no step or repeated record changes" (dumps: Dumps) {
+  var masks = Map<Text, Int>()
+  for node in dumps.used_nodes() {
+    here = dumps.tries().filter(one => one.nodes.has_all(node))
+    hours = List.filled_by(12, hour => here.any(one => one.start <= hour < one.end))
+    totals = "{here.size} {here.count(one => one.has_failed())} {hours.count(busy => busy)}.00"
+    masks.get_or_insert(totals, 0) += node.mask
+  }
+
+  expect rows_of(report.usage_by_node(rebuilt(dumps.lines(3600)))) == masks.map((totals, mask) => {
+    nodes = Nodes.all.first_where(one => one.mask == mask) else panic("every set is in the table")
+    "{totals} {nodes.printed}"
+  })
 }
