@@ -1,6 +1,11 @@
 // The compressed notation for lists of nodes, such as `cn[008-011,020],gpu1,rack[1-2]n[01-04]`.
 //
 // Numbers are kept as their digits and never as integers, so that `n01` can't turn into `n1`.
+part proofs/nodelist
+
+import ./notation {
+  counted, extended, has_just, names_after, names_in, numbers_in, numbers_in_range, prefixed,
+}
 
 const name_characters = ascii_set_where(c => c.is_letter() or c.is_digit() or c is '-' | '_' | '.')
 
@@ -17,20 +22,48 @@ pub table Problem | message: Str {
 data Range { first: Str, last: Str }
 
 // Literal text, and the brackets that follow it. At the end of a name there may be no ranges.
-data Piece { text: Str, ranges: List<Range> }
+type Piece { text: Str, ranges: List<Range> }
+  claim every range in @ranges { is_digits(range.first) }
 
 // A node list that is known to be well formed. Each pattern is one of its comma-separated parts.
 pub type NodeList { patterns: List<List<Piece>> }
 
 // Counts up like an odometer, so "009" becomes "010" and "99" becomes "100".
 fn next_number(digits: Str) -> Text {
-  at = digits.bytes.find_last_where(digit => digit != '9') else return "1" + "0".repeat(digits.size)
+  claim if is_digits(digits) {
+    value_of_digits(result, 10) == value_of_digits(digits, 10) + 1
+      and is_padded(result, digits.size)
+      and (digits[0] == '0' or result[0] != '0')
+  }
+
+  at = digits.bytes.find_last_where(digit => digit != '9') else {
+    proof carries("", "1", digits, "0".repeat(digits.size))
+    return "1" + "0".repeat(digits.size)
+  }
+
+  prove if is_digits(digits) {
+    value_of_digits(
+      digits.bytes[..at] + [digits[at] + 1] + "0".repeat(digits.size - at - 1).bytes,
+      10,
+    ) == value_of_digits(digits, 10) + 1
+  } by {
+    carries(
+      digits.bytes[..at + 1],
+      digits.bytes[..at] + [digits[at] + 1],
+      digits.bytes[at + 1..],
+      "0".repeat(digits.size - at - 1),
+    )
+  }
+
   "{digits[..at]}{Char(digits[at] + 1)}" + "0".repeat(digits.size - at - 1)
 }
 
 fn is_number(text: Str) -> Bool { not text.is_empty() and text.bytes.all(c => c.is_digit()) }
 
 fn parse_range(text: Str) -> Range {
+  claim if succeeds { counted(result.first, result.last) == numbers_in_range(text) }
+  claim if succeeds { is_digits(result.first) }
+
   (first, after_dash) = text.cut('-')
   last = after_dash else first
   if not is_number(first) or not is_number(last) { fail Problem.bad_range }
@@ -42,14 +75,40 @@ fn parse_range(text: Str) -> Range {
   Range { first, last }
 }
 
+fn parse_ranges(inside: Str) -> List<Range> {
+  claim if succeeds { result.size > 0 and numbers_of(result) == numbers_in(inside) }
+  claim if succeeds {
+    every range in result { is_digits(range.first) }
+  }
+
+  ranges = inside.split(',').map(part => parse_range(part))
+  proof flat_map_same(
+    ranges,
+    range => counted(range.first, range.last),
+    inside.parts(','),
+    part => numbers_in_range(part),
+  )
+  ranges
+}
+
 pub fn parse(text: Str) -> NodeList {
+  claim if succeeds { all_names(result.patterns) == names_in(text) }
+
   var patterns = List<List<Piece>>(), pieces = List<Piece>(), rest = text
   loop {
+    invariant names_in(text) == all_names(patterns) + names_after(pattern_names(pieces), rest)
+
     literal = rest[..rest.skip(0, name_characters)]
+    spec (stems, unread) = (pattern_names(pieces), rest)
+    prove is_literal(literal)
     rest = rest[literal.size..]
     if rest.strip_prefix("[") is some(opened) {
       (inside, some(after)) = opened.cut(']') else fail Problem.unclosed
-      pieces.push(Piece { text: literal, ranges: inside.split(',').map(part => parse_range(part)) })
+      pieces.push(Piece { text: literal, ranges: parse_ranges(inside) })
+      prove unread == literal.bytes + "[" + inside + "]" + after
+      proof reads_brackets(stems, literal, inside, after)
+      prove pieces[pieces.size - 1].numbers() == numbers_in(inside)
+      prove pattern_names(pieces) == extended(stems, literal, numbers_in(inside))
       rest = after
       continue
     }
@@ -57,26 +116,62 @@ pub fn parse(text: Str) -> NodeList {
     if not rest.is_empty() and not rest.starts_with(",") { fail Problem.bad_character }
     if not literal.is_empty() { pieces.push(Piece { text: literal, ranges: [] }) }
     if pieces.is_empty() { fail Problem.empty_name }
+    prove pattern_names(pieces) == extended(stems, literal, [""]) by { extends_by_nothing(stems) }
+    prove if rest.is_empty() { names_after(stems, unread) == pattern_names(pieces) } by {
+      reads_last_name(stems, literal)
+    }
+
+    prove if not rest.is_empty() {
+      names_after(stems, unread) == pattern_names(pieces) + names_in(rest.bytes[1..])
+    } by {
+      prove unread == literal.bytes + "," + rest.bytes[1..]
+      reads_comma(stems, literal, rest.bytes[1..])
+    }
+
     patterns.push(replace(edit pieces, []))
     rest = rest.strip_prefix(",") else return NodeList { patterns }
   }
 }
 
 fn Range.add_names(self, stem: Str, edit names: List<Text>) {
+  proved require is_digits(@first)
+  claim names == old names + prefixed(stem, counted(@first, @last))
+
   var number: Text = @first
   while number != @last {
+    invariant is_padded(number, @first.size)
+      and value_of_digits(@first, 10) <= value_of_digits(number, 10)
+    invariant names
+      == old names + prefixed(
+        stem,
+        range_list(value_of_digits(@first, 10), value_of_digits(number, 10))
+          .map(n => zero_padded(n, @first.size)),
+      )
+
+    proof padded_is_unique(number, @first.size)
     names.push("{stem}{number}")
     number = next_number(number)
   }
 
+  proof padded_is_unique(number, @first.size)
   names.push("{stem}{@last}")
 }
 
 fn Piece.extend_names(self, stems: [Text]) -> List<Text> {
+  claim result == extended(stems, @text, @numbers())
+
   var names = List<Text>()
-  for stem in stems {
+  for at, stem in stems {
+    invariant names == extended(stems[..at], @text, @numbers())
+
     longer = "{stem}{@text}"
-    for range in @ranges { range.add_names(longer, edit names) }
+    spec before = names
+    for done, range in @ranges {
+      invariant names == before + prefixed(longer, numbers_of(@ranges[..done]))
+
+      range.add_names(longer, edit names)
+    }
+
     if @ranges.is_empty() { names.push(longer) }
   }
 
@@ -85,6 +180,8 @@ fn Piece.extend_names(self, stems: [Text]) -> List<Text> {
 
 // Returns the names in the order that they're written, with any repeats.
 pub fn NodeList.names(self) -> List<Text> {
+  claim result == all_names(@patterns)
+
   var all = List<Text>()
   for pattern in @patterns {
     var names: List<Text> = [""]
@@ -95,7 +192,12 @@ pub fn NodeList.names(self) -> List<Text> {
   all
 }
 
-pub fn expand(text: Str) -> List<Text> { parse(text).names() }
+pub fn expand(text: Str) -> List<Text> {
+  // A list expands to just the names that it stands for, in order and with their leading zeros.
+  claim if succeeds { result == names_in(text) }
+
+  parse(text).names()
+}
 
 // A name, cut around its last run of digits. A name with no digits is all prefix.
 data Parts { prefix: Str, number: Str, suffix: Str }
@@ -149,6 +251,7 @@ pub fn compress(names: [Text]) -> Text {
   // No name is lost or made up. These hold because of the check at the end.
   claim every name in names { expand(result).has(name) }
   claim every name in expand(result) { names.has(name) }
+  claim has_just(names_in(result), names)
 
   var sorted = copy names
   sort_names(edit sorted)

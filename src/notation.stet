@@ -1,0 +1,48 @@
+// What a node list means. Only claims use this, and it shares nothing with the code that it checks.
+
+// The numbers from `first` to `last` in order, each padded with zeros to the width of `first`.
+pub spec fn counted(first: [u8], last: [u8]) -> [[u8]] {
+  range_list(value_of_digits(first, 10), value_of_digits(last, 10) + 1)
+    .map(number => zero_padded(number, first.size))
+}
+
+// What a range such as `08-11`, or a single number, stands for.
+pub spec fn numbers_in_range(range: [u8]) -> [[u8]] {
+  (first, last) = range.cut('-')
+  counted(first, last else first)
+}
+
+// What the inside of a pair of brackets stands for.
+pub spec fn numbers_in(inside: [u8]) -> [[u8]] {
+  inside.parts(',').flat_map(range => numbers_in_range(range))
+}
+
+pub spec fn prefixed(stem: [u8], numbers: [[u8]]) -> [[u8]] { numbers.map(number => stem + number) }
+
+// Each stem, followed by `literal` and then by each of the numbers.
+pub spec fn extended(stems: [[u8]], literal: [u8], numbers: [[u8]]) -> [[u8]] {
+  stems.flat_map(stem => prefixed(stem + literal, numbers))
+}
+
+// The names in the rest of a list, where `stems` are the beginnings of those that it's partway
+// through.
+pub spec fn names_after(stems: [[u8]], rest: [u8]) -> [[u8]] {
+  decreases rest.size
+
+  at = rest.find_where(c => c is '[' | ',') else return extended(stems, rest, [""])
+  (literal, following) = (rest[..at], rest[at + 1..])
+  if rest[at] == ',' {
+    return extended(stems, literal, [""]) + names_after([""], following)
+  }
+
+  (inside, after) = following.cut(']')
+  names_after(extended(stems, literal, numbers_in(inside)), after else "")
+}
+
+// The names that a well-formed list stands for, in order and with any repeats.
+pub spec fn names_in(list: [u8]) -> [[u8]] { names_after([""], list) }
+
+// Both have the same names, whatever their order and repeats.
+pub spec fn has_just(names: [[u8]], others: [[u8]]) -> Bool {
+  (every name in names { others.has(name) }) and (every name in others { names.has(name) })
+}
