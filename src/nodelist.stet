@@ -4,7 +4,9 @@
 part proofs/nodelist
 
 import ./notation {
-  counted, extended, has_just, names_after, names_in, numbers_in, numbers_in_range, prefixed,
+  are_ranges, counts_up_to, is_digits, is_list, is_list_after, is_name, is_name_part, is_padded,
+  is_range, counted, extended, has_just, names_after, names_in, numbers_in, numbers_in_range,
+  prefixed,
 }
 
 const name_characters = ascii_set_where(c => c.is_letter() or c.is_digit() or c is '-' | '_' | '.')
@@ -23,7 +25,7 @@ data Range { first: Str, last: Str }
 
 // Literal text, and the brackets that follow it. At the end of a name there may be no ranges.
 type Piece { text: Str, ranges: List<Range> }
-  claim every range in @ranges { is_digits(range.first) }
+  claim every range in @ranges { counts_up_to(range.first, range.last) }
 
 // A node list that is known to be well formed. Each pattern is one of its comma-separated parts.
 pub type NodeList { patterns: List<List<Piece>> }
@@ -62,11 +64,13 @@ fn is_number(text: Str) -> Bool { not text.is_empty() and text.bytes.all(c => c.
 
 fn parse_range(text: Str) -> Range {
   claim if succeeds { counted(result.first, result.last) == numbers_in_range(text) }
-  claim if succeeds { is_digits(result.first) }
+  claim succeeds == is_range(text)
+  claim if succeeds { counts_up_to(result.first, result.last) }
 
   (first, after_dash) = text.cut('-')
   last = after_dash else first
   if not is_number(first) or not is_number(last) { fail Problem.bad_range }
+  proof compares_digits(first, last)
   if (last.size, last) < (first.size, first) { fail Problem.backward_range }
 
   // Counting up never adds a leading zero, so it would run past a `last` such as that of [1-010].
@@ -76,9 +80,10 @@ fn parse_range(text: Str) -> Range {
 }
 
 fn parse_ranges(inside: Str) -> List<Range> {
+  claim succeeds == are_ranges(inside)
   claim if succeeds { result.size > 0 and numbers_of(result) == numbers_in(inside) }
   claim if succeeds {
-    every range in result { is_digits(range.first) }
+    every range in result { counts_up_to(range.first, range.last) }
   }
 
   ranges = inside.split(',').map(part => parse_range(part))
@@ -92,22 +97,22 @@ fn parse_ranges(inside: Str) -> List<Range> {
 }
 
 pub fn parse(text: Str) -> NodeList {
+  claim succeeds == is_list(text)
   claim if succeeds { all_names(result.patterns) == names_in(text) }
 
   var patterns = List<List<Piece>>(), pieces = List<Piece>(), rest = text
   loop {
     invariant names_in(text) == all_names(patterns) + names_after(pattern_names(pieces), rest)
+    invariant is_list(text) == is_list_after(pieces.size > 0, rest)
 
     literal = rest[..rest.skip(0, name_characters)]
-    spec (stems, unread) = (pattern_names(pieces), rest)
-    prove is_literal(literal)
+    spec (stems, has_begun, unread) = (pattern_names(pieces), pieces.size > 0, rest)
     rest = rest[literal.size..]
+    prove is_name_part(literal) and unread == literal.bytes + rest
+    proof reads_piece(stems, has_begun, literal, rest)
     if rest.strip_prefix("[") is some(opened) {
       (inside, some(after)) = opened.cut(']') else fail Problem.unclosed
       pieces.push(Piece { text: literal, ranges: parse_ranges(inside) })
-      prove unread == literal.bytes + "[" + inside + "]" + after
-      proof reads_brackets(stems, literal, inside, after)
-      prove pieces[pieces.size - 1].numbers() == numbers_in(inside)
       prove pattern_names(pieces) == extended(stems, literal, numbers_in(inside))
       rest = after
       continue
@@ -117,28 +122,21 @@ pub fn parse(text: Str) -> NodeList {
     if not literal.is_empty() { pieces.push(Piece { text: literal, ranges: [] }) }
     if pieces.is_empty() { fail Problem.empty_name }
     prove pattern_names(pieces) == extended(stems, literal, [""]) by { extends_by_nothing(stems) }
-    prove if rest.is_empty() { names_after(stems, unread) == pattern_names(pieces) } by {
-      reads_last_name(stems, literal)
-    }
-
-    prove if not rest.is_empty() {
-      names_after(stems, unread) == pattern_names(pieces) + names_in(rest.bytes[1..])
-    } by {
-      prove unread == literal.bytes + "," + rest.bytes[1..]
-      reads_comma(stems, literal, rest.bytes[1..])
-    }
-
     patterns.push(replace(edit pieces, []))
     rest = rest.strip_prefix(",") else return NodeList { patterns }
   }
 }
 
 fn Range.add_names(self, stem: Str, edit names: List<Text>) {
-  proved require is_digits(@first)
+  proved require counts_up_to(@first, @last)
+  claim terminates
   claim names == old names + prefixed(stem, counted(@first, @last))
 
   var number: Text = @first
+  proof padded_is_unique(@last, @first.size)
   while number != @last {
+    invariant value_of_digits(number, 10) <= value_of_digits(@last, 10)
+    decreases value_of_digits(@last, 10) - value_of_digits(number, 10)
     invariant is_padded(number, @first.size)
       and value_of_digits(@first, 10) <= value_of_digits(number, 10)
     invariant names
@@ -195,6 +193,7 @@ pub fn NodeList.names(self) -> List<Text> {
 pub fn expand(text: Str) -> List<Text> {
   // A list expands to just the names that it stands for, in order and with their leading zeros.
   claim if succeeds { result == names_in(text) }
+  claim succeeds == is_list(text)
 
   parse(text).names()
 }

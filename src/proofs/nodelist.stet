@@ -1,14 +1,5 @@
 part of nodelist
 
-spec fn is_digits(text: [u8]) -> Bool {
-  text.size > 0 and every c in text { '0' <= c <= '9' }
-}
-
-// It has at least `width` digits, and no leading zero beyond those.
-spec fn is_padded(digits: [u8], width: Int) -> Bool {
-  is_digits(digits) and (digits.size == width or digits.size > width and digits[0] != '0')
-}
-
 proof fn leading_zero_adds_nothing(digits: [u8]) {
   require digits.size > 0, digits[0] == '0'
   claim value_of_digits(digits[1..], 10) == value_of_digits(digits, 10)
@@ -45,6 +36,47 @@ proof fn carries(low: [u8], high: [u8], nines: [u8], zeros: [u8]) {
   }
 }
 
+// Numbers of one width are in the same order as their digits.
+proof fn same_width_order(a: [u8], b: [u8]) {
+  require a.size == b.size
+  require every c in a { '0' <= c <= '9' }
+  require every c in b { '0' <= c <= '9' }
+  claim (a < b) == (value_of_digits(a, 10) < value_of_digits(b, 10))
+  claim (a == b) == (value_of_digits(a, 10) == value_of_digits(b, 10))
+  decreases a.size
+
+  if a.size > 0 {
+    end = a.size - 1
+    same_width_order(a[..end], b[..end])
+    if a[..end] == b[..end] { less_past(a, b, end) } else { less_before(a, b, end) }
+  }
+}
+
+proof fn wider_is_larger(narrow: [u8], wide: [u8]) {
+  require narrow.size < wide.size, is_digits(wide), wide[0] != '0'
+  require every c in narrow { '0' <= c <= '9' }
+  claim value_of_digits(narrow, 10) < value_of_digits(wide, 10)
+  decreases wide.size
+
+  if narrow.size > 0 {
+    wider_is_larger(narrow[..narrow.size - 1], wide[..wide.size - 1])
+  }
+}
+
+// How `parse_range` can judge a range with no arithmetic.
+proof fn compares_digits(first: [u8], last: [u8]) {
+  require is_digits(first), is_digits(last)
+  claim counts_up_to(first, last)
+    == if last.size == first.size {
+      not (last < first)
+    } else {
+      last.size > first.size and last[0] != '0'
+    }
+
+  if last.size == first.size { same_width_order(last, first) }
+  if last.size > first.size and last[0] != '0' { wider_is_larger(first, last) }
+}
+
 spec fn numbers_of(ranges: [Range]) -> [[u8]] {
   ranges.flat_map(range => counted(range.first, range.last))
 }
@@ -66,27 +98,82 @@ spec fn is_literal(text: [u8]) -> Bool {
   every c in text { c != '[' and c != ',' }
 }
 
-proof fn reads_last_name(stems: [[u8]], literal: [u8]) {
+proof fn reads_last_name(stems: [[u8]], has_begun: Bool, literal: [u8]) {
   require is_literal(literal)
   claim names_after(stems, literal) == extended(stems, literal, [""])
+  claim is_list_after(has_begun, literal)
+    == (is_name_part(literal) and (has_begun or literal.size > 0))
 }
 
-proof fn reads_comma(stems: [[u8]], literal: [u8], rest: [u8]) {
+proof fn reads_comma(stems: [[u8]], has_begun: Bool, literal: [u8], rest: [u8]) {
   require is_literal(literal)
   claim names_after(stems, literal + "," + rest) == extended(stems, literal, [""]) + names_in(rest)
+  claim is_list_after(has_begun, literal + "," + rest)
+    == (is_name_part(literal) and (has_begun or literal.size > 0) and is_list(rest))
 
   prove (literal + "," + rest).find_where(c => c is '[' | ',') == literal.size
 }
 
-proof fn reads_brackets(stems: [[u8]], literal: [u8], inside: [u8], rest: [u8]) {
+proof fn reads_brackets(stems: [[u8]], has_begun: Bool, literal: [u8], inside: [u8], rest: [u8]) {
   require is_literal(literal), not inside.has(']')
   claim names_after(stems, literal + "[" + inside + "]" + rest)
     == names_after(extended(stems, literal, numbers_in(inside)), rest)
+  claim is_list_after(has_begun, literal + "[" + inside + "]" + rest)
+    == (is_name_part(literal) and are_ranges(inside) and is_list_after(true, rest))
 
   text = literal + "[" + inside + "]" + rest
   prove text.find_where(c => c is '[' | ',') == literal.size
   prove text[literal.size + 1..] == inside + "]" + rest
   cut_join(inside, ']', rest)
+}
+
+// After a literal there can only be a comma, or brackets that are closed.
+proof fn refuses_others(has_begun: Bool, literal: [u8], rest: [u8]) {
+  require is_name_part(literal), rest.size > 0, rest[0] != ',', not is_name_part(rest[..1])
+  require rest[0] != '[' or not rest[1..].has(']')
+  claim not is_list_after(has_begun, literal + rest)
+
+  text = literal + rest
+  prove text[literal.size] == rest[0]
+  if text.find_where(c => c is '[' | ',') is some(at) {
+    prove at >= literal.size
+    if at > literal.size {
+      prove text[..at][literal.size] == rest[0]
+    } else {
+      prove text[at + 1..] == rest[1..]
+    }
+  }
+}
+
+// Each way that `parse` can go on from a literal.
+proof fn reads_piece(stems: [[u8]], has_begun: Bool, literal: [u8], rest: [u8]) {
+  require is_name_part(literal), rest.size == 0 or not is_name_part(rest[..1])
+
+  spec names = names_after(stems, literal + rest)
+  spec is_valid = is_list_after(has_begun, literal + rest)
+  claim if rest.size == 0 {
+    names == extended(stems, literal, [""]) and is_valid == (has_begun or literal.size > 0)
+  } else if rest[0] == ',' {
+    names == extended(stems, literal, [""]) + names_in(rest[1..])
+      and is_valid == ((has_begun or literal.size > 0) and is_list(rest[1..]))
+  } else if rest[0] == '[' and rest[1..].cut(']') is (inside, some(after)) {
+    names == names_after(extended(stems, literal, numbers_in(inside)), after)
+      and is_valid == (are_ranges(inside) and is_list_after(true, after))
+  } else {
+    not is_valid
+  }
+
+  if rest.size == 0 {
+    reads_last_name(stems, has_begun, literal)
+  } else if rest[0] == ',' {
+    prove literal + rest == literal + "," + rest[1..]
+    reads_comma(stems, has_begun, literal, rest[1..])
+  } else if rest[0] == '[' and rest[1..].cut(']') is (inside, some(after)) {
+    prove literal + rest == literal + "[" + inside + "]" + after
+    reads_brackets(stems, has_begun, literal, inside, after)
+  } else {
+    refuses_others(has_begun, literal, rest)
+  }
 }
 
 proof fn extends_by_nothing(stems: [[u8]]) { claim extended(stems, "", [""]) == stems }
