@@ -5,6 +5,7 @@ import system
 import ./history { History }
 import ./nodelist
 import ./nodes { NodeId }
+import ./notation { are_names }
 import ./records { BadLine, Reader, Records }
 import ./report
 import ./suspects
@@ -142,6 +143,8 @@ fn print_suspects(history: History, options: SuspectsOptions) {
 
 // A node that no record names has no timeline, which is mentioned in case it's a typo.
 fn chosen_nodes(history: History, wanted: List<Text>?) -> List<NodeId> {
+  proved require if wanted is some(listed) { are_names(listed) }
+
   names = wanted else return List.filled_by(history.nodes.names.size, id => NodeId(id))
   unknown = names.filter(name => history.nodes.id_of(name) is none)
   if not unknown.is_empty() { complain("nothing ran on {nodelist.compress(unknown)}") }

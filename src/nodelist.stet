@@ -1,12 +1,12 @@
 // The compressed notation for lists of nodes, such as `cn[008-011,020],gpu1,rack[1-2]n[01-04]`.
 //
 // Numbers are kept as their digits and never as integers, so that `n01` can't turn into `n1`.
-part proofs/nodelist
+part proofs/nodelist, proofs/compress
 
 import ./notation {
-  are_ranges, counts_up_to, is_digits, is_list, is_list_after, is_name, is_name_part, is_padded,
-  is_range, counted, extended, has_just, names_after, names_in, numbers_in, numbers_in_range,
-  prefixed,
+  are_names, are_ranges, counts_up_to, is_digits, is_list, is_list_after, is_name, is_name_part,
+  is_padded, is_range, counted, extended, has_just, names_after, names_in, numbers_in,
+  numbers_in_range, prefixed,
 }
 
 const name_characters = ascii_set_where(c => c.is_letter() or c.is_digit() or c is '-' | '_' | '.')
@@ -194,6 +194,11 @@ pub fn expand(text: Str) -> List<Text> {
   // A list expands to just the names that it stands for, in order and with their leading zeros.
   claim if succeeds { result == names_in(text) }
   claim succeeds == is_list(text)
+  claim if succeeds { result.size > 0 and are_names(result) }
+
+  prove if is_list(text) { names_in(text).size > 0 and are_names(names_in(text)) } by {
+    lists_hold_names([""], false, text)
+  }
 
   parse(text).names()
 }
@@ -202,6 +207,9 @@ pub fn expand(text: Str) -> List<Text> {
 data Parts { prefix: Str, number: Str, suffix: Str }
 
 fn parts_of(name: Str) -> Parts {
+  claim result.name() == name
+  claim if is_name(name) { result.is_valid() }
+
   last = name.bytes.find_last_where(c => c.is_digit())
     else return Parts { prefix: name, number: "", suffix: "" }
   first = name.bytes[..last].find_last_where(c => not c.is_digit()).map(at => at + 1) else 0
@@ -220,12 +228,22 @@ fn name_order(name: Str) -> ((Str, Bool, Str), Int, Str) {
 pub fn sort_names(edit names: List<Text>) { names.sort_by(name => name_order(name)) }
 
 fn ranges_of(family: [Parts]) -> List<Range> {
+  proved require every member in family { is_digits(member.number) }
+  claim numbers_of(result) == family.map(member => member.number.bytes)
+  claim every range in result { counts_up_to(range.first, range.last) }
+
   var ranges = List<Range>()
-  for member in family {
+  for at, member in family {
+    invariant numbers_of(ranges) == family[..at].map(one => one.number.bytes)
+    invariant every range in ranges { counts_up_to(range.first, range.last) }
+
+    spec before = ranges
     if edit ranges.last() is some(range) and next_number(range.last) == member.number {
       range.last = member.number
+      proof lengthens_last(before, ranges, member.number)
     } else {
       ranges.push(Range { first: member.number, last: member.number })
+      proof counts_itself(member.number)
     }
   }
 
@@ -233,34 +251,42 @@ fn ranges_of(family: [Parts]) -> List<Range> {
 }
 
 fn Range.written(self) -> Text {
+  claim result == @spelled()
+
   if @first == @last { "{@first}" } else { "{@first}-{@last}" }
 }
 
 fn write_family(family: [Parts]) -> Text {
+  proved require is_family(family)
+  claim is_list(result) and names_in(result) == names_of(family)
+
   Parts { prefix, number, suffix } = family[0]
+  proof name_is_list(family[0].name())
   if family.size == 1 { return "{prefix}{number}{suffix}" }
   ranges = ranges_of(family).map(range => range.written()).join(",")
+  proof writes_ranges(ranges_of(family), ranges)
+  proof writes_brackets(family, ranges)
   "{prefix}[{ranges}]{suffix}"
 }
 
 // Writes one or more names, as `expand` returns them, as a sorted list that has each of them once.
 pub fn compress(names: [Text]) -> Text {
   require not names.is_empty()
+  proved require are_names(names)
 
-  // No name is lost or made up. These hold because of the check at the end.
+  // The list is well formed, and no name is lost or made up.
+  claim is_list(result) and has_just(names_in(result), names)
   claim every name in names { expand(result).has(name) }
   claim every name in expand(result) { names.has(name) }
-  claim has_just(names_in(result), names)
 
   var sorted = copy names
   sort_names(edit sorted)
   sorted.dedup()
   parts = sorted.map(name => parts_of(name))
-  text = parts.chunks_by(part => part.family()).map(family => write_family(family)).join(",")
-
-  // An operator may drain the nodes that this names, so a wrong list must never be printed.
-  read_back = expand(text) catch _ { panic("a compressed list is malformed") }
-  if read_back != sorted { panic("a compressed list doesn't expand to its names") }
-
-  text
+  families = parts.chunks_by(part => part.family())
+  prove has_just(sorted, names) and names_of(parts) == sorted
+  proof splits_into_families(parts)
+  written = families.map(family => write_family(family))
+  proof joins_families(families, written)
+  written.join(",")
 }

@@ -1,5 +1,6 @@
 // Numbers the cluster's nodes, and expands each distinct node list only once.
 import ./nodelist
+import ./notation { are_names, is_name, names_in }
 
 // A node's position among the sorted names, which doesn't depend on the order of the records.
 pub type NodeId = Size
@@ -12,24 +13,33 @@ pub type NodeTable {
   ids: Map<Text, NodeId>,
   sets: Map<Text, NodeSet>,
 }
+  claim are_names(@names)
 
 // Searches the sorted ids of a NodeSet.
 pub fn has_node(ids: [NodeId], node: NodeId) -> Bool {
   ids.get(ids.partition_point(id => id < node)) == node
 }
 
-fn names_in(list: Str) -> List<Text> {
+fn expanded(list: Str) -> List<Text> {
+  claim result == names_in(list) and are_names(result)
+
   nodelist.expand(list) catch _ { panic("a record's node list was checked as it was read") }
 }
 
 // Well-formed lists that have the same nodes give the same text.
-pub fn recompressed(list: Str) -> Text { nodelist.compress(names_in(list)) }
+pub fn recompressed(list: Str) -> Text { nodelist.compress(expanded(list)) }
 
 // Makes a table of every node in these well-formed lists.
 pub fn NodeTable.new(lists: [Str]) -> NodeTable {
   var distinct = Set<Text>()
   for list in Set.of(lists) {
-    for name in take names_in(list) { distinct.add(name) }
+    invariant every name in distinct { is_name(name) }
+
+    for name in take expanded(list) {
+      invariant every known in distinct { is_name(known) }
+
+      distinct.add(name)
+    }
   }
 
   var names = distinct.keys(), ids = Map<Text, NodeId>()
@@ -45,7 +55,7 @@ pub fn NodeTable.set_of(edit self, list: Str) -> NodeSet? {
   if @sets.get(list) is some(known) { return known }
 
   var ids = List<NodeId>()
-  for name in names_in(list) { ids.push(try @id_of(name)) }
+  for name in expanded(list) { ids.push(try @id_of(name)) }
   ids.sort()
   ids.dedup()
   set = Frozen.of(ids)

@@ -6,6 +6,10 @@ pub spec fn is_name_part(text: [u8]) -> Bool {
 
 pub spec fn is_name(text: [u8]) -> Bool { text.size > 0 and is_name_part(text) }
 
+pub spec fn are_names(names: [[u8]]) -> Bool {
+  every name in names { is_name(name) }
+}
+
 pub spec fn is_digits(text: [u8]) -> Bool {
   text.size > 0 and every c in text { '0' <= c <= '9' }
 }

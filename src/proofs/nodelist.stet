@@ -1,3 +1,4 @@
+// Why `parse` and `names` agree with notation.stet.
 part of nodelist
 
 proof fn leading_zero_adds_nothing(digits: [u8]) {
@@ -177,3 +178,45 @@ proof fn reads_piece(stems: [[u8]], has_begun: Bool, literal: [u8], rest: [u8]) 
 }
 
 proof fn extends_by_nothing(stems: [[u8]]) { claim extended(stems, "", [""]) == stems }
+
+proof fn ranges_hold_numbers(inside: [u8]) {
+  require are_ranges(inside)
+  claim numbers_in(inside).size > 0 and are_names(numbers_in(inside))
+
+  prove every range in inside.parts(',') {
+    numbers_in_range(range).size > 0 and are_names(numbers_in_range(range))
+  } by {
+    prove every number in numbers_in_range(range) { is_digits(number) }
+  }
+}
+
+// Nothing but names comes out of a well-formed list.
+proof fn lists_hold_names(stems: [[u8]], has_begun: Bool, rest: [u8]) {
+  require is_list_after(has_begun, rest), stems.size > 0
+  require every stem in stems { is_name_part(stem) and (stem.size > 0 or not has_begun) }
+  claim names_after(stems, rest).size > 0 and are_names(names_after(stems, rest))
+  decreases rest.size
+
+  if rest.find_where(c => c is '[' | ',') is some(at) {
+    (literal, following) = (rest[..at], rest[at + 1..])
+    if rest[at] == ',' {
+      extends_to_names(stems, literal, [""])
+      lists_hold_names([""], false, following)
+    } else if following.cut(']') is (inside, some(after)) {
+      ranges_hold_numbers(inside)
+      extends_to_names(stems, literal, numbers_in(inside))
+      lists_hold_names(extended(stems, literal, numbers_in(inside)), true, after)
+    }
+  } else {
+    extends_to_names(stems, rest, [""])
+  }
+}
+
+proof fn extends_to_names(stems: [[u8]], literal: [u8], numbers: [[u8]]) {
+  require stems.size > 0, numbers.size > 0
+  require every stem in stems {
+    every number in numbers { is_name(stem + literal + number) }
+  }
+
+  claim extended(stems, literal, numbers).size > 0 and are_names(extended(stems, literal, numbers))
+}
