@@ -1,6 +1,6 @@
 // Numbers the cluster's nodes, and expands each distinct node list only once.
 import ./nodelist
-import ./notation { are_names, is_name, names_in }
+import ./notation { are_names, is_list, is_name, names_in }
 
 // A node's position among the sorted names, which doesn't depend on the order of the records.
 pub type NodeId = Size
@@ -14,9 +14,30 @@ pub type NodeTable {
   sets: Map<Text, NodeSet>,
 }
   claim are_names(@names)
+  // Each name has one id, and each id has one name.
+  claim every id, name in @names { @ids.get(name) == id }
+  claim every name, id in @ids { @names.get(id) == name }
+  // A remembered set is never the wrong one for its list.
+  claim every list, set in @sets { is_rising(set.value) and stands_for(list, set.value, @names) }
+
+pub spec fn is_rising(ids: [NodeId]) -> Bool {
+  every j in 0..ids.size {
+    every i in 0..j { ids[i] < ids[j] }
+  }
+}
+
+// The list has the name of each of these nodes, and no other name.
+pub spec fn stands_for(list: [u8], ids: [NodeId], names: [Text]) -> Bool {
+  (every id in ids { id < names.size and names_in(list).has(names[id]) })
+    and every name in names_in(list) {
+      any id in ids { id < names.size and names[id] == name }
+    }
+}
 
 // Searches the sorted ids of a NodeSet.
 pub fn has_node(ids: [NodeId], node: NodeId) -> Bool {
+  claim if is_rising(ids) { result == ids.has(node) }
+
   ids.get(ids.partition_point(id => id < node)) == node
 }
 
@@ -29,20 +50,44 @@ fn expanded(list: Str) -> List<Text> {
 // Well-formed lists that have the same nodes give the same text.
 pub fn recompressed(list: Str) -> Text { nodelist.compress(expanded(list)) }
 
-// Makes a table of every node in these well-formed lists.
-pub fn NodeTable.new(lists: [Str]) -> NodeTable {
-  var distinct = Set<Text>()
-  for list in Set.of(lists) {
-    invariant every name in distinct { is_name(name) }
-
-    for name in take expanded(list) {
-      invariant every known in distinct { is_name(known) }
-
-      distinct.add(name)
-    }
+fn distinct_names(lists: [Str]) -> List<Text> {
+  claim are_names(result) and result.all_distinct(name => name)
+  claim every list in lists {
+    every name in names_in(list) { result.has(name) }
   }
 
-  var names = distinct.keys(), ids = Map<Text, NodeId>()
+  claim every name in result {
+    any list in lists { names_in(list).has(name) }
+  }
+
+  var distinct = Set<Text>()
+  different = Set.of(lists).keys()
+  for at, list in different {
+    invariant every name in distinct {
+      is_name(name) and any one in lists { names_in(one).has(name) }
+    }
+
+    invariant every one in different[..at] {
+      every name in names_in(one) { distinct.has(name) }
+    }
+
+    distinct.extend(expanded(list))
+  }
+
+  distinct.keys()
+}
+
+// Makes a table of every node in these well-formed lists.
+pub fn NodeTable.new(lists: [Str]) -> NodeTable {
+  claim every list in lists {
+    every name in names_in(list) { result.names.has(name) }
+  }
+
+  claim every name in result.names {
+    any list in lists { names_in(list).has(name) }
+  }
+
+  var names = distinct_names(lists), ids = Map<Text, NodeId>()
   nodelist.sort_names(edit names)
   for id, name in names { ids[name] = id }
   NodeTable { names, ids, sets: Map() }
@@ -52,6 +97,10 @@ pub fn NodeTable.id_of(self, name: Str) -> NodeId? { try @ids.get(name) }
 
 // Returns none if the list has a node that isn't in the table.
 pub fn NodeTable.set_of(edit self, list: Str) -> NodeSet? {
+  claim @names == old @names
+  claim if result is some(set) { is_rising(set.value) and stands_for(list, set.value, @names) }
+  claim (result is none) == any name in names_in(list) { not @names.has(name) }
+
   if @sets.get(list) is some(known) { return known }
 
   var ids = List<NodeId>()
@@ -64,6 +113,8 @@ pub fn NodeTable.set_of(edit self, list: Str) -> NodeSet? {
 }
 
 pub fn NodeTable.compress(self, ids: [NodeId]) -> Text {
+  claim is_list(result) and stands_for(result, ids, @names)
+
   nodelist.compress(ids.map(id => @names[id]))
 }
 

@@ -51,7 +51,10 @@ pub spec fn is_list_after(has_begun: Bool, rest: [u8]) -> Bool {
   are_ranges(inside) and is_list_after(true, after)
 }
 
-pub spec fn is_list(text: [u8]) -> Bool { is_list_after(false, text) }
+pub spec fn is_list(text: [u8]) -> Bool {
+  opaque
+  is_list_after(false, text)
+}
 
 // The numbers from `first` to `last` in order, each padded with zeros to the width of `first`.
 pub spec fn counted(first: [u8], last: [u8]) -> [[u8]] {
@@ -93,7 +96,10 @@ pub spec fn names_after(stems: [[u8]], rest: [u8]) -> [[u8]] {
 }
 
 // The names that a well-formed list stands for, in order and with any repeats.
-pub spec fn names_in(list: [u8]) -> [[u8]] { names_after([""], list) }
+pub spec fn names_in(list: [u8]) -> [[u8]] {
+  opaque
+  names_after([""], list)
+}
 
 // Both have the same names, whatever their order and repeats.
 pub spec fn has_just(names: [[u8]], others: [[u8]]) -> Bool {
