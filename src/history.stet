@@ -1,5 +1,7 @@
 // Rebuilds what ran on the cluster from records that may repeat, and may come in any order.
-import ./nodes { NodeSet, NodeTable, has_node, recompressed }
+part proofs/history
+
+import ./nodes { NodeSet, NodeTable, has_node, has_one_set, is_rising, recompressed, stands_for }
 import ./records { Instant, JobRecord, Records, Run, State, StepRecord }
 
 // A part of an attempt. Its times are only shown, and nothing adds them up.
@@ -31,6 +33,15 @@ fn job_order(job: Str) -> (Int, Str, Int, Str) {
   (number.size, number, job.size, job)
 }
 
+// A finished record wins over an unfinished one, then the later end, and then the state.
+spec fn is_later(a: Run, b: Run) -> Bool {
+  a_is_over = a.state is not (:pending | :running | :suspended)
+  b_is_over = b.state is not (:pending | :running | :suspended)
+  if a_is_over != b_is_over { return a_is_over }
+  if a.end == b.end { return Int(a.state) > Int(b.state) }
+  a.end is some(a_end) and if b.end is some(b_end) { a_end > b_end }
+}
+
 // Of two records of one run, the one that has got further is from the later dump. Records only tie
 // if they say the same, or else the order of the dumps would decide.
 fn progress(run: Run) -> (Bool, Int, Int) {
@@ -44,45 +55,69 @@ fn Allocation.identity(self) -> (Str, Instant, Int, Str, [Size]) {
 
 // Keeps the latest record of each run, from the greatest identity down.
 fn keep_latest(edit all: List<Allocation>) {
+  claim is_latest_of(all, old all)
+
   all.sort_by(one => (one.identity(), progress(one.run)))
   all.reverse()
+  proof sorting_groups(all)
+  proof keeps_first_of_each(all)
   all.dedup_by(one => one.identity())
 }
 
 // Keeps the latest record of each attempt, in the order of a History.
 fn distinct_allocations(jobs: [JobRecord], edit nodes: NodeTable) -> List<Allocation> {
+  claim nodes.names == old nodes.names
+  claim are_allocations_of(result, jobs, nodes.names)
+
   var all = List<Allocation>()
-  for job in jobs {
+  for at, job in jobs {
+    invariant nodes.names == old nodes.names and all.size == at
+    invariant every done in 0..at { all[done].is_from(jobs[done], nodes.names) }
+
     set = nodes.set_of(job.run.node_list) else panic("the table has every job's nodes")
     all.push(Allocation { label: job.user, run: job.run, nodes: set })
   }
 
+  spec unmerged = all
   keep_latest(edit all)
   all.sort_by(one => (job_order(one.run.job), one.run.start, end_order(one.run)))
+  prove is_latest_of(all, unmerged)
   all
 }
 
 // An attempt with no end comes after any other that started in the same second.
 fn end_order(run: Run) -> Int { run.end else Int.max_value() }
 
+// When the same job's next attempt started, if it has one.
+fn restart_after(allocations: [Allocation], at: Size) -> Instant? {
+  next = try allocations.get(at + 1)
+  if next.run.job != allocations[at].run.job or next.label != allocations[at].label { return none }
+  next.run.start
+}
+
 fn attempts_of(allocations: [Allocation]) -> List<Attempt> {
+  claim are_attempts_of(result, allocations)
+
   // The dump was made no earlier than this. Steps have no say, or they could lengthen a job.
   last_seen = allocations.map(one => one.run.end else one.run.start).max() else return []
 
-  var attempts = List<Attempt>()
-  for tries in allocations.chunks_by(one => (one.run.job[..], one.label)) {
-    for at, Allocation { label: user, run, nodes } in tries {
-      end = run.end else tries.get(at + 1)?.run.start else last_seen
-      attempts.push(Attempt {
-        job: run.job,
-        number: at + 1,
-        user,
-        state: run.state,
-        start: run.start,
-        end,
-        nodes,
-      })
-    }
+  var attempts = List<Attempt>(), number = 1
+  for at, Allocation { label: user, run, nodes } in allocations {
+    invariant are_attempts_of(attempts, allocations[..at])
+
+    restart = restart_after(allocations, at)
+    end = run.end else restart else last_seen
+    attempts.push(Attempt {
+      job: run.job,
+      number,
+      user,
+      state: run.state,
+      start: run.start,
+      end,
+      nodes,
+    })
+
+    number = if restart is none { 1 } else { number + 1 }
   }
 
   attempts
@@ -91,6 +126,8 @@ fn attempts_of(allocations: [Allocation]) -> List<Attempt> {
 // Keeps the latest record of each step, from the latest start down. A step with a node that no job
 // had can't fit any attempt, so those are only counted.
 fn distinct_steps(steps: [StepRecord], edit nodes: NodeTable) -> (List<Allocation>, Int) {
+  claim nodes.names == old nodes.names
+
   var all = List<Allocation>(), elsewhere = Set<(Str, Instant, Str, Text)>()
   for StepRecord { name, run } in steps {
     if nodes.set_of(run.node_list) is some(set) {
@@ -136,7 +173,7 @@ spec fn same_but_for_steps(a: [Attempt], b: [Attempt]) -> Bool {
 
 // Returns false if the step fits no attempt.
 fn History.attach(edit self, record: Allocation) -> Bool {
-  claim same_but_for_steps(@attempts, old @attempts)
+  claim same_but_for_steps(@attempts, old @attempts) and @nodes.names == old @nodes.names
 
   Allocation { label: name, run, nodes } = record
   step = Step { name, state: run.state, start: run.start, end: run.end, nodes }
@@ -145,15 +182,61 @@ fn History.attach(edit self, record: Allocation) -> Bool {
   true
 }
 
+// The record has the attempt's job, user and start, and its list names just the attempt's nodes.
+spec fn is_about(record: JobRecord, attempt: Attempt, names: [Text]) -> Bool {
+  record.run.job == attempt.job
+    and record.user == attempt.user
+    and record.run.start == attempt.start
+    and stands_for(record.run.node_list, attempt.nodes.value, names)
+}
+
+spec fn has_each_once(attempts: [Attempt], jobs: [JobRecord], names: [Text]) -> Bool {
+  every record in jobs {
+    (any attempt in attempts { is_about(record, attempt, names) }) and every j in 0..attempts.size {
+      every i in 0..j {
+        not (is_about(record, attempts[i], names) and is_about(record, attempts[j], names))
+      }
+    }
+  }
+}
+
+// The attempt has this record's state and any end, and no record of it is later.
+spec fn follows(attempt: Attempt, record: JobRecord, jobs: [JobRecord], names: [Text]) -> Bool {
+  is_about(record, attempt, names)
+    and attempt.state == record.run.state
+    and (record.run.end is none or record.run.end == attempt.end)
+    and every other in jobs {
+      if is_about(other, attempt, names) { not is_later(other.run, record.run) }
+    }
+}
+
+spec fn follows_latest(attempts: [Attempt], jobs: [JobRecord], names: [Text]) -> Bool {
+  every attempt in attempts {
+    any record in jobs { follows(attempt, record, jobs, names) }
+  }
+}
+
 fn History.without_steps(jobs: [JobRecord]) -> History {
+  claim has_each_once(result.attempts, jobs, result.nodes.names)
+  claim follows_latest(result.attempts, jobs, result.nodes.names)
+
   var nodes = NodeTable.new(jobs.map(job => job.run.node_list[..]))
-  attempts = attempts_of(distinct_allocations(jobs, edit nodes))
+  allocations = distinct_allocations(jobs, edit nodes)
+  attempts = attempts_of(allocations)
+  proof counts_each_once(attempts, allocations, jobs, nodes)
   History { nodes, attempts }
 }
 
 pub fn History.new(records: Records) -> History {
+  // Each job's record is about exactly one attempt, however often it comes and in whatever order.
+  claim has_each_once(result.attempts, records.jobs, result.nodes.names)
+
+  // No attempt is made up, and each is as its latest record has it.
+  claim follows_latest(result.attempts, records.jobs, result.nodes.names)
+
   // Steps never add an attempt, or change one's user, state, times or nodes.
   claim same_but_for_steps(result.attempts, History.without_steps(records.jobs).attempts)
+  claim result.nodes.names == History.without_steps(records.jobs).nodes.names
   claim time_held(result.attempts) == time_held(History.without_steps(records.jobs).attempts)
 
   var history = History.without_steps(records.jobs)

@@ -28,10 +28,23 @@ pub spec fn is_rising(ids: [NodeId]) -> Bool {
 
 // The list has the name of each of these nodes, and no other name.
 pub spec fn stands_for(list: [u8], ids: [NodeId], names: [Text]) -> Bool {
+  opaque
   (every id in ids { id < names.size and names_in(list).has(names[id]) })
     and every name in names_in(list) {
       any id in ids { id < names.size and names[id] == name }
     }
+}
+
+// However a list is written, there's only one set that it can stand for.
+pub proof fn has_one_set(list: [u8], a: [NodeId], b: [NodeId], nodes: NodeTable) {
+  require is_rising(a), stands_for(list, a, nodes.names)
+  require is_rising(b), stands_for(list, b, nodes.names)
+  claim a == b
+
+  prove every id in a { b.has(id) }
+  prove every id in b { a.has(id) }
+
+  same_members_sorted(a, b, (x, y) => x < y)
 }
 
 // Searches the sorted ids of a NodeSet.

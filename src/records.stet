@@ -25,6 +25,13 @@ pub table State | word: Str       | outcome: Outcome {
   node_fail     | "NODE_FAIL"     | :failure
 }
 
+// So a failure is never lost to another record that ends in the same second.
+claim every a: State {
+  every b: State {
+    if a.outcome is :failure and b.outcome is not :failure { Int(a) > Int(b) }
+  }
+}
+
 // Seconds since 1970, up to the end of the year 9999.
 pub type Instant = Int where 0 <= it <= 253_402_300_799
 

@@ -35,6 +35,18 @@ test "a job that never ran leaves no record" {
   expect read_lines([line]) == Records {}
 }
 
+fn outcome_of(word: Str) -> Outcome {
+  read_lines(["1|ann|{word}|5|9|n1"]).jobs[0].run.state.outcome
+}
+
+test "each of sacct's states has its outcome" {
+  expect outcome_of("COMPLETED") == :success
+  expect outcome_of(each("FAILED", "NODE_FAIL", "BOOT_FAIL")) == :failure
+  expect outcome_of(each("RUNNING", "SUSPENDED")) == :unfinished
+  expect outcome_of(each("REQUEUED", "RESIZING", "REVOKED", "PREEMPTED")) == :neutral
+  expect outcome_of(each("CANCELLED", "DEADLINE", "TIMEOUT", "OUT_OF_MEMORY")) == :neutral
+}
+
 test "each kind of bad line says what's wrong" {
   expect refusal("1|ann|FAILED|5|9") == "expected 6 fields, but found 5"
   expect refusal("1|ann|FAILED|5|9|n1|n2") == "expected 6 fields, but found 7"
