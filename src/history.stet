@@ -22,7 +22,13 @@ pub data Attempt {
 pub fn Attempt.has_failed(self) -> Bool { @state.outcome is :failure }
 
 // The attempts are sorted by job, and then by start. A stray step is one that fits none of them.
-pub data History { nodes: NodeTable, attempts: List<Attempt>, stray_steps: Int = 0 }
+pub type History {
+  pub readonly nodes: NodeTable,
+  pub readonly attempts: List<Attempt>,
+  pub readonly stray_steps: Int = 0,
+}
+  claim every attempt in @attempts { is_rising(attempt.nodes.value) }
+  claim is_in_job_order(@attempts)
 
 // A record, with its node list expanded. `label` is a job's user, or a step's name.
 data Allocation { label: Str, run: read Run, nodes: NodeSet }
@@ -68,6 +74,7 @@ fn keep_latest(edit all: List<Allocation>) {
 fn distinct_allocations(jobs: [JobRecord], edit nodes: NodeTable) -> List<Allocation> {
   claim nodes.names == old nodes.names
   claim are_allocations_of(result, jobs, nodes.names)
+  claim are_in_order(result)
 
   var all = List<Allocation>()
   for at, job in jobs {
@@ -80,13 +87,16 @@ fn distinct_allocations(jobs: [JobRecord], edit nodes: NodeTable) -> List<Alloca
 
   spec unmerged = all
   keep_latest(edit all)
-  all.sort_by(one => (job_order(one.run.job), one.run.start, end_order(one.run)))
+  all.sort_by(one => run_order(one.run))
+  prove are_in_order(all)
   prove is_latest_of(all, unmerged)
   all
 }
 
 // An attempt with no end comes after any other that started in the same second.
-fn end_order(run: Run) -> Int { run.end else Int.max_value() }
+fn run_order(run: Run) -> ((Int, Str, Int, Str), Instant, Int) {
+  (job_order(run.job), run.start, run.end else Int.max_value())
+}
 
 // When the same job's next attempt started, if it has one.
 fn restart_after(allocations: [Allocation], at: Size) -> Instant? {
@@ -127,9 +137,17 @@ fn attempts_of(allocations: [Allocation]) -> List<Attempt> {
 // had can't fit any attempt, so those are only counted.
 fn distinct_steps(steps: [StepRecord], edit nodes: NodeTable) -> (List<Allocation>, Int) {
   claim nodes.names == old nodes.names
+  claim every one in result.0 {
+    any record in steps { one.is_step_in(record, nodes.names) }
+  }
 
   var all = List<Allocation>(), elsewhere = Set<(Str, Instant, Str, Text)>()
   for StepRecord { name, run } in steps {
+    invariant nodes.names == old nodes.names
+    invariant every one in all {
+      any record in steps { one.is_step_in(record, nodes.names) }
+    }
+
     if nodes.set_of(run.node_list) is some(set) {
       all.push(Allocation { label: name, run, nodes: set })
     } else {
@@ -149,10 +167,28 @@ fn Attempt.can_hold(self, step: Step, is_restarted: Bool) -> Bool {
   is_in_time and step.nodes.value.all(node => has_node(@nodes.value, node))
 }
 
+// It's one of the job's attempts, it was running when the step began, and it had all its nodes.
+spec fn could_have_run(attempts: [Attempt], at: Int, job: Str, step: Step) -> Bool {
+  attempt = attempts.get(at) else return false
+  is_last = if attempts.get(at + 1) is some(next) { next.number <= 1 }
+  attempt.job == job
+    and attempt.start <= step.start
+    and (step.start <= attempt.end or is_last and attempt.state is :pending | :running | :suspended)
+    and every node in step.nodes.value { attempt.nodes.value.has(node) }
+}
+
 // Finds the latest attempt of the job that could have run the step.
 fn find_attempt(attempts: [Attempt], job: Str, step: Step) -> Size? {
+  proved require is_in_job_order(attempts), every one in attempts { is_rising(one.nodes.value) }
+  claim if result is some(at) { could_have_run(attempts, at, job, step) }
+  claim every other in 0..attempts.size {
+    if could_have_run(attempts, other, job, step) { result is some(at) and other <= at }
+  }
+
   key = (job_order(job), step.start)
   for at in reverse 0..attempts.partition_point(one => (job_order(one.job), one.start) <= key) {
+    invariant every later in at..attempts.size { not could_have_run(attempts, later, job, step) }
+
     if attempts[at].job != job { break }
     is_restarted = attempts.get(at + 1) is some(next) and next.number > 1
     if attempts[at].can_hold(step, is_restarted) { return at }
@@ -171,9 +207,31 @@ spec fn same_but_for_steps(a: [Attempt], b: [Attempt]) -> Bool {
     and every at in 0..a.size { identical(a[at], Attempt { ..b[at], steps: a[at].steps }) }
 }
 
+// The record has the step's job, name, state and times, and its list names just the step's nodes.
+spec fn is_recorded_in(step: Step, job: Str, record: StepRecord, names: [Text]) -> Bool {
+  record.run.job == job
+    and record.name == step.name
+    and (record.run.state, record.run.start, record.run.end) == (step.state, step.start, step.end)
+    and stands_for(record.run.node_list, step.nodes.value, names)
+}
+
+spec fn has_recorded_steps(attempts: [Attempt], steps: [StepRecord], names: [Text]) -> Bool {
+  every attempt in attempts {
+    every step in attempt.steps {
+      any record in steps { is_recorded_in(step, attempt.job, record, names) }
+    }
+  }
+}
+
 // Returns false if the step fits no attempt.
 fn History.attach(edit self, record: Allocation) -> Bool {
   claim same_but_for_steps(@attempts, old @attempts) and @nodes.names == old @nodes.names
+  claim every steps: List<StepRecord> {
+    if has_recorded_steps(old @attempts, steps, @nodes.names)
+        and (any one in steps { record.is_step_in(one, @nodes.names) }) {
+      has_recorded_steps(@attempts, steps, @nodes.names)
+    }
+  }
 
   Allocation { label: name, run, nodes } = record
   step = Step { name, state: run.state, start: run.start, end: run.end, nodes }
@@ -219,6 +277,7 @@ spec fn follows_latest(attempts: [Attempt], jobs: [JobRecord], names: [Text]) ->
 fn History.without_steps(jobs: [JobRecord]) -> History {
   claim has_each_once(result.attempts, jobs, result.nodes.names)
   claim follows_latest(result.attempts, jobs, result.nodes.names)
+  claim every attempt in result.attempts { attempt.steps.size == 0 }
 
   var nodes = NodeTable.new(jobs.map(job => job.run.node_list[..]))
   allocations = distinct_allocations(jobs, edit nodes)
@@ -233,6 +292,9 @@ pub fn History.new(records: Records) -> History {
 
   // No attempt is made up, and each is as its latest record has it.
   claim follows_latest(result.attempts, records.jobs, result.nodes.names)
+
+  // Each step is as one of its job's records has it.
+  claim has_recorded_steps(result.attempts, records.steps, result.nodes.names)
 
   // Steps never add an attempt, or change one's user, state, times or nodes.
   claim same_but_for_steps(result.attempts, History.without_steps(records.jobs).attempts)

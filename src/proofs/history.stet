@@ -130,3 +130,24 @@ proof fn counts_each_once(
     }
   }
 }
+
+spec fn Allocation.is_step_in(self, record: StepRecord, names: [Text]) -> Bool {
+  @label == record.name
+    and @run == record.run
+    and stands_for(record.run.node_list, @nodes.value, names)
+}
+
+spec fn is_in_job_order(attempts: [Attempt]) -> Bool {
+  every j in 0..attempts.size {
+    every i in 0..j {
+      (job_order(attempts[i].job), attempts[i].start)
+        <= (job_order(attempts[j].job), attempts[j].start)
+    }
+  }
+}
+
+spec fn are_in_order(all: [Allocation]) -> Bool {
+  every j in 0..all.size {
+    every i in 0..j { not (run_order(all[j].run) < run_order(all[i].run)) }
+  }
+}
