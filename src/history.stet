@@ -202,7 +202,7 @@ pub spec fn time_held(attempts: [Attempt]) -> Int {
   attempts.sum(attempt => (attempt.end - attempt.start) * attempt.nodes.value.size)
 }
 
-spec fn same_but_for_steps(a: [Attempt], b: [Attempt]) -> Bool {
+pub spec fn same_but_for_steps(a: [Attempt], b: [Attempt]) -> Bool {
   a.size == b.size
     and every at in 0..a.size { identical(a[at], Attempt { ..b[at], steps: a[at].steps }) }
 }

@@ -33,7 +33,8 @@ claim every a: State {
 }
 
 // Seconds since 1970, up to the end of the year 9999.
-pub type Instant = Int where 0 <= it <= 253_402_300_799
+pub const last_instant = 253_402_300_799
+pub type Instant = Int where 0 <= it <= last_instant
 
 // What the line of a job and the line of a step both say. `end` is none while it's still running.
 pub data Run { job: Text, state: State, start: Instant, end: Instant?, node_list: Text }

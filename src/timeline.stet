@@ -1,21 +1,56 @@
 // What ran on each node, in order. Attempts may overlap, since jobs can share a node.
-import ./history { History }
+import ./history { Attempt, History }
 import ./nodes { NodeId }
 import ./records { Instant }
 
 // For each node, the positions of its attempts in the History, sorted by start.
-pub type Timelines { by_node: List<List<Size>> }
+pub type Timelines { pub readonly by_node: List<List<Size>> }
 
 // An attempt's position, or a gap between attempts in which nothing ran on the node.
 pub type Entry = attempt(Size) | gap(start: Instant, end: Instant)
 
+// It has each attempt that ran on the node once, and no others, in the order that they started.
+pub spec fn is_timeline(positions: [Size], attempts: [Attempt], node: NodeId) -> Bool {
+  (every at in positions { at < attempts.size and attempts[at].nodes.value.has(node) })
+    and (every at in 0..attempts.size {
+      if attempts[at].nodes.value.has(node) { positions.has(at) }
+    })
+    and every j in 0..positions.size {
+      every i in 0..j {
+        positions[i] != positions[j]
+          and attempts[positions[i]].start <= attempts[positions[j]].start
+      }
+    }
+}
+
 pub fn Timelines.new(history: History) -> Timelines {
+  claim result.by_node.size == history.nodes.names.size
+  claim every node, positions in result.by_node { is_timeline(positions, history.attempts, node) }
+
   var order = List.filled_by(history.attempts.size, at => Size(at))
   order.sort_by(at => (history.attempts[at].start, history.attempts[at].end))
 
   var by_node = List.filled(history.nodes.names.size, List<Size>())
-  for at in order {
-    for node in history.attempts[at].nodes.value { by_node[node].push(at) }
+  for done, at in order {
+    invariant by_node.size == history.nodes.names.size
+    invariant every node, positions in by_node {
+      positions == on_node(order[..done], history.attempts, node)
+    }
+
+    spec before = by_node
+    nodes = history.attempts[at].nodes.value
+    for added, node in nodes {
+      invariant by_node.size == before.size
+      invariant every id in 0..before.size {
+        by_node[id] == if nodes[..added].has(id) { before[id] + [at] } else { before[id] }
+      }
+
+      by_node[node].push(at)
+    }
+  }
+
+  prove every node, positions in by_node { is_timeline(positions, history.attempts, node) } by {
+    keeps_order(order, history.attempts, node)
   }
 
   Timelines { by_node }
@@ -33,4 +68,20 @@ pub fn Timelines.entries(self, history: History, node: NodeId) -> List<Entry> {
   }
 
   entries
+}
+
+spec fn on_node(order: [Size], attempts: [Attempt], node: NodeId) -> [Size] {
+  order.filter(at => attempts.get(at) is some(attempt) and attempt.nodes.value.has(node))
+}
+
+proof fn keeps_order(order: [Size], attempts: [Attempt], node: NodeId) {
+  require every at in order { at < attempts.size }
+  require every at in 0..attempts.size { order.has(at) }
+  require every j in 0..order.size {
+    every i in 0..j {
+      order[i] != order[j] and attempts[order[i]].start <= attempts[order[j]].start
+    }
+  }
+
+  claim is_timeline(on_node(order, attempts, node), attempts, node)
 }
