@@ -1,12 +1,12 @@
 // Lays out what the commands print.
 import time
 import unicode { Align }
-import ./history { History }
-import ./nodes { NodeId, has_node }
+import ./history { Attempt, History }
+import ./nodes { NodeId, has_node, stands_for }
 import ./records { Instant }
 import ./suspects { Suspect }
 import ./timeline { Timelines }
-import ./usage { Usage }
+import ./usage { NodeUsage, Usage, run_by }
 
 // Has the form of the records' own times.
 fn time_text(instant: Instant) -> Text {
@@ -35,8 +35,33 @@ fn is_part_of(job: Str, wanted: Str) -> Bool {
   job.strip_prefix(wanted) is some(rest) and rest.get(0) is none | some('_' | '+')
 }
 
+// The row begins with `first`, and ends with a list of just these nodes.
+spec fn lists_nodes(row: [Text], first: [u8], ids: [NodeId], names: [Text]) -> Bool {
+  row.size > 0 and row[0] == first and stands_for(row[row.size - 1], ids, names)
+}
+
+spec fn is_row_of(row: [Text], attempt: Attempt, names: [Text]) -> Bool {
+  row.get(1) == "{attempt.number}"
+    and (lists_nodes(row, attempt.job, attempt.nodes.value, names) or any step in attempt.steps {
+      lists_nodes(row, attempt.job.bytes + "." + step.name, step.nodes.value, names)
+    })
+}
+
 // Lists the attempts of the wanted job, or else of every job, each with its steps below it.
 pub fn jobs(history: History, wanted: Text?) -> Text {
+  // Each row has the nodes of the attempt or step that it's for, and no attempt is left out.
+  claim before table_text(_, shown) {
+    every row in shown {
+      any attempt in history.attempts { is_row_of(row, attempt, history.nodes.names) }
+    }
+  }
+
+  claim before table_text(_, shown) {
+    if wanted is none {
+      shown.size == history.attempts.sum(attempt => 1 + attempt.steps.size)
+    }
+  }
+
   var rows = List<List<Text>>()
   for attempt in history.attempts {
     if wanted is some(id) and not is_part_of(attempt.job, id) { continue }
@@ -104,13 +129,50 @@ fn usage_row(name: Str, used: Usage) -> List<Text> {
   ]
 }
 
+spec fn shows_usage(row: [Text], attempts: [Attempt]) -> Bool {
+  any used: Usage {
+    used.adds_up(attempts)
+      and row.size == 6
+      and row[1] == "{used.jobs}"
+      and row[2] == "{used.attempts}"
+      and row[3] == "{used.failures}"
+      and row[4] == hours_text(used.node_seconds)
+      and row[5] == hours_text(used.failed_seconds)
+  }
+}
+
 pub fn usage_by_user(history: History) -> Text {
+  // Each row but the last adds up the user that it names, and the last adds up everyone.
+  claim before table_text(_, shown) {
+    shown.size > 0
+      and shows_usage(shown[shown.size - 1], history.attempts)
+      and every row in shown[..shown.size - 1] {
+        row.size > 0 and shows_usage(row, run_by(history.attempts, row[0]))
+      }
+  }
+
   var rows = usage.by_user(history.attempts).map(((user, used)) => usage_row(user, used))
   rows.push(usage_row("(total)", usage.total(history.attempts)))
   table_text("USER >JOBS >ATTEMPTS >FAILED >NODE-HOURS >FAILED-HOURS", rows)
 }
 
+spec fn shows_nodes(row: [Text], used: NodeUsage, ids: [NodeId], names: [Text]) -> Bool {
+  row.size == 4
+    and row[1] == "{used.failures}"
+    and row[2] == hours_text(used.busy_seconds)
+    and lists_nodes(row, "{used.attempts}", ids, names)
+}
+
 pub fn usage_by_node(history: History) -> Text {
+  // There's a row for each group of nodes, with its totals and a list of just those nodes.
+  claim before table_text(_, shown) {
+    last usage.by_node returned groups
+      and shown.size == groups.size
+      and every at, group in groups.entry_list() {
+        shows_nodes(shown[at], group.key, group.value, history.nodes.names)
+      }
+  }
+
   var rows = List<List<Text>>()
   for used, ids in usage.by_node(history) {
     rows.push([
@@ -130,6 +192,13 @@ fn score_text(score: F64) -> Text { ((score * 100.0).floor() / 100.0).to_fixed(2
 expect score_text(2.999) == "2.99" and score_text(3.0) == "3.00"
 
 pub fn suspect_table(history: History, ranked: [Suspect]) -> Text {
+  // Each suspect has a row, which lists just its nodes.
+  claim before table_text(_, shown) {
+    shown.size == ranked.size and every at, row in shown {
+      lists_nodes(row, "{at + 1}", ranked[at].nodes, history.nodes.names)
+    }
+  }
+
   if ranked.is_empty() { return "No suspect nodes.\n" }
 
   var rows = List<List<Text>>()
@@ -151,6 +220,14 @@ pub fn suspect_table(history: History, ranked: [Suspect]) -> Text {
 
 // One node list with every suspect in it, or nothing at all.
 pub fn suspect_list(history: History, ranked: [Suspect]) -> Text {
+  claim ranked.size == 0
+    or result.size > 0
+      and stands_for(
+        result.bytes[..result.size - 1],
+        ranked.flat_map(suspect => suspect.nodes),
+        history.nodes.names,
+      )
+
   if ranked.is_empty() { return "" }
   "{history.nodes.compress(ranked.flat_map(suspect => suspect.nodes))}\n"
 }

@@ -24,7 +24,7 @@ spec fn failed(attempts: [Attempt]) -> [Attempt] {
 }
 
 // Each figure is just what these attempts add up to.
-spec fn Usage.adds_up(self, attempts: [Attempt]) -> Bool {
+pub spec fn Usage.adds_up(self, attempts: [Attempt]) -> Bool {
   opaque
   @jobs == attempts.count(attempt => attempt.number == 1)
     and @attempts == attempts.size
@@ -33,7 +33,7 @@ spec fn Usage.adds_up(self, attempts: [Attempt]) -> Bool {
     and @failed_seconds == time_held(failed(attempts))
 }
 
-spec fn run_by(attempts: [Attempt], user: Str) -> [Attempt] {
+pub spec fn run_by(attempts: [Attempt], user: Str) -> [Attempt] {
   attempts.filter(attempt => attempt.user == user)
 }
 
