@@ -41,6 +41,18 @@ pub spec fn two_users_failed_on(attempts: [Attempt], node: Int) -> Bool {
   }
 }
 
+// Any list of all the users who failed on the node has at least `count` names.
+pub spec fn enough_users_failed_on(attempts: [Attempt], node: NodeId, count: Int) -> Bool {
+  opaque
+  every users: List<Text> {
+    if every attempt in attempts {
+      if failed_on(attempt, node) { users.has(attempt.user) }
+    } {
+      users.size >= count
+    }
+  }
+}
+
 spec fn user_failed_on(
   attempts: [Attempt],
   user_ids: Map<Text, Size>,
@@ -64,6 +76,11 @@ pub spec fn Trials.counts_two_users(self, node: Int) -> Bool {
   }
 }
 
+pub spec fn Trials.failing_users(self, node: Int) -> Int {
+  tallies = @by_node.get(node) else return 0
+  tallies.entry_list().count(entry => entry.value.failures > 0)
+}
+
 // No tally has a failure unless that user really failed on that node.
 pub spec fn Trials.is_backed_by(self, attempts: [Attempt]) -> Bool {
   every node: Int {
@@ -81,6 +98,11 @@ pub data Evidence {
   expected: Int = 0,
   failures: Int = 0,
   successes: Int = 0,
+}
+
+// The votes add up to at most one for each witness.
+pub spec fn Evidence.has_one_vote_each(self) -> Bool {
+  @expected >= 0 and @observed >= 0 and @observed - @expected <= @witnesses * whole
 }
 
 // The batch and extern steps only wrap the job, so their failure doesn't show where it went wrong.
@@ -185,6 +207,10 @@ fn Evidence.add_vote(edit self, here: Tally, everywhere: Tally) {
   // A user is one witness at most, and only if they failed here.
   claim @witnesses <= old @witnesses + Int(here.failures > 0)
 
+  // However many runs they had, they add at most one vote, and none unless they're a witness.
+  claim @observed - @expected <= old (@observed - @expected) + (@witnesses - old @witnesses) * whole
+  claim @observed >= old @observed and @expected >= old @expected
+
   rate_here = rate(here.failures, here.runs)
 
   // One imagined success gives a rate even to a user who ran nowhere else.
@@ -199,6 +225,7 @@ fn Evidence.add_vote(edit self, here: Tally, everywhere: Tally) {
 
 pub fn Trials.evidence(self, node: NodeId) -> Evidence {
   claim if result.witnesses >= 2 { @counts_two_users(node) }
+  claim result.has_one_vote_each() and result.witnesses <= @failing_users(node)
 
   var evidence = Evidence {}
   spec var first: Size = 0
@@ -230,4 +257,32 @@ pub fn Evidence.score(self) -> F64 {
 
 pub fn Evidence.blames_node(self) -> Bool { @witnesses >= 2 and @observed > @expected }
 
-pub fn Evidence.is_strong(self) -> Bool { @score() >= strong_score }
+pub fn Evidence.is_strong(self) -> Bool {
+  claim if result {
+    @observed - @expected > 2 * whole or @expected < 0 or @observed < 0
+  }
+
+  @score() >= strong_score
+}
+
+// Each user has one id, so there are no more tallies with a failure than users who failed.
+pub proof fn counts_users(trials: Trials, attempts: [Attempt], node: NodeId, count: Int) {
+  require trials.is_backed_by(attempts), count <= trials.failing_users(node)
+  claim enough_users_failed_on(attempts, node, count)
+
+  if trials.by_node.get(node) is some(tallies) {
+    failing = tallies.entry_list().filter(entry => entry.value.failures > 0)
+    prove every entry in failing { trials.counts_failure(entry.key, node) }
+    prove every users: List<Text> {
+      if every attempt in attempts {
+        if failed_on(attempt, node) { users.has(attempt.user) }
+      } {
+        users.size >= failing.size
+      }
+    } by {
+      ids = users.map(user => trials.user_ids.get(user) else 0)
+      prove every entry in failing { ids.has(entry.key) }
+      pigeonhole(failing, entry => entry.key, ids)
+    }
+  }
+}

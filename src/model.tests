@@ -1,5 +1,7 @@
 // Compares the program with a slow model, on a cluster so small that jobs often meet.
+import ./evidence { Evidence, Trials }
 import ./history { History }
+import ./nodelist
 import ./report
 import ./samples { history_of }
 import ./suspects
@@ -142,5 +144,64 @@ test "a node is never blamed unless two users failed on it" (jobs: List<Job>, wi
         jobs.filter(job => job.has_failed() and nodes_in(job.nodes).has(position_of(history, id)))
       expect Set.of(here.map(job => job.user)).size >= 2
     }
+  }
+}
+
+// What `suspects` prints is read back by name, so this doesn't rely on how nodes are numbered.
+test "the printed suspects have the failures that their rows say" (jobs: List<Job>) {
+  history = rebuilt(lines_of(jobs, true))
+  ranked = suspects.rank(history, 10)
+  var listed = List<Text>()
+  for line in report.suspect_table(history, ranked).lines()[1..] {
+    [_, score, strength, users, _, _, _, list] = line.words().list() else panic("a row is short")
+    for name in nodelist.expand(list) {
+      here = jobs.filter(job => job.has_failed() and job.judged().any(node => names[node] == name))
+      count = users.to_int() else panic("USERS is a number")
+      expect 2 <= count <= Set.of(here.map(job => job.user)).size
+      expect score.to_float() is some(shown) and shown <= F64(count)
+      expect strength == "weak" or count >= 3
+      listed.push(name)
+    }
+  }
+
+  as_one_list = report.suspect_list(history, ranked)
+  expect as_one_list.words().list().flat_map(list => nodelist.expand(list)).sorted()
+    == listed.sorted()
+}
+
+type Repeat = new_job | array_task | restart
+data Retry { how: Repeat, times: u8, has_failed: Bool, nodes: Mask }
+type Retries = List<Retry> where it.size <= 4
+
+fn evidence_against(name: Str, history: History) -> Evidence {
+  node = history.nodes.id_of(name) else return Evidence {}
+  Trials.new(history).evidence(node)
+}
+
+test "one more user adds at most one vote, however they retry" (jobs: List<Job>, retries: Retries) {
+  var lines = lines_of(jobs, true)
+  without = rebuilt(lines)
+  for Retry { how, times, has_failed, nodes } in retries {
+    state = if has_failed { "NODE_FAIL" } else { "COMPLETED" }
+    list = nodes_in(nodes).map(node => names[node]).join(",")
+    for _ in 0..=times % 32 {
+      at = lines.size
+      id = match how {
+        :new_job => "{at}"
+        :array_task => "9000_{at}"
+        :restart => "9001"
+      }
+
+      lines.push("{id}|eve|{state}|{at}|{at + 1}|{list}")
+    }
+  }
+
+  with_eve = rebuilt(lines)
+  for name in names {
+    (before, after) = (evidence_against(name, without), evidence_against(name, with_eve))
+    expect after.witnesses <= before.witnesses + 1
+    expect after.observed - after.expected <= before.observed - before.expected + 1_000_000
+    if before.witnesses == 0 { expect not after.blames_node() }
+    if before.witnesses <= 1 { expect not after.is_strong() }
   }
 }

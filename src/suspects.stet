@@ -2,8 +2,8 @@
 //
 // A bad node's neighbors share its jobs, and so its failures. So once a node is listed, the
 // attempts that ran on it are set aside, and any other node has to be blamed by what's left.
-import ./evidence { Evidence, Trials, two_users_failed_on }
-import ./history { History }
+import ./evidence { Evidence, Trials, counts_users, enough_users_failed_on, two_users_failed_on }
+import ./history { Attempt, History }
 import ./nodes { NodeId, has_node }
 import ./records { Instant }
 
@@ -16,6 +16,12 @@ fn rank_of(evidence: Evidence) -> (F64, Int) { (-evidence.score(), evidence.succ
 fn worst(trials: Trials, node_count: Size) -> Suspect? {
   claim if result is some(suspect) {
     every node in suspect.nodes { trials.counts_two_users(node) }
+  }
+
+  claim if result is some(suspect) {
+    suspect.nodes.size > 0
+      and suspect.evidence.has_one_vote_each()
+      and every node in suspect.nodes { suspect.evidence.witnesses <= trials.failing_users(node) }
   }
 
   against = List.filled_by(node_count, node => trials.evidence(NodeId(node)))
@@ -39,20 +45,59 @@ pub fn rank(history: History, max_weak: Int) -> List<Suspect> {
     every node in suspect.nodes { two_users_failed_on(history.attempts, node) }
   }
 
+  // However often a job is repeated or restarted, its user is one witness with one vote.
+  claim every suspect in result {
+    suspect.evidence.has_one_vote_each() and every node in suspect.nodes {
+      enough_users_failed_on(history.attempts, node, suspect.evidence.witnesses)
+    }
+  }
+
+  // So neither one user nor two can make a node strong.
+  claim every suspect in result {
+    if suspect.evidence.is_strong() { suspect.evidence.witnesses >= 3 }
+  }
+
   var trials = Trials.new(history), suspects = List<Suspect>(), weak = 0
   while worst(trials, history.nodes.names.size) is some(suspect) {
     invariant trials.is_backed_by(history.attempts)
+    invariant every listed in suspects { is_founded(listed, history.attempts) }
 
     if not suspect.evidence.is_strong() {
       if weak >= max_weak { break }
       weak += 1
     }
 
+    proof is_founded_by_tallies(suspect, trials, history.attempts)
     trials.set_aside(suspect.nodes)
     suspects.push(suspect)
   }
 
   // Setting one suspect aside can make the next one stand out more than it did.
   suspects.sort_by(suspect => rank_of(suspect.evidence))
+  prove every listed in suspects { is_founded(listed, history.attempts) }
   suspects
+}
+
+spec fn is_founded(suspect: Suspect, attempts: [Attempt]) -> Bool {
+  opaque
+  suspect.evidence.has_one_vote_each() and every node in suspect.nodes {
+    two_users_failed_on(attempts, node)
+      and enough_users_failed_on(attempts, node, suspect.evidence.witnesses)
+  }
+}
+
+proof fn is_founded_by_tallies(suspect: Suspect, trials: Trials, attempts: [Attempt]) {
+  require trials.is_backed_by(attempts), suspect.evidence.has_one_vote_each()
+  require every node in suspect.nodes {
+    trials.counts_two_users(node) and suspect.evidence.witnesses <= trials.failing_users(node)
+  }
+
+  claim is_founded(suspect, attempts)
+
+  prove every node in suspect.nodes { two_users_failed_on(attempts, node) }
+  prove every node in suspect.nodes {
+    enough_users_failed_on(attempts, node, suspect.evidence.witnesses)
+  } by {
+    counts_users(trials, attempts, node, suspect.evidence.witnesses)
+  }
 }
