@@ -272,7 +272,6 @@ pub proof fn counts_users(trials: Trials, attempts: [Attempt], node: NodeId, cou
 
   if trials.by_node.get(node) is some(tallies) {
     failing = tallies.entry_list().filter(entry => entry.value.failures > 0)
-    prove every entry in failing { trials.counts_failure(entry.key, node) }
     prove every users: List<Text> {
       if every attempt in attempts {
         if failed_on(attempt, node) { users.has(attempt.user) }
@@ -281,7 +280,6 @@ pub proof fn counts_users(trials: Trials, attempts: [Attempt], node: NodeId, cou
       }
     } by {
       ids = users.map(user => trials.user_ids.get(user) else 0)
-      prove every entry in failing { ids.has(entry.key) }
       pigeonhole(failing, entry => entry.key, ids)
     }
   }

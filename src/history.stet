@@ -85,11 +85,9 @@ fn distinct_allocations(jobs: [JobRecord], edit nodes: NodeTable) -> List<Alloca
     all.push(Allocation { label: job.user, run: job.run, nodes: set })
   }
 
-  spec unmerged = all
   keep_latest(edit all)
   all.sort_by(one => run_order(one.run))
   prove are_in_order(all)
-  prove is_latest_of(all, unmerged)
   all
 }
 
@@ -113,8 +111,6 @@ fn attempts_of(allocations: [Allocation]) -> List<Attempt> {
 
   var attempts = List<Attempt>(), number = 1
   for at, Allocation { label: user, run, nodes } in allocations {
-    invariant are_attempts_of(attempts, allocations[..at])
-
     restart = restart_after(allocations, at)
     end = run.end else restart else last_seen
     attempts.push(Attempt {
@@ -143,11 +139,6 @@ fn distinct_steps(steps: [StepRecord], edit nodes: NodeTable) -> (List<Allocatio
 
   var all = List<Allocation>(), elsewhere = Set<(Str, Instant, Str, Text)>()
   for StepRecord { name, run } in steps {
-    invariant nodes.names == old nodes.names
-    invariant every one in all {
-      any record in steps { one.is_step_in(record, nodes.names) }
-    }
-
     if nodes.set_of(run.node_list) is some(set) {
       all.push(Allocation { label: name, run, nodes: set })
     } else {

@@ -4,8 +4,8 @@
 part proofs/nodelist, proofs/compress
 
 import ./notation {
-  are_names, are_ranges, counts_up_to, is_digits, is_list, is_list_after, is_name, is_name_part,
-  is_padded, is_range, counted, extended, has_just, names_after, names_in, numbers_in,
+  are_names, are_ranges, counted, counts_up_to, extended, has_just, is_digits, is_list,
+  is_list_after, is_name, is_name_part, is_padded, is_range, names_after, names_in, numbers_in,
   numbers_in_range, prefixed,
 }
 
@@ -43,20 +43,7 @@ fn next_number(digits: Str) -> Text {
     return "1" + "0".repeat(digits.size)
   }
 
-  prove if is_digits(digits) {
-    value_of_digits(
-      digits.bytes[..at] + [digits[at] + 1] + "0".repeat(digits.size - at - 1).bytes,
-      10,
-    ) == value_of_digits(digits, 10) + 1
-  } by {
-    carries(
-      digits.bytes[..at + 1],
-      digits.bytes[..at] + [digits[at] + 1],
-      digits.bytes[at + 1..],
-      "0".repeat(digits.size - at - 1),
-    )
-  }
-
+  proof raises_digit(digits, at, "0".repeat(digits.size - at - 1))
   "{digits[..at]}{Char(digits[at] + 1)}" + "0".repeat(digits.size - at - 1)
 }
 
@@ -135,16 +122,10 @@ fn Range.add_names(self, stem: Str, edit names: List<Text>) {
   var number: Text = @first
   proof padded_is_unique(@last, @first.size)
   while number != @last {
-    invariant value_of_digits(number, 10) <= value_of_digits(@last, 10)
+    invariant counts_up_to(@first, number)
+      and value_of_digits(number, 10) <= value_of_digits(@last, 10)
+    invariant names == old names + prefixed(stem, counted_before(@first, number))
     decreases value_of_digits(@last, 10) - value_of_digits(number, 10)
-    invariant is_padded(number, @first.size)
-      and value_of_digits(@first, 10) <= value_of_digits(number, 10)
-    invariant names
-      == old names + prefixed(
-        stem,
-        range_list(value_of_digits(@first, 10), value_of_digits(number, 10))
-          .map(n => zero_padded(n, @first.size)),
-      )
 
     proof padded_is_unique(number, @first.size)
     names.push("{stem}{number}")
@@ -159,9 +140,7 @@ fn Piece.extend_names(self, stems: [Text]) -> List<Text> {
   claim result == extended(stems, @text, @numbers())
 
   var names = List<Text>()
-  for at, stem in stems {
-    invariant names == extended(stems[..at], @text, @numbers())
-
+  for stem in stems {
     longer = "{stem}{@text}"
     spec before = names
     for done, range in @ranges {
@@ -235,7 +214,6 @@ fn ranges_of(family: [Parts]) -> List<Range> {
   var ranges = List<Range>()
   for at, member in family {
     invariant numbers_of(ranges) == family[..at].map(one => one.number.bytes)
-    invariant every range in ranges { counts_up_to(range.first, range.last) }
 
     spec before = ranges
     if edit ranges.last() is some(range) and next_number(range.last) == member.number {
@@ -261,7 +239,6 @@ fn write_family(family: [Parts]) -> Text {
   claim is_list(result) and names_in(result) == names_of(family)
 
   Parts { prefix, number, suffix } = family[0]
-  proof name_is_list(family[0].name())
   if family.size == 1 { return "{prefix}{number}{suffix}" }
   ranges = ranges_of(family).map(range => range.written()).join(",")
   proof writes_ranges(ranges_of(family), ranges)

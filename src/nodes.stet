@@ -43,8 +43,6 @@ pub proof fn has_one_set(list: [u8], a: [NodeId], b: [NodeId], nodes: NodeTable)
 
   prove every id in a { b.has(id) }
   prove every id in b { a.has(id) }
-
-  same_members_sorted(a, b, (x, y) => x < y)
 }
 
 // Searches the sorted ids of a NodeSet.

@@ -59,8 +59,8 @@ pub fn rank(history: History, max_weak: Int) -> List<Suspect> {
 
   var trials = Trials.new(history), suspects = List<Suspect>(), weak = 0
   while worst(trials, history.nodes.names.size) is some(suspect) {
+    // Setting a suspect aside only takes failures away, so those that are left are still real.
     invariant trials.is_backed_by(history.attempts)
-    invariant every listed in suspects { is_founded(listed, history.attempts) }
 
     if not suspect.evidence.is_strong() {
       if weak >= max_weak { break }
@@ -74,7 +74,6 @@ pub fn rank(history: History, max_weak: Int) -> List<Suspect> {
 
   // Setting one suspect aside can make the next one stand out more than it did.
   suspects.sort_by(suspect => rank_of(suspect.evidence))
-  prove every listed in suspects { is_founded(listed, history.attempts) }
   suspects
 }
 
@@ -94,7 +93,6 @@ proof fn is_founded_by_tallies(suspect: Suspect, trials: Trials, attempts: [Atte
 
   claim is_founded(suspect, attempts)
 
-  prove every node in suspect.nodes { two_users_failed_on(attempts, node) }
   prove every node in suspect.nodes {
     enough_users_failed_on(attempts, node, suspect.evidence.witnesses)
   } by {

@@ -32,7 +32,6 @@ pub fn Timelines.new(history: History) -> Timelines {
 
   var by_node = List.filled(history.nodes.names.size, List<Size>())
   for done, at in order {
-    invariant by_node.size == history.nodes.names.size
     invariant every node, positions in by_node {
       positions == on_node(order[..done], history.attempts, node)
     }
@@ -40,7 +39,6 @@ pub fn Timelines.new(history: History) -> Timelines {
     spec before = by_node
     nodes = history.attempts[at].nodes.value
     for added, node in nodes {
-      invariant by_node.size == before.size
       invariant every id in 0..before.size {
         by_node[id] == if nodes[..added].has(id) { before[id] + [at] } else { before[id] }
       }

@@ -58,12 +58,7 @@ pub fn total(attempts: [Attempt]) -> Usage {
   claim result.adds_up(attempts)
 
   var usage = Usage {}
-  for at, attempt in attempts {
-    invariant usage.adds_up(attempts[..at])
-
-    usage.add(attempt)
-  }
-
+  for attempt in attempts { usage.add(attempt) }
   usage
 }
 
@@ -134,8 +129,9 @@ fn of_node(attempts: [Attempt], timeline: [Size]) -> NodeUsage {
 
   var busy_seconds = 0, counted_until = 0
   for done, at in timeline {
-    invariant is_last_end(attempts, timeline[..done], counted_until)
+    // Each second that an earlier attempt covers has been counted once, and none is past this end.
     invariant busy_seconds == seconds_covered(attempts, timeline[..done], last_instant)
+      and is_last_end(attempts, timeline[..done], counted_until)
 
     proof covers_one_more(attempts, timeline[..done], at, counted_until, last_instant)
     attempt = attempts[at]

@@ -29,8 +29,6 @@ spec fn Range.spelled(self) -> [u8] {
 proof fn counts_itself(number: [u8]) {
   require is_digits(number)
   claim counted(number, number) == [number]
-
-  padded_is_unique(number, number.size)
 }
 
 proof fn counts_one_more(first: [u8], last: [u8], next: [u8]) {
@@ -62,8 +60,6 @@ proof fn spells_range(range: Range) {
   claim is_range(range.spelled())
     and numbers_in_range(range.spelled()) == counted(range.first, range.last)
   claim not range.spelled().has(',') and not range.spelled().has(']')
-
-  cut_join(range.first, '-', range.last)
 }
 
 proof fn writes_ranges(ranges: [Range], inside: [u8]) {
@@ -83,13 +79,6 @@ proof fn writes_ranges(ranges: [Range], inside: [u8]) {
     prove inside == start + "," + last.spelled()
     parts_join(start, ',', last.spelled())
   }
-}
-
-proof fn name_is_list(name: [u8]) {
-  require is_name(name)
-  claim is_list(name) and names_in(name) == [name]
-
-  reads_last_name([""], false, name)
 }
 
 proof fn writes_brackets(family: [Parts], inside: [u8]) {
@@ -121,16 +110,11 @@ proof fn joins_lists(stems: [[u8]], has_begun: Bool, left: [u8], right: [u8]) {
   if left.find_where(c => c is '[' | ',') is some(at) {
     (literal, following) = (left[..at], left[at + 1..])
     if left[at] == ',' {
-      prove left + "," + right == literal + "," + (following + "," + right)
-      reads_comma(stems, has_begun, literal, following + "," + right)
       joins_lists([""], false, following, right)
     } else if following.cut(']') is (inside, some(after)) {
-      prove left + "," + right == literal + "[" + inside + "]" + (after + "," + right)
       reads_brackets(stems, has_begun, literal, inside, after + "," + right)
       joins_lists(extended(stems, literal, numbers_in(inside)), true, after, right)
     }
-  } else {
-    reads_comma(stems, has_begun, left, right)
   }
 }
 
@@ -164,12 +148,8 @@ proof fn splits_into_families(parts: [Parts]) {
   if parts.size > 0 {
     first = families[0]
     prove first == parts[..first.size]
-    prove every member in first { member.family() == first[0].family() }
-    prove if first.size > 1 { first[1].name() != first[0].name() }
-    prove is_family(first)
     rest = parts[first.size..]
     prove families == [first] + rest.chunks_by(part => part.family())
     splits_into_families(rest)
-    prove parts == first + rest
   }
 }

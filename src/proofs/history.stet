@@ -51,14 +51,7 @@ proof fn keeps_first_of_each(all: [Allocation]) {
     (earlier, last) = (all[..all.size - 1], all[all.size - 1])
     keeps_first_of_each(earlier)
     kept = earlier.deduped_by(one => one.identity())
-    if is_same_run(all[all.size - 2], last) {
-      prove all.deduped_by(one => one.identity()) == kept
-      prove any best in kept { is_same_run(best, last) and not is_later(last.run, best.run) }
-    } else {
-      prove all.deduped_by(one => one.identity()) == kept + [last]
-      prove every one in earlier { not is_same_run(one, last) }
-      prove are_different_runs(kept + [last])
-    }
+    if is_same_run(all[all.size - 2], last) {} else { prove are_different_runs(kept + [last]) }
   }
 }
 

@@ -18,8 +18,6 @@ proof fn padded_is_unique(digits: [u8], width: Int) {
   if digits.size > 1 and digits[0] == '0' {
     leading_zero_adds_nothing(digits)
     padded_is_unique(digits[1..], width - 1)
-  } else {
-    one_decimal(digits)
   }
 }
 
@@ -35,6 +33,24 @@ proof fn carries(low: [u8], high: [u8], nines: [u8], zeros: [u8]) {
   if nines.size > 0 {
     carries(low, high, nines[..nines.size - 1], zeros[..zeros.size - 1])
   }
+}
+
+// To add one, raise the last digit that isn't a nine, and turn the nines after it into zeros.
+proof fn raises_digit(digits: [u8], at: Int, zeros: [u8]) {
+  require digits.find_last_where(digit => digit != '9') == at, zeros.size == digits.size - at - 1
+  require every c in zeros { c == '0' }
+  claim if is_digits(digits) {
+    value_of_digits(digits[..at] + [digits[at] + 1] + zeros, 10) == value_of_digits(digits, 10) + 1
+  }
+
+  if is_digits(digits) {
+    carries(digits[..at + 1], digits[..at] + [digits[at] + 1], digits[at + 1..], zeros)
+  }
+}
+
+spec fn counted_before(first: [u8], next: [u8]) -> [[u8]] {
+  range_list(value_of_digits(first, 10), value_of_digits(next, 10))
+    .map(number => zero_padded(number, first.size))
 }
 
 // Numbers of one width are in the same order as their digits.
@@ -106,15 +122,6 @@ proof fn reads_last_name(stems: [[u8]], has_begun: Bool, literal: [u8]) {
     == (is_name_part(literal) and (has_begun or literal.size > 0))
 }
 
-proof fn reads_comma(stems: [[u8]], has_begun: Bool, literal: [u8], rest: [u8]) {
-  require is_literal(literal)
-  claim names_after(stems, literal + "," + rest) == extended(stems, literal, [""]) + names_in(rest)
-  claim is_list_after(has_begun, literal + "," + rest)
-    == (is_name_part(literal) and (has_begun or literal.size > 0) and is_list(rest))
-
-  prove (literal + "," + rest).find_where(c => c is '[' | ',') == literal.size
-}
-
 proof fn reads_brackets(stems: [[u8]], has_begun: Bool, literal: [u8], inside: [u8], rest: [u8]) {
   require is_literal(literal), not inside.has(']')
   claim names_after(stems, literal + "[" + inside + "]" + rest)
@@ -123,27 +130,7 @@ proof fn reads_brackets(stems: [[u8]], has_begun: Bool, literal: [u8], inside: [
     == (is_name_part(literal) and are_ranges(inside) and is_list_after(true, rest))
 
   text = literal + "[" + inside + "]" + rest
-  prove text.find_where(c => c is '[' | ',') == literal.size
   prove text[literal.size + 1..] == inside + "]" + rest
-  cut_join(inside, ']', rest)
-}
-
-// After a literal there can only be a comma, or brackets that are closed.
-proof fn refuses_others(has_begun: Bool, literal: [u8], rest: [u8]) {
-  require is_name_part(literal), rest.size > 0, rest[0] != ',', not is_name_part(rest[..1])
-  require rest[0] != '[' or not rest[1..].has(']')
-  claim not is_list_after(has_begun, literal + rest)
-
-  text = literal + rest
-  prove text[literal.size] == rest[0]
-  if text.find_where(c => c is '[' | ',') is some(at) {
-    prove at >= literal.size
-    if at > literal.size {
-      prove text[..at][literal.size] == rest[0]
-    } else {
-      prove text[at + 1..] == rest[1..]
-    }
-  }
 }
 
 // Each way that `parse` can go on from a literal.
@@ -163,18 +150,6 @@ proof fn reads_piece(stems: [[u8]], has_begun: Bool, literal: [u8], rest: [u8]) 
   } else {
     not is_valid
   }
-
-  if rest.size == 0 {
-    reads_last_name(stems, has_begun, literal)
-  } else if rest[0] == ',' {
-    prove literal + rest == literal + "," + rest[1..]
-    reads_comma(stems, has_begun, literal, rest[1..])
-  } else if rest[0] == '[' and rest[1..].cut(']') is (inside, some(after)) {
-    prove literal + rest == literal + "[" + inside + "]" + after
-    reads_brackets(stems, has_begun, literal, inside, after)
-  } else {
-    refuses_others(has_begun, literal, rest)
-  }
 }
 
 proof fn extends_by_nothing(stems: [[u8]]) { claim extended(stems, "", [""]) == stems }
@@ -185,8 +160,6 @@ proof fn ranges_hold_numbers(inside: [u8]) {
 
   prove every range in inside.parts(',') {
     numbers_in_range(range).size > 0 and are_names(numbers_in_range(range))
-  } by {
-    prove every number in numbers_in_range(range) { is_digits(number) }
   }
 }
 
@@ -200,15 +173,12 @@ proof fn lists_hold_names(stems: [[u8]], has_begun: Bool, rest: [u8]) {
   if rest.find_where(c => c is '[' | ',') is some(at) {
     (literal, following) = (rest[..at], rest[at + 1..])
     if rest[at] == ',' {
-      extends_to_names(stems, literal, [""])
       lists_hold_names([""], false, following)
     } else if following.cut(']') is (inside, some(after)) {
       ranges_hold_numbers(inside)
       extends_to_names(stems, literal, numbers_in(inside))
       lists_hold_names(extended(stems, literal, numbers_in(inside)), true, after)
     }
-  } else {
-    extends_to_names(stems, rest, [""])
   }
 }
 

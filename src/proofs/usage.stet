@@ -38,12 +38,6 @@ proof fn covers_one_more(attempts: [Attempt], earlier: [Size], next: Size, until
   if limit > 0 {
     second = limit - 1
     covers_one_more(attempts, earlier, next, until, second)
-    prove is_covered(attempts, earlier + [next], second)
-      == (is_covered(attempts, earlier, second)
-        or start_of(attempts, next) <= second < end_of(attempts, next))
-    prove if start_of(attempts, next) <= second {
-      is_covered(attempts, earlier, second) == (second < until)
-    }
   }
 }
 
