@@ -39,6 +39,8 @@ test "jobs lists the attempts in several dumps" with scenarios {
     expect run_command("jobs", input: "{monday}\n{tuesday}") == printed(expected)
     expect not run_command("jobs --job 7 tuesday").stdout.contains("bob")
     expect run_command("jobs --job 70 tuesday").stdout.contains("bob")
+    expect run_command("jobs --job 8", input: "{header}\n8+1|cat|FAILED|5|9|n1").stdout
+      .contains("cat")
   })
 }
 

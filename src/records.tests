@@ -54,8 +54,10 @@ test "each kind of bad line says what's wrong" {
   expect refusal("1.||FAILED|5|9|n1") == `bad step name ""`
   expect refusal("1||FAILED|5|9|n1") == `bad user ""`
   expect refusal("1|a\tb|FAILED|5|9|n1") == "bad user \"a\tb\""
+  expect refusal("1|a\u{fffd}|FAILED|5|9|n1") == "bad user \"a\u{fffd}\""
   expect refusal("1|ann|CANCELLED+|5|9|n1") == `unknown state "CANCELLED+"`
   expect refusal("1|ann|FAILED|9|5|n1") == "it ends before it starts"
+  expect refusal("1|ann|FAILED|9|8|n1") == "it ends before it starts"
   expect refusal("1|ann|FAILED|5|Unknown|n1") == "it's FAILED, but has no end"
   expect refusal("1|ann|FAILED|5|9|n[1-") == `bad node list "n[1-": a '[' is never closed`
 
@@ -101,6 +103,10 @@ table Sample | line: Str {
   step       | "12_3.0|ann|NODE_FAIL|2027-01-04T10:00:00|1900000000|r[1-2]n[08-11,3],x"
   job        | "12+1|ann|FAILED|1700000000|2027-01-04T10:00:00|n1"
   running    | "7|bob|RUNNING|5|Unknown|n[1-2]"
+}
+
+test "each sample is accepted before it's damaged" {
+  expect refusal(each(Sample.all).line) == "accepted"
 }
 
 test "a damaged line is read or refused" (sample: Sample, position: u8, new_byte: u8?) {

@@ -54,6 +54,16 @@ test "the limit only cuts off weak suspects" {
   expect ranked(lines, 0) == "n3"
 }
 
+test "a node that's only strong once a weak one is set aside needs room for the weak one" {
+  lines = [
+    "1|ann|FAILED|0|1|n1", "2|bob|FAILED|0|1|n1", "3|cat|FAILED|0|1|n1",
+    "4|ann|FAILED|0|1|n2", "5|bob|FAILED|0|1|n2", "6|cat|FAILED|0|1|n2",
+  ]
+  expect ranked(lines, 0) == ""
+  expect ranked(lines, 1) == "n2 n1"
+  expect rank(history_of(lines), 1)[0].evidence.is_strong()
+}
+
 // 40 users share 64 nodes, and a tenth of their jobs fail anyway. Two more users always fail, and
 // one of them always runs on n05. A bad node kills seven in ten of its jobs.
 fn busy_cluster(seed: u64, bad_nodes: [Int]) -> List<Text> {
