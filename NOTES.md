@@ -8,6 +8,9 @@
   describes. The line between weak and strong was chosen on generated clusters.
 - **Should a node list have a largest size?** SPEC.md gives none, so there is none. A damaged list
   that's still well formed, such as `n[1-99999999999]`, is expanded until memory runs out.
+- **Should `--weak N` be able to hide a strong suspect?** The search stops at the first weak one
+  past the limit, though setting that aside could make another node strong. To go on would cost a
+  round for every weak node in the cluster, so it still stops.
 
 ## Rules that must always hold
 1. A job's steps never add to the time already counted for the job.
@@ -31,6 +34,7 @@
   earlier than any end.
 - Each task of an array, and each component of a heterogeneous job, is a job. An id that comes up
   again under another user is another job, and if it then returns to the first user, a third.
+- Attempts of one job that start in the same second are numbered by their ends, with no end last.
 - An attempt with no end counts until the job's next attempt starts, or else until the latest time
   in any job's record. That time is shown as its end.
 - Records with the same job id, step name, start and nodes are one step, and merge as attempts do.

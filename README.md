@@ -54,7 +54,9 @@ A million jobs with two million steps on 10,000 nodes take about 15 seconds and 
 - A suspect needs two users who failed more there than elsewhere (USERS), and votes that add up to
   more than zero. SCORE is that sum, divided by √(1 + the sum of the users' rates elsewhere).
 - From a score of 3 the evidence is **strong**. A **weak** suspect may be chance, and a large,
-  healthy cluster will have some. All strong ones are listed, and ten weak ones, or `--weak N`.
+  healthy cluster will have some. The search lists strong ones and up to ten weak ones, or
+  `--weak N`, and stops at the next weak one. So it misses a node that would only be strong once
+  that one was set aside.
 - Once a node is listed, the attempts that ran on it are set aside, so a neighbor that only shared
   its jobs isn't blamed. Nodes that the records can't tell apart share a row.
 
@@ -62,15 +64,47 @@ A node that broke recently stands out more in a shorter dump. Nodes that are kep
 such as a debug partition, can look bad without being so.
 
 ## What's proved, and what isn't
-**Proved:**
-- Attaching steps never adds an attempt, or changes one's times or nodes. The total of node-seconds
-  is exactly each attempt's length times its number of nodes, whatever steps there are.
-- Every node in the ranking was in failed attempts of two different users.
+The proofs cover calls that return, so they don't rule out a panic or running out of memory. The
+numbers are those of the rules in NOTES.md.
 
-**Checked on every call:** a compressed list expands to exactly the names that went into it, leading
-zeros included. If it didn't, the program would stop before printing it.
+**1. Steps add no time.**
+- Proved: attaching steps never adds an attempt or a node, or changes an attempt's user, state,
+  times or nodes. Each user's row, each node's row and the total are just what the attempts add up
+  to, so no step changes one. A node's busy time counts once each second in which an attempt had it.
+- Only tested: rounding seconds to hours, and the order of the rows.
 
-**Only tested:** reading the records, expanding lists, merging repeated records, which attempt a step
-goes to, timelines, the totals for each user and node, the scores and their order, that bad nodes
-are found, and the printed tables. The tests use hand-written and generated records in sacct's
-format, and not a real cluster's.
+**2. Node lists keep every name.** src/notation.stet says what a list means, with none of the
+program's code. A range is each whole number in it, padded with zeros to the width of the first.
+- Proved: just the well-formed lists are accepted, and each expands to exactly what it means. A
+  compressed list is well formed, and means the names that went into it and no others.
+- Proved: an attempt or a step has just the nodes in its record's list. The list in each row of
+  `jobs`, `usage --by node` and `suspects`, and that of `suspects --list`, means just the nodes that
+  it's for.
+- Only tested: that a compressed list is sorted, has no repeats and merges its ranges, and how
+  `expand` and `compress` read their input and print.
+
+**3. One user can't blame a node.**
+- Proved: every suspect node was in failed attempts of two different users. The votes against it add
+  up to at most USERS, which is never more than the number of users who failed there, however often
+  they did. So a strong suspect has at least three. One user's vote can still tip a node that
+  others have nearly made strong.
+- Only tested: the size of each vote, the scores and their order, and that bad nodes are found.
+
+**4. Each attempt counts once.**
+- Proved: however the records repeat, are ordered or write their lists, each job record matches
+  exactly one attempt. Each attempt has the state, and any end, of its latest record.
+- Proved: the search for a step's attempt finds the latest one that could have run it, if there is
+  one. A node's timeline has each of its attempts once, in the order that they started.
+- Only tested: numbering restarts, the end of an attempt that has none, merging a step's records,
+  counting stray steps, a timeline's gaps and rows, and that the output is the same in any order.
+
+**5. No line is left out in silence.**
+- Proved: a line that isn't refused adds one record, with the line's id and node list, and a job's
+  user. The exceptions are a blank line, a header, and a job or step that never ran. After a
+  refusal, a complaint goes to standard error and the exit code isn't 0.
+- Only tested: splitting the input into lines, finding the columns, reading states and times, which
+  lines are refused, and what the complaint says.
+
+The proofs about tables stop at their cells, so lining those up and printing them is only tested.
+So is `jobs --job`. The tests use hand-written and generated records in sacct's format, and not a
+real cluster's. Those in src/overlap.tests and src/model.tests compare the program with slow models.

@@ -49,13 +49,14 @@ spec fn is_row_of(row: [Text], attempt: Attempt, names: [Text]) -> Bool {
 
 // Lists the attempts of the wanted job, or else of every job, each with its steps below it.
 pub fn jobs(history: History, wanted: Text?) -> Text {
-  // Each row has the nodes of the attempt or step that it's for, and no attempt is left out.
+  // Each row has the nodes of the attempt or step that it's for.
   claim before table_text(_, shown) {
     every row in shown {
       any attempt in history.attempts { is_row_of(row, attempt, history.nodes.names) }
     }
   }
 
+  // There are as many rows as attempts and steps.
   claim before table_text(_, shown) {
     if wanted is none {
       shown.size == history.attempts.sum(attempt => 1 + attempt.steps.size)
