@@ -64,6 +64,17 @@ test "a node that's only strong once a weak one is set aside needs room for the 
   expect rank(history_of(lines), 1)[0].evidence.is_strong()
 }
 
+test "three users whose jobs fail everywhere don't make the last node strong" {
+  var lines = List<Text>()
+  for node in 1..=8 {
+    for user in ["ann", "bob", "cat"] { lines.push("{lines.size}|{user}|FAILED|0|1|n{node}") }
+    for user in ["dan", "eve"] { lines.push("{lines.size}|{user}|COMPLETED|0|1|n{node}") }
+  }
+
+  found = rank(history_of(lines.map(line => line[..])), 10)
+  expect found.count(suspect => suspect.evidence.is_strong()) == 0
+}
+
 // 40 users share 64 nodes, and a tenth of their jobs fail anyway. Two more users always fail, and
 // one of them always runs on n05. A bad node kills seven in ten of its jobs.
 fn busy_cluster(seed: u64, bad_nodes: [Int]) -> List<Text> {
