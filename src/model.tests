@@ -205,3 +205,44 @@ test "one more user adds at most one vote, however they retry" (jobs: List<Job>,
     if before.witnesses <= 1 { expect not after.is_strong() }
   }
 }
+
+// How one user's jobs end on each node, whichever node it is.
+type Runs = Int where 0 <= it <= 3
+data Habit { failures: Runs, successes: Runs }
+type Habits = List<Habit> where it.size <= 8
+type NodeCount = Int where 2 <= it <= 12
+
+test "if it makes no difference where a job runs, no node is strong" (
+  habits: Habits,
+  node_count: NodeCount,
+) {
+  var lines = List<Text>()
+  for node in 0..node_count {
+    for user, Habit { failures, successes } in habits {
+      for run in 0..failures + successes {
+        state = if run < failures { "FAILED" } else { "COMPLETED" }
+        lines.push("{lines.size}|u{user}|{state}|0|1|n{node}")
+      }
+    }
+  }
+
+  expect suspects.rank(rebuilt(lines), node_count).all(suspect => not suspect.evidence.is_strong())
+}
+
+// Bit i says whether a job of this user's failed on names[i].
+type Failures = List<Mask> where it.size <= 8
+
+test "room for one more weak suspect adds just that" (jobs: List<Job>, failures: Failures) {
+  var lines = lines_of(jobs, true)
+  for user, mask in failures {
+    for node in nodes_in(mask) { lines.push("{lines.size}|u{user}|FAILED|0|1|{names[node]}") }
+  }
+
+  history = rebuilt(lines)
+  for max_weak in 0..names.size {
+    (fewer, more) = (suspects.rank(history, max_weak), suspects.rank(history, max_weak + 1))
+    added = more.filter(suspect => not fewer.has(suspect))
+    expect more.filter(suspect => fewer.has(suspect)) == fewer
+    expect added.size <= 1 and added.all(suspect => not suspect.evidence.is_strong())
+  }
+}
