@@ -8,9 +8,9 @@
   describes. The line between weak and strong was chosen on generated clusters.
 - **Should a node list have a largest size?** SPEC.md gives none, so there is none. A damaged list
   that's still well formed, such as `n[1-99999999999]`, is expanded until memory runs out.
-- **Should `--weak N` be able to hide a strong suspect?** The search stops at the first weak one
-  past the limit, though setting that aside could make another node strong. To go on would cost a
-  round for every weak node in the cluster, so it still stops.
+- **Should setting a weak suspect aside ever make another node strong?** It can't, or jobs that fail
+  everywhere would make the last node strong. The price is that many bad nodes can keep each other
+  weak. With 16 bad nodes of 64 and ten users, none is strong, and it takes `--weak 16` to list them.
 
 ## Rules that must always hold
 1. A job's steps never add to the time already counted for the job.

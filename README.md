@@ -54,11 +54,11 @@ A million jobs with two million steps on 10,000 nodes take about 15 seconds and 
 - A suspect needs two users who failed more there than elsewhere (USERS), and votes that add up to
   more than zero. SCORE is that sum, divided by √(1 + the sum of the users' rates elsewhere).
 - From a score of 3 the evidence is **strong**. A **weak** suspect may be chance, and a large,
-  healthy cluster will have some. The search lists strong ones and up to ten weak ones, or
-  `--weak N`, and stops at the next weak one. So it misses a node that would only be strong once
-  that one was set aside.
+  healthy cluster will have some. Every strong one is listed, and up to ten weak ones, or
+  `--weak N`.
 - Once a node is listed, the attempts that ran on it are set aside, so a neighbor that only shared
   its jobs isn't blamed. Nodes that the records can't tell apart share a row.
+- A weak suspect may not have caused its failures, so no node that's found after it scores higher.
 
 A node that broke recently stands out more in a shorter dump. Nodes that are kept for risky work,
 such as a debug partition, can look bad without being so.

@@ -92,12 +92,14 @@ pub spec fn Trials.is_backed_by(self, attempts: [Attempt]) -> Bool {
 
 // - `witnesses` counts the users who failed more often here than elsewhere.
 // - `observed` adds up the users' failure rates here, and `expected` their rates elsewhere.
+// - `max_score` limits the score, whatever the votes add up to.
 pub data Evidence {
   witnesses: Int = 0,
   observed: Int = 0,
   expected: Int = 0,
   failures: Int = 0,
   successes: Int = 0,
+  max_score: F64 = F64.infinity(),
 }
 
 // The votes add up to at most one for each witness.
@@ -226,6 +228,7 @@ fn Evidence.add_vote(edit self, here: Tally, everywhere: Tally) {
 pub fn Trials.evidence(self, node: NodeId) -> Evidence {
   claim if result.witnesses >= 2 { @counts_two_users(node) }
   claim result.has_one_vote_each() and result.witnesses <= @failing_users(node)
+  claim result.max_score == F64.infinity()
 
   var evidence = Evidence {}
   spec var first: Size = 0
@@ -252,7 +255,8 @@ pub fn Trials.failures_on(self, node: NodeId) -> List<Trial> {
 
 // The sum of the votes, divided by about how far chance could move it.
 pub fn Evidence.score(self) -> F64 {
-  F64(@observed - @expected) / F64(whole) / (F64(@expected) / F64(whole) + 1.0).sqrt()
+  votes = F64(@observed - @expected) / F64(whole)
+  min(votes / (F64(@expected) / F64(whole) + 1.0).sqrt(), @max_score)
 }
 
 pub fn Evidence.blames_node(self) -> Bool { @witnesses >= 2 and @observed > @expected }

@@ -2,6 +2,9 @@
 //
 // A bad node's neighbors share its jobs, and so its failures. So once a node is listed, the
 // attempts that ran on it are set aside, and any other node has to be blamed by what's left.
+//
+// A weak suspect may not have caused its failures. Without them, a user who fails everywhere looks
+// ever more like one who fails in one place. So no node that's found after it gets a higher score.
 import ./evidence { Evidence, Trials, counts_users, enough_users_failed_on, two_users_failed_on }
 import ./history { Attempt, History }
 import ./nodes { NodeId, has_node }
@@ -57,14 +60,17 @@ pub fn rank(history: History, max_weak: Int) -> List<Suspect> {
     if suspect.evidence.is_strong() { suspect.evidence.witnesses >= 3 }
   }
 
-  var trials = Trials.new(history), suspects = List<Suspect>(), weak = 0
-  while worst(trials, history.nodes.names.size) is some(suspect) {
+  var trials = Trials.new(history), suspects = List<Suspect>()
+  var weak = 0, max_score = F64.infinity()
+  while worst(trials, history.nodes.names.size) is some(found) {
     // Setting a suspect aside only takes failures away, so those that are left are still real.
     invariant trials.is_backed_by(history.attempts)
 
+    suspect = Suspect { ..found, evidence: Evidence { ..found.evidence, max_score } }
     if not suspect.evidence.is_strong() {
       if weak >= max_weak { break }
       weak += 1
+      max_score = suspect.evidence.score()
     }
 
     proof is_founded_by_tallies(suspect, trials, history.attempts)
@@ -72,7 +78,7 @@ pub fn rank(history: History, max_weak: Int) -> List<Suspect> {
     suspects.push(suspect)
   }
 
-  // Setting one suspect aside can make the next one stand out more than it did.
+  // Setting a strong suspect aside can make the next one stand out more than it did.
   suspects.sort_by(suspect => rank_of(suspect.evidence))
   suspects
 }

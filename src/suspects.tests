@@ -54,14 +54,23 @@ test "the limit only cuts off weak suspects" {
   expect ranked(lines, 0) == "n3"
 }
 
-test "a node that's only strong once a weak one is set aside needs room for the weak one" {
+test "a node that's found after a weak one scores no higher" {
   lines = [
     "1|ann|FAILED|0|1|n1", "2|bob|FAILED|0|1|n1", "3|cat|FAILED|0|1|n1",
     "4|ann|FAILED|0|1|n2", "5|bob|FAILED|0|1|n2", "6|cat|FAILED|0|1|n2",
   ]
   expect ranked(lines, 0) == ""
-  expect ranked(lines, 1) == "n2 n1"
-  expect rank(history_of(lines), 1)[0].evidence.is_strong()
+  expect ranked(lines, 1) == "n1"
+  expect ranked(lines, 2) == "n1 n2"
+  expect rank(history_of(lines), 2).map(suspect => suspect.evidence.score().to_fixed(2))
+    == ["0.95", "0.95"]
+}
+
+test "a node may still become strong once a strong one is set aside" {
+  var lines = List<Text>()
+  for user in 0..8 { lines.push("{lines.size}|u{user}|FAILED|0|1|n1") }
+  for user in 0..3 { lines.push("{lines.size}|u{user}|FAILED|0|1|n2") }
+  expect ranked(lines.map(line => line[..]), 0) == "n1 n2"
 }
 
 test "three users whose jobs fail everywhere don't make the last node strong" {
