@@ -1,6 +1,6 @@
 #!/bin/sh
-# Runs $PROGRAM on records that are large in two ways at once. Each run takes about a second, and
-# would take minutes if its work grew as the product of the two.
+# Runs each command of $PROGRAM on records that are large in two ways at once. A run takes about a
+# second, and would take minutes if its work grew as the product of the two.
 set -eu
 
 header='JobID|User|State|Start|End|NodeList'
@@ -19,8 +19,31 @@ awk -v header="$header" 'BEGIN {
   for (step = 0; step < 400000; step++) printf "1.%d||COMPLETED|1|2|cn%d\n", step, step % 100000
 }' > farm
 
-timeout 30 "$PROGRAM" suspects --list partition > suspects
-test "$(cat suspects)" = 'gpu[1-100000]'
+# One job is restarted again and again, with a step each time.
+awk -v header="$header" 'BEGIN {
+  print header
+  for (at = 0; at < 200000; at++) {
+    printf "1|ann|NODE_FAIL|%d|%d|cn%d\n", at * 60, at * 60 + 9, at % 9
+    printf "1.0||NODE_FAIL|%d|%d|cn%d\n", at * 60, at * 60 + 9, at % 9
+  }
+}' > restarts
 
-timeout 30 "$PROGRAM" timeline farm > timeline
-test "$(grep -c 'ann  *4$' timeline)" -eq 100000
+# Many users share one node at the same time, and each has another node too.
+awk -v header="$header" 'BEGIN {
+  print header
+  for (job = 1; job <= 200000; job++) printf "%d|u%d|FAILED|0|%d|login,cn%d\n", job, job, job, job
+}' > crowd
+
+for records in partition farm restarts crowd; do
+  for command in report 'usage --by node' timeline jobs; do
+    timeout 30 "$PROGRAM" $command $records > "$records.${command%% *}" || {
+      echo "$command $records: exit code $?, where 124 means too slow" >&2
+      exit 1
+    }
+  done
+done
+
+grep -q 'strong .* gpu\[1-100000\]$' partition.report
+test "$(grep -c 'ann  *4$' farm.timeline)" -eq 100000
+test "$(wc -l < restarts.jobs)" -eq 400001
+grep -q 'strong .* login$' crowd.report
