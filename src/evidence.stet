@@ -4,7 +4,7 @@
 // node, and how often on all the others? The difference is their vote. It's at most one however
 // often they tried, and it's close to nothing if their jobs fail wherever they run.
 import ./history { Attempt, History, Step }
-import ./nodes { NodeId, NodeSet, has_node }
+import ./nodes { NodeId, NodeSet, has_node, is_rising, share_a_node }
 import ./records { Instant }
 
 // Rates are in millionths, so that their sums are exact and equal evidence compares as equal.
@@ -176,13 +176,10 @@ pub fn Trials.new(history: History) -> Trials {
   trials
 }
 
-fn Trial.ran_on_any(self, nodes: [NodeId]) -> Bool {
-  nodes.any(node => has_node(@nodes.value, node))
-}
-
 // Leaves out every trial that ran on one of these nodes. That includes the successes, since to drop
 // only the failures would lower the users' rates elsewhere, and so raise every score.
 pub fn Trials.set_aside(edit self, nodes: [NodeId]) {
+  proved require is_rising(nodes)
   claim identical(@user_ids, old @user_ids)
   claim every node: Int {
     every user: Size {
@@ -191,7 +188,7 @@ pub fn Trials.set_aside(edit self, nodes: [NodeId]) {
   }
 
   for trial in @all {
-    if not trial.ran_on_any(nodes) { continue }
+    if not share_a_node(trial.nodes.value, nodes) { continue }
     @by_user[trial.user].add(-trial.nodes.value.size, trial.has_failed)
     for node in trial.nodes.value {
       edit here = @by_node[node].get(trial.user) else panic("every trial is in its nodes' tallies")
@@ -199,7 +196,7 @@ pub fn Trials.set_aside(edit self, nodes: [NodeId]) {
     }
   }
 
-  @all.retain(trial => not trial.ran_on_any(nodes))
+  @all.retain(trial => not share_a_node(trial.nodes.value, nodes))
 }
 
 fn rate(failures: Int, runs: Int) -> Rate { Rate(i128(failures) * whole / runs) }

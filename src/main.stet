@@ -9,7 +9,7 @@ import ./notation { are_names }
 import ./records { BadLine, Reader, Records }
 import ./report
 import ./suspects
-import ./timeline { Timelines }
+import ./timeline { StepCounts, Timelines }
 
 // Sifts a cluster's job accounting records, from the files or else from standard input.
 data Options {
@@ -152,11 +152,11 @@ fn chosen_nodes(history: History, wanted: List<Text>?) -> List<NodeId> {
 }
 
 fn print_timelines(history: History, nodes: [NodeId]) {
-  timelines = Timelines.new(history)
+  (timelines, steps) = (Timelines.new(history), StepCounts.new(history, nodes))
   io.with_stdout(
     add => for at, node in nodes {
       if at > 0 { add("\n") }
-      add(report.node_timeline(history, timelines, node))
+      add(report.node_timeline(history, timelines, steps, node))
     }
   )
 }

@@ -52,6 +52,13 @@ pub fn has_node(ids: [NodeId], node: NodeId) -> Bool {
   ids.get(ids.partition_point(id => id < node)) == node
 }
 
+// Looks for the smaller set's nodes in the larger, since either may be a whole cluster.
+pub fn share_a_node(a: [NodeId], b: [NodeId]) -> Bool {
+  claim if is_rising(a) and is_rising(b) { result == a.any(node => b.has(node)) }
+
+  if a.size < b.size { a.any(node => has_node(b, node)) } else { b.any(node => has_node(a, node)) }
+}
+
 fn expanded(list: Str) -> List<Text> {
   claim result == names_in(list) and are_names(result)
 

@@ -3,7 +3,7 @@
 import ./history { History }
 import ./report
 import ./samples { history_of }
-import ./timeline { Timelines }
+import ./timeline { StepCounts, Timelines }
 
 // Each set of three nodes, written as the program prints it and in two other ways. They're in the
 // order of their nodes, in which n9 comes first, then n09, and then n10.
@@ -225,7 +225,8 @@ test "a node's timeline has its attempts, their steps and the gaps between them"
   timelines = Timelines.new(history)
   expect history.nodes.names == dumps.used_nodes().map(node => "{node.printed}")
   for id, node in dumps.used_nodes() {
-    expect rows_of(report.node_timeline(history, timelines, id)) == dumps.timeline_rows(node)
+    printed = report.node_timeline(history, timelines, StepCounts.new(history, [id]), id)
+    expect rows_of(printed) == dumps.timeline_rows(node)
   }
 }
 

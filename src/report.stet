@@ -2,10 +2,10 @@
 import time
 import unicode { Align }
 import ./history { Attempt, History }
-import ./nodes { NodeId, has_node, stands_for }
+import ./nodes { NodeId, stands_for }
 import ./records { Instant }
 import ./suspects { Suspect }
-import ./timeline { Timelines }
+import ./timeline { StepCounts, Timelines }
 import ./usage { NodeUsage, Usage, run_by }
 
 // Has the form of the records' own times.
@@ -93,7 +93,12 @@ pub fn jobs(history: History, wanted: Text?) -> Text {
 }
 
 // Lists what ran on one node. STEPS counts those of an attempt's steps that used this node.
-pub fn node_timeline(history: History, timelines: Timelines, node: NodeId) -> Text {
+pub fn node_timeline(
+  history: History,
+  timelines: Timelines,
+  steps: StepCounts,
+  node: NodeId,
+) -> Text {
   name = history.nodes.names[node]
   var rows = List<List<Text>>()
   for entry in timelines.entries(history, node) {
@@ -101,7 +106,6 @@ pub fn node_timeline(history: History, timelines: Timelines, node: NodeId) -> Te
       :gap(start, end) => rows.push([name, time_text(start), time_text(end), "idle"])
       :attempt(at) => {
         attempt = history.attempts[at]
-        steps = attempt.steps.count(step => has_node(step.nodes.value, node))
         rows.push([
           name,
           time_text(attempt.start),
@@ -110,7 +114,7 @@ pub fn node_timeline(history: History, timelines: Timelines, node: NodeId) -> Te
           attempt.job,
           "{attempt.number}",
           attempt.user,
-          "{steps}",
+          "{steps.get(node, at)}",
         ])
       }
     }

@@ -7,7 +7,7 @@
 // ever more like one who fails in one place. So no node that's found after it gets a higher score.
 import ./evidence { Evidence, Trials, counts_users, enough_users_failed_on, two_users_failed_on }
 import ./history { Attempt, History }
-import ./nodes { NodeId, has_node }
+import ./nodes { NodeId, has_node, is_rising }
 import ./records { Instant }
 
 // It has several nodes if the records can't tell them apart.
@@ -23,6 +23,7 @@ fn worst(trials: Trials, node_count: Size) -> Suspect? {
 
   claim if result is some(suspect) {
     suspect.nodes.size > 0
+      and is_rising(suspect.nodes)
       and suspect.evidence.has_one_vote_each()
       and every node in suspect.nodes { suspect.evidence.witnesses <= trials.failing_users(node) }
   }
@@ -30,6 +31,7 @@ fn worst(trials: Trials, node_count: Size) -> Suspect? {
   against = List.filled_by(node_count, node => trials.evidence(NodeId(node)))
   blamed =
     List.filled_by(node_count, node => NodeId(node)).filter(node => against[node].blames_node())
+  prove is_rising(blamed)
   first = try blamed.min_by(node => rank_of(against[node]))
 
   evidence = against[first]
@@ -37,6 +39,7 @@ fn worst(trials: Trials, node_count: Size) -> Suspect? {
   nodes = blamed.filter(
     node => against[node] == evidence and failures.all(trial => has_node(trial.nodes.value, node))
   )
+  prove is_rising(nodes)
   last_failure = failures.map(trial => trial.end).max() else panic("a blamed node has failures")
   Suspect { nodes, evidence, last_failure }
 }

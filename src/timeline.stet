@@ -68,6 +68,29 @@ pub fn Timelines.entries(self, history: History, node: NodeId) -> List<Entry> {
   entries
 }
 
+// For each chosen node, how many steps used it, by the position of their attempt.
+pub type StepCounts { by_node: List<Map<Size, Int>?> }
+
+pub fn StepCounts.new(history: History, chosen: [NodeId]) -> StepCounts {
+  var by_node = List<Map<Size, Int>?>()
+  by_node.grow_to(history.nodes.names.size, none)
+  for node in chosen { by_node[node] = Map<Size, Int>() }
+  for at, attempt in history.attempts {
+    for step in attempt.steps {
+      for node in step.nodes.value {
+        if edit by_node[node] is some(counts) { counts.increment(at) }
+      }
+    }
+  }
+
+  StepCounts { by_node }
+}
+
+pub fn StepCounts.get(self, node: NodeId, at: Size) -> Int {
+  counts = @by_node[node] else panic("the node is one of those that were chosen")
+  counts.get(at) else 0
+}
+
 spec fn on_node(order: [Size], attempts: [Attempt], node: NodeId) -> [Size] {
   order.filter(at => attempts.get(at) is some(attempt) and attempt.nodes.value.has(node))
 }
