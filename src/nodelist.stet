@@ -120,7 +120,6 @@ fn Range.add_names(self, stem: Str, edit names: List<Text>) {
   claim names == old names + prefixed(stem, counted(@first, @last))
 
   var number: Text = @first
-  proof padded_is_unique(@last, @first.size)
   while number != @last {
     invariant counts_up_to(@first, number)
       and value_of_digits(number, 10) <= value_of_digits(@last, 10)
@@ -132,7 +131,6 @@ fn Range.add_names(self, stem: Str, edit names: List<Text>) {
     number = next_number(number)
   }
 
-  proof padded_is_unique(number, @first.size)
   names.push("{stem}{@last}")
 }
 

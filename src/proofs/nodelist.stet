@@ -44,6 +44,7 @@ proof fn raises_digit(digits: [u8], at: Int, zeros: [u8]) {
   }
 
   if is_digits(digits) {
+    // The nines that turn into zeros carry one into the digit before them.
     carries(digits[..at + 1], digits[..at] + [digits[at] + 1], digits[at + 1..], zeros)
   }
 }
