@@ -38,24 +38,27 @@ Give it files from one cluster, or standard input. The dumps may overlap. Make t
       --format JobID,User,State,Start,End,NodeList
 
 Keep the header and the jobs that completed. The columns may come in any order, and others are
-ignored, but a `|` inside one, such as JobName, makes a bad line.
+ignored, but a `|` inside one, such as JobName, makes a bad line. JobIDRaw may stand in for JobID,
+but use the same one in every dump, or an array's tasks count twice.
 
 A bad line stops the run with exit code 1. With `--skip-bad`, each is reported and the rest are
 used, and the code is still 1. A wrong option, or a file that can't be read or written, gives 2.
 
 A million jobs with two million steps on 10,000 nodes take about 15 seconds and 1 GB to rank.
+Each suspect adds to that, so 2,000 bad nodes among them take a minute or more.
 
 ## How nodes are blamed
 - FAILED, NODE_FAIL and BOOT_FAIL count against an attempt's nodes, and COMPLETED for them. Other
   states say nothing. If numbered steps failed in the same state as their attempt, only their nodes
   count.
 - Each user has one vote on a node: their failure rate there, less their rate on the other nodes.
-  So a job that fails everywhere hardly counts, and nor does repeating it.
-- A suspect needs two users who failed more there than elsewhere (USERS), and votes that add up to
-  more than zero. SCORE is that sum, divided by √(1 + the sum of the users' rates elsewhere).
+  An attempt counts once for each of its nodes, and each user is given one extra success elsewhere.
+  So a job that fails everywhere has a small vote on each node, and repeating it makes that smaller.
+- A suspect needs two users whose votes are above zero (USERS), and votes that add up to more than
+  zero. SCORE is that sum, divided by √(1 + the sum of the users' rates elsewhere).
 - From a score of 3 the evidence is **strong**. A **weak** suspect may be chance, and a large,
-  healthy cluster will have some. Every strong one is listed, and up to ten weak ones, or
-  `--weak N`.
+  healthy cluster will have some. Among 10,000 nodes, chance can lift a few just past 3 as well.
+  Every strong suspect is listed, and up to ten weak ones, or `--weak N`.
 - Once a node is listed, the attempts that ran on it are set aside, so a neighbor that only shared
   its jobs isn't blamed. Nodes that the records can't tell apart share a row.
 - A weak suspect may not have caused its failures, so no node that's found after it scores higher.
@@ -88,7 +91,8 @@ program's code. A range is each whole number in it, padded with zeros to the wid
   up to at most USERS, which is never more than the number of users who failed there, however often
   they did. So a strong suspect has at least three. One user's vote can still tip a node that
   others have nearly made strong.
-- Only tested: the size of each vote, the scores and their order, and that bad nodes are found.
+- Only tested: the size of each vote, the scores and their order, the figures and the word in each
+  suspect's row, that `--weak` hides no strong suspect, and that bad nodes are found.
 
 **4. Each attempt counts once.**
 - Proved: however the records repeat, are ordered or write their lists, each job record matches
@@ -96,14 +100,15 @@ program's code. A range is each whole number in it, padded with zeros to the wid
 - Proved: the search for a step's attempt finds the latest one that could have run it, if there is
   one. A node's timeline has each of its attempts once, in the order that they started.
 - Only tested: numbering restarts, the end of an attempt that has none, merging a step's records,
-  counting stray steps, a timeline's gaps and rows, and that the output is the same in any order.
+  that each step is then listed under that attempt or counted as left out, the states and times that
+  `jobs` shows, a timeline's gaps and rows, and that the output is the same in any order.
 
 **5. No line is left out in silence.**
 - Proved: a line that isn't refused adds one record, with the line's id and node list, and a job's
   user. The exceptions are a blank line, a header, and a job or step that never ran. After a
   refusal, a complaint goes to standard error and the exit code isn't 0.
-- Only tested: splitting the input into lines, finding the columns, reading states and times, which
-  lines are refused, and what the complaint says.
+- Only tested: that every line of every file is read, finding the columns, reading states and times,
+  which lines are refused, and that each has a complaint of its own that says why.
 
 The proofs about tables stop at their cells, so lining those up and printing them is only tested.
 So is `jobs --job`. The tests use hand-written and generated records in sacct's format, and not a
