@@ -5,9 +5,23 @@
   `sacct --parsable2 --duplicates`, so that is what the program reads.
 - **How much evidence blames a node?** SPEC.md only says that one user isn't enough. On a busy
   cluster every node has failures from two users, so the program scores them, as README.md
-  describes. The line between weak and strong was chosen on generated clusters.
+  describes. The line between weak and strong was chosen on generated clusters, and doesn't rise
+  with their size. A healthy one with 10,000 nodes had three strong suspects, the worst at 3.18.
+- **Should a wide failed job count as a second user?** It does. If one user keeps failing on n5, and
+  another's job fails once on the whole cluster, n5 is a weak suspect and is in `--list`. To rule
+  that out would also lose the one node that two users' wide jobs have in common.
 - **Should a node list have a largest size?** SPEC.md gives none, so there is none. A damaged list
-  that's still well formed, such as `n[1-99999999999]`, is expanded until memory runs out.
+  that's still well formed, such as `n[1-99999999999]`, is expanded until memory runs out, at about
+  1 GB a second and even with `--skip-bad`. A cap would make it a bad line.
+- **Should a last line with no newline be refused?** It's read, since hand-written files often end
+  so. But a dump that's cut short inside `cn0123` gives an attempt on `cn01` with no warning, which
+  counts beside the whole record in another dump.
+- **Should records that look wrong, but can be read, get a warning?** None of these does.
+  - A COMPLETED or FAILED job that has nodes but no start is left out as one that never ran.
+  - One end that's far in the future lengthens every attempt that's still running.
+  - A run that one dump gives to `ann` and another to her uid counts twice, as two users.
+- **Should `--skip-bad` stop at a later header that lacks a column?** It reports that line, and reads
+  on by the earlier header. So if joined dumps have Account in place of User, accounts become users.
 - **Should setting a weak suspect aside ever make another node strong?** It can't, or jobs that fail
   everywhere would make the last node strong. The price is that many bad nodes can keep each other
   weak. With 16 bad nodes of 64 and ten users, none is strong, and it takes `--weak 16` to list them.
