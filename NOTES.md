@@ -20,11 +20,11 @@
   - A COMPLETED or FAILED job that has nodes but no start is left out as one that never ran.
   - One end that's far in the future lengthens every attempt that's still running.
   - A run that one dump gives to `ann` and another to her uid counts twice, as two users.
-- **Should `--skip-bad` stop at a later header that lacks a column?** It reports that line, and reads
-  on by the earlier header. So if joined dumps have Account in place of User, accounts become users.
+- **Should `--skip-bad` stop at a later header that lacks a column?** It reports that line, and
+  keeps the earlier header. So if joined dumps have Account in place of User, accounts become users.
 - **Should setting a weak suspect aside ever make another node strong?** It can't, or jobs that fail
   everywhere would make the last node strong. The price is that many bad nodes can keep each other
-  weak. With 16 bad nodes of 64 and ten users, none is strong, and it takes `--weak 16` to list them.
+  weak. With 16 bad nodes of 64 and ten users, none was strong, so only ten were listed.
 
 ## Rules that must always hold
 1. A job's steps never add to the time already counted for the job.
