@@ -66,6 +66,16 @@ test "a node that's found after a weak one scores no higher" {
     == ["0.95", "0.95"]
 }
 
+test "weak suspects stay in the order that they were found" {
+  lines = [
+    "1|ann|NODE_FAIL|0|0|n3", "2|ann|FAILED|0|0|n1", "3|dan|FAILED|0|0|n[1,3]",
+    "4|ann|COMPLETED|0|0|n[1-3]", "5|dan|FAILED|0|0|n3", "6|ann|FAILED|0|0|n[1-2,4]",
+    "7|dan|FAILED|0|0|n2", "8|ann|FAILED|0|0|n2",
+  ]
+  expect ranked(lines, 1) == "n1"
+  expect ranked(lines) == "n1 n2 n3"
+}
+
 test "a node may still become strong once a strong one is set aside" {
   var lines = List<Text>()
   for user in 0..8 { lines.push("{lines.size}|u{user}|FAILED|0|1|n1") }
