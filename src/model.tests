@@ -234,7 +234,10 @@ test "if it makes no difference where a job runs, no node is strong" (
 // Bit i says whether a job of this user's failed on names[i].
 type Failures = List<Mask> where it.size <= 8
 
-test "room for one more weak suspect adds just that" (jobs: List<Job>, failures: Failures) {
+test "room for one more weak suspect adds just that, at the end" (
+  jobs: List<Job>,
+  failures: Failures,
+) {
   var lines = lines_of(jobs, true)
   for user, mask in failures {
     for node in nodes_in(mask) { lines.push("{lines.size}|u{user}|FAILED|0|1|{names[node]}") }
@@ -243,8 +246,8 @@ test "room for one more weak suspect adds just that" (jobs: List<Job>, failures:
   history = rebuilt(lines)
   for max_weak in 0..names.size {
     (fewer, more) = (suspects.rank(history, max_weak), suspects.rank(history, max_weak + 1))
-    added = more.filter(suspect => not fewer.has(suspect))
-    expect more.filter(suspect => fewer.has(suspect)) == fewer
+    expect more.first_items(fewer.size) == fewer
+    added = more[fewer.size..]
     expect added.size <= 1 and added.all(suspect => not suspect.evidence.is_strong())
   }
 }
