@@ -60,4 +60,5 @@
 - `idle` in a timeline only means that no record has the node then. It may have been down.
 - A suspect's FAILED and COMPLETED leave out the attempts set aside for an earlier suspect, and the
   failures that steps placed on other nodes. So they can be lower than in `usage --by node`.
-- Of two nodes with one score, the one with fewer completed attempts is the suspect first.
+- Of two nodes with one score, the one with fewer completed attempts is the suspect first. Rows
+  with one score are in the order that they were found.

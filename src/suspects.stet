@@ -81,8 +81,9 @@ pub fn rank(history: History, max_weak: Int) -> List<Suspect> {
     suspects.push(suspect)
   }
 
-  // Setting a strong suspect aside can make the next one stand out more than it did.
-  suspects.sort_by(suspect => rank_of(suspect.evidence))
+  // Setting a strong suspect aside can make the next one stand out more than it did. Those with one
+  // score stay in the order that they were found.
+  suspects.sort_by(suspect => -suspect.evidence.score())
   suspects
 }
 
