@@ -120,6 +120,50 @@ test "report has the usage and the suspects" with scenarios {
   })
 }
 
+// A whole dump of these records.
+fn dump(lines: [Str]) -> Text { "{header}\n{lines.map(line => "{line}\n").join("")}" }
+
+test "a run under a name and a number counts once, and blames no node" with scenarios {
+  with_tool(() => {
+    write_file("named", dump(["1|ann|FAILED|2027-01-04T01:00:00|2027-01-04T02:00:00|n5"]))
+    write_file("numbered", dump([
+      "1|1001|FAILED|2027-01-04T01:00:00|2027-01-04T02:00:00|n5",
+      "2|1001|FAILED|2027-01-04T03:00:00|2027-01-04T05:00:00|n5",
+    ]))
+    expected = """
+      Usage
+      USER     JOBS  ATTEMPTS  FAILED  NODE-HOURS  FAILED-HOURS
+      ann         2         2       2        3.00          3.00
+      (total)     2         2       2        3.00          3.00
+
+      Suspects
+      No suspect nodes.
+      """
+    expect run_command("report named numbered") == printed(expected)
+    expect run_command("report numbered named") == printed(expected)
+  })
+}
+
+test "a number stands for a name only if they share a run" with scenarios {
+  with_tool(() => {
+    write_file("named", dump(["7|ann|RUNNING|2027-01-04T01:00:00|Unknown|n2,n1"]))
+    write_file("numbered", dump([
+      "7|1001|NODE_FAIL|2027-01-04T01:00:00|2027-01-04T02:00:00|n[1-2]",
+      "7|1001|COMPLETED|2027-01-04T03:00:00|2027-01-04T04:00:00|n[2-3]",
+      "8|1002|COMPLETED|2027-01-04T01:00:00|2027-01-04T02:00:00|n4",
+      "8|bob|FAILED|2027-01-04T05:00:00|2027-01-04T06:00:00|n4",
+    ]))
+    expected = """
+      JOB  ATTEMPT  USER  STATE      START                END                  NODES
+      7          1  ann   NODE_FAIL  2027-01-04T01:00:00  2027-01-04T02:00:00  n[1-2]
+      7          2  ann   COMPLETED  2027-01-04T03:00:00  2027-01-04T04:00:00  n[2-3]
+      8          1  1002  COMPLETED  2027-01-04T01:00:00  2027-01-04T02:00:00  n4
+      8          1  bob   FAILED     2027-01-04T05:00:00  2027-01-04T06:00:00  n4
+      """
+    expect run_command("jobs numbered named") == printed(expected)
+  })
+}
+
 test "a bad line stops the run, unless it may be skipped" with scenarios {
   with_tool(() => {
     damaged = "{monday}\n8|bob|FAILED|9|5|n1\n"
