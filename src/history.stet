@@ -2,6 +2,7 @@
 part proofs/history
 
 import ./nodes { NodeSet, NodeTable, has_node, has_one_set, is_rising, recompressed, stands_for }
+import ./notation { has_just, is_digits, names_in }
 import ./records { Instant, JobRecord, Records, Run, State, StepRecord }
 
 // A part of an attempt. Its times are only shown, and nothing adds them up.
@@ -231,31 +232,49 @@ fn History.attach(edit self, record: Allocation) -> Bool {
   true
 }
 
+// The records give one run to a number and to a name.
+spec fn meets(numbered: JobRecord, named: JobRecord) -> Bool {
+  is_digits(numbered.user)
+    and not is_digits(named.user)
+    and numbered.run.job == named.run.job
+    and numbered.run.start == named.run.start
+    and has_just(names_in(numbered.run.node_list), names_in(named.run.node_list))
+}
+
+// A number stands for the first name that it meets. Any other user stands for themselves.
+spec fn user_behind(user: [u8], jobs: [JobRecord]) -> [u8] {
+  opaque
+  met = jobs.filter(named => any own in jobs { own.user == user and meets(own, named) })
+  met.map(named => named.user.bytes).min() else user
+}
+
 // The record has the attempt's job, user and start, and its list names just the attempt's nodes.
-spec fn is_about(record: JobRecord, attempt: Attempt, names: [Text]) -> Bool {
+spec fn is_about(record: JobRecord, attempt: Attempt, jobs: [JobRecord], names: [Text]) -> Bool {
   record.run.job == attempt.job
-    and record.user == attempt.user
+    and user_behind(record.user, jobs) == attempt.user
     and record.run.start == attempt.start
     and stands_for(record.run.node_list, attempt.nodes.value, names)
 }
 
 spec fn has_each_once(attempts: [Attempt], jobs: [JobRecord], names: [Text]) -> Bool {
   every record in jobs {
-    (any attempt in attempts { is_about(record, attempt, names) }) and every j in 0..attempts.size {
-      every i in 0..j {
-        not (is_about(record, attempts[i], names) and is_about(record, attempts[j], names))
+    (any attempt in attempts { is_about(record, attempt, jobs, names) })
+      and every j in 0..attempts.size {
+        every i in 0..j {
+          not (is_about(record, attempts[i], jobs, names)
+            and is_about(record, attempts[j], jobs, names))
+        }
       }
-    }
   }
 }
 
 // The attempt has this record's state and any end, and no record of it is later.
 spec fn follows(attempt: Attempt, record: JobRecord, jobs: [JobRecord], names: [Text]) -> Bool {
-  is_about(record, attempt, names)
+  is_about(record, attempt, jobs, names)
     and attempt.state == record.run.state
     and (record.run.end is none or record.run.end == attempt.end)
     and every other in jobs {
-      if is_about(other, attempt, names) { not is_later(other.run, record.run) }
+      if is_about(other, attempt, jobs, names) { not is_later(other.run, record.run) }
     }
 }
 

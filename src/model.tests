@@ -82,6 +82,28 @@ test "repeating or reordering lines changes nothing" (jobs: List<Job>, cut: u8) 
   expect everything(rebuilt(overlap + lines.reversed())) == everything(rebuilt(lines))
 }
 
+// Which dumps have a job: the one with names, the one with numbers, or both.
+type Dump = named | numbered | both
+
+test "a user whose number is in some dumps is still one user" (jobs: List<(Job, Dump)>) {
+  var lines = List<Text>(), known = Set<User>()
+  for id, (job, dump) in jobs {
+    line = job.line("{id}", 0, job.nodes)
+
+    // Each user's first job is in both dumps, or nothing would say whose number it is.
+    is_in_both = dump is :both or not known.has(job.user)
+    known.add(job.user)
+    if is_in_both or dump is :named { lines.push(line) }
+    if is_in_both or dump is :numbered {
+      lines.push(line.replace(job.user.name, "{999 + Int(job.user)}"))
+    }
+  }
+
+  expected = everything(rebuilt(lines_of(jobs.map(((job, _)) => job), false)))
+  expect everything(rebuilt(lines)) == expected
+  expect everything(rebuilt(lines.reversed())) == expected
+}
+
 // The nodes that a job is evidence about, as README.md describes them.
 fn Job.judged(self) -> List<Int> {
   if @ending is :timeout { return [] }

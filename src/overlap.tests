@@ -25,7 +25,16 @@ table Job | id: Str {
   plain   | "10"
 }
 
-type User = ann | bob
+// In byte order.
+table User  | text: Str | is_name: Bool {
+  uid       | "101"     | false
+  other_uid | "102"     | false
+  ann       | "ann"     | true
+  bob       | "bob"     | true
+}
+
+type Name = User where it.is_name
+type Uid = User where not it.is_name
 
 // Of two that end in the same second, the later one here wins.
 type State = running | suspended | requeued | completed | failed | node_fail
@@ -34,10 +43,19 @@ type Second = Int where 0 <= it <= 5
 type Spelling = printed | spelled_out | reordered
 
 // What one dump says about an attempt or a step. `place` decides where its line comes in the input.
-data Sighting { state: State, length: Second, shows_end: Bool, spelling: Spelling, place: u8 }
+// If it has a `uid`, the dump shows that in place of the name.
+data Sighting {
+  state: State,
+  length: Second,
+  shows_end: Bool,
+  spelling: Spelling,
+  place: u8,
+  uid: Uid?,
+}
+
 type Sightings = List<Sighting> where 1 <= it.size <= 3
 
-data DrawnAttempt { job: Job, user: User, start: Second, nodes: Nodes, seen: Sightings }
+data DrawnAttempt { job: Job, user: Name, start: Second, nodes: Nodes, seen: Sightings }
 type Attempts = List<DrawnAttempt> where it.size <= 6
 
 // In the order that an attempt's steps are listed, if they start together.
@@ -77,7 +95,8 @@ fn Dumps.lines(self, unit: Int = 1) -> List<Text> {
   var lines = List<(u8, Text)>()
   for DrawnAttempt { job, user, start, nodes, seen } in @attempts {
     for one in seen {
-      lines.push((one.place, "{job.id}|{user.name}|{one.fields(start, nodes, unit)}"))
+      shown: User = one.uid else user
+      lines.push((one.place, "{job.id}|{shown.text}|{one.fields(start, nodes, unit)}"))
     }
   }
 
@@ -101,10 +120,21 @@ data Try { job: Job, user: User, start: Int, nodes: Nodes, last: Sighting, numbe
 
 const no_end = 99
 
+// A number stands for the first name that any of its runs was also given to.
+fn Dumps.user_behind(self, uid: User) -> User {
+  numbered = @attempts.filter(one => one.seen.any(sighting => sighting.uid == uid))
+  named = @attempts.filter(one => one.seen.any(sighting => sighting.uid is none))
+  met = named.filter(a => numbered.any(b => (a.job, a.start, a.nodes) == (b.job, b.start, b.nodes)))
+  met.min_by(one => one.user.text)?.user else uid
+}
+
 fn Dumps.tries(self) -> List<Try> {
   var seen = Map<(Job, User, Int, Nodes), List<Sighting>>()
   for one in @attempts {
-    seen.get_or_insert((one.job, one.user, one.start, one.nodes), []).extend(one.seen)
+    for sighting in one.seen {
+      user = sighting.uid.map(uid => @user_behind(uid)) else one.user
+      seen.get_or_insert((one.job, user, one.start, one.nodes), []).push(sighting)
+    }
   }
 
   var tries = List<Try>()
@@ -171,11 +201,11 @@ fn Dumps.job_rows(self) -> List<Text> {
   parts = @parts()
   for at, Try { job, user, start, nodes, last, number, end } in @tries() {
     times = "{time_text(start)} {time_text(end)}"
-    rows.push("{job.id} {number} {user.name} {last.word()} {times} {nodes.printed}")
+    rows.push("{job.id} {number} {user.text} {last.word()} {times} {nodes.printed}")
     for part in parts.filter(one => one.owner == at) {
       part_end = part.last.end(part.start).map(second => time_text(second)) else "Unknown"
       rows.push(
-        "{job.id}.{part.name.text} {number} {user.name} {part.last.word()} "
+        "{job.id}.{part.name.text} {number} {user.text} {part.last.word()} "
           + "{time_text(part.start)} {part_end} {part.nodes.printed}"
       )
     }
@@ -204,7 +234,7 @@ fn Dumps.timeline_rows(self, node: Nodes) -> List<Text> {
   for at, Try { job, user, start, nodes, last, number, end } in tries {
     if not nodes.has_all(node) { continue }
     steps = parts.count(part => part.owner == at and part.nodes.has_all(node))
-    rows.push((start, end, "{last.word()} {job.id} {number} {user.name} {steps}"))
+    rows.push((start, end, "{last.word()} {job.id} {number} {user.text} {steps}"))
   }
 
   // It's idle from any end to any later start, if nothing ran in between.
@@ -247,7 +277,7 @@ test "usage has a row for each user, which no step or repeated record changes" (
   var users = tries.group_by(one => one.user).map((user, own) => (user, own))
   users.sort_by(((user, own)) => (-node_hours(own), Int(user)))
   expect rows_of(report.usage_by_user(rebuilt(dumps.lines(3600))))
-    == users.map(((user, own)) => usage_row(user.name, own)) + [usage_row("(total)", tries)]
+    == users.map(((user, own)) => usage_row(user.text, own)) + [usage_row("(total)", tries)]
 }
 
 test "usage has each node in one row, which no step or repeated record changes" (dumps: Dumps) {

@@ -107,8 +107,8 @@ proof fn counts_each_once(
   prove every record in jobs {
     every j in 0..all.size {
       every i in 0..all.size {
-        if is_about(record, attempts[i], nodes.names)
-            and is_about(record, attempts[j], nodes.names) {
+        if is_about(record, attempts[i], jobs, nodes.names)
+            and is_about(record, attempts[j], jobs, nodes.names) {
           i == j
         }
       }
@@ -119,7 +119,7 @@ proof fn counts_each_once(
 
   prove every at in 0..all.size {
     every record in jobs {
-      if is_about(record, attempts[at], nodes.names) { not is_later(record.run, all[at].run) }
+      if is_about(record, attempts[at], jobs, nodes.names) { not is_later(record.run, all[at].run) }
     }
   }
 }
