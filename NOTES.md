@@ -1,6 +1,9 @@
 # Notes
 
 ## Open questions
+- **Should a number that meets two names still double a run?** If 1001 shares one run with `ann` and
+  another with `bob`, as after a rename, it stands for `ann`. So the second run counts for both, and
+  if it failed, it makes a weak suspect. That bends rules 3 and 4, but names are never merged.
 - **Which accounting format?** SPEC.md names none. Its description fits Slurm's
   `sacct --parsable2 --duplicates`, so that is what the program reads.
 - **How much evidence blames a node?** SPEC.md only says that one user isn't enough. On a busy
@@ -19,7 +22,6 @@
 - **Should records that look wrong, but can be read, get a warning?** None of these does.
   - A COMPLETED or FAILED job that has nodes but no start is left out as one that never ran.
   - One end that's far in the future lengthens every attempt that's still running.
-  - A run that one dump gives to `ann` and another to her uid counts twice, as two users.
 - **Should `--skip-bad` stop at a later header that lacks a column?** It reports that line, and
   keeps the earlier header. So if joined dumps have Account in place of User, accounts become users.
 - **Should setting a weak suspect aside ever make another node strong?** It can't, or jobs that fail
@@ -30,7 +32,8 @@
 1. A job's steps never add to the time already counted for the job.
 2. Expanding and recompressing a node list preserves every name, including leading zeros.
 3. One user's repeatedly failing job is never enough to blame a node.
-4. Every attempt that ran is counted once, even if the dumps overlap or come in another order.
+4. Every attempt that ran is counted once, even if the dumps overlap or come in another order. If
+   one gives a run to my name and another to my number, it counts once, and I'm one user.
 5. A line that can't be read is never left out without my being told.
 
 ## Other rules

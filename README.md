@@ -41,6 +41,11 @@ Keep the header and the jobs that completed. The columns may come in any order, 
 ignored, but a `|` inside one, such as JobName, makes a bad line. JobIDRaw may stand in for JobID,
 but use the same one in every dump, or an array's tasks count twice.
 
+A user that's all digits stands for a name throughout the input, if one run (the same job id, start
+and nodes) is given to both. If it meets several names, it stands for the first in byte order. Other
+numbers stay users of their own, and two names are never merged. So someone who was renamed, or
+whose number shares no run with their name, counts as two users, who can blame a node together.
+
 A bad line stops the run with exit code 1. With `--skip-bad`, each is reported and the rest are
 used, and the code is still 1. A wrong option, or a file that can't be read or written, gives 2.
 
@@ -96,7 +101,8 @@ program's code. A range is each whole number in it, padded with zeros to the wid
 
 **4. Each attempt counts once.**
 - Proved: however the records repeat, are ordered or write their lists, each job record matches
-  exactly one attempt. Each attempt has the state, and any end, of its latest record.
+  exactly one attempt. Each attempt has the state, and any end, of its latest record. Its user is
+  the first name that the record's number meets, or else the record's own user.
 - Proved: the search for a step's attempt finds the latest one that could have run it, if there is
   one. A node's timeline has each of its attempts once, in the order that they started.
 - Only tested: numbering restarts, the end of an attempt that has none, merging a step's records,

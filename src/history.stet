@@ -1,6 +1,7 @@
 // Rebuilds what ran on the cluster from records that may repeat, and may come in any order.
 part proofs/history
 
+import ./nodelist { is_number }
 import ./nodes { NodeSet, NodeTable, has_node, has_one_set, is_rising, recompressed, stands_for }
 import ./notation { has_just, is_digits, names_in }
 import ./records { Instant, JobRecord, Records, Run, State, StepRecord }
@@ -71,6 +72,45 @@ fn keep_latest(edit all: List<Allocation>) {
   all.dedup_by(one => one.identity())
 }
 
+// What the records of one run have in common, whichever user they give it to.
+fn Allocation.run_key(self) -> (Str, Instant, [Size]) {
+  (@run.job[..], @run.start, @nodes.value[..])
+}
+
+// Finds the record of this run that has the first label.
+fn find_run(sorted: [Allocation], one: Allocation) -> Size? {
+  proved require are_by_run(sorted)
+  claim if result is some(at) { at < sorted.size and sorted[at].shares_run(one) }
+  claim every other in sorted {
+    if other.shares_run(one) { result is some(at) and sorted[at].label <= other.label }
+  }
+
+  first = sorted.partition_point(other => other.run_key() < one.run_key())
+  if sorted.get(first) is some(found) and found.run_key() == one.run_key() { first } else { none }
+}
+
+// A dump has a user's number if their name couldn't be looked up. For each number, this finds the
+// first name that one of its runs is also given to.
+fn names_by_number(all: [Allocation]) -> Map<Str, Str> {
+  claim are_names_met(result, all) and are_first_names(result, all, all)
+
+  var names = Map<Str, Str>()
+  numbered = all.filter(one => is_number(one.label))
+  if numbered.is_empty() { return names }
+
+  var named = all.filter(one => not is_number(one.label))
+  named.sort_by(one => (one.run_key(), one.label))
+  for done, one in numbered {
+    invariant are_names_met(names, all) and are_first_names(names, numbered[..done], all)
+
+    first = find_run(named, one) else continue
+    name = named[first].label
+    names[one.label] = min(name, names.get(one.label) else name)
+  }
+
+  names
+}
+
 // Keeps the latest record of each attempt, in the order of a History.
 fn distinct_allocations(jobs: [JobRecord], edit nodes: NodeTable) -> List<Allocation> {
   claim nodes.names == old nodes.names
@@ -80,11 +120,16 @@ fn distinct_allocations(jobs: [JobRecord], edit nodes: NodeTable) -> List<Alloca
   var all = List<Allocation>()
   for at, job in jobs {
     invariant nodes.names == old nodes.names and all.size == at
-    invariant every done in 0..at { all[done].is_from(jobs[done], nodes.names) }
+    invariant are_as_written(all, jobs, nodes.names)
 
     set = nodes.set_of(job.run.node_list) else panic("the table has every job's nodes")
     all.push(Allocation { label: job.user, run: job.run, nodes: set })
   }
+
+  names = names_by_number(all)
+  proof finds_users_behind(names, all, jobs, nodes)
+  for edit one in all { one.label = names.get(one.label) else one.label }
+  prove every at in 0..jobs.size { all[at].is_from(jobs[at], jobs, nodes.names) }
 
   keep_latest(edit all)
   all.sort_by(one => run_order(one.run))

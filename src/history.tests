@@ -43,6 +43,35 @@ test "an id that another user gets later is another job" {
     == "1#1 FAILED 10-20, 1#1 FAILED 90-99"
 }
 
+fn users_in(lines: [Str]) -> Text {
+  history_of(lines).attempts.map(one => "{one.job}:{one.user}").join(" ")
+}
+
+test "a number that meets several names stands for the first, and the names stay apart" {
+  lines = [
+    "1|7|FAILED|0|9|n1", "1|ann|FAILED|0|9|n1", "2|7|FAILED|0|9|n1", "2|Zoe|FAILED|0|9|n1",
+    "2|al|FAILED|0|9|n1", "3|7|FAILED|0|9|n1",
+  ]
+  expect users_in(each(lines[..], lines.reversed()[..])) == "1:ann 1:Zoe 2:Zoe 2:al 3:Zoe"
+}
+
+test "a name may have several numbers, but a number never stands for another" {
+  lines = ["1|7|FAILED|0|9|n1", "1|07|FAILED|0|9|n1", "1|7x|FAILED|0|9|n1"]
+  expect users_in(lines[..2]) == "1:07 1:7"
+  expect users_in(lines) == "1:7x"
+}
+
+test "a number isn't named by a run with another id, start or nodes, or by a step" {
+  other = each(
+    "2|ann|FAILED|5|9|n[1-2]",
+    "1|ann|FAILED|6|9|n[1-2]",
+    "1|ann|FAILED|5|9|n1",
+    "1|ann|FAILED|5|9|n[01-02]",
+    "1.0|ann|FAILED|5|9|n[1-2]",
+  )
+  expect users_in(["1|7|FAILED|5|9|n[1-2]", other]).contains("1:7")
+}
+
 test "an attempt with no end runs until its restart, or the last time that a job's line has" {
   expect attempts_in([
     "1|ann|RUNNING|10|Unknown|n1",

@@ -47,7 +47,7 @@ fn next_number(digits: Str) -> Text {
   "{digits[..at]}{Char(digits[at] + 1)}" + "0".repeat(digits.size - at - 1)
 }
 
-fn is_number(text: Str) -> Bool { not text.is_empty() and text.bytes.all(c => c.is_digit()) }
+pub fn is_number(text: Str) -> Bool { not text.is_empty() and text.bytes.all(c => c.is_digit()) }
 
 fn parse_range(text: Str) -> Range {
   claim if succeeds { counted(result.first, result.last) == numbers_in_range(text) }

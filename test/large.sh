@@ -32,5 +32,8 @@ test "$("$PROGRAM" suspects --weak 0 --list < records)" = 'cn[0999,1500]'
 test "$(awk 'NR > 1 { print $4 }' by_node | "$PROGRAM" compress)" = 'cn[0000-1999]'
 "$PROGRAM" usage --by node records | cmp - by_node
 
+# Nor does a copy that has numbers in place of names.
+sed 's/|u/|/' records | "$PROGRAM" report - records | cmp - report
+
 test "$("$PROGRAM" jobs records | wc -l)" -eq 600001
 test "$("$PROGRAM" timeline records | grep -c -e FAILED -e COMPLETED).00" = "$(cat hours)"

@@ -34,7 +34,13 @@ awk -v header="$header" 'BEGIN {
   for (job = 1; job <= 200000; job++) printf "%d|u%d|FAILED|0|%d|login,cn%d\n", job, job, job, job
 }' > crowd
 
-for records in partition farm restarts crowd; do
+# One run is given to many numbers, and to many names.
+awk -v header="$header" 'BEGIN {
+  print header
+  for (at = 0; at < 100000; at++) printf "1|%d|COMPLETED|0|9|cn1\n1|u%d|COMPLETED|0|9|cn1\n", at, at
+}' > aliases
+
+for records in partition farm restarts crowd aliases; do
   for command in report 'usage --by node' timeline jobs; do
     timeout 30 "$PROGRAM" $command $records > "$records.${command%% *}" || {
       echo "$command $records: exit code $?, where 124 means too slow" >&2
@@ -47,3 +53,4 @@ grep -q ' 1  *0.05  weak .* gpu\[1-100000\]$' partition.report
 test "$(grep -c 'ann  *4$' farm.timeline)" -eq 100000
 test "$(wc -l < restarts.jobs)" -eq 400001
 grep -q 'strong .* login$' crowd.report
+test "$(wc -l < aliases.jobs)" -eq 100001

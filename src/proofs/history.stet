@@ -55,15 +55,90 @@ proof fn keeps_first_of_each(all: [Allocation]) {
   }
 }
 
-spec fn Allocation.is_from(self, record: JobRecord, names: [Text]) -> Bool {
-  @label == record.user
-    and @run == record.run
+spec fn Allocation.has_run_of(self, record: JobRecord, names: [Text]) -> Bool {
+  @run == record.run
     and is_rising(@nodes.value)
     and stands_for(record.run.node_list, @nodes.value, names)
 }
 
-spec fn Allocation.covers(self, record: JobRecord, names: [Text]) -> Bool {
-  @label == record.user
+// Each is from the record in the same position, and still has the user that's written there.
+spec fn are_as_written(all: [Allocation], jobs: [JobRecord], names: [Text]) -> Bool {
+  all.size <= jobs.size and every at in 0..all.size {
+    all[at].label == jobs[at].user and all[at].has_run_of(jobs[at], names)
+  }
+}
+
+spec fn Allocation.shares_run(self, other: Allocation) -> Bool {
+  @run.job == other.run.job and @run.start == other.run.start and @nodes.value == other.nodes.value
+}
+
+spec fn Allocation.meets(self, named: Allocation) -> Bool {
+  is_digits(@label) and not is_digits(named.label) and @shares_run(named)
+}
+
+spec fn are_by_run(all: [Allocation]) -> Bool {
+  every j in 0..all.size {
+    every i in 0..j {
+      (all[i].run_key(), all[i].label) <= (all[j].run_key(), all[j].label)
+    }
+  }
+}
+
+// Each number has a name that it meets.
+spec fn are_names_met(names: Map<Str, Str>, all: [Allocation]) -> Bool {
+  every number, name in names {
+    any one in all {
+      any named in all {
+        one.label == number and named.label == name and one.meets(named)
+      }
+    }
+  }
+}
+
+// None of these meets a name that comes before the one that its number has.
+spec fn are_first_names(names: Map<Str, Str>, these: [Allocation], all: [Allocation]) -> Bool {
+  every one in these {
+    every named in all {
+      if one.meets(named) { names.get(one.label) is some(name) and name <= named.label }
+    }
+  }
+}
+
+proof fn finds_users_behind(
+  names: Map<Str, Str>,
+  all: [Allocation],
+  jobs: [JobRecord],
+  nodes: NodeTable,
+) {
+  require all.size == jobs.size, are_as_written(all, jobs, nodes.names)
+  require are_names_met(names, all), are_first_names(names, all, all)
+  claim every one in all {
+    user_behind(one.label, jobs) == (names.get(one.label) else one.label)
+  }
+
+  // Two lists have the same names just when they have the same set of nodes.
+  prove every i in 0..all.size {
+    every j in 0..all.size {
+      if meets(jobs[i], jobs[j]) { all[i].meets(all[j]) }
+    }
+  } by {
+    prove stands_for(jobs[i].run.node_list, all[j].nodes.value, nodes.names)
+    has_one_set(jobs[i].run.node_list, all[i].nodes.value, all[j].nodes.value, nodes)
+  }
+
+  prove every i in 0..all.size {
+    every j in 0..all.size {
+      if all[i].meets(all[j]) { meets(jobs[i], jobs[j]) }
+    }
+  }
+}
+
+spec fn Allocation.is_from(self, record: JobRecord, jobs: [JobRecord], names: [Text]) -> Bool {
+  @label == user_behind(record.user, jobs) and @has_run_of(record, names)
+}
+
+spec fn Allocation.covers(self, record: JobRecord, jobs: [JobRecord], names: [Text]) -> Bool {
+  @label == user_behind(record.user, jobs)
     and @run.job == record.run.job
     and @run.start == record.run.start
     and stands_for(record.run.node_list, @nodes.value, names)
@@ -73,10 +148,10 @@ spec fn Allocation.covers(self, record: JobRecord, names: [Text]) -> Bool {
 spec fn are_allocations_of(all: [Allocation], jobs: [JobRecord], names: [Text]) -> Bool {
   are_different_runs(all)
     and (every one in all {
-      any record in jobs { one.is_from(record, names) }
+      any record in jobs { one.is_from(record, jobs, names) }
     })
     and every record in jobs {
-      any one in all { one.covers(record, names) }
+      any one in all { one.covers(record, jobs, names) }
     }
 }
 
