@@ -174,6 +174,26 @@ test "a bad line stops the run, unless it may be skipped" with scenarios {
   })
 }
 
+test "a dump that stops inside a node's name invents no node" with scenarios {
+  with_tool(() => {
+    whole = dump([
+      "1|ann|COMPLETED|2027-01-04T01:00:00|2027-01-04T02:00:00|cn0122",
+      "2|bob|FAILED|2027-01-04T01:00:00|2027-01-04T03:00:00|cn0123",
+    ])
+    write_file("whole", whole)
+    write_file("cut", whole.trim_suffix("23\n"))
+    expected = """
+      JOB  ATTEMPT  USER  STATE      START                END                  NODES
+      1          1  ann   COMPLETED  2027-01-04T01:00:00  2027-01-04T02:00:00  cn0122
+      2          1  bob   FAILED     2027-01-04T01:00:00  2027-01-04T03:00:00  cn0123
+      """
+    complaint = refused("cut:3: it has no newline, so the dump may be cut short")
+    expect run_command("jobs cut whole") == complaint
+    expect run_command("jobs --skip-bad cut whole")
+      == CommandResult { ..complaint, stdout: "{expected}\n" }
+  })
+}
+
 table Line | text: Str                  | reason: Str? {
   good     | "1|ann|FAILED|5|9|n1"      | none
   blank    | " "                        | none
