@@ -194,6 +194,31 @@ test "a dump that stops inside a node's name invents no node" with scenarios {
   })
 }
 
+test "wherever a dump is cut, only its whole lines are used, and I'm told" with scenarios {
+  with_tool(() => {
+    whole = dump([
+      "12|ann|FAILED|5|90|n[10-11],n12", " ", "12.0||FAILED|5|90|n10", "3|bob|PENDING|None|None|",
+    ]).replace("\n", each("\n", "\r\n"))
+    for size in header.size + 2..=whole.size {
+      (lines, some(rest)) = whole[..size].cut_last('\n') else panic("the header is whole")
+      stdout = run_command("jobs", input: "{lines}\n").stdout
+      complaint =
+        refused("-:{lines.count("\n") + 2}: it has no newline, so the dump may be cut short")
+      expected = if rest.is_blank() { CommandResult {} } else { complaint }
+      expect run_command("jobs --skip-bad", input: whole[..size])
+        == CommandResult { ..expected, stdout }
+    }
+  })
+}
+
+test "a header needs no newline, and may follow a byte-order mark" with scenarios {
+  with_tool(() => {
+    records = dump(["1|ann|FAILED|5|9|n1"])
+    expect run_command("jobs", input: each("{records}{header}", "\u{feff}{records}"))
+      == CommandResult { stdout: run_command("jobs", input: records).stdout }
+  })
+}
+
 table Line | text: Str                  | reason: Str? {
   good     | "1|ann|FAILED|5|9|n1"      | none
   blank    | " "                        | none
