@@ -16,9 +16,6 @@
 - **Should a node list have a largest size?** SPEC.md gives none, so there is none. A damaged list
   that's still well formed, such as `n[1-99999999999]`, is expanded until memory runs out, at about
   1 GB a second and even with `--skip-bad`. A cap would make it a bad line.
-- **Should a last line with no newline be refused?** It's read, since hand-written files often end
-  so. But a dump that's cut short inside `cn0123` gives an attempt on `cn01` with no warning, which
-  counts beside the whole record in another dump.
 - **Should records that look wrong, but can be read, get a warning?** None of these does.
   - A COMPLETED or FAILED job that has nodes but no start is left out as one that never ran.
   - One end that's far in the future lengthens every attempt that's still running.
@@ -35,6 +32,7 @@
 4. Every attempt that ran is counted once, even if the dumps overlap or come in another order. If
    one gives a run to my name and another to my number, it counts once, and I'm one user.
 5. A line that can't be read is never left out without my being told.
+6. A record that's cut short never reaches a table, and I'm told.
 
 ## Other rules
 - A name has only ASCII letters, digits, `-`, `_` and `.`. A range takes its width from its first

@@ -48,6 +48,8 @@ whose number shares no run with their name, counts as two users, who can blame a
 
 A bad line stops the run with exit code 1. With `--skip-bad`, each is reported and the rest are
 used, and the code is still 1. A wrong option, or a file that can't be read or written, gives 2.
+A dump's last line is bad if it has no newline, since it may be cut short, unless it's blank or a
+header. A dump that's cut just after a newline looks whole.
 
 A million jobs with two million steps on 10,000 nodes take about 15 seconds and 1 GB to rank.
 Each suspect adds to that, so 2,000 bad nodes among them take a minute or more.
@@ -115,6 +117,10 @@ program's code. A range is each whole number in it, padded with zeros to the wid
   refusal, a complaint goes to standard error and the exit code isn't 0.
 - Only tested: that every line of every file is read, finding the columns, reading states and times,
   which lines are refused, and that each has a complaint of its own that says why.
+
+**6. A damaged dump makes up no record.**
+- Proved: a line with no newline adds no record, and is refused unless it's blank or a header.
+- Only tested: telling whether a line had a newline.
 
 The proofs about tables stop at their cells, so lining those up and printing them is only tested.
 So is `jobs --job`. The tests use hand-written and generated records in sacct's format, and not a

@@ -71,15 +71,29 @@ fn complain(message: Str) {
 // Reads the records, and remembers whether it left any line out.
 type Loader { skips_bad_lines: Bool, has_skipped: Bool = false }
 
+const byte_order_mark = "\u{feff}"
+
+// Passes on each line with its number, and whether it had a newline, which `each_line` doesn't say.
+fn for_each_line<E>(path: Path?, handle: fn(Int, [u8], Bool) fails E) {
+  var input = io.reader_or_stdin(path), line_number = 0
+  loop {
+    start = input.position()
+    line = input.read_until('\n') else return
+    has_newline = input.position() - start > line.size
+    line_number += 1
+    has_mark = start == 0 and line.starts_with(byte_order_mark)
+    handle(line_number, if has_mark { line[byte_order_mark.size..] } else { line }, has_newline)
+  }
+}
+
 fn Loader.read_file(edit self, name: Str, path: Path?, edit records: Records) {
   claim if succeeds {
     @has_skipped == (old @has_skipped or Reader.read_line failed _)
   }
 
-  var reader = Reader.new(), line_number = 0
-  io.reader_or_stdin(path).each_line(line => {
-    line_number += 1
-    reader.read_line(line, edit records) catch BadLine(bad) {
+  var reader = Reader.new()
+  for_each_line(path, (line_number, line, has_newline) => {
+    reader.read_line(line, has_newline, edit records) catch BadLine(bad) {
       message = "{name}:{line_number}: {bad.reason}"
       if not @skips_bad_lines or not reader.has_header() { fail BadInput { message } }
       complain(message)
@@ -185,7 +199,7 @@ fn run(command: Command, edit loader: Loader) {
 
 fn main() -> u8 {
   // A line that can't be read is followed by a complaint, and the exit code isn't 0.
-  claim after Reader.read_line(_, _, _) failed _ { complain called }
+  claim after Reader.read_line(_, _, _, _) failed _ { complain called }
   claim if result == 0 { Reader.read_line never failed }
 
   options = cli.read<Options>("sifter") catch e { return cli.report(e) }

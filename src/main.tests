@@ -6,6 +6,7 @@ const monday = """
   JobID|User|State|Start|End|NodeList
   7|ann|NODE_FAIL|2027-01-04T10:00:00|2027-01-04T11:00:00|n[01-02]
   7|ann|RUNNING|2027-01-04T12:00:00|Unknown|n[02-03]
+
   """
 
 const tuesday = """
@@ -13,11 +14,15 @@ const tuesday = """
   7|ann|COMPLETED|2027-01-04T12:00:00|2027-01-05T00:00:00|n[02-03]
   7.0||COMPLETED|2027-01-04T12:00:05|2027-01-05T00:00:09|n03
   70_1|bob|FAILED|2027-01-04T23:00:00|2027-01-05T00:30:00|n02
+
   """
 
 fn with_tool(scene: fn()) {
   scenarios.run(main, autostart: false, files: [("monday", monday), ("tuesday", tuesday)], scene)
 }
+
+// A whole dump of these records.
+fn dump(lines: [Str]) -> Text { "{header}\n{lines.map(line => "{line}\n").join("")}" }
 
 fn printed(text: Str) -> CommandResult { CommandResult { stdout: "{text}\n" } }
 
@@ -36,10 +41,10 @@ test "jobs lists the attempts in several dumps" with scenarios {
       """
     expect run_command("jobs monday tuesday") == printed(expected)
     expect run_command("jobs tuesday -", input: monday) == printed(expected)
-    expect run_command("jobs", input: "{monday}\n{tuesday}") == printed(expected)
+    expect run_command("jobs", input: monday + tuesday) == printed(expected)
     expect not run_command("jobs --job 7 tuesday").stdout.contains("bob")
     expect run_command("jobs --job 70 tuesday").stdout.contains("bob")
-    expect run_command("jobs --job 8", input: "{header}\n8+1|cat|FAILED|5|9|n1").stdout
+    expect run_command("jobs --job 8", input: dump(["8+1|cat|FAILED|5|9|n1"])).stdout
       .contains("cat")
   })
 }
@@ -79,7 +84,7 @@ test "usage adds up by user or by node" with scenarios {
              2       0       12.00  n[03-04]
       """
     expect run_command("usage monday tuesday") == printed(by_user)
-    brief = "{header}\n8|cat|COMPLETED|0|0|n[03-04]\n9|cat|COMPLETED|0|43200|n04"
+    brief = dump(["8|cat|COMPLETED|0|0|n[03-04]", "9|cat|COMPLETED|0|43200|n04"])
     expect run_command("usage --by node monday tuesday -", input: brief) == printed(by_node)
   })
 }
@@ -92,6 +97,7 @@ const crashes = """
   4|dan|FAILED|0|90|n[007-008]
   5|eve|FAILED|90|99|n[007-008]
   6|fay|COMPLETED|100|200|n[007-008]
+
   """
 
 test "suspects are ranked, and written as node lists" with scenarios {
@@ -119,9 +125,6 @@ test "report has the usage and the suspects" with scenarios {
       == CommandResult { stdout: "Usage\n{totals}\nSuspects\n{ranking}" }
   })
 }
-
-// A whole dump of these records.
-fn dump(lines: [Str]) -> Text { "{header}\n{lines.map(line => "{line}\n").join("")}" }
 
 test "a run under a name and a number counts once, and blames no node" with scenarios {
   with_tool(() => {
@@ -166,7 +169,7 @@ test "a number stands for a name only if they share a run" with scenarios {
 
 test "a bad line stops the run, unless it may be skipped" with scenarios {
   with_tool(() => {
-    damaged = "{monday}\n8|bob|FAILED|9|5|n1\n"
+    damaged = "{monday}8|bob|FAILED|9|5|n1\n"
     complaint = refused("-:4: it ends before it starts")
     expect run_command("jobs", input: damaged) == complaint
     expect run_command("jobs --skip-bad", input: damaged)
@@ -229,7 +232,7 @@ table Line | text: Str                  | reason: Str? {
 
 type Lines = List<Line> where it.size <= 4
 
-fn dump_of(lines: [Line]) -> Text { "{header}\n{lines.map(line => line.text).join("\n")}" }
+fn dump_of(lines: [Line]) -> Text { dump(lines.map(line => line.text)) }
 
 fn complaints(file: Str, lines: [Line]) -> List<Text> {
   var found = List<Text>()
@@ -259,7 +262,7 @@ test "every command reports each bad line" (first: Lines, second: Lines) with sc
 
 test "a step with no attempt is mentioned, and isn't an error" with scenarios {
   with_tool(() => {
-    expect run_command("jobs", input: "{monday}\n9.0||FAILED|5|9|n01") == CommandResult {
+    expect run_command("jobs", input: "{monday}9.0||FAILED|5|9|n01\n") == CommandResult {
       stdout: run_command("jobs monday").stdout,
       stderr: "sifter: left out 1 step with no matching attempt\n",
     }
@@ -271,7 +274,7 @@ test "a file has to exist, and to have a header" with scenarios {
     expect run_command("jobs x")
       == CommandResult { exit_code: 2, stderr: "sifter: \"x\": no such file or folder\n" }
     expect run_command("jobs", input: "") == refused("-: it's empty")
-    expect run_command("jobs --skip-bad", input: "1|ann|FAILED|5|9|n1")
+    expect run_command("jobs --skip-bad", input: "1|ann|FAILED|5|9|n1\n")
       == refused("-:1: expected a header with JobID, User, State, Start, End and NodeList")
     expect run_command("jobs", input: header).exit_code == 0
   })

@@ -185,7 +185,7 @@ spec fn looks_like_header(fields: [[u8]]) -> Bool {
 }
 
 // A header may come again, as it does when several dumps are joined into one stream.
-pub fn Reader.read_line(edit self, line: [u8], edit records: Records) {
+pub fn Reader.read_line(edit self, line: [u8], has_newline: Bool, edit records: Records) {
   // A line that isn't refused adds one record, unless it's blank, a header or a job that never ran.
   claim if succeeds {
     if not line.utf8_lossy().is_blank() and not looks_like_header(fields_in(line)) {
@@ -193,6 +193,12 @@ pub fn Reader.read_line(edit self, line: [u8], edit records: Records) {
         and (columns.says_never_ran(fields_in(line))
           or columns.is_recorded(fields_in(line), old records, records))
     }
+  }
+
+  // A line that may be cut short adds no record, and is refused unless it's blank or a header.
+  claim if not has_newline {
+    records == old records
+      and (fails or line.utf8_lossy().is_blank() or looks_like_header(fields_in(line)))
   }
 
   // No line removes or changes an earlier record, and a refused one changes nothing at all.
@@ -207,6 +213,11 @@ pub fn Reader.read_line(edit self, line: [u8], edit records: Records) {
   if parse_header(fields) is some(columns) {
     @columns = columns
     return
+  }
+
+  // What's left of a node list may still be well formed, as cn01 is of cn0123.
+  if not has_newline {
+    fail BadLine { reason: "it has no newline, so the dump may be cut short" }
   }
 
   columns = @columns else fail BadLine {

@@ -82,8 +82,8 @@ fn is_time(field: Str, instant: Instant?) -> Bool {
 // A line has to be refused, or else give one record that says just what the line does.
 fn expect_read_or_refused(line: [u8]) {
   var reader = Reader.new(), found = Records {}
-  reader.read_line(header, edit found)
-  reader.read_line(line, edit found) catch _ {
+  reader.read_line(header, true, edit found)
+  reader.read_line(line, true, edit found) catch _ {
     expect found == Records {}
     return
   }

@@ -6,7 +6,7 @@ pub const header = "JobID|User|State|Start|End|NodeList"
 
 pub fn read_text(text: Str) -> Records {
   var reader = Reader.new(), found = Records {}
-  for line in text.lines() { reader.read_line(line, edit found) }
+  for line in text.lines() { reader.read_line(line, true, edit found) }
   found
 }
 
