@@ -222,6 +222,18 @@ test "a header needs no newline, and may follow a byte-order mark" with scenario
   })
 }
 
+test "a later header with Account in place of User stops the run" with scenarios {
+  with_tool(() => {
+    input = dump([
+      "1|ann|COMPLETED|2027-01-04T01:00:00|2027-01-04T02:00:00|n1",
+      "JobID|Account|State|Start|End|NodeList",
+      "2|physics|FAILED|2027-01-04T01:00:00|2027-01-04T02:00:00|n2",
+    ])
+    expect run_command(each("usage --skip-bad", "usage"), input: input)
+      == refused("-:3: expected a header with JobID, User, State, Start, End and NodeList")
+  })
+}
+
 table Line | text: Str                  | reason: Str? {
   good     | "1|ann|FAILED|5|9|n1"      | none
   blank    | " "                        | none
