@@ -234,6 +234,40 @@ test "a later header with Account in place of User stops the run" with scenarios
   })
 }
 
+table Heading | text: Str  | value: Str {
+  id          | "JobID"    | "2"
+  raw_id      | "jobidraw" | "2"
+  user        | "User"     | "bob"
+  state       | "STATE"    | "FAILED"
+  start       | "Start"    | "5"
+  end         | "End"      | "9"
+  nodes       | "NodeList" | "n2"
+  account     | "Account"  | "physics"
+}
+
+test "a record is read by its own header, or nothing is printed" with scenarios {
+  with_tool(() => {
+    first = "1|ann|FAILED|5|9|n1"
+    both = run_command("jobs", input: dump([first, "2|bob|FAILED|5|9|n2"]))
+
+    // Every choice of headings but none at all, or Account alone, which make no header.
+    for mask in 1..256 {
+      headings = Heading.all.filter(heading => ((mask >> Int(heading)) & 1) == 1)
+      if headings == [:account] { continue }
+      is_whole = (headings.has(:id) or headings.has(:raw_id))
+        and [Heading.user, :state, :start, :end, :nodes].all(needed => headings.has(needed))
+      later = headings.map(heading => heading.text).join("|")
+      record = headings.map(heading => heading.value).join("|")
+      expect run_command("jobs --skip-bad", input: dump([first, later, record]))
+        == if is_whole {
+          both
+        } else {
+          refused("-:3: expected a header with JobID, User, State, Start, End and NodeList")
+        }
+    }
+  })
+}
+
 table Line | text: Str                  | reason: Str? {
   good     | "1|ann|FAILED|5|9|n1"      | none
   blank    | " "                        | none

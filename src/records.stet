@@ -178,10 +178,32 @@ pub fn Reader.has_header(self) -> Bool { @columns is not none }
 
 spec fn fields_in(line: [u8]) -> [[u8]] { line.utf8_lossy().parts('|').map(field => field.trim()) }
 
-// It names a column, and has nothing that could be a job id.
+// It names a column that's read, and has nothing that could be a job id.
 spec fn looks_like_header(fields: [[u8]]) -> Bool {
-  (any field in fields { field.equals_no_case_ascii("NodeList") })
-    and every field in fields { field.size == 0 or not ('0' <= field[0] <= '9') }
+  (any field in fields {
+    field.equals_no_case_ascii("JobID")
+      or field.equals_no_case_ascii("JobIDRaw")
+      or field.equals_no_case_ascii("User")
+      or field.equals_no_case_ascii("State")
+      or field.equals_no_case_ascii("Start")
+      or field.equals_no_case_ascii("End")
+      or field.equals_no_case_ascii("NodeList")
+  }) and every field in fields { field.size == 0 or not ('0' <= field[0] <= '9') }
+}
+
+spec fn has_heading(header: [[u8]], at: Int, name: [u8]) -> Bool {
+  header.get(at) is some(field) and field.equals_no_case_ascii(name)
+}
+
+// Each column is where this header has its name.
+spec fn Columns.are_named_by(self, header: [[u8]]) -> Bool {
+  @count == header.size
+    and (has_heading(header, @id, "JobID") or has_heading(header, @id, "JobIDRaw"))
+    and has_heading(header, @user, "User")
+    and has_heading(header, @state, "State")
+    and has_heading(header, @start, "Start")
+    and has_heading(header, @end, "End")
+    and has_heading(header, @nodes, "NodeList")
 }
 
 // A header may come again, as it does when several dumps are joined into one stream.
@@ -201,10 +223,22 @@ pub fn Reader.read_line(edit self, line: [u8], has_newline: Bool, edit records: 
       and (fails or line.utf8_lossy().is_blank() or looks_like_header(fields_in(line)))
   }
 
-  // No line removes or changes an earlier record, and a refused one changes nothing at all.
+  // A line is only ever read by the latest header, so after one that's refused, none can be read.
+  claim if looks_like_header(fields_in(line)) {
+    records == old records
+      and if @columns is some(columns) {
+        succeeds and columns.are_named_by(fields_in(line))
+      } else {
+        fails
+      }
+  } else {
+    self == old self
+  }
+
+  // No line removes or changes an earlier record, and a refused one adds none.
   claim (old records.jobs).is_prefix_of(records.jobs)
   claim (old records.steps).is_prefix_of(records.steps)
-  claim if fails { records == old records and self == old self }
+  claim if fails { records == old records }
 
   text = line.utf8_lossy()
   if text.is_blank() { return }
