@@ -19,8 +19,6 @@
 - **Should records that look wrong, but can be read, get a warning?** None of these does.
   - A COMPLETED or FAILED job that has nodes but no start is left out as one that never ran.
   - One end that's far in the future lengthens every attempt that's still running.
-- **Should `--skip-bad` stop at a later header that lacks a column?** It reports that line, and
-  keeps the earlier header. So if joined dumps have Account in place of User, accounts become users.
 - **Should setting a weak suspect aside ever make another node strong?** It can't, or jobs that fail
   everywhere would make the last node strong. The price is that many bad nodes can keep each other
   weak. With 16 bad nodes of 64 and ten users, none was strong, so only ten were listed.
@@ -32,7 +30,8 @@
 4. Every attempt that ran is counted once, even if the dumps overlap or come in another order. If
    one gives a run to my name and another to my number, it counts once, and I'm one user.
 5. A line that can't be read is never left out without my being told.
-6. A record that's cut short never reaches a table, and I'm told.
+6. A record that's cut short, or is under a header that lacks a column, never reaches a table, and
+   I'm told.
 
 ## Other rules
 - A name has only ASCII letters, digits, `-`, `_` and `.`. A range takes its width from its first
@@ -42,7 +41,7 @@
 - A time is `2027-01-04T10:00:00` or seconds since 1970, and is taken as UTC.
 - A line that ends before it starts, has finished with no end, or has an unknown state is bad.
 - A file with no header is refused, even an empty one, and even with `--skip-bad`. A later header
-  replaces an earlier one. A line isn't a header if one of its fields begins with a digit.
+  replaces an earlier one.
 - A job that's pending, has no start or was assigned no nodes isn't counted anywhere.
 - Records with the same job id, user, start and nodes are one attempt. A finished record wins over
   an unfinished one, then the later end, and then a failure over any other state. No end counts as

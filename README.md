@@ -39,7 +39,9 @@ Give it files from one cluster, or standard input. The dumps may overlap. Make t
 
 Keep the header and the jobs that completed. The columns may come in any order, and others are
 ignored, but a `|` inside one, such as JobName, makes a bad line. JobIDRaw may stand in for JobID,
-but use the same one in every dump, or an array's tasks count twice.
+but use the same one in every dump, or an array's tasks count twice. A line is a header if no field
+begins with a digit and some field names one of these columns. A header that lacks one stops the run
+with exit code 1 and no output, even with `--skip-bad`.
 
 A user that's all digits stands for a name throughout the input, if one run (the same job id, start
 and nodes) is given to both. If it meets several names, it stands for the first in byte order. Other
@@ -115,12 +117,15 @@ program's code. A range is each whole number in it, padded with zeros to the wid
 - Proved: a line that isn't refused adds one record, with the line's id and node list, and a job's
   user. The exceptions are a blank line, a header, and a job or step that never ran. After a
   refusal, a complaint goes to standard error and the exit code isn't 0.
-- Only tested: that every line of every file is read, finding the columns, reading states and times,
-  which lines are refused, and that each has a complaint of its own that says why.
+- Only tested: that every line of every file is read, reading states and times, which lines are
+  refused, and that each has a complaint of its own that says why.
 
 **6. A damaged dump makes up no record.**
 - Proved: a line with no newline adds no record, and is refused unless it's blank or a header.
-- Only tested: telling whether a line had a newline.
+- Proved: a line is read by the columns that the latest header names. After a header that lacks one,
+  no line can be read until another header comes.
+- Only tested: telling whether a line had a newline, that a whole header is accepted, and that one
+  which lacks a column stops the run with no output.
 
 The proofs about tables stop at their cells, so lining those up and printing them is only tested.
 So is `jobs --job`. The tests use hand-written and generated records in sacct's format, and not a

@@ -55,10 +55,20 @@ fn find_column(fields: [Str], name: Str) -> Size? {
   fields.find_where(field => field.equals_no_case_ascii(name))
 }
 
+const column_names: List<Text> = ["JobID", "JobIDRaw", "User", "State", "Start", "End", "NodeList"]
+
 // No column's name begins with a digit, and every job id does. So a record is never taken for a
 // header, even if its job is named after the columns, or its line has run into a header's.
+fn is_header(fields: [Str]) -> Bool {
+  claim result == looks_like_header(fields)
+
+  not fields.any(field => field.get(0) is some('0'..='9'))
+    and column_names.any(name => find_column(fields, name) is not none)
+}
+
+// Returns none if the header lacks a column.
 fn parse_header(fields: [Str]) -> Columns? {
-  if fields.any(field => field.get(0) is some('0'..='9')) { return none }
+  claim if result is some(columns) { columns.are_named_by(fields) }
 
   Columns {
     count: fields.size,
@@ -69,6 +79,10 @@ fn parse_header(fields: [Str]) -> Columns? {
     end: try find_column(fields, "End"),
     nodes: try find_column(fields, "NodeList"),
   }
+}
+
+fn no_header() -> BadLine {
+  BadLine { reason: "expected a header with JobID, User, State, Start, End and NodeList" }
 }
 
 fn parse_state(text: Str) -> State {
@@ -174,6 +188,7 @@ fn Columns.add_record(self, fields: [Str], edit records: Records) {
 
 pub fn Reader.new() -> Reader { Reader { columns: none } }
 
+// It has none before the first header, or after one that lacks a column.
 pub fn Reader.has_header(self) -> Bool { @columns is not none }
 
 spec fn fields_in(line: [u8]) -> [[u8]] { line.utf8_lossy().parts('|').map(field => field.trim()) }
@@ -224,7 +239,7 @@ pub fn Reader.read_line(edit self, line: [u8], has_newline: Bool, edit records: 
   }
 
   // A line is only ever read by the latest header, so after one that's refused, none can be read.
-  claim if looks_like_header(fields_in(line)) {
+  claim if not line.utf8_lossy().is_blank() and looks_like_header(fields_in(line)) {
     records == old records
       and if @columns is some(columns) {
         succeeds and columns.are_named_by(fields_in(line))
@@ -244,8 +259,9 @@ pub fn Reader.read_line(edit self, line: [u8], has_newline: Bool, edit records: 
   if text.is_blank() { return }
 
   fields = text.split('|').map(field => field.trim())
-  if parse_header(fields) is some(columns) {
-    @columns = columns
+  if is_header(fields) {
+    @columns = parse_header(fields)
+    if @columns is none { fail no_header() }
     return
   }
 
@@ -254,9 +270,6 @@ pub fn Reader.read_line(edit self, line: [u8], has_newline: Bool, edit records: 
     fail BadLine { reason: "it has no newline, so the dump may be cut short" }
   }
 
-  columns = @columns else fail BadLine {
-    reason: "expected a header with JobID, User, State, Start, End and NodeList",
-  }
-
+  columns = @columns else fail no_header()
   columns.add_record(fields, edit records)
 }
