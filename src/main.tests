@@ -346,6 +346,17 @@ test "compress reads its operands, or else standard input" with scenarios {
   })
 }
 
+test "every command refuses a list with too many names" with scenarios {
+  with_tool(() => {
+    list = "n[1-500000],n[0-500000]"
+    complaint = refused("bad node list \"{list}\": it stands for more than 1000000 names")
+    expect run_command("timeline --nodes {list} monday") == complaint
+    expect run_command("expand {list}") == complaint
+    expect run_command("compress {list}") == complaint
+    expect run_command("compress", input: list) == complaint
+  })
+}
+
 test "a reader that goes away ends the tool with 141" with scenarios {
   with_tool(() => {
     process = start_command("expand n1")

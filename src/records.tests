@@ -65,6 +65,12 @@ test "each kind of bad line says what's wrong" {
   expect refusal("1|ann|FAILED|{when}|9|n1") == "bad time \"{when}\""
 }
 
+test "a record whose list has too many names is a bad line" {
+  list = each("n[1-99999999999]", "r[1-1000]n[1-1000],x", "n[1-4294967296]m[1-4294967296]")
+  expect refusal(each("2|bob|FAILED|0|3600|{list}", "1.0||FAILED|0|3600|{list}"))
+    == "bad node list \"{list}\": it stands for more than 1000000 names"
+}
+
 test "a line that has a record in it is never taken for a header" {
   text = each(
     "{header}|JobName\n1|ann|FAILED|5|9|n1|{header}",  // a job that's named after the columns
