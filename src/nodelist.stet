@@ -5,8 +5,8 @@ part proofs/nodelist, proofs/compress
 
 import ./notation {
   are_names, are_ranges, counted, counts_up_to, extended, has_just, is_digits, is_list,
-  is_list_after, is_name, is_name_part, is_padded, is_range, names_after, names_in, numbers_in,
-  numbers_in_range, prefixed,
+  is_list_after, is_name, is_name_part, is_padded, is_range, is_within_limit, names_after, names_in,
+  numbers_in, numbers_in_range, prefixed,
 }
 
 const name_characters = ascii_set_where(c => c.is_letter() or c.is_digit() or c is '-' | '_' | '.')
@@ -29,6 +29,7 @@ type Piece { text: Str, ranges: List<Range> }
 
 // A node list that is known to be well formed. Each pattern is one of its comma-separated parts.
 pub type NodeList { patterns: List<List<Piece>> }
+  claim is_within_limit(all_names(@patterns))
 
 // Counts up like an odometer, so "009" becomes "010" and "99" becomes "100".
 fn next_number(digits: Str) -> Text {
@@ -84,7 +85,7 @@ fn parse_ranges(inside: Str) -> List<Range> {
 }
 
 pub fn parse(text: Str) -> NodeList {
-  claim succeeds == is_list(text)
+  claim succeeds == (is_list(text) and is_within_limit(names_in(text)))
   claim if succeeds { all_names(result.patterns) == names_in(text) }
 
   var patterns = List<List<Piece>>(), pieces = List<Piece>(), rest = text
@@ -170,7 +171,7 @@ pub fn NodeList.names(self) -> List<Text> {
 pub fn expand(text: Str) -> List<Text> {
   // A list expands to just the names that it stands for, in order and with their leading zeros.
   claim if succeeds { result == names_in(text) }
-  claim succeeds == is_list(text)
+  claim succeeds == (is_list(text) and is_within_limit(names_in(text)))
   claim if succeeds { result.size > 0 and are_names(result) }
 
   prove if is_list(text) { names_in(text).size > 0 and are_names(names_in(text)) } by {
@@ -251,8 +252,10 @@ pub fn compress(names: [Text]) -> Text {
 
   // The list is well formed, and no name is lost or made up.
   claim is_list(result) and has_just(names_in(result), names)
-  claim every name in names { expand(result).has(name) }
-  claim every name in expand(result) { names.has(name) }
+  claim if is_within_limit(names_in(result)) {
+    (every name in names { expand(result).has(name) })
+      and every name in expand(result) { names.has(name) }
+  }
 
   var sorted = copy names
   sort_names(edit sorted)

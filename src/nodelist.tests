@@ -37,6 +37,65 @@ test "a malformed list is refused" {
   expect expand("a[1-010]") fails :uneven_zeros
 }
 
+fn is_accepted(list: Str) -> Bool {
+  _ = parse(list) catch problem {
+    expect problem.message.contains("1000000")
+    return false
+  }
+
+  true
+}
+
+table Count | value: Int {
+  one       | 1
+  two       | 2
+  thousand  | 1000
+  half      | 500_000
+  nearly    | 999_999
+  limit     | 1_000_000
+  over      | 1_000_001
+  wrapping  | 4_294_967_296
+}
+
+// The last of these is too large for an Int, and counting on from it carries through every digit.
+table First | value: i128 {
+  zero      | 0
+  nine      | 9
+  huge      | 99_999_999_999_999_999_999
+}
+
+data Span { first: First, count: Count, zeros: Bool }
+type Bracket = List<Span> where 1 <= it.size <= 2
+type Pattern = List<Bracket> where it.size <= 2
+type Patterns = List<Pattern> where 1 <= it.size <= 3
+
+fn Span.text(self) -> Text {
+  ends = [@first.value, @first.value + @count.value - 1]
+  ends.map(number => "{number}".pad_start(if @zeros { 25 } else { 0 }, '0')).join("-")
+}
+
+test "a list is refused just when it has over a million names" (patterns: Patterns) {
+  var parts = List<Text>(), total: i128 = 0
+  for pattern in patterns {
+    var part = "n", count: i128 = 1
+    for bracket in pattern {
+      part.add("[{bracket.map(span => span.text()).join(",")}]x")
+      count *= bracket.sum(span => span.count.value)
+    }
+
+    parts.push(part)
+    total += count
+  }
+
+  expect is_accepted(parts.join(",")) == (total <= 1_000_000)
+}
+
+test "the limit is exactly a million" {
+  list = each("n[1-1000000]", "r[1-1000]n[000-999]", "n[1-500000,1-500000]", "n,n[2-1000000]")
+  expect is_accepted(list) and not is_accepted("{list},x")
+  expect not is_accepted(each("n[0-1000000]", "n[1-{"9".repeat(40)}]", "[0-1]".repeat(64)))
+}
+
 test "any text is parsed or refused" (text: Text) {
   _ = parse(text) catch _ { return }
 }

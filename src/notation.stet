@@ -101,6 +101,9 @@ pub spec fn names_in(list: [u8]) -> [[u8]] {
   names_after([""], list)
 }
 
+// The most names that one list may stand for, when it's read.
+pub spec fn is_within_limit(names: [[u8]]) -> Bool { names.size <= 1_000_000 }
+
 // Both have the same names, whatever their order and repeats.
 pub spec fn has_just(names: [[u8]], others: [[u8]]) -> Bool {
   (every name in names { others.has(name) }) and (every name in others { names.has(name) })
