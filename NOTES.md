@@ -13,9 +13,6 @@
 - **Should a wide failed job count as a second user?** It does. If one user keeps failing on n5, and
   another's job fails once on the whole cluster, n5 is a weak suspect and is in `--list`. To rule
   that out would also lose the one node that two users' wide jobs have in common.
-- **Should a node list have a largest size?** SPEC.md gives none, so there is none. A damaged list
-  that's still well formed, such as `n[1-99999999999]`, is expanded until memory runs out, at about
-  1 GB a second and even with `--skip-bad`. A cap would make it a bad line.
 - **Should records that look wrong, but can be read, get a warning?** None of these does.
   - A COMPLETED or FAILED job that has nodes but no start is left out as one that never ran.
   - One end that's far in the future lengthens every attempt that's still running.
@@ -25,7 +22,8 @@
 
 ## Rules that must always hold
 1. A job's steps never add to the time already counted for the job.
-2. Expanding and recompressing a node list preserves every name, including leading zeros.
+2. Expanding and recompressing a node list within the limit preserves every name, including leading
+   zeros.
 3. One user's repeatedly failing job is never enough to blame a node.
 4. Every attempt that ran is counted once, even if the dumps overlap or come in another order. If
    one gives a run to my name and another to my number, it counts once, and I'm one user.

@@ -53,6 +53,10 @@ used, and the code is still 1. A wrong option, or a file that can't be read or w
 A dump's last line is bad if it has no newline, since it may be cut short, unless it's blank or a
 header. A dump that's cut just after a newline looks whole.
 
+One node list may stand for at most 1,000,000 names, counting repeats, whether it's in a record or
+given to `expand`, `compress` or `--nodes`. Their total has no limit, so a list that's printed may be
+too long to read back.
+
 A million jobs with two million steps on 10,000 nodes take about 15 seconds and 1 GB to rank.
 Each suspect adds to that, so 2,000 bad nodes among them take a minute or more.
 
@@ -87,8 +91,9 @@ numbers are those of the rules in NOTES.md.
 
 **2. Node lists keep every name.** src/notation.stet says what a list means, with none of the
 program's code. A range is each whole number in it, padded with zeros to the width of the first.
-- Proved: just the well-formed lists are accepted, and each expands to exactly what it means. A
-  compressed list is well formed, and means the names that went into it and no others.
+- Proved: just the well-formed lists of up to 1,000,000 names are accepted, and each expands to
+  exactly what it means. A compressed list is well formed, and means the names that went into it and
+  no others.
 - Proved: an attempt or a step has just the nodes in its record's list. The list in each row of
   `jobs`, `usage --by node` and `suspects`, and that of `suspects --list`, means just the nodes that
   it's for.

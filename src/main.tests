@@ -357,6 +357,26 @@ test "every command refuses a list with too many names" with scenarios {
   })
 }
 
+test "a list at the limit is used, and longer ones are skipped" with scenarios {
+  set_time_limit(120s)
+  with_tool(() => {
+    times = "2027-01-04T01:00:00|2027-01-04T02:00:00"
+    ran = run_command("usage --skip-bad", input: dump([
+      "1|ann|COMPLETED|{times}|n[1-1000000]",
+      "2|bob|FAILED|{times}|n[1-99999999999]",
+      "3|cat|FAILED|{times}|r[1-1000]n[1-1000],x",
+      "1.0||FAILED|{times}|n[1-4294967296]m[1-4294967296]",
+    ]))
+    expected = """
+      USER     JOBS  ATTEMPTS  FAILED  NODE-HOURS  FAILED-HOURS
+      ann         1         1       0  1000000.00          0.00
+      (total)     1         1       0  1000000.00          0.00
+      """
+    expect (ran.exit_code, ran.stdout) == (1, "{expected}\n")
+    expect ran.stderr.count("more than 1000000 names\n") == 3
+  })
+}
+
 test "a reader that goes away ends the tool with 141" with scenarios {
   with_tool(() => {
     process = start_command("expand n1")

@@ -11,6 +11,13 @@ import ./notation {
 
 const name_characters = ascii_set_where(c => c.is_letter() or c.is_digit() or c is '-' | '_' | '.')
 
+// The most names that one list may stand for, counting repeats.
+const max_names = 1_000_000
+
+// Counting stops one past the limit, so that no list can overflow it.
+const past_limit = max_names + 1
+type NameCount = Int where 0 <= it <= past_limit
+
 pub table Problem | message: Str {
   empty_name      | "a name is empty"
   bad_character   | "a name may only have letters, digits, '-', '_' and '.'"
@@ -18,6 +25,7 @@ pub table Problem | message: Str {
   bad_range       | "brackets may only hold numbers and ranges, as in [1,4-7]"
   backward_range  | "a range runs backward"
   uneven_zeros    | "the two ends of a range disagree about leading zeros"
+  too_many_names  | "it stands for more than 1000000 names"
 }
 
 // The numbers from `first` to `last`, each with at least as many digits as `first`.
@@ -84,9 +92,73 @@ fn parse_ranges(inside: Str) -> List<Range> {
   ranges
 }
 
-pub fn parse(text: Str) -> NodeList {
-  claim succeeds == (is_list(text) and is_within_limit(names_in(text)))
-  claim if succeeds { all_names(result.patterns) == names_in(text) }
+// Subtracts a digit at a time, since the ends of a short range may be too long for an integer.
+fn Range.count(self) -> NameCount {
+  proved require counts_up_to(@first, @last)
+  claim result == min(counted(@first, @last).size, past_limit)
+
+  padding = @last.size - @first.size
+  var gap = 0
+  for at, high in @last.bytes {
+    invariant gap == min(
+      value_of_digits(@last.bytes[..at], 10)
+        - value_of_digits(@first.bytes[..max(at - padding, 0)], 10),
+      max_names,
+    )
+
+    low = if at < padding { '0' } else { @first[at - padding] }
+    gap = min(gap * 10 + Int(high) - Int(low), max_names)
+  }
+
+  gap + 1
+}
+
+fn Piece.count(self) -> NameCount {
+  claim result == min(@numbers().size, past_limit)
+
+  if @ranges.is_empty() { return 1 }
+
+  var count = 0
+  for done, range in @ranges {
+    invariant count == min(numbers_of(@ranges[..done]).size, past_limit)
+
+    count = min(count + range.count(), past_limit)
+  }
+
+  count
+}
+
+fn count_pattern(pieces: [Piece]) -> NameCount {
+  claim result == min(pattern_names(pieces).size, past_limit)
+
+  var count = 1
+  for done, piece in pieces {
+    invariant count == min(pattern_names(pieces[..done]).size, past_limit)
+
+    proof extending_multiplies(pattern_names(pieces[..done]), piece.text, piece.numbers())
+    count = min(count * piece.count(), past_limit)
+  }
+
+  count
+}
+
+// Counts the names without making any.
+fn count_names(patterns: [List<Piece>]) -> NameCount {
+  claim result == min(all_names(patterns).size, past_limit)
+
+  var count = 0
+  for done, pattern in patterns {
+    invariant count == min(all_names(patterns[..done]).size, past_limit)
+
+    count = min(count + count_pattern(pattern), past_limit)
+  }
+
+  count
+}
+
+fn parse_patterns(text: Str) -> List<List<Piece>> {
+  claim succeeds == is_list(text)
+  claim if succeeds { all_names(result) == names_in(text) }
 
   var patterns = List<List<Piece>>(), pieces = List<Piece>(), rest = text
   loop {
@@ -111,8 +183,17 @@ pub fn parse(text: Str) -> NodeList {
     if pieces.is_empty() { fail Problem.empty_name }
     prove pattern_names(pieces) == extended(stems, literal, [""]) by { extends_by_nothing(stems) }
     patterns.push(replace(edit pieces, []))
-    rest = rest.strip_prefix(",") else return NodeList { patterns }
+    rest = rest.strip_prefix(",") else return patterns
   }
+}
+
+pub fn parse(text: Str) -> NodeList {
+  claim succeeds == (is_list(text) and is_within_limit(names_in(text)))
+  claim if succeeds { all_names(result.patterns) == names_in(text) }
+
+  patterns = parse_patterns(text)
+  if count_names(patterns) > max_names { fail Problem.too_many_names }
+  NodeList { patterns }
 }
 
 fn Range.add_names(self, stem: Str, edit names: List<Text>) {

@@ -155,6 +155,15 @@ proof fn reads_piece(stems: [[u8]], has_begun: Bool, literal: [u8], rest: [u8]) 
 
 proof fn extends_by_nothing(stems: [[u8]]) { claim extended(stems, "", [""]) == stems }
 
+proof fn extending_multiplies(stems: [[u8]], literal: [u8], numbers: [[u8]]) {
+  claim extended(stems, literal, numbers).size == stems.size * numbers.size
+  decreases stems.size
+
+  if stems.size > 0 {
+    extending_multiplies(stems[..stems.size - 1], literal, numbers)
+  }
+}
+
 proof fn ranges_hold_numbers(inside: [u8]) {
   require are_ranges(inside)
   claim numbers_in(inside).size > 0 and are_names(numbers_in(inside))
