@@ -268,6 +268,26 @@ test "a record is read by its own header, or nothing is printed" with scenarios 
   })
 }
 
+test "a job that completed with no start is reported" with scenarios {
+  with_tool(() => {
+    input = dump([
+      "1|ann|CANCELLED by 0|None|2027-01-04T02:00:00|n1",
+      "2|bob|FAILED|None|2027-01-04T02:00:00|None assigned",
+      "3|cat|COMPLETED|Unknown|2027-01-04T02:00:00|n1",
+      "4|dan|COMPLETED|2027-01-04T01:00:00|2027-01-04T02:00:00|n2",
+    ])
+    expected = """
+      USER     JOBS  ATTEMPTS  FAILED  NODE-HOURS  FAILED-HOURS
+      dan         1         1       0        1.00          0.00
+      (total)     1         1       0        1.00          0.00
+      """
+    complaint = refused("-:4: it's COMPLETED, but has no start")
+    expect run_command("usage", input: input) == complaint
+    expect run_command("usage --skip-bad", input: input)
+      == CommandResult { ..complaint, stdout: "{expected}\n" }
+  })
+}
+
 table Line | text: Str                  | reason: Str? {
   good     | "1|ann|FAILED|5|9|n1"      | none
   blank    | " "                        | none
