@@ -113,13 +113,17 @@ fn is_name(text: Str) -> Bool {
   not text.is_empty() and text.chars.all(c => not c.is_unsafe_to_print() and c != '\u{fffd}')
 }
 
-// The line is whole, and says that its job is pending, has no start or was assigned no nodes.
+// The line is whole, and says that its job is pending, was assigned no nodes or has no start. But a
+// job that completed or failed on some nodes did run, whatever its start says.
 spec fn Columns.says_never_ran(self, fields: [[u8]]) -> Bool {
+  state = fields.get(@state)
+  has_result =
+    state == "COMPLETED" or state == "FAILED" or state == "NODE_FAIL" or state == "BOOT_FAIL"
+  has_no_start = fields.get(@start) == "Unknown" or fields.get(@start) == "None"
   fields.size == @count
-    and (fields.get(@state) == "PENDING"
-      or fields.get(@start) == "Unknown"
-      or fields.get(@start) == "None"
-      or fields.get(@nodes) == "None assigned")
+    and (state == "PENDING"
+      or fields.get(@nodes) == "None assigned"
+      or has_no_start and (not has_result or fields.get(@nodes) == ""))
 }
 
 // `after` is `before` and one more record, which has the line's id, user and node list.

@@ -35,6 +35,16 @@ test "a job that never ran leaves no record" {
   expect read_lines([line]) == Records {}
 }
 
+test "a line with no start is bad just if it completed or failed on some nodes" {
+  (word, list) = (each(State.all).word, each("n1", "", "None assigned"))
+  line = "{each("8", "8.0")}|ann|{word}|{each("Unknown", "None")}|{each("50", "Unknown")}|{list}"
+  if word is "COMPLETED" | "FAILED" | "NODE_FAIL" | "BOOT_FAIL" and list == "n1" {
+    expect refusal(line) == "it's {word}, but has no start"
+  } else {
+    expect read_lines([line]) == Records {}
+  }
+}
+
 fn outcome_of(word: Str) -> Outcome {
   read_lines(["1|ann|{word}|5|9|n1"]).jobs[0].run.state.outcome
 }
