@@ -13,9 +13,7 @@
 - **Should a wide failed job count as a second user?** It does. If one user keeps failing on n5, and
   another's job fails once on the whole cluster, n5 is a weak suspect and is in `--list`. To rule
   that out would also lose the one node that two users' wide jobs have in common.
-- **Should records that look wrong, but can be read, get a warning?** None of these does.
-  - A COMPLETED or FAILED job that has nodes but no start is left out as one that never ran.
-  - One end that's far in the future lengthens every attempt that's still running.
+- **Should an end that's far in the future get a warning?** It lengthens every running attempt.
 - **Should setting a weak suspect aside ever make another node strong?** It can't, or jobs that fail
   everywhere would make the last node strong. The price is that many bad nodes can keep each other
   weak. With 16 bad nodes of 64 and ten users, none was strong, so only ten were listed.
@@ -40,7 +38,9 @@
 - A line that ends before it starts, has finished with no end, or has an unknown state is bad.
 - A file with no header is refused, even an empty one, and even with `--skip-bad`. A later header
   replaces an earlier one.
-- A job that's pending, has no start or was assigned no nodes isn't counted anywhere.
+- A job or step that's COMPLETED, FAILED, NODE_FAIL or BOOT_FAIL and has no start is bad, unless its
+  node list is empty or `None assigned`. Any other that's pending, has no start or was assigned no
+  nodes isn't counted anywhere.
 - Records with the same job id, user, start and nodes are one attempt. A finished record wins over
   an unfinished one, then the later end, and then a failure over any other state. No end counts as
   earlier than any end.

@@ -120,8 +120,9 @@ program's code. A range is each whole number in it, padded with zeros to the wid
 
 **5. No line is left out in silence.**
 - Proved: a line that isn't refused adds one record, with the line's id and node list, and a job's
-  user. The exceptions are a blank line, a header, and a job or step that never ran. After a
-  refusal, a complaint goes to standard error and the exit code isn't 0.
+  user. The exceptions are a blank line, a header, and a job or step that never ran. One that
+  completed or failed on some nodes is never such an exception, even with no start. After a refusal,
+  a complaint goes to standard error and the exit code isn't 0.
 - Only tested: that every line of every file is read, reading states and times, which lines are
   refused, and that each has a complaint of its own that says why.
 

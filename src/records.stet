@@ -142,14 +142,17 @@ spec fn Columns.is_recorded(self, fields: [[u8]], before: Records, after: Record
   is_new_job or is_new_step
 }
 
-// Returns none if the job never got any nodes.
+// Returns none if the job never ran.
 fn Columns.parse_run(self, job: Str, fields: [Str]) -> Run? {
   state = parse_state(fields[@state])
   start_if_any = parse_time(fields[@start])
   end = parse_time(fields[@end])
   node_list = fields[@nodes]
   if state is :pending or node_list == "None assigned" { return none }
-  start = try start_if_any
+  start = start_if_any else {
+    if state.outcome is :neutral | :unfinished or node_list.is_empty() { return none }
+    fail BadLine { reason: "it's {state.word}, but has no start" }
+  }
 
   if not is_job_id(job) { fail BadLine { reason: "bad job id \"{job}\"" } }
   if end is some(ended) and ended < start { fail BadLine { reason: "it ends before it starts" } }
