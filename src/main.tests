@@ -116,6 +116,38 @@ test "suspects are ranked, and written as node lists" with scenarios {
   })
 }
 
+test "a suspect's row counts attempts, and has its latest failure" with scenarios {
+  with_tool(() => {
+    lines = [
+      "1|ann|FAILED|2027-01-04T01:00:00|2027-01-04T09:00:00|n1",
+      "2|ann|FAILED|2027-01-04T02:00:00|2027-01-04T03:00:00|n1",
+      "3|bob|FAILED|2027-01-04T03:00:00|2027-01-04T04:00:00|n1",
+      "4|cat|COMPLETED|2027-01-04T04:00:00|2027-01-04T05:00:00|n1",
+      "5|cat|COMPLETED|2027-01-04T05:00:00|2027-01-04T10:00:00|n1",
+    ]
+    alone = """
+      RANK  SCORE  EVIDENCE  USERS  FAILED  COMPLETED  LAST-FAILURE         NODES
+         1   2.00  weak          2       3          2  2027-01-04T09:00:00  n1
+      """
+    expect run_command("suspects", input: dump(lines)) == printed(alone)
+
+    // n2 is found first, so the two attempts that n1 shared with it don't count for n1.
+    others = [
+      "6|dan|FAILED|2027-01-04T11:00:00|2027-01-04T12:00:00|n[1-2]",
+      "7|eve|FAILED|2027-01-04T01:00:00|2027-01-04T02:00:00|n2",
+      "8|fay|FAILED|2027-01-04T02:00:00|2027-01-04T03:00:00|n2",
+      "9|gus|FAILED|2027-01-04T03:00:00|2027-01-04T04:00:00|n2",
+      "10|hal|COMPLETED|2027-01-04T04:00:00|2027-01-04T05:00:00|n[1-2]",
+    ]
+    second = """
+      RANK  SCORE  EVIDENCE  USERS  FAILED  COMPLETED  LAST-FAILURE         NODES
+         1   2.85  weak          4       4          1  2027-01-04T12:00:00  n2
+         2   2.00  weak          2       3          2  2027-01-04T09:00:00  n1
+      """
+    expect run_command("suspects", input: dump(lines) + dump(others)) == printed(second)
+  })
+}
+
 test "report has the usage and the suspects" with scenarios {
   with_tool(() => {
     input = each(crashes, header)

@@ -1,4 +1,5 @@
 // Compares the program with a slow model, on a cluster so small that jobs often meet.
+import random
 import ./evidence { Evidence, Trials }
 import ./history { History }
 import ./nodelist
@@ -111,8 +112,10 @@ fn Job.judged(self) -> List<Int> {
   nodes_in(if is_narrowed { @step_nodes } else { @nodes })
 }
 
+data Verdict { score: F64, users: Int }
+
 // Returns none for a node that can't be blamed.
-fn model_score(jobs: [Job], node: Int) -> F64? {
+fn model_verdict(jobs: [Job], node: Int) -> Verdict? {
   var observed = 0.0, expected = 0.0, witnesses = 0
   for user in User.all {
     var here = List<Bool>(), elsewhere: List<Bool> = [false]
@@ -130,30 +133,66 @@ fn model_score(jobs: [Job], node: Int) -> F64? {
   }
 
   if witnesses < 2 or observed <= expected { return none }
-  (observed - expected) / (expected + 1e6).sqrt() / 1e3
+  Verdict { score: (observed - expected) / (expected + 1e6).sqrt() / 1e3, users: witnesses }
 }
 
 // In whole millionths.
 fn share(flags: [Bool]) -> F64 { F64(flags.count(flag => flag) * 1_000_000 / flags.size) }
 
+// USERS, FAILED, COMPLETED and LAST-FAILURE for a node that these jobs blame.
+fn model_figures(jobs: [Job], node: Int) -> Text {
+  verdict = model_verdict(jobs, node) else panic("the node is blamed")
+  here = jobs.filter(job => job.judged().has(node))
+  ends = here.filter(job => job.has_failed()).map(job => job.start + job.length)
+  latest = ends.max() else panic("a blamed node has failures")
+  "{verdict.users} {ends.size} {here.size - ends.size} 1970-01-01T00:00:{latest.zero_pad(2)}"
+}
+
 // The ranking is sorted at the end, so this looks for the suspect that has each round's best score.
-test "the suspects agree with scoring every node afresh" (jobs: List<Job>) {
+fn expect_model_ranking(jobs: [Job]) {
   history = rebuilt(lines_of(jobs, true))
-  var unseen = suspects.rank(history, 10), left = copy jobs, weak_scores = List<F64>()
-  while [0, 1, 2, 3, 4].filter_map(node => model_score(left, node)).max_by(score => score)
+  ranked = suspects.rank(history, 10)
+  var rows = copy report.suspect_table(history, ranked).lines()[1..]
+  var unseen = copy ranked, left = copy jobs, weak_scores = List<F64>()
+  while [0, 1, 2, 3, 4].filter_map(node => model_verdict(left, node)?.score).max_by(score => score)
       is some(best) {
     shown = (weak_scores + [best]).min() else panic("it has the best score")
     if shown < 3.0 { weak_scores.push(shown) }
     found = unseen.find_where(suspect => suspect.nodes.all(id => {
-      score = model_score(left, position_of(history, id)) else return false
+      score = model_verdict(left, position_of(history, id))?.score else return false
       (score - best).abs() < 1e-9 and (suspect.evidence.score() - shown).abs() < 1e-9
     })) else panic("no suspect has the best score")
 
     listed = unseen.remove(found).nodes.map(id => position_of(history, id))
+    figures = rows.remove(found).words().list()[3..7].join(" ")
+    for node in listed { expect figures == model_figures(left, node) }
     left.retain(job => not job.judged().any(node => listed.has(node)))
   }
 
   expect unseen.is_empty()
+}
+
+test "the suspects agree with scoring every node afresh" (jobs: List<Job>) {
+  expect_model_ranking(jobs)
+}
+
+// Drawn jobs are wide, so the first suspect usually takes every failure with it. Here most jobs
+// have one node.
+test "so do the rows that are found after another is set aside" (seed: u64) {
+  var rng = random.new(seed), jobs = List<Job>()
+  for _ in 0..40 {
+    nodes = Mask(if rng.below(5) == 0 { 1 + rng.below(31) } else { 1 << rng.below(5) })
+    jobs.push(Job {
+      user: User.all[rng.below(4)],
+      ending: Ending.all[rng.below(4)],
+      start: Seconds(rng.below(20)),
+      length: Seconds(rng.below(20)),
+      nodes,
+      step_nodes: Mask(1 + rng.below(31)),
+    })
+  }
+
+  expect_model_ranking(jobs)
 }
 
 fn position_of(history: History, id: Size) -> Int {
