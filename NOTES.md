@@ -4,19 +4,6 @@
 - **Should a number that meets two names still double a run?** If 1001 shares one run with `ann` and
   another with `bob`, as after a rename, it stands for `ann`. So the second run counts for both, and
   if it failed, it makes a weak suspect. That bends rules 3 and 4, but names are never merged.
-- **Which accounting format?** SPEC.md names none. Its description fits Slurm's
-  `sacct --parsable2 --duplicates`, so that is what the program reads.
-- **How much evidence blames a node?** SPEC.md only says that one user isn't enough. On a busy
-  cluster every node has failures from two users, so the program scores them, as README.md
-  describes. The line between weak and strong was chosen on generated clusters, and doesn't rise
-  with their size. A healthy one with 10,000 nodes had three strong suspects, the worst at 3.18.
-- **Should a wide failed job count as a second user?** It does. If one user keeps failing on n5, and
-  another's job fails once on the whole cluster, n5 is a weak suspect and is in `--list`. To rule
-  that out would also lose the one node that two users' wide jobs have in common.
-- **Should an end that's far in the future get a warning?** It lengthens every running attempt.
-- **Should setting a weak suspect aside ever make another node strong?** It can't, or jobs that fail
-  everywhere would make the last node strong. The price is that many bad nodes can keep each other
-  weak. With 16 bad nodes of 64 and ten users, none was strong, so only ten were listed.
 
 ## Rules that must always hold
 1. A job's steps never add to the time already counted for the job.
@@ -56,7 +43,8 @@
 - NODE-HOURS counts a whole node for each attempt on it, even if it was shared or suspended.
   BUSY-HOURS counts shared time once. Each cell is rounded by itself.
 - `idle` in a timeline only means that no record has the node then. It may have been down.
-- A suspect's FAILED and COMPLETED leave out the attempts set aside for an earlier suspect, and the
-  failures that steps placed on other nodes. So they can be lower than in `usage --by node`.
+- A suspect's FAILED and COMPLETED count attempts, and LAST-FAILURE is the latest end of those that
+  failed. They leave out the attempts set aside for an earlier suspect, and the failures that steps
+  placed on other nodes. So the counts can be lower than in `usage --by node`.
 - Of two nodes with one score, the one with fewer completed attempts is the suspect first. Rows
   with one score are in the order that they were found.

@@ -51,7 +51,8 @@ whose number shares no run with their name, counts as two users, who can blame a
 A bad line stops the run with exit code 1. With `--skip-bad`, each is reported and the rest are
 used, and the code is still 1. A wrong option, or a file that can't be read or written, gives 2.
 A dump's last line is bad if it has no newline, since it may be cut short, unless it's blank or a
-header. A dump that's cut just after a newline looks whole.
+header. A dump that's cut just after a newline looks whole. An end that's far in the future is
+believed, and lengthens every attempt that's still running.
 
 One node list may stand for at most 1,000,000 names, counting repeats, whether it's in a record or
 given to `expand`, `compress` or `--nodes`. Their total has no limit, so a list that's printed may be
@@ -68,13 +69,15 @@ Each suspect adds to that, so 2,000 bad nodes among them take a minute or more.
   An attempt counts once for each of its nodes, and each user is given one extra success elsewhere.
   So a job that fails everywhere has a small vote on each node, and repeating it makes that smaller.
 - A suspect needs two users whose votes are above zero (USERS), and votes that add up to more than
-  zero. SCORE is that sum, divided by √(1 + the sum of the users' rates elsewhere).
-- From a score of 3 the evidence is **strong**. A **weak** suspect may be chance, and a large,
-  healthy cluster will have some. Among 10,000 nodes, chance can lift a few just past 3 as well.
-  Every strong suspect is listed, and up to ten weak ones, or `--weak N`.
+  zero. SCORE is that sum, divided by √(1 + the sum of the users' rates elsewhere). A wide job
+  counts too, so one failure on the whole cluster can be a weak suspect's second user.
+- From a score of 3 the evidence is **strong**, on a cluster of any size. A **weak** suspect may be
+  chance, and a large, healthy cluster will have some. Among 10,000 nodes, chance can lift a few just
+  past 3 as well. Every strong suspect is listed, and up to ten weak ones, or `--weak N`.
 - Once a node is listed, the attempts that ran on it are set aside, so a neighbor that only shared
   its jobs isn't blamed. Nodes that the records can't tell apart share a row.
 - A weak suspect may not have caused its failures, so no node that's found after it scores higher.
+  Many bad nodes can keep each other weak in this way, so raise `--weak` if you expect many.
 
 A node that broke recently stands out more in a shorter dump. Nodes that are kept for risky work,
 such as a debug partition, can look bad without being so.
