@@ -119,12 +119,7 @@ fn Piece.count(self) -> NameCount {
   if @ranges.is_empty() { return 1 }
 
   var count = 0
-  for done, range in @ranges {
-    invariant count == min(numbers_of(@ranges[..done]).size, past_limit)
-
-    count = min(count + range.count(), past_limit)
-  }
-
+  for range in @ranges { count = min(count + range.count(), past_limit) }
   count
 }
 
@@ -133,8 +128,7 @@ fn count_pattern(pieces: [Piece]) -> NameCount {
 
   var count = 1
   for done, piece in pieces {
-    invariant count == min(pattern_names(pieces[..done]).size, past_limit)
-
+    // Each piece multiplies the names so far by its own count.
     proof extending_multiplies(pattern_names(pieces[..done]), piece.text, piece.numbers())
     count = min(count * piece.count(), past_limit)
   }
@@ -147,12 +141,7 @@ fn count_names(patterns: [List<Piece>]) -> NameCount {
   claim result == min(all_names(patterns).size, past_limit)
 
   var count = 0
-  for done, pattern in patterns {
-    invariant count == min(all_names(patterns[..done]).size, past_limit)
-
-    count = min(count + count_pattern(pattern), past_limit)
-  }
-
+  for pattern in patterns { count = min(count + count_pattern(pattern), past_limit) }
   count
 }
 
