@@ -55,8 +55,8 @@ header. A dump that's cut just after a newline looks whole. An end that's far in
 believed, and lengthens every attempt that's still running.
 
 One node list may stand for at most 1,000,000 names, counting repeats, whether it's in a record or
-given to `expand`, `compress` or `--nodes`. Their total has no limit, so a list that's printed may be
-too long to read back.
+given to `expand`, `compress` or `--nodes`. Their total has no limit, so a list that's printed may
+be too long to read back.
 
 A million jobs with two million steps on 10,000 nodes take about 15 seconds and 1 GB to rank.
 Each suspect adds to that, so 2,000 bad nodes among them take a minute or more.
@@ -72,8 +72,8 @@ Each suspect adds to that, so 2,000 bad nodes among them take a minute or more.
   zero. SCORE is that sum, divided by √(1 + the sum of the users' rates elsewhere). A wide job
   counts too, so one failure on the whole cluster can be a weak suspect's second user.
 - From a score of 3 the evidence is **strong**, on a cluster of any size. A **weak** suspect may be
-  chance, and a large, healthy cluster will have some. Among 10,000 nodes, chance can lift a few just
-  past 3 as well. Every strong suspect is listed, and up to ten weak ones, or `--weak N`.
+  chance, and a large, healthy cluster will have some. Among 10,000 nodes, chance can lift a few
+  just past 3 as well. Every strong suspect is listed, and up to ten weak ones, or `--weak N`.
 - Once a node is listed, the attempts that ran on it are set aside, so a neighbor that only shared
   its jobs isn't blamed. Nodes that the records can't tell apart share a row.
 - A weak suspect may not have caused its failures, so no node that's found after it scores higher.
