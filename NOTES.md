@@ -1,9 +1,7 @@
 # Notes
 
 ## Open questions
-- **Should a number that meets two names still double a run?** If 1001 shares one run with `ann` and
-  another with `bob`, as after a rename, it stands for `ann`. So the second run counts for both, and
-  if it failed, it makes a weak suspect. That bends rules 3 and 4, but names are never merged.
+None.
 
 ## Rules that must always hold
 1. A job's steps never add to the time already counted for the job.
@@ -15,6 +13,10 @@
 5. A line that can't be read is never left out without my being told.
 6. A record that's cut short, or is under a header that lacks a column, never reaches a table, and
    I'm told.
+7. A failure that counts against a node, and began before its repair ended, never blames that node
+   or any other.
+8. The log never changes the usage or jobs tables, and without one every answer is as before.
+9. The order of the log's events, and repeating them, change no table.
 
 ## Other rules
 - A name has only ASCII letters, digits, `-`, `_` and `.`. A range takes its width from its first
@@ -42,9 +44,32 @@
   and counted on standard error, and the exit code stays 0.
 - NODE-HOURS counts a whole node for each attempt on it, even if it was shared or suspended.
   BUSY-HOURS counts shared time once. Each cell is rounded by itself.
-- `idle` in a timeline only means that no record has the node then. It may have been down.
+- `idle` fills just the time between a timeline's rows that no attempt or event covers. The node may
+  still have been down.
 - A suspect's FAILED and COMPLETED count attempts, and LAST-FAILURE is the latest end of those that
-  failed. They leave out the attempts set aside for an earlier suspect, and the failures that steps
-  placed on other nodes. So the counts can be lower than in `usage --by node`.
+  failed. They leave out the attempts set aside by the log or for an earlier suspect, and the
+  failures that steps placed on other nodes. So the counts can be lower than in `usage --by node`.
 - Of two nodes with one score, the one with fewer completed attempts is the suspect first. Rows
   with one score are in the order that they were found.
+- Every command that reads records takes a log, as `--events FILE`. It needs the columns Event,
+  Start, End and NodeList, and is read as a dump is. It can't be `-`, for standard input.
+- An event is `repair` or `outage`, in lower case. It needs a start and nodes, and can't end before
+  it starts. With no end it lasts forever. Only an outage may have `*`, for every node on which
+  something ran.
+- On each node, lines with the same Event and Start are one event. The latest End wins, and any End
+  beats `Unknown`.
+- Every command that's given a log names the logged nodes on which nothing ran, on standard error.
+  That doesn't change the exit code.
+- Before ranking, an attempt is set aside whole if a node that it counts for or against has a repair
+  that ends after it starts, or an outage that ends after it starts and starts no later than it ends.
+- `suspects`, `repairs` and `report` say on standard error how many attempts the log set aside, if
+  any. One that neither completed nor failed says nothing anyway, and isn't in that count.
+- `repairs` needs a log. For each repaired node it shows how many repairs it has had, their latest
+  end, the attempts that the log leaves against and for it, and a result: `open`, else `strong` or
+  `weak` as in `suspects`, else `passed` if more completed than failed, else `unproven`. Given a log,
+  `report` ends with this table.
+- In `repairs`, nodes whose other cells all agree share a row. Rows are in the order of their first
+  nodes, as `compress` sorts names. With none, it prints `No repairs.`
+- An event has a row in each of its nodes' timelines. Rows go by start, and in one second outages
+  come first, then repairs, then attempts. A node on which nothing ran has no timeline.
+- A log of 10,000 lines adds little to the time for ranking a million jobs.
