@@ -47,6 +47,8 @@ A user that's all digits stands for a name throughout the input, if one run (the
 and nodes) is given to both. If it meets several names, it stands for the first in byte order. Other
 numbers stay users of their own, and two names are never merged. So someone who was renamed, or
 whose number shares no run with their name, counts as two users, who can blame a node together.
+A rename can double a run, if two dumps give it to the two names, and so can a number that meets two
+names: if 1001 stands for `ann`, a run that it shares with `bob` counts for both.
 
 A bad line stops the run with exit code 1. With `--skip-bad`, each is reported and the rest are
 used, and the code is still 1. A wrong option, or a file that can't be read or written, gives 2.
