@@ -51,7 +51,7 @@ data Columns { count: Size, id: Size, user: Size, state: Size, start: Size, end:
 // Reads one file. Each file has a header of its own.
 pub type Reader { columns: Columns? }
 
-fn find_column(fields: [Str], name: Str) -> Size? {
+pub fn find_column(fields: [Str], name: Str) -> Size? {
   fields.find_where(field => field.equals_no_case_ascii(name))
 }
 
@@ -98,10 +98,16 @@ fn parse_instant(text: Str) -> Instant? {
 }
 
 // Returns none for a time that hasn't come.
-fn parse_time(text: Str) -> Instant? {
+pub fn parse_time(text: Str) -> Instant? {
   if text is "Unknown" | "None" { return none }
   instant = parse_instant(text) else fail BadLine { reason: "bad time \"{text}\"" }
   instant
+}
+
+pub fn check_node_list(text: Str) {
+  _ = nodelist.parse(text) catch problem {
+    fail BadLine { reason: "bad node list \"{text}\": {problem.message}" }
+  }
 }
 
 fn is_job_id(text: Str) -> Bool {
@@ -160,10 +166,7 @@ fn Columns.parse_run(self, job: Str, fields: [Str]) -> Run? {
     fail BadLine { reason: "it's {state.word}, but has no end" }
   }
 
-  _ = nodelist.parse(node_list) catch problem {
-    fail BadLine { reason: "bad node list \"{node_list}\": {problem.message}" }
-  }
-
+  check_node_list(node_list)
   Run { job, state, start, end, node_list }
 }
 
@@ -198,7 +201,9 @@ pub fn Reader.new() -> Reader { Reader { columns: none } }
 // It has none before the first header, or after one that lacks a column.
 pub fn Reader.has_header(self) -> Bool { @columns is not none }
 
-spec fn fields_in(line: [u8]) -> [[u8]] { line.utf8_lossy().parts('|').map(field => field.trim()) }
+pub spec fn fields_in(line: [u8]) -> [[u8]] {
+  line.utf8_lossy().parts('|').map(field => field.trim())
+}
 
 // It names a column that's read, and has nothing that could be a job id.
 spec fn looks_like_header(fields: [[u8]]) -> Bool {
@@ -213,7 +218,7 @@ spec fn looks_like_header(fields: [[u8]]) -> Bool {
   }) and every field in fields { field.size == 0 or not ('0' <= field[0] <= '9') }
 }
 
-spec fn has_heading(header: [[u8]], at: Int, name: [u8]) -> Bool {
+pub spec fn has_heading(header: [[u8]], at: Int, name: [u8]) -> Bool {
   header.get(at) is some(field) and field.equals_no_case_ascii(name)
 }
 

@@ -1,4 +1,5 @@
 // Helpers that several modules' tests share.
+import ./events { EventRecord, LogReader }
 import ./history { History }
 import ./records { Reader, Records }
 
@@ -13,3 +14,15 @@ pub fn read_text(text: Str) -> Records {
 pub fn read_lines(lines: [Str]) -> Records { read_text("{header}\n{lines.join("\n")}") }
 
 pub fn history_of(lines: [Str]) -> History { History.new(read_lines(lines)) }
+
+pub const log_header = "Event|Start|End|NodeList"
+
+pub fn read_log_text(text: Str) -> List<EventRecord> {
+  var reader = LogReader.new(), found = List<EventRecord>()
+  for line in text.lines() { reader.read_line(line, true, edit found) }
+  found
+}
+
+pub fn read_log_lines(lines: [Str]) -> List<EventRecord> {
+  read_log_text("{log_header}\n{lines.join("\n")}")
+}

@@ -1,0 +1,94 @@
+// Reads the lines of the operators' log of repairs and outages. As in a dump, a header names the
+// columns.
+import ./records { BadLine, Instant, check_node_list, find_column, parse_time }
+
+// A timeline shows the events of one second in this order.
+pub type Kind = outage | repair
+
+// With no end it's open, and lasts forever.
+pub data Event { kind: Kind, start: Instant, end: Instant? }
+
+// What one line says. `node_list` is none for `*`.
+pub data EventRecord { event: Event, node_list: Text? }
+
+// Where each column is in a line of `count` fields.
+data Columns { count: Size, kind: Size, start: Size, end: Size, nodes: Size }
+
+pub type LogReader { columns: Columns? }
+
+const column_names: List<Text> = ["Event", "Start", "End", "NodeList"]
+
+// An event's start begins with a digit, so it's never taken for a header, whatever its note says.
+fn is_header(fields: [Str]) -> Bool {
+  not fields.any(field => field.get(0) is some('0'..='9'))
+    and column_names.any(name => find_column(fields, name) is not none)
+}
+
+// Returns none if the header lacks a column.
+fn parse_header(fields: [Str]) -> Columns? {
+  Columns {
+    count: fields.size,
+    kind: try find_column(fields, "Event"),
+    start: try find_column(fields, "Start"),
+    end: try find_column(fields, "End"),
+    nodes: try find_column(fields, "NodeList"),
+  }
+}
+
+fn no_header() -> BadLine {
+  BadLine { reason: "expected a header with Event, Start, End and NodeList" }
+}
+
+fn Columns.parse_record(self, fields: [Str]) -> EventRecord {
+  if fields.size != @count {
+    fail BadLine { reason: "expected {@count} fields, but found {fields.size}" }
+  }
+
+  kind = Kind.from_name(fields[@kind])
+    else fail BadLine { reason: "unknown event \"{fields[@kind]}\"" }
+  start = parse_time(fields[@start]) else fail BadLine { reason: "it has no start" }
+  end = parse_time(fields[@end])
+  if end is some(ended) and ended < start { fail BadLine { reason: "it ends before it starts" } }
+
+  event = Event { kind, start, end }
+  node_list = fields[@nodes]
+  if node_list == "*" {
+    if kind is not :outage {
+      fail BadLine { reason: "only an outage may have * for its nodes" }
+    }
+
+    return EventRecord { event, node_list: none }
+  }
+
+  check_node_list(node_list)
+  EventRecord { event, node_list }
+}
+
+pub fn LogReader.new() -> LogReader { LogReader { columns: none } }
+
+// It has none before the first header, or after one that lacks a column.
+pub fn LogReader.has_header(self) -> Bool { @columns is not none }
+
+pub fn LogReader.read_line(
+  edit self,
+  line: [u8],
+  has_newline: Bool,
+  edit records: List<EventRecord>,
+) {
+  text = line.utf8_lossy()
+  if text.is_blank() { return }
+
+  fields = text.split('|').map(field => field.trim())
+  if is_header(fields) {
+    @columns = parse_header(fields)
+    if @columns is none { fail no_header() }
+    return
+  }
+
+  if not has_newline {
+    fail BadLine { reason: "it has no newline, so the log may be cut short" }
+  }
+
+  columns = @columns else fail no_header()
+  records.push(columns.parse_record(fields))
+}
