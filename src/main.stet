@@ -2,6 +2,8 @@
 import cli
 import io
 import system
+import ./event_log { EventLog }
+import ./events { EventRecord, LogReader }
 import ./history { History }
 import ./nodelist
 import ./nodes { NodeId }
@@ -13,9 +15,12 @@ import ./timeline { StepCounts, Timelines }
 
 // Sifts a cluster's job accounting records, from the files or else from standard input.
 data Options {
-  skip_bad: Bool,  // report each line that can't be read, go on without it, and exit with 1
+  skip_bad: Bool,          // report each line that can't be read, go on without it, and exit with 1
+  events: List<cli.File>,  // a log of repairs and outages, for a command that reads records
   command: Command,
 }
+  where events.is_empty() or command is not (:expand(_) | :compress(_)),
+    "--events is only for a command that reads records"
 
 type Command =
   | report(files: Files)  // usage by user, and then the suspects
@@ -53,7 +58,7 @@ data JobsOptions {
 type Files = List<cli.FileOrDash>
 type Lists = List<Text> where it.size > 0
 
-Options is cli.Cli { command as "COMMAND" }
+Options is cli.Cli { events as "--events FILE", command as "COMMAND" }
 SuspectsOptions is cli.Cli { weak as "--weak N" }
 UsageOptions is cli.Cli { by as "--by" }
 TimelineOptions is cli.Cli { nodes as "--nodes LIST" }
@@ -68,8 +73,10 @@ fn complain(message: Str) {
   Log.line("sifter: {system.unquoted_line(message)}")
 }
 
-// Reads the records, and remembers whether it left any line out.
-type Loader { skips_bad_lines: Bool, has_skipped: Bool = false }
+// Reads the records and any log, and remembers whether it left any line out.
+type Loader { skips_bad_lines: Bool, log_files: List<cli.File>, has_skipped: Bool = false }
+
+data Input { history: History, log: EventLog? }
 
 const byte_order_mark = "\u{feff}"
 
@@ -86,6 +93,13 @@ fn for_each_line<E>(path: Path?, handle: fn(Int, [u8], Bool) fails E) {
   }
 }
 
+// With no header the lines that follow can't be read either, so that always stops the run.
+fn Loader.skip_or_stop(edit self, message: Str, has_header: Bool) {
+  if not @skips_bad_lines or not has_header { fail BadInput { message } }
+  complain(message)
+  @has_skipped = true
+}
+
 fn Loader.read_file(edit self, name: Str, path: Path?, edit records: Records) {
   claim if succeeds {
     @has_skipped == (old @has_skipped or Reader.read_line failed _)
@@ -94,10 +108,7 @@ fn Loader.read_file(edit self, name: Str, path: Path?, edit records: Records) {
   var reader = Reader.new()
   for_each_line(path, (line_number, line, has_newline) => {
     reader.read_line(line, has_newline, edit records) catch BadLine(bad) {
-      message = "{name}:{line_number}: {bad.reason}"
-      if not @skips_bad_lines or not reader.has_header() { fail BadInput { message } }
-      complain(message)
-      @has_skipped = true
+      @skip_or_stop("{name}:{line_number}: {bad.reason}", reader.has_header())
     }
   })
 
@@ -105,10 +116,35 @@ fn Loader.read_file(edit self, name: Str, path: Path?, edit records: Records) {
   if not reader.has_header() { fail BadInput { message: "{name}: it's empty" } }
 }
 
-fn Loader.load(edit self, files: Files) -> History {
+fn Loader.read_log(edit self, file: cli.File, edit logged: List<EventRecord>) {
   claim if succeeds {
-    @has_skipped == (old @has_skipped or Reader.read_line failed _)
+    @has_skipped == (old @has_skipped or LogReader.read_line failed _)
   }
+
+  var reader = LogReader.new()
+  for_each_line(file.path(), (line_number, line, has_newline) => {
+    reader.read_line(line, has_newline, edit logged) catch BadLine(bad) {
+      @skip_or_stop("{file.text()}:{line_number}: {bad.reason}", reader.has_header())
+    }
+  })
+
+  if not reader.has_header() { fail BadInput { message: "{file.text()}: it's empty" } }
+}
+
+// A node that no record names is mentioned in case it's a typo.
+fn mention_unknown(names: [Text]) {
+  proved require are_names(names)
+
+  if not names.is_empty() { complain("nothing ran on {nodelist.compress(names)}") }
+}
+
+fn Loader.load(edit self, files: Files) -> Input {
+  claim if succeeds {
+    @has_skipped == (old @has_skipped or Reader.read_line failed _ or LogReader.read_line failed _)
+  }
+
+  var logged = List<EventRecord>()
+  for file in copy @log_files { @read_log(file, edit logged) }
 
   var records = Records {}
   if files.is_empty() { @read_file("-", none, edit records) }
@@ -118,7 +154,10 @@ fn Loader.load(edit self, files: Files) -> History {
     complain("left out {history.stray_steps.with_noun("step", "steps")} with no matching attempt")
   }
 
-  history
+  if @log_files.is_empty() { return Input { history, log: none } }
+  log = EventLog.new(logged, history.nodes)
+  mention_unknown(log.nodes.names[history.nodes.names.size..])
+  Input { history, log }
 }
 
 fn print(text: Str) { io.with_stdout(add => add(text)) }
@@ -155,13 +194,12 @@ fn print_suspects(history: History, options: SuspectsOptions) {
   )
 }
 
-// A node that no record names has no timeline, which is mentioned in case it's a typo.
+// A node that no record names has no timeline.
 fn chosen_nodes(history: History, wanted: List<Text>?) -> List<NodeId> {
   proved require if wanted is some(listed) { are_names(listed) }
 
   names = wanted else return List.filled_by(history.nodes.names.size, id => NodeId(id))
-  unknown = names.filter(name => history.nodes.id_of(name) is none)
-  if not unknown.is_empty() { complain("nothing ran on {nodelist.compress(unknown)}") }
+  mention_unknown(names.filter(name => history.nodes.id_of(name) is none))
   Set.of(names.filter_map(name => history.nodes.id_of(name))).keys()
 }
 
@@ -178,20 +216,20 @@ fn print_timelines(history: History, nodes: [NodeId]) {
 fn run(command: Command, edit loader: Loader) {
   match command {
     :report(files) => {
-      history = loader.load(files)
+      history = loader.load(files).history
       print(report.summary(history, suspects.rank(history, default_weak)))
     }
-    :suspects(files, options) => print_suspects(loader.load(files), options)
+    :suspects(files, options) => print_suspects(loader.load(files).history, options)
     :usage(files, options) => match options.by {
-      :user => print(report.usage_by_user(loader.load(files)))
-      :node => print(report.usage_by_node(loader.load(files)))
+      :user => print(report.usage_by_user(loader.load(files).history))
+      :node => print(report.usage_by_node(loader.load(files).history))
     }
     :timeline(files, options) => {
       wanted = options.nodes.map(list => names_in(list))
-      history = loader.load(files)
+      history = loader.load(files).history
       print_timelines(history, chosen_nodes(history, wanted))
     }
-    :jobs(files, options) => print(report.jobs(loader.load(files), options.job))
+    :jobs(files, options) => print(report.jobs(loader.load(files).history, options.job))
     :expand(lists) => print_lines(lists.flat_map(list => names_in(list)))
     :compress(lists) => print_compressed(lists)
   }
@@ -200,10 +238,13 @@ fn run(command: Command, edit loader: Loader) {
 fn main() -> u8 {
   // A line that can't be read is followed by a complaint, and the exit code isn't 0.
   claim after Reader.read_line(_, _, _, _) failed _ { complain called }
-  claim if result == 0 { Reader.read_line never failed }
+  claim after LogReader.read_line(_, _, _, _) failed _ { complain called }
+  claim if result == 0 {
+    Reader.read_line never failed and LogReader.read_line never failed
+  }
 
   options = cli.read<Options>("sifter") catch e { return cli.report(e) }
-  var loader = Loader { skips_bad_lines: options.skip_bad }
+  var loader = Loader { skips_bad_lines: options.skip_bad, log_files: options.events }
   run(options.command, edit loader) catch failure {
     match failure {
       BadInput(bad) => {

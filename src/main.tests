@@ -1,6 +1,6 @@
 // These tests run the real main on a simulated machine.
 import server/scenarios { CommandResult, run_command, start_command, write_file }
-import ./samples { header }
+import ./samples { header, log_header }
 
 const monday = """
   JobID|User|State|Start|End|NodeList
@@ -434,6 +434,85 @@ test "a reader that goes away ends the tool with 141" with scenarios {
     process = start_command("expand n1")
     process.close_output()
     expect process.wait_for_exit(1m) == 141
+  })
+}
+
+// A whole log of these events.
+fn log(lines: [Str]) -> Text { "{log_header}\n{lines.map(line => "{line}\n").join("")}" }
+
+const readers: List<Text> = ["report", "suspects", "usage", "usage --by node", "timeline", "jobs"]
+
+test "every command names the logged nodes on which nothing ran" with scenarios {
+  with_tool(() => {
+    write_file("log", log(["repair|0|9|n[03-05]", "outage|0|9|n1,n04", "outage|0|9|*"]))
+    ran = run_command("{each(readers)} --events log monday")
+    expect (ran.exit_code, ran.stderr) == (0, "sifter: nothing ran on n[1,04-05]\n")
+  })
+}
+
+test "a log changes neither usage nor jobs" with scenarios {
+  with_tool(() => {
+    write_file("log", log(["repair|0|Unknown|n[01-02]", "outage|0|Unknown|*"]))
+    command = each("usage", "usage --by node", "jobs")
+    expect run_command("{command} --events log monday tuesday")
+      == run_command("{command} monday tuesday")
+  })
+}
+
+test "a bad line in a log stops the run, unless it may be skipped" with scenarios {
+  with_tool(() => {
+    write_file("good", log(["repair|0|9|n01", "outage|20|30|n02"]))
+    write_file("log", log(["repair|0|9|n01", "repair|9|5|n01", "outage|20|30|n02"]))
+    (command, complaint) = (each(readers), refused("log:3: it ends before it starts"))
+    stdout = run_command("{command} --events good monday").stdout
+    expect run_command("{command} --events log monday") == complaint
+    expect run_command("{command} --events log --events good monday") == complaint
+    expect run_command("{command} --skip-bad --events log monday")
+      == CommandResult { ..complaint, stdout }
+  })
+}
+
+test "wherever a log is cut, only its whole lines are used, and I'm told" with scenarios {
+  with_tool(() => {
+    whole =
+      log(["repair|5|90|n01,n02", " ", "outage|5|Unknown|*"]).replace("\n", each("\n", "\r\n"))
+    for size in log_header.size + 2..=whole.size {
+      (lines, some(rest)) = whole[..size].cut_last('\n') else panic("the header is whole")
+      write_file("lines", "{lines}\n")
+      write_file("cut", "\u{feff}{whole[..size]}")
+      stdout = run_command("timeline --events lines monday").stdout
+      complaint =
+        refused("cut:{lines.count("\n") + 2}: it has no newline, so the log may be cut short")
+      expected = if rest.is_blank() { CommandResult {} } else { complaint }
+      expect run_command("timeline --skip-bad --events cut monday")
+        == CommandResult { ..expected, stdout }
+    }
+  })
+}
+
+test "a log has to exist, and to have a whole header" with scenarios {
+  with_tool(() => {
+    command = "usage --skip-bad --events log monday"
+    expect run_command(command)
+      == CommandResult { exit_code: 2, stderr: "sifter: \"log\": no such file or folder\n" }
+    write_file("log", "")
+    expect run_command(command) == refused("log: it's empty")
+    write_file("log", "Event|Start|NodeList\nrepair|2027-01-04T03:00:00|n1\n")
+    expect run_command(command)
+      == refused("log:1: expected a header with Event, Start, End and NodeList")
+    write_file("log", log(["repair|5|9|n01", header]))
+    expect run_command(command)
+      == refused("log:3: expected a header with Event, Start, End and NodeList")
+    write_file("log", log_header)
+    expect run_command(command) == run_command("usage monday")
+  })
+}
+
+test "expand and compress take no log" with scenarios {
+  with_tool(() => {
+    write_file("log", log([]))
+    ran = run_command("{each("expand", "compress")} --events log n1")
+    expect (ran.exit_code, ran.stdout) == (2, "")
   })
 }
 

@@ -2,7 +2,8 @@
 import ./nodelist
 import ./notation { are_names, is_list, is_name, names_in }
 
-// A node's position among the sorted names, which doesn't depend on the order of the records.
+// A node's position among the sorted names, which doesn't depend on the order of the records. Those
+// that only the log names come after all the others.
 pub type NodeId = Size
 
 // Sorted, with no repeats. All the records that have the same node list share one of these.
@@ -108,6 +109,18 @@ pub fn NodeTable.new(lists: [Str]) -> NodeTable {
   var names = distinct_names(lists), ids = Map<Text, NodeId>()
   nodelist.sort_names(edit names)
   for id, name in names { ids[name] = id }
+  NodeTable { names, ids, sets: Map() }
+}
+
+// Makes a table that also has the nodes in these well-formed lists. No node's id changes.
+pub fn NodeTable.widened(self, lists: [Str]) -> NodeTable {
+  var names = copy @names, ids = copy @ids
+  for name in distinct_names(lists) {
+    if ids.has(name) { continue }
+    ids[name] = names.size
+    names.push(name)
+  }
+
   NodeTable { names, ids, sets: Map() }
 }
 

@@ -1,4 +1,5 @@
 // Helpers that several modules' tests share.
+import ./event_log { EventLog }
 import ./events { EventRecord, LogReader }
 import ./history { History }
 import ./records { Reader, Records }
@@ -25,4 +26,8 @@ pub fn read_log_text(text: Str) -> List<EventRecord> {
 
 pub fn read_log_lines(lines: [Str]) -> List<EventRecord> {
   read_log_text("{log_header}\n{lines.join("\n")}")
+}
+
+pub fn log_of(lines: [Str], history: History) -> EventLog {
+  EventLog.new(read_log_lines(lines), history.nodes)
 }
