@@ -1,12 +1,15 @@
 // Reads the lines of the operators' log of repairs and outages. As in a dump, a header names the
 // columns.
-import ./records { BadLine, Instant, check_node_list, find_column, parse_time }
+import ./records { BadLine, Instant, check_node_list, find_column, last_instant, parse_time }
 
 // A timeline shows the events of one second in this order.
 pub type Kind = outage | repair
 
 // With no end it's open, and lasts forever.
 pub data Event { kind: Kind, start: Instant, end: Instant? }
+
+// Its end, or else a time that's later than any in a record.
+pub fn Event.until(self) -> Int { @end else (last_instant + 1) }
 
 // What one line says. `node_list` is none for `*`.
 pub data EventRecord { event: Event, node_list: Text? }

@@ -11,7 +11,7 @@ import ./notation { are_names }
 import ./records { BadLine, Reader, Records }
 import ./report
 import ./suspects
-import ./timeline { StepCounts, Timelines }
+import ./timeline { NodeEvents, StepCounts, Timelines }
 
 // Sifts a cluster's job accounting records, from the files or else from standard input.
 data Options {
@@ -203,12 +203,13 @@ fn chosen_nodes(history: History, wanted: List<Text>?) -> List<NodeId> {
   Set.of(names.filter_map(name => history.nodes.id_of(name))).keys()
 }
 
-fn print_timelines(history: History, nodes: [NodeId]) {
+fn print_timelines(history: History, log: EventLog?, nodes: [NodeId]) {
+  events = NodeEvents.new(log, nodes)
   (timelines, steps) = (Timelines.new(history), StepCounts.new(history, nodes))
   io.with_stdout(
     add => for at, node in nodes {
       if at > 0 { add("\n") }
-      add(report.node_timeline(history, timelines, steps, node))
+      add(report.node_timeline(history, timelines, steps, node, events.get(node)))
     }
   )
 }
@@ -226,8 +227,8 @@ fn run(command: Command, edit loader: Loader) {
     }
     :timeline(files, options) => {
       wanted = options.nodes.map(list => names_in(list))
-      history = loader.load(files).history
-      print_timelines(history, chosen_nodes(history, wanted))
+      Input { history, log } = loader.load(files)
+      print_timelines(history, log, chosen_nodes(history, wanted))
     }
     :jobs(files, options) => print(report.jobs(loader.load(files).history, options.job))
     :expand(lists) => print_lines(lists.flat_map(list => names_in(list)))

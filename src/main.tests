@@ -516,6 +516,47 @@ test "expand and compress take no log" with scenarios {
   })
 }
 
+test "a timeline has its node's events, and is idle only where nothing covers it" with scenarios {
+  with_tool(() => {
+    write_file("dump", dump([
+      "1|ann|FAILED|2027-01-04T01:00:00|2027-01-04T02:30:00|n[1-2]",
+      "2|bob|COMPLETED|2027-01-04T06:00:00|2027-01-04T07:00:00|n1",
+      "3|cat|COMPLETED|2027-01-04T09:00:00|2027-01-04T10:00:00|n2",
+    ]))
+    write_file("log", log([
+      "repair|2027-01-04T04:00:00|Unknown|n[1-2]",
+      "outage|2027-01-04T02:00:00|2027-01-04T03:00:00|*",
+      "repair|2027-01-04T04:00:00|2027-01-04T05:00:00|n1",
+      "repair|2027-01-04T06:00:00|2027-01-04T06:00:00|n1",
+      "outage|2027-01-04T06:00:00|2027-01-04T06:30:00|n1",
+      "repair|2027-01-04T02:00:00|2027-01-04T03:00:00|n9",
+    ]))
+    expected = """
+      NODE  START                END                  STATE      JOB  ATTEMPT  USER  STEPS
+      n1    2027-01-04T01:00:00  2027-01-04T02:30:00  FAILED     1          1  ann       0
+      n1    2027-01-04T02:00:00  2027-01-04T03:00:00  outage
+      n1    2027-01-04T03:00:00  2027-01-04T04:00:00  idle
+      n1    2027-01-04T04:00:00  2027-01-04T05:00:00  repair
+      n1    2027-01-04T05:00:00  2027-01-04T06:00:00  idle
+      n1    2027-01-04T06:00:00  2027-01-04T06:30:00  outage
+      n1    2027-01-04T06:00:00  2027-01-04T06:00:00  repair
+      n1    2027-01-04T06:00:00  2027-01-04T07:00:00  COMPLETED  2          1  bob       0
+
+      NODE  START                END                  STATE      JOB  ATTEMPT  USER  STEPS
+      n2    2027-01-04T01:00:00  2027-01-04T02:30:00  FAILED     1          1  ann       0
+      n2    2027-01-04T02:00:00  2027-01-04T03:00:00  outage
+      n2    2027-01-04T03:00:00  2027-01-04T04:00:00  idle
+      n2    2027-01-04T04:00:00  Unknown              repair
+      n2    2027-01-04T09:00:00  2027-01-04T10:00:00  COMPLETED  3          1  cat       0
+      """
+    told = "sifter: nothing ran on n9\n"
+    expect run_command("timeline --events log dump")
+      == CommandResult { ..printed(expected), stderr: told }
+    expect run_command("timeline --nodes n2 --events log dump")
+      == CommandResult { ..printed(expected.split_text("\n\n").list()[1]), stderr: told }
+  })
+}
+
 const day: [u8] = embed "../examples/day.txt"
 const readme: [u8] = embed "../README.md"
 

@@ -255,7 +255,7 @@ test "a node's timeline has its attempts, their steps and the gaps between them"
   timelines = Timelines.new(history)
   expect history.nodes.names == dumps.used_nodes().map(node => "{node.printed}")
   for id, node in dumps.used_nodes() {
-    printed = report.node_timeline(history, timelines, StepCounts.new(history, [id]), id)
+    printed = report.node_timeline(history, timelines, StepCounts.new(history, [id]), id, [])
     expect rows_of(printed) == dumps.timeline_rows(node)
   }
 }

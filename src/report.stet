@@ -1,6 +1,7 @@
 // Lays out what the commands print.
 import time
 import unicode { Align }
+import ./events { Event }
 import ./history { Attempt, History }
 import ./nodes { NodeId, stands_for }
 import ./records { Instant }
@@ -12,6 +13,8 @@ import ./usage { NodeUsage, Usage, run_by }
 fn time_text(instant: Instant) -> Text {
   time.format(Moment.from_seconds(instant)).trim_suffix(".000Z")
 }
+
+fn end_text(end: Instant?) -> Text { end.map(instant => time_text(instant)) else "Unknown" }
 
 // Rounds to the nearest hundredth of an hour, which is 36 seconds.
 fn hours_text(seconds: i128) -> Text {
@@ -83,7 +86,7 @@ pub fn jobs(history: History, wanted: Text?) -> Text {
         attempt.user,
         step.state.word,
         time_text(step.start),
-        step.end.map(end => time_text(end)) else "Unknown",
+        end_text(step.end),
         history.nodes.compress(step.nodes.value),
       ])
     }
@@ -92,18 +95,22 @@ pub fn jobs(history: History, wanted: Text?) -> Text {
   table_text("JOB >ATTEMPT USER STATE START END NODES", rows)
 }
 
-// Lists what ran on one node. STEPS counts those of an attempt's steps that used this node.
+// Lists one node's attempts and events. STEPS counts those of an attempt's steps that used this
+// node.
 pub fn node_timeline(
   history: History,
   timelines: Timelines,
   steps: StepCounts,
   node: NodeId,
+  events: [Event],
 ) -> Text {
   name = history.nodes.names[node]
   var rows = List<List<Text>>()
-  for entry in timelines.entries(history, node) {
+  for entry in timelines.entries(history, node, events) {
     match entry {
       :gap(start, end) => rows.push([name, time_text(start), time_text(end), "idle"])
+      :event(Event { kind, start, end }) =>
+        rows.push([name, time_text(start), end_text(end), kind.name])
       :attempt(at) => {
         attempt = history.attempts[at]
         rows.push([

@@ -1,4 +1,6 @@
 // What ran on each node, in order. Attempts may overlap, since jobs can share a node.
+import ./event_log { EventLog }
+import ./events { Event }
 import ./history { Attempt, History }
 import ./nodes { NodeId }
 import ./records { Instant }
@@ -6,8 +8,8 @@ import ./records { Instant }
 // For each node, the positions of its attempts in the History, sorted by start.
 pub type Timelines { pub readonly by_node: List<List<Size>> }
 
-// An attempt's position, or a gap between attempts in which nothing ran on the node.
-pub type Entry = attempt(Size) | gap(start: Instant, end: Instant)
+// An attempt's position, an event, or a gap between those that none of them covers.
+pub type Entry = attempt(Size) | event(Event) | gap(start: Instant, end: Instant)
 
 // It has each attempt that ran on the node once, and no others, in the order that they started.
 pub spec fn is_timeline(positions: [Size], attempts: [Attempt], node: NodeId) -> Bool {
@@ -56,16 +58,59 @@ pub fn Timelines.new(history: History) -> Timelines {
 
 pub fn Timelines.positions(self, node: NodeId) -> [Size] { @by_node[node] }
 
-pub fn Timelines.entries(self, history: History, node: NodeId) -> List<Entry> {
-  var entries = List<Entry>(), busy_until: Instant? = none
-  for at in @by_node[node] {
-    attempt = history.attempts[at]
-    if busy_until is some(free) and free < attempt.start { entries.push(:gap(free, attempt.start)) }
-    entries.push(:attempt(at))
-    busy_until = max(busy_until else attempt.end, attempt.end)
+// Returns its start, and the time that it lasts until.
+fn Entry.span(self, history: History) -> (Instant, Int) {
+  match self {
+    :attempt(at) => (history.attempts[at].start, history.attempts[at].end)
+    :event(event) => (event.start, event.until())
+    :gap(start, end) => (start, end)
+  }
+}
+
+pub fn Timelines.entries(
+  self,
+  history: History,
+  node: NodeId,
+  events: [Event] = [],
+) -> List<Entry> {
+  // The sort is stable, so in one second the events stay before the attempts.
+  var covered =
+    events.map(event => Entry.event(event)) + @by_node[node].map(at => Entry.attempt(at))
+  covered.sort_by_int(entry => entry.span(history).0)
+
+  var entries = List<Entry>(), busy_until: Int? = none
+  for entry in covered {
+    (start, until) = entry.span(history)
+    if busy_until is some(free) and free < start { entries.push(:gap(Instant(free), start)) }
+    entries.push(entry)
+    busy_until = max(busy_until else until, until)
   }
 
   entries
+}
+
+// For each chosen node, the positions of its entries in the log.
+pub type NodeEvents { log: read EventLog?, by_node: List<List<Size>?> }
+
+pub fn NodeEvents.new(log: read EventLog?, chosen: [NodeId]) -> NodeEvents {
+  var by_node = List<List<Size>?>()
+  if log is some(given) {
+    by_node.grow_to(given.nodes.names.size, none)
+    for node in chosen { by_node[node] = List<Size>() }
+    for at, entry in given.entries {
+      for node in entry.nodes.value {
+        if edit by_node[node] is some(positions) { positions.push(at) }
+      }
+    }
+  }
+
+  NodeEvents { log, by_node }
+}
+
+pub fn NodeEvents.get(self, node: NodeId) -> List<Event> {
+  log = @log else return []
+  positions = @by_node[node] else panic("the node is one of those that were chosen")
+  positions.map(at => log.entries[at].event)
 }
 
 // For each chosen node, how many steps used it, by the position of their attempt.
