@@ -110,10 +110,14 @@ pub spec fn Evidence.has_one_vote_each(self) -> Bool {
 // The batch and extern steps only wrap the job, so their failure doesn't show where it went wrong.
 fn is_numbered(step: Step) -> Bool { step.name.get(0) is some('0'..='9') }
 
-// If some of a failed attempt's steps failed in the same way, only their nodes are implicated.
-fn nodes_on_trial(attempt: Attempt) -> NodeSet {
-  claim every node in result.value { attempt.nodes.value.has(node) }
+// Returns none unless the attempt completed or failed. If some of a failed attempt's steps failed
+// in the same way, only their nodes are implicated.
+pub fn nodes_on_trial(attempt: Attempt) -> NodeSet? {
+  claim if result is some(nodes) {
+    every node in nodes.value { attempt.nodes.value.has(node) }
+  }
 
+  if attempt.state.outcome is :neutral | :unfinished { return none }
   if not attempt.has_failed() { return attempt.nodes }
 
   var implicated = Set<NodeId>()
@@ -152,7 +156,8 @@ fn Trials.add(edit self, take trial: Trial) {
   @all.push(trial)
 }
 
-pub fn Trials.new(history: History) -> Trials {
+// Leaves out the attempts whose positions are in `aside`.
+pub fn Trials.new(history: History, aside: Set<Size> = Set()) -> Trials {
   claim result.is_backed_by(history.attempts)
 
   var trials = Trials {
@@ -162,15 +167,11 @@ pub fn Trials.new(history: History) -> Trials {
     by_user: [],
   }
 
-  for attempt in history.attempts {
-    if attempt.state.outcome is :neutral | :unfinished { continue }
+  for at, attempt in history.attempts {
+    if aside.has(at) { continue }
+    nodes = nodes_on_trial(attempt) else continue
     user = trials.user_ids.get_or_insert(attempt.user, trials.user_ids.size)
-    trials.add(Trial {
-      user,
-      has_failed: attempt.has_failed(),
-      end: attempt.end,
-      nodes: nodes_on_trial(attempt),
-    })
+    trials.add(Trial { user, has_failed: attempt.has_failed(), end: attempt.end, nodes })
   }
 
   trials

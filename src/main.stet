@@ -2,6 +2,7 @@
 import cli
 import io
 import system
+import ./aside
 import ./event_log { EventLog }
 import ./events { EventRecord, LogReader }
 import ./history { History }
@@ -183,8 +184,19 @@ fn print_compressed(lists: [Text]) {
   if not names.is_empty() { print_lines([nodelist.compress(names)]) }
 }
 
-fn print_suspects(history: History, options: SuspectsOptions) {
-  ranked = suspects.rank(history, options.weak)
+// Finds the attempts that a ranking leaves out, and says how many there are.
+fn set_aside(history: History, log: EventLog?) -> Set<Size> {
+  found = aside.attempts(history, log else return Set())
+  if not found.is_empty() {
+    complain("set aside {found.size.with_noun("attempt", "attempts")}")
+  }
+
+  found
+}
+
+fn print_suspects(input: Input, options: SuspectsOptions) {
+  Input { history, log } = input
+  ranked = suspects.rank(history, options.weak, set_aside(history, log))
   print(
     if options.list {
       report.suspect_list(history, ranked)
@@ -217,10 +229,10 @@ fn print_timelines(history: History, log: EventLog?, nodes: [NodeId]) {
 fn run(command: Command, edit loader: Loader) {
   match command {
     :report(files) => {
-      history = loader.load(files).history
-      print(report.summary(history, suspects.rank(history, default_weak)))
+      Input { history, log } = loader.load(files)
+      print(report.summary(history, suspects.rank(history, default_weak, set_aside(history, log))))
     }
-    :suspects(files, options) => print_suspects(loader.load(files).history, options)
+    :suspects(files, options) => print_suspects(loader.load(files), options)
     :usage(files, options) => match options.by {
       :user => print(report.usage_by_user(loader.load(files).history))
       :node => print(report.usage_by_node(loader.load(files).history))

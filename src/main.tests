@@ -557,6 +557,42 @@ test "a timeline has its node's events, and is idle only where nothing covers it
   })
 }
 
+test "an attempt is set aside whole, unless its steps put the failure elsewhere" with scenarios {
+  with_tool(() => {
+    write_file("dump", dump([
+      "1|ann|FAILED|2027-01-04T01:00:00|2027-01-04T02:00:00|n[1-3]",
+      "1.0||FAILED|2027-01-04T01:00:00|2027-01-04T02:00:00|n3",
+      "2|bob|FAILED|2027-01-04T02:00:00|2027-01-04T03:00:00|n3",
+      "3|cat|FAILED|2027-01-04T03:00:00|2027-01-04T04:00:00|n[1,3]",
+      "4|dan|FAILED|2027-01-04T07:00:00|2027-01-04T08:00:00|n[3-4]",
+      "5|eve|TIMEOUT|2027-01-04T04:00:00|2027-01-04T05:00:00|n1",
+    ]))
+    write_file("log", log([
+      "repair|2027-01-04T05:00:00|2027-01-04T06:00:00|n1",
+      "outage|2027-01-04T07:30:00|Unknown|n4",
+    ]))
+    expected = """
+      RANK  SCORE  EVIDENCE  USERS  FAILED  COMPLETED  LAST-FAILURE         NODES
+         1   2.00  weak          2       2          0  2027-01-04T03:00:00  n3
+      """
+    told = "sifter: set aside 2 attempts\n"
+    expect run_command("suspects --events log dump")
+      == CommandResult { ..printed(expected), stderr: told }
+    expect run_command("suspects --list --events log dump")
+      == CommandResult { ..printed("n3"), stderr: told }
+  })
+}
+
+test "a command that ranks only mentions the log if it set something aside" with scenarios {
+  with_tool(() => {
+    command = "{each("suspects", "report")} --events log"
+    write_file("log", log(["outage|500|600|*"]))
+    expect run_command(command, input: crashes).stderr == ""
+    write_file("log", log(["outage|0|1|gpu9"]))
+    expect run_command(command, input: crashes).stderr == "sifter: set aside 1 attempt\n"
+  })
+}
+
 const day: [u8] = embed "../examples/day.txt"
 const readme: [u8] = embed "../README.md"
 

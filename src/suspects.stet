@@ -45,7 +45,8 @@ fn worst(trials: Trials, node_count: Size) -> Suspect? {
 }
 
 // Returns the suspects from the worst down, and stops before it has over `max_weak` weak ones.
-pub fn rank(history: History, max_weak: Int) -> List<Suspect> {
+// `aside` has the positions of the attempts that the log sets aside.
+pub fn rank(history: History, max_weak: Int, aside: Set<Size> = Set()) -> List<Suspect> {
   // One user's failures are never enough to blame a node.
   claim every suspect in result {
     every node in suspect.nodes { two_users_failed_on(history.attempts, node) }
@@ -63,7 +64,7 @@ pub fn rank(history: History, max_weak: Int) -> List<Suspect> {
     if suspect.evidence.is_strong() { suspect.evidence.witnesses >= 3 }
   }
 
-  var trials = Trials.new(history), suspects = List<Suspect>()
+  var trials = Trials.new(history, aside), suspects = List<Suspect>()
   var weak = 0, max_score = F64.infinity()
   while worst(trials, history.nodes.names.size) is some(found) {
     // Setting a suspect aside only takes failures away, so those that are left are still real.
