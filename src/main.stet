@@ -21,12 +21,14 @@ data Options {
   command: Command,
 }
   where events.is_empty() or command is not (:expand(_) | :compress(_)),
-    "--events is only for a command that reads records"
+    "--events is only for a command that reads records",
+    not events.is_empty() or command is not :repairs(_, _), "repairs needs --events"
 
 type Command =
-  | report(files: Files)  // usage by user, and then the suspects
+  | report(files: Files)  // usage by user, the suspects, and any log's repairs
   // the nodes that different users' failures have in common
   | suspects(files: Files, SuspectsOptions)
+  | repairs(files: Files, RepairsOptions)  // whether each repair in the log worked
   | usage(files: Files, UsageOptions)  // the time used, by user or by node
   | timeline(files: Files, TimelineOptions)  // what ran on each node, in order
   | jobs(files: Files, JobsOptions)  // each job's attempts, with their steps
@@ -38,6 +40,10 @@ const default_weak = 10
 data SuspectsOptions {
   weak: WeakCount = default_weak,  // list at most N weak suspects, after all the strong ones
   list: Bool,                      // print only one node list, with all of them in it
+}
+
+data RepairsOptions {
+  weak: WeakCount = default_weak,  // call a node weak if `suspects --weak N` would
 }
 
 type WeakCount = Int where it >= 0
@@ -61,6 +67,7 @@ type Lists = List<Text> where it.size > 0
 
 Options is cli.Cli { events as "--events FILE", command as "COMMAND" }
 SuspectsOptions is cli.Cli { weak as "--weak N" }
+RepairsOptions is cli.Cli { weak as "--weak N" }
 UsageOptions is cli.Cli { by as "--by" }
 TimelineOptions is cli.Cli { nodes as "--nodes LIST" }
 JobsOptions is cli.Cli { job as "--job ID" }
@@ -206,6 +213,23 @@ fn print_suspects(input: Input, options: SuspectsOptions) {
   )
 }
 
+fn print_repairs(input: Input, options: RepairsOptions) {
+  Input { history, log: some(log) } = input else panic("the options have a log for this command")
+  left_out = set_aside(history, input.log)
+  ranked = suspects.rank(history, options.weak, left_out)
+  print(report.repair_table(history, log, left_out, ranked))
+}
+
+fn print_report(input: Input) {
+  Input { history, log } = input
+  left_out = set_aside(history, log)
+  ranked = suspects.rank(history, default_weak, left_out)
+  print(report.summary(history, ranked))
+  if log is some(given) {
+    print("\nRepairs\n{report.repair_table(history, given, left_out, ranked)}")
+  }
+}
+
 // A node that no record names has no timeline.
 fn chosen_nodes(history: History, wanted: List<Text>?) -> List<NodeId> {
   proved require if wanted is some(listed) { are_names(listed) }
@@ -228,11 +252,9 @@ fn print_timelines(history: History, log: EventLog?, nodes: [NodeId]) {
 
 fn run(command: Command, edit loader: Loader) {
   match command {
-    :report(files) => {
-      Input { history, log } = loader.load(files)
-      print(report.summary(history, suspects.rank(history, default_weak, set_aside(history, log))))
-    }
+    :report(files) => print_report(loader.load(files))
     :suspects(files, options) => print_suspects(loader.load(files), options)
+    :repairs(files, options) => print_repairs(loader.load(files), options)
     :usage(files, options) => match options.by {
       :user => print(report.usage_by_user(loader.load(files).history))
       :node => print(report.usage_by_node(loader.load(files).history))

@@ -440,7 +440,9 @@ test "a reader that goes away ends the tool with 141" with scenarios {
 // A whole log of these events.
 fn log(lines: [Str]) -> Text { "{log_header}\n{lines.map(line => "{line}\n").join("")}" }
 
-const readers: List<Text> = ["report", "suspects", "usage", "usage --by node", "timeline", "jobs"]
+const readers: List<Text> = [
+  "report", "suspects", "repairs", "usage", "usage --by node", "timeline", "jobs",
+]
 
 test "every command names the logged nodes on which nothing ran" with scenarios {
   with_tool(() => {
@@ -585,11 +587,185 @@ test "an attempt is set aside whole, unless its steps put the failure elsewhere"
 
 test "a command that ranks only mentions the log if it set something aside" with scenarios {
   with_tool(() => {
-    command = "{each("suspects", "report")} --events log"
+    command = "{each("suspects", "repairs", "report")} --events log"
     write_file("log", log(["outage|500|600|*"]))
     expect run_command(command, input: crashes).stderr == ""
     write_file("log", log(["outage|0|1|gpu9"]))
     expect run_command(command, input: crashes).stderr == "sifter: set aside 1 attempt\n"
+  })
+}
+
+test "report forgets what came before a repair, and ends with the repairs" with scenarios {
+  with_tool(() => {
+    write_file("dump", dump([
+      "1|ann|FAILED|2027-01-04T01:00:00|2027-01-04T02:00:00|n[1-2]",
+      "2|bob|FAILED|2027-01-04T02:00:00|2027-01-04T03:00:00|n[1-2]",
+      "3|cat|FAILED|2027-01-04T03:00:00|2027-01-04T04:00:00|n1",
+      "4|dan|COMPLETED|2027-01-04T05:59:59|2027-01-04T07:00:00|n1",
+      "5|ann|COMPLETED|2027-01-04T06:00:00|2027-01-04T08:00:00|n1",
+    ]))
+    write_file(
+      "log",
+      """
+        NodeList|Note|Event|Start|End
+        n1|new memory|repair|2027-01-04T05:00:00|2027-01-04T06:00:00
+
+        """,
+    )
+    expected = """
+      Usage
+      USER     JOBS  ATTEMPTS  FAILED  NODE-HOURS  FAILED-HOURS
+      ann         2         2       1        4.00          2.00
+      bob         1         1       1        2.00          2.00
+      dan         1         1       0        1.00          0.00
+      cat         1         1       1        1.00          1.00
+      (total)     5         5       3        8.00          5.00
+
+      Suspects
+      No suspect nodes.
+
+      Repairs
+      REPAIRS  LAST-REPAIR          FAILED  COMPLETED  RESULT  NODES
+            1  2027-01-04T06:00:00       0          1  passed  n1
+      """
+    expect run_command("report --events log dump")
+      == CommandResult { ..printed(expected), stderr: "sifter: set aside 4 attempts\n" }
+  })
+}
+
+test "report sets aside what an outage met" with scenarios {
+  with_tool(() => {
+    write_file("dump", dump([
+      "1|ann|FAILED|2027-01-04T01:00:00|2027-01-04T01:59:59|n1",
+      "2|bob|FAILED|2027-01-04T01:00:00|2027-01-04T02:00:00|n1",
+      "3|cat|FAILED|2027-01-04T03:59:59|2027-01-04T05:00:00|n1",
+      "4|dan|FAILED|2027-01-04T04:00:00|2027-01-04T04:30:00|n1",
+      "5|eve|COMPLETED|2027-01-04T01:00:00|2027-01-04T06:00:00|n1",
+      "6|ann|FAILED|2027-01-04T02:00:00|2027-01-04T03:00:00|n2",
+      "7|bob|FAILED|2027-01-04T03:00:00|2027-01-04T04:00:00|n2",
+    ]))
+    write_file("log", log(["outage|2027-01-04T02:00:00|2027-01-04T04:00:00|*"]))
+    expected = """
+      Usage
+      USER     JOBS  ATTEMPTS  FAILED  NODE-HOURS  FAILED-HOURS
+      eve         1         1       0        5.00          0.00
+      bob         2         2       2        2.00          2.00
+      ann         2         2       2        2.00          2.00
+      cat         1         1       1        1.00          1.00
+      dan         1         1       1        0.50          0.50
+      (total)     7         7       6       10.50          5.50
+
+      Suspects
+      RANK  SCORE  EVIDENCE  USERS  FAILED  COMPLETED  LAST-FAILURE         NODES
+         1   2.00  weak          2       2          0  2027-01-04T04:30:00  n1
+
+      Repairs
+      No repairs.
+      """
+    expect run_command("report --events log dump")
+      == CommandResult { ..printed(expected), stderr: "sifter: set aside 5 attempts\n" }
+  })
+}
+
+test "repairs gives each repaired node a result" with scenarios {
+  with_tool(() => {
+    write_file("dump", dump([
+      "1|ann|FAILED|2027-01-04T00:00:00|2027-01-04T01:00:00|n[1-8]",
+      "2|bob|FAILED|2027-01-04T06:00:00|2027-01-04T07:00:00|n1",
+      "3|cat|FAILED|2027-01-04T07:00:00|2027-01-04T08:00:00|n1",
+      "4|dan|FAILED|2027-01-04T08:00:00|2027-01-04T09:00:00|n1",
+      "5|eve|FAILED|2027-01-04T06:00:00|2027-01-04T07:00:00|n2",
+      "6|fay|FAILED|2027-01-04T07:00:00|2027-01-04T08:00:00|n2",
+      "7|gus|COMPLETED|2027-01-04T06:00:00|2027-01-04T07:00:00|n[3,5]",
+      "8|hal|FAILED|2027-01-04T06:00:00|2027-01-04T07:00:00|n4",
+      "9|hal|COMPLETED|2027-01-04T07:00:00|2027-01-04T08:00:00|n4",
+      "10|ida|COMPLETED|2027-01-04T06:00:00|2027-01-04T07:00:00|n6",
+    ]))
+    write_file("log", log([
+      "repair|2027-01-04T02:00:00|2027-01-04T03:00:00|n[1-5]",
+      "repair|2027-01-04T02:00:00|Unknown|n[1-6]",
+      "repair|2027-01-04T04:00:00|2027-01-04T05:00:00|n1",
+      "repair|2027-01-04T04:00:00|2027-01-04T04:30:00|n1",
+      "repair|2027-01-04T02:00:00|2027-01-04T03:00:00|n[7,10]",
+    ]))
+    expected = """
+      REPAIRS  LAST-REPAIR          FAILED  COMPLETED  RESULT    NODES
+            2  2027-01-04T05:00:00       3          0  strong    n1
+            1  2027-01-04T03:00:00       2          0  weak      n2
+            1  2027-01-04T03:00:00       0          1  passed    n[3,5]
+            1  2027-01-04T03:00:00       1          1  unproven  n4
+            1  Unknown                   0          0  open      n6
+            1  2027-01-04T03:00:00       0          0  unproven  n[7,10]
+      """
+    told = "sifter: nothing ran on n10\nsifter: set aside 2 attempts\n"
+    expect run_command("repairs --events log dump")
+      == CommandResult { ..printed(expected), stderr: told }
+    expect run_command("repairs --weak 0 --events log dump")
+      == CommandResult { ..printed(expected.replace("weak    ", "unproven")), stderr: told }
+  })
+}
+
+test "repairs can go on without a log's bad lines" with scenarios {
+  with_tool(() => {
+    write_file("dump", dump([
+      "1|ann|FAILED|2027-01-04T01:00:00|2027-01-04T02:00:00|n1",
+      "2|bob|FAILED|2027-01-04T02:00:00|2027-01-04T03:00:00|n1",
+      "3|cat|COMPLETED|2027-01-04T05:00:00|2027-01-04T06:00:00|n2",
+    ]))
+    write_file(
+      "log",
+      log([
+        "repair|2027-01-04T03:00:00|2027-01-04T04:00:00|*",
+        "reboot|2027-01-04T03:00:00|2027-01-04T04:00:00|n1",
+        "repair|2027-01-04T04:00:00|2027-01-04T03:00:00|n1",
+        "repair|Unknown|2027-01-04T04:00:00|n1",
+        "repair|2027-01-04T03:00:00|2027-01-04T04:00:00|n2",
+        "repair|2027-01-04T03:00:00|2027-01-04T04:00:00|n1",
+      ]).trim_suffix("\n"),
+    )
+    expected = """
+      REPAIRS  LAST-REPAIR          FAILED  COMPLETED  RESULT  NODES
+            1  2027-01-04T04:00:00       0          1  passed  n2
+      """
+    told = """
+      sifter: log:2: only an outage may have * for its nodes
+      sifter: log:3: unknown event "reboot"
+      sifter: log:4: it ends before it starts
+      sifter: log:5: it has no start
+      sifter: log:7: it has no newline, so the log may be cut short
+
+      """
+    expect run_command("repairs --skip-bad --events log dump")
+      == CommandResult { ..printed(expected), exit_code: 1, stderr: told }
+  })
+}
+
+test "a repaired node keeps the attempts that it shared with a suspect" with scenarios {
+  with_tool(() => {
+    write_file("log", log(["repair|0|0|z1,n9,n1,a1", "repair|0|1|n09"]))
+    lines = [
+      "1|ann|FAILED|5|9|n[1-2]", "2|bob|FAILED|5|9|n[1-2]", "3|cat|FAILED|5|9|n2",
+      "4|dan|COMPLETED|5|9|n[1-2]", "5|eve|COMPLETED|5|9|z1",
+    ]
+    expected = """
+      REPAIRS  LAST-REPAIR          FAILED  COMPLETED  RESULT    NODES
+            1  1970-01-01T00:00:00       0          0  unproven  a1,n9
+            1  1970-01-01T00:00:00       2          1  unproven  n1
+            1  1970-01-01T00:00:01       0          0  unproven  n09
+            1  1970-01-01T00:00:00       0          1  passed    z1
+      """
+    expect run_command("suspects --list --events log", input: dump(lines)).stdout == "n2\n"
+    expect run_command("repairs --events log", input: dump(lines))
+      == CommandResult { ..printed(expected), stderr: "sifter: nothing ran on a1,n[9,09]\n" }
+  })
+}
+
+test "repairs needs a log, which may have none" with scenarios {
+  with_tool(() => {
+    ran = run_command("repairs monday")
+    expect (ran.exit_code, ran.stdout) == (2, "") and ran.stderr.contains("--events")
+    write_file("log", log([]))
+    expect run_command("repairs --events log monday") == printed("No repairs.")
   })
 }
 

@@ -267,7 +267,7 @@ fn parts_of(name: Str) -> Parts {
 // Names with the same family can share one pair of brackets.
 fn Parts.family(self) -> (Str, Bool, Str) { (@prefix, not @number.is_empty(), @suffix) }
 
-fn name_order(name: Str) -> ((Str, Bool, Str), Int, Str) {
+pub fn name_order(name: Str) -> ((Str, Bool, Str), Int, Str) {
   parts = parts_of(name)
   (parts.family(), parts.number.size, parts.number)
 }

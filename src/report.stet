@@ -1,10 +1,12 @@
 // Lays out what the commands print.
 import time
 import unicode { Align }
+import ./event_log { EventLog }
 import ./events { Event }
 import ./history { Attempt, History }
 import ./nodes { NodeId, stands_for }
 import ./records { Instant }
+import ./repairs
 import ./suspects { Suspect }
 import ./timeline { StepCounts, Timelines }
 import ./usage { NodeUsage, Usage, run_by }
@@ -242,6 +244,23 @@ pub fn suspect_list(history: History, ranked: [Suspect]) -> Text {
 
   if ranked.is_empty() { return "" }
   "{history.nodes.compress(ranked.flat_map(suspect => suspect.nodes))}\n"
+}
+
+pub fn repair_table(history: History, log: EventLog, aside: Set<Size>, ranked: [Suspect]) -> Text {
+  var rows = List<List<Text>>()
+  for (standing, verdict), ids in repairs.by_standing(history, log, aside, ranked) {
+    rows.push([
+      "{standing.repairs}",
+      end_text(standing.last_end),
+      "{standing.failures}",
+      "{standing.successes}",
+      verdict.name,
+      log.nodes.compress(ids),
+    ])
+  }
+
+  if rows.is_empty() { return "No repairs.\n" }
+  table_text(">REPAIRS LAST-REPAIR >FAILED >COMPLETED RESULT NODES", rows)
 }
 
 pub fn summary(history: History, ranked: [Suspect]) -> Text {
