@@ -1,11 +1,14 @@
 // Compares the program with a slow model, on a cluster so small that jobs often meet.
 import random
+import ./aside
+import ./event_log { EventLog }
 import ./evidence { Evidence, Trials }
 import ./history { History }
 import ./nodelist
 import ./report
-import ./samples { history_of }
+import ./samples { history_of, log_of }
 import ./suspects
+import ./timeline { NodeEvents, StepCounts, Timelines }
 import ./usage
 
 // Some of these differ only in their zeros. They're in the order that the program sorts them.
@@ -149,11 +152,11 @@ fn model_figures(jobs: [Job], node: Int) -> Text {
 }
 
 // The ranking is sorted at the end, so this looks for the suspect that has each round's best score.
-fn expect_model_ranking(jobs: [Job]) {
+fn expect_model_ranking(jobs: [Job], log: [Logged] = []) {
   history = rebuilt(lines_of(jobs, true))
-  ranked = suspects.rank(history, 10)
+  ranked = suspects.rank(history, 10, aside.attempts(history, merged(log, history)))
   var rows = copy report.suspect_table(history, ranked).lines()[1..]
-  var unseen = copy ranked, left = copy jobs, weak_scores = List<F64>()
+  var unseen = copy ranked, left = kept(jobs, log), weak_scores = List<F64>()
   while [0, 1, 2, 3, 4].filter_map(node => model_verdict(left, node)?.score).max_by(score => score)
       is some(best) {
     shown = (weak_scores + [best]).min() else panic("it has the best score")
@@ -178,8 +181,8 @@ test "the suspects agree with scoring every node afresh" (jobs: List<Job>) {
 
 // Drawn jobs are wide, so the first suspect usually takes every failure with it. Here most jobs
 // have one node.
-test "so do the rows that are found after another is set aside" (seed: u64) {
-  var rng = random.new(seed), jobs = List<Job>()
+fn narrow_jobs(edit rng: random.Rng) -> List<Job> {
+  var jobs = List<Job>()
   for _ in 0..40 {
     nodes = Mask(if rng.below(5) == 0 { 1 + rng.below(31) } else { 1 << rng.below(5) })
     jobs.push(Job {
@@ -192,7 +195,12 @@ test "so do the rows that are found after another is set aside" (seed: u64) {
     })
   }
 
-  expect_model_ranking(jobs)
+  jobs
+}
+
+test "so do the rows that are found after another is set aside" (seed: u64) {
+  var rng = random.new(seed)
+  expect_model_ranking(narrow_jobs(edit rng))
 }
 
 fn position_of(history: History, id: Size) -> Int {
@@ -311,4 +319,202 @@ test "room for one more weak suspect adds just that, at the end" (
     added = more[fewer.size..]
     expect added.size <= 1 and added.all(suspect => not suspect.evidence.is_strong())
   }
+}
+
+type Kind = outage | repair
+
+// One line of a log. With no `length` its end is Unknown, and an outage with no `nodes` has `*`.
+// There are few starts, so that lines often belong to one event.
+data Logged { kind: Kind, start: Start, length: Length?, nodes: Mask? }
+  where kind is :outage or nodes is not none
+
+type Start = Int where it is 0 | 3 | 4 | 15 | 30
+type Length = Int where 0 <= it <= 6
+type Lines = List<Logged> where it.size <= 8
+
+const forever = 99
+
+fn Logged.line(self) -> Text {
+  end = @length.map(length => "{@start + length}") else "Unknown"
+  list = @nodes.map(mask => nodes_in(mask).map(node => names[node]).join(",")) else "*"
+  "{@kind.name}|{@start}|{end}|{list}"
+}
+
+fn merged(log: [Logged], history: History) -> EventLog {
+  lines = log.map(one => one.line())
+  log_of(lines.map(line => line[..]), history)
+}
+
+// A few events, mostly on one node each, so that some of `narrow_jobs` are left.
+fn short_log(edit rng: random.Rng) -> List<Logged> {
+  var log = List<Logged>()
+  for _ in 0..rng.below(8) {
+    kind = Kind.all[rng.below(2)]
+    log.push(Logged {
+      kind,
+      start: Start([0, 3, 4, 15, 30][rng.below(5)]),
+      length: if rng.below(6) == 0 { none } else { Length(rng.below(7)) },
+      nodes: if kind is :outage and rng.below(6) == 0 { none } else { Mask(1 << rng.below(5)) },
+    })
+  }
+
+  log
+}
+
+// The start, kind and end of each event on a node where something ran, or of each repair on any.
+fn events_on(node: Int, log: [Logged]) -> List<(Int, Kind, Int)> {
+  here =
+    log.filter(one => one.nodes is none or one.nodes is some(mask) and nodes_in(mask).has(node))
+  Set.of(here.map(one => (Int(one.start), one.kind))).map(((start, kind)) => {
+    same = here.filter(one => one.start == start and one.kind == kind)
+    (
+      start,
+      kind,
+      same.filter_map(one => one.length.map(length => start + length)).max() else forever,
+    )
+  })
+}
+
+fn Job.is_set_aside(self, log: [Logged]) -> Bool {
+  @judged().any(
+    node => events_on(node, log)
+      .any(((start, kind, end)) => end > @start and (kind is :repair or start <= @start + @length))
+  )
+}
+
+fn kept(jobs: [Job], log: [Logged]) -> List<Job> { jobs.filter(job => not job.is_set_aside(log)) }
+
+fn time_text(second: Int) -> Text {
+  if second == forever { "Unknown" } else { "1970-01-01T00:00:{second.zero_pad(2)}" }
+}
+
+fn rows_of(printed: Str) -> List<Text> {
+  printed.lines()[1..].map(row => row.words().list().join(" "))
+}
+
+fn model_repairs(jobs: [Job], log: [Logged], max_weak: Int) -> List<Text> {
+  left = kept(jobs, log)
+  history = rebuilt(lines_of(left, true))
+  listed = rows_of(report.suspect_table(history, suspects.rank(history, max_weak)))
+    .map(row => row.words().map(word => "{word}"))
+
+  var rows = Map<Text, List<Text>>()
+  for node, name in names {
+    ends = events_on(node, log).filter(event => event.1 is :repair).map(event => event.2)
+    last = ends.max() else continue
+    here = left.filter(job => job.judged().has(node))
+    failed = here.count(job => job.has_failed())
+    result = if last == forever {
+      "open"
+    } else if listed.first_where(row => nodelist.expand(row[7]).has(name)) is some(row) {
+      row[2][..]
+    } else if here.size - failed > failed {
+      "passed"
+    } else {
+      "unproven"
+    }
+
+    cells = "{ends.size} {time_text(last)} {failed} {here.size - failed} {result}"
+    rows.get_or_insert(cells, []).push(name)
+  }
+
+  rows.map((cells, group) => "{cells} {nodelist.compress(group)}")
+}
+
+// Each row's start, end and state.
+fn model_timeline(node: Int, jobs: [Job], log: [Logged]) -> List<Text> {
+  var rows =
+    events_on(node, log).map(((start, kind, end)) => (start, Int(kind), end, "{kind.name}"))
+  for job in jobs.filter(one => nodes_in(one.nodes).has(node)) {
+    rows.push((job.start, 2, job.start + job.length, job.ending.name.upper_ascii()))
+  }
+
+  // It's idle from any end to any later start, if no row is in between.
+  covered = rows.map(row => (row.0, row.2))
+  for from in Set.of(covered.map(span => span.1)) {
+    for to in Set.of(covered.map(span => span.0)) {
+      is_idle = from < to and covered.all(((start, end)) => end <= from or to <= start)
+      if is_idle { rows.push((from, 3, to, "idle")) }
+    }
+  }
+
+  rows.sort_by(row => (row.0, row.1, row.2))
+  rows.map(((start, _, end, state)) => "{time_text(start)} {time_text(end)} {state}")
+}
+
+fn timelines_of(history: History, log: EventLog) -> List<Text> {
+  all = List.filled_by(history.nodes.names.size, id => Size(id))
+  (timelines, steps) = (Timelines.new(history), StepCounts.new(history, all))
+  events = NodeEvents.new(log, all)
+  all.map(id => report.node_timeline(history, timelines, steps, id, events.get(id)))
+}
+
+fn expect_model_tables(jobs: [Job], lines: [Logged]) {
+  expect_model_ranking(jobs, lines)
+
+  history = rebuilt(lines_of(jobs, true))
+  log = merged(lines, history)
+  left_out = aside.attempts(history, log)
+  for at, job in jobs { expect left_out.has(at) == job.is_set_aside(lines) }
+  for max_weak in [0, 1, 10] {
+    ranked = suspects.rank(history, max_weak, left_out)
+    expect rows_of(report.repair_table(history, log, left_out, ranked))
+      == model_repairs(jobs, lines, max_weak)
+  }
+
+  for id, printed in timelines_of(history, log) {
+    expect rows_of(printed).map(row => row.words().list()[1..4].join(" "))
+      == model_timeline(position_of(history, id), jobs, lines)
+  }
+}
+
+test "with a log, suspects, repairs and timelines agree with the model" (
+  jobs: List<Job>,
+  log: Lines,
+) {
+  expect_model_tables(jobs, log)
+}
+
+test "so do they when the log leaves many attempts" (seed: u64) {
+  var rng = random.new(seed)
+  jobs = narrow_jobs(edit rng)
+  expect_model_tables(jobs, short_log(edit rng))
+}
+
+// The suspects and the repairs.
+fn verdicts(jobs: [Job], lines: [Logged]) -> Text {
+  history = rebuilt(lines_of(jobs, true))
+  log = merged(lines, history)
+  left_out = aside.attempts(history, log)
+  ranked = suspects.rank(history, 10, left_out)
+  report.suspect_table(history, ranked) + report.repair_table(history, log, left_out, ranked)
+}
+
+test "repeating or reordering a log's events changes no table" (seed: u64, log: Lines) {
+  var rng = random.new(seed)
+  jobs = narrow_jobs(edit rng)
+  var shuffled = log + log.filter(_ => rng.below(2) == 0)
+  rng.shuffle(edit shuffled)
+  expect verdicts(jobs, shuffled) == verdicts(jobs, log)
+
+  history = rebuilt(lines_of(jobs, true))
+  expect timelines_of(history, merged(shuffled, history))
+    == timelines_of(history, merged(log, history))
+}
+
+test "failures from before a repair's end blame no node" (seed: u64, earlier: List<Job>) {
+  var rng = random.new(seed)
+  jobs = narrow_jobs(edit rng)
+  log = short_log(edit rng) + [Logged { kind: :repair, start: 4, length: 6, nodes: 1 }]
+
+  // Each is on the repaired node and any others, and may outlast the repair.
+  failures = earlier.map(job => Job {
+    ..job,
+    ending: :node_fail,
+    start: Seconds(job.start % 10),
+    nodes: Mask(job.nodes | 1),
+    step_nodes: Mask(job.step_nodes | 1),
+  })
+
+  expect verdicts(jobs + failures, log) == verdicts(jobs, log)
 }
