@@ -34,17 +34,10 @@ fn merged(take lines: List<Entry>, node_count: Size) -> List<Entry> {
 
 // `ran` has the nodes on which something ran.
 pub fn EventLog.new(records: [EventRecord], ran: NodeTable) -> EventLog {
-  var nodes = ran.widened(records.filter_map(record => record.node_list.map(list => list[..])))
   everywhere = Frozen.of(List.filled_by(ran.names.size, id => NodeId(id)))
-
-  var lines = List<Entry>()
+  var nodes = copy ran, lines = List<Entry>()
   for EventRecord { event, node_list } in records {
-    set = if node_list is some(list) {
-      nodes.set_of(list) else panic("the table has every line's nodes")
-    } else {
-      everywhere
-    }
-
+    set = if node_list is some(list) { nodes.include(list) } else { everywhere }
     lines.push(Entry { event, nodes: set })
   }
 

@@ -112,18 +112,6 @@ pub fn NodeTable.new(lists: [Str]) -> NodeTable {
   NodeTable { names, ids, sets: Map() }
 }
 
-// Makes a table that also has the nodes in these well-formed lists. No node's id changes.
-pub fn NodeTable.widened(self, lists: [Str]) -> NodeTable {
-  var names = copy @names, ids = copy @ids
-  for name in distinct_names(lists) {
-    if ids.has(name) { continue }
-    ids[name] = names.size
-    names.push(name)
-  }
-
-  NodeTable { names, ids, sets: Map() }
-}
-
 pub fn NodeTable.id_of(self, name: Str) -> NodeId? { try @ids.get(name) }
 
 // Returns none if the list has a node that isn't in the table.
@@ -141,6 +129,18 @@ pub fn NodeTable.set_of(edit self, list: Str) -> NodeSet? {
   set = Frozen.of(ids)
   @sets[list] = set
   set
+}
+
+// Adds any node of this well-formed list that the table lacks. No node's id changes.
+pub fn NodeTable.include(edit self, list: Str) -> NodeSet {
+  if @set_of(list) is some(set) { return set }
+  for name in expanded(list) {
+    if @ids.has(name) { continue }
+    @ids[name] = @names.size
+    @names.push(name)
+  }
+
+  @set_of(list) else panic("the table now has the list's nodes")
 }
 
 pub fn NodeTable.compress(self, ids: [NodeId]) -> Text {

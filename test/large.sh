@@ -37,3 +37,20 @@ sed 's/|u/|/' records | "$PROGRAM" report - records | cmp - report
 
 test "$("$PROGRAM" jobs records | wc -l)" -eq 600001
 test "$("$PROGRAM" timeline records | grep -c -e FAILED -e COMPLETED).00" = "$(cat hours)"
+
+# A log of 10,000 lines. cn0999 is mended halfway through, and still fails. cn1500 is mended after
+# the last job, and nearly every node before the first. Each outage is over before the first job.
+awk 'BEGIN {
+  print "Event|Start|End|NodeList"
+  print "repair|1801000000|1801000000|cn0999"
+  print "repair|1803000000|1803000000|cn1500"
+  for (node = 0; node < 1998; node++) printf "repair|0|9|cn%04d\n", node
+  for (at = 0; at < 4000; at++) printf "outage|%d|Unknown|*\noutage|%d|%d|*\n", at, at, at + 1
+}' > log
+
+"$PROGRAM" repairs --events log records > repairs 2> told
+grep -q '^sifter: set aside [0-9,]* attempts$' told
+grep -q ' strong  *cn0999$' repairs
+grep -q ' 0  *0  unproven  cn1500$' repairs
+test "$("$PROGRAM" suspects --weak 0 --list --events log records)" = cn0999
+test "$("$PROGRAM" timeline --nodes cn1500 --events log records | grep -c outage)" -eq 4000

@@ -54,3 +54,14 @@ test "$(grep -c 'ann  *4$' farm.timeline)" -eq 100000
 test "$(wc -l < restarts.jobs)" -eq 400001
 grep -q 'strong .* login$' crowd.report
 test "$(wc -l < aliases.jobs)" -eq 100001
+
+# A log has 10,000 outages on the node that every job shares, and each of them meets most jobs.
+awk 'BEGIN {
+  print "Event|Start|End|NodeList"
+  for (at = 1; at <= 10000; at++) printf "outage|%d|%d|login,cn%d\n", at + 100, at + 200000, at
+}' > outages
+
+timeout 30 "$PROGRAM" report --events outages crowd > outages.report 2> told
+grep -q 'set aside 199,900 attempts' told
+timeout 30 "$PROGRAM" timeline --events outages crowd > outages.timeline
+test "$(grep -c outage outages.timeline)" -eq 20000
