@@ -133,6 +133,8 @@ pub fn NodeTable.set_of(edit self, list: Str) -> NodeSet? {
 
 // Adds any node of this well-formed list that the table lacks. No node's id changes.
 pub fn NodeTable.include(edit self, list: Str) -> NodeSet {
+  claim (old @names).is_prefix_of(@names) and stands_for(list, result.value, @names)
+
   if @set_of(list) is some(set) { return set }
   for name in expanded(list) {
     if @ids.has(name) { continue }
