@@ -133,6 +133,8 @@ pub fn nodes_on_trial(attempt: Attempt) -> NodeSet? {
     (result is some(nodes) and nodes.value.has(node)) == counts_on(attempt, node)
   }
 
+  claim if result is some(nodes) and is_rising(attempt.nodes.value) { is_rising(nodes.value) }
+
   if attempt.state.outcome is :neutral | :unfinished { return none }
   if not attempt.has_failed() { return attempt.nodes }
 
@@ -178,9 +180,15 @@ fn Trials.add(edit self, take trial: Trial) {
   @all.push(trial)
 }
 
-// Leaves out the attempts whose positions are in `aside`.
+// The attempts whose positions aren't in `aside`.
+pub spec fn kept(attempts: [Attempt], aside: Set<Size>) -> [Attempt] {
+  last = attempts.last() else return []
+  earlier = kept(attempts[..attempts.size - 1], aside)
+  if aside.has(attempts.size - 1) { earlier } else { earlier + [last] }
+}
+
 pub fn Trials.new(history: History, aside: Set<Size> = Set()) -> Trials {
-  claim result.is_backed_by(history.attempts)
+  claim result.is_backed_by(kept(history.attempts, aside))
 
   var trials = Trials {
     user_ids: Map(),
@@ -190,6 +198,8 @@ pub fn Trials.new(history: History, aside: Set<Size> = Set()) -> Trials {
   }
 
   for at, attempt in history.attempts {
+    invariant trials.is_backed_by(kept(history.attempts[..at], aside))
+
     if aside.has(at) { continue }
     nodes = nodes_on_trial(attempt) else continue
     user = trials.user_ids.get_or_insert(attempt.user, trials.user_ids.size)

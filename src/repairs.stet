@@ -1,9 +1,9 @@
 // Says whether each repair worked, by what has run on the node since.
 import ./event_log { EventLog }
-import ./evidence { Evidence, nodes_on_trial }
-import ./history { History }
+import ./evidence { Evidence, counts_on, kept, nodes_on_trial }
+import ./history { Attempt, History }
 import ./nodelist { name_order }
-import ./nodes { NodeId }
+import ./nodes { NodeId, is_rising }
 import ./records { Instant }
 import ./suspects { Suspect }
 
@@ -33,7 +33,42 @@ fn Standing.add_repair(edit self, end: Instant?) {
   @last_end = if (@last_end, end) is (some(a), some(b)) { max(a, b) } else { none }
 }
 
+// It counts just those of the attempts that count against and for the node.
+spec fn Standing.counts(self, attempts: [Attempt], node: NodeId) -> Bool {
+  @failures == attempts.count(one => counts_on(one, node) and one.state is not :completed)
+    and @successes == attempts.count(one => counts_on(one, node) and one.state is :completed)
+}
+
+fn add_attempt(edit by_node: List<Standing>, attempt: Attempt) {
+  proved require is_rising(attempt.nodes.value)
+  claim by_node.size == old by_node.size
+  claim every node, standing in by_node {
+    standing.failures
+        == (old by_node)[node].failures
+          + Int(counts_on(attempt, node) and attempt.state is not :completed)
+      and standing.successes
+        == (old by_node)[node].successes
+          + Int(counts_on(attempt, node) and attempt.state is :completed)
+  }
+
+  nodes = nodes_on_trial(attempt) else return
+  for done, node in nodes.value {
+    invariant by_node.size == old by_node.size and every other, standing in by_node {
+      standing.failures
+          == (old by_node)[other].failures
+            + Int(nodes.value[..done].has(other) and attempt.has_failed())
+        and standing.successes
+          == (old by_node)[other].successes
+            + Int(nodes.value[..done].has(other) and not attempt.has_failed())
+    }
+
+    if attempt.has_failed() { by_node[node].failures += 1 } else { by_node[node].successes += 1 }
+  }
+}
+
 fn standings(history: History, log: EventLog, aside: Set<Size>) -> List<Standing> {
+  claim every node, standing in result { standing.counts(kept(history.attempts, aside), node) }
+
   var by_node = List.filled(log.nodes.names.size, Standing {})
   for entry in log.entries {
     if entry.event.kind is not :repair { continue }
@@ -41,14 +76,27 @@ fn standings(history: History, log: EventLog, aside: Set<Size>) -> List<Standing
   }
 
   for at, attempt in history.attempts {
-    if aside.has(at) { continue }
-    nodes = nodes_on_trial(attempt) else continue
-    for node in nodes.value {
-      if attempt.has_failed() { by_node[node].failures += 1 } else { by_node[node].successes += 1 }
+    invariant every node, standing in by_node {
+      standing.counts(kept(history.attempts[..at], aside), node)
     }
+
+    if not aside.has(at) { add_attempt(edit by_node, attempt) }
   }
 
   by_node
+}
+
+fn evidence_by_node(ranked: [Suspect]) -> Map<NodeId, Evidence> {
+  claim every suspect in ranked {
+    every node in suspect.nodes { result.has(node) }
+  }
+
+  var listed = Map<NodeId, Evidence>()
+  for suspect in ranked {
+    for node in suspect.nodes { listed[node] = suspect.evidence }
+  }
+
+  listed
 }
 
 // Groups the nodes that have a repair, in the order of their names. The ids are the log's.
@@ -58,11 +106,23 @@ pub fn by_standing(
   aside: Set<Size>,
   ranked: [Suspect],
 ) -> Map<(Standing, Verdict), List<NodeId>> {
-  var listed = Map<NodeId, Evidence>()
-  for suspect in ranked {
-    for node in suspect.nodes { listed[node] = suspect.evidence }
+  // A node's figures are just those of the attempts that the log leaves it, whoever the suspects
+  // are.
+  claim every key, nodes in result {
+    every node in nodes { key.0.counts(kept(history.attempts, aside), node) }
   }
 
+  // A repair never passes while it's open, or unless most attempts completed, or if the node is a
+  // suspect.
+  claim every key, nodes in result {
+    if key.1 is :passed {
+      key.0.last_end is not none and key.0.successes > key.0.failures and every suspect in ranked {
+        every node in nodes { not suspect.nodes.has(node) }
+      }
+    }
+  }
+
+  listed = evidence_by_node(ranked)
   by_node = standings(history, log, aside)
   var repaired = List.filled_by(by_node.size, id => NodeId(id))
   repaired.retain(node => by_node[node].repairs > 0)
@@ -70,6 +130,12 @@ pub fn by_standing(
 
   var groups = Map<(Standing, Verdict), List<NodeId>>()
   for node in repaired {
+    invariant every key, nodes in groups {
+      if key.1 is :passed {
+        every other in nodes { not listed.has(other) }
+      }
+    }
+
     standing = by_node[node]
     groups.get_or_insert((standing, standing.verdict(listed.get(node))), []).push(node)
   }

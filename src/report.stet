@@ -6,7 +6,7 @@ import ./events { Event }
 import ./history { Attempt, History }
 import ./nodes { NodeId, stands_for }
 import ./records { Instant }
-import ./repairs
+import ./repairs { Standing, Verdict }
 import ./suspects { Suspect }
 import ./timeline { StepCounts, Timelines }
 import ./usage { NodeUsage, Usage, run_by }
@@ -246,7 +246,30 @@ pub fn suspect_list(history: History, ranked: [Suspect]) -> Text {
   "{history.nodes.compress(ranked.flat_map(suspect => suspect.nodes))}\n"
 }
 
+spec fn shows_repairs(
+  row: [Text],
+  standing: Standing,
+  verdict: Verdict,
+  ids: [NodeId],
+  names: [Text],
+) -> Bool {
+  row.size == 6
+    and row[2] == "{standing.failures}"
+    and row[3] == "{standing.successes}"
+    and row[4] == verdict.name
+    and lists_nodes(row, "{standing.repairs}", ids, names)
+}
+
 pub fn repair_table(history: History, log: EventLog, aside: Set<Size>, ranked: [Suspect]) -> Text {
+  // There's a row for each group of nodes, with its figures and a list of just those nodes.
+  claim before table_text(_, shown) {
+    last repairs.by_standing returned groups
+      and shown.size == groups.size
+      and every at, group in groups.entry_list() {
+        shows_repairs(shown[at], group.key.0, group.key.1, group.value, log.nodes.names)
+      }
+  }
+
   var rows = List<List<Text>>()
   for (standing, verdict), ids in repairs.by_standing(history, log, aside, ranked) {
     rows.push([

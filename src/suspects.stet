@@ -5,7 +5,9 @@
 //
 // A weak suspect may not have caused its failures. Without them, a user who fails everywhere looks
 // ever more like one who fails in one place. So no node that's found after it gets a higher score.
-import ./evidence { Evidence, Trials, counts_users, enough_users_failed_on, two_users_failed_on }
+import ./evidence {
+  Evidence, Trials, counts_users, enough_users_failed_on, kept, two_users_failed_on,
+}
 import ./history { Attempt, History }
 import ./nodes { NodeId, has_node, is_rising }
 import ./records { Instant }
@@ -47,15 +49,15 @@ fn worst(trials: Trials, node_count: Size) -> Suspect? {
 // Returns the suspects from the worst down, and stops before it has over `max_weak` weak ones.
 // `aside` has the positions of the attempts that the log sets aside.
 pub fn rank(history: History, max_weak: Int, aside: Set<Size> = Set()) -> List<Suspect> {
-  // One user's failures are never enough to blame a node.
+  // One user's failures are never enough to blame a node, and those that are set aside don't help.
   claim every suspect in result {
-    every node in suspect.nodes { two_users_failed_on(history.attempts, node) }
+    every node in suspect.nodes { two_users_failed_on(kept(history.attempts, aside), node) }
   }
 
   // However often a job is repeated or restarted, its user is one witness with one vote.
   claim every suspect in result {
     suspect.evidence.has_one_vote_each() and every node in suspect.nodes {
-      enough_users_failed_on(history.attempts, node, suspect.evidence.witnesses)
+      enough_users_failed_on(kept(history.attempts, aside), node, suspect.evidence.witnesses)
     }
   }
 
@@ -68,7 +70,7 @@ pub fn rank(history: History, max_weak: Int, aside: Set<Size> = Set()) -> List<S
   var weak = 0, max_score = F64.infinity()
   while worst(trials, history.nodes.names.size) is some(found) {
     // Setting a suspect aside only takes failures away, so those that are left are still real.
-    invariant trials.is_backed_by(history.attempts)
+    invariant trials.is_backed_by(kept(history.attempts, aside))
 
     suspect = Suspect { ..found, evidence: Evidence { ..found.evidence, max_score } }
     if not suspect.evidence.is_strong() {
@@ -77,7 +79,7 @@ pub fn rank(history: History, max_weak: Int, aside: Set<Size> = Set()) -> List<S
       max_score = suspect.evidence.score()
     }
 
-    proof is_founded_by_tallies(suspect, trials, history.attempts)
+    proof is_founded_by_tallies(suspect, trials, kept(history.attempts, aside))
     trials.set_aside(suspect.nodes)
     suspects.push(suspect)
   }
