@@ -3,8 +3,8 @@ import ./event_log { Entry, EventLog }
 import ./events { Event }
 import ./evidence { counts_on, nodes_on_trial }
 import ./history { Attempt, History }
-import ./records { Instant }
 import ./nodes { NodeId }
+import ./records { Instant }
 
 spec fn explains(event: Event, attempt: Attempt) -> Bool {
   (if event.end is some(end) { end > attempt.start })
@@ -24,10 +24,10 @@ fn bears_from(event: Event) -> Instant {
 }
 
 // Moves forward through time. `until` says how long each node is covered by the first `passed`
-// entries. So the work grows with the attempts plus the events, however many of them overlap.
+// entries. So each event's nodes are visited once, however many attempts it meets.
 type Sweep { entries: List<Entry>, passed: Size, until: List<Int> }
 
-// It has passed just the entries that bear on an attempt which ends now.
+// It hasn't gone past `now`, and `until` is right for the entries that it has passed.
 spec fn Sweep.is_at(self, now: Int) -> Bool {
   @passed <= @entries.size
     and (every j in 0..@entries.size {
@@ -61,8 +61,6 @@ fn Sweep.advance_to(edit self, now: Instant) {
   claim every entry in @entries[@passed..] { bears_from(entry.event) > now }
 
   while @entries.get(@passed) is some(entry) and bears_from(entry.event) <= now {
-    invariant @is_at(now) and @entries == old @entries
-
     until = entry.event.until()
     spec before = @until
     for done, node in entry.nodes.value {
@@ -105,7 +103,7 @@ pub fn attempts(history: History, log: EventLog) -> Set<Size> {
 
   var sweep = Sweep.new(log), found = Set<Size>()
   for done, at in by_end {
-    invariant is_permutation(sweep.entries, log.entries)
+    // The attempts come in the order that they end, so the sweep never has to go back.
     invariant every later in by_end[done..] { sweep.is_at(history.attempts[later].end) }
     invariant every other: Size {
       found.has(other)

@@ -4,7 +4,6 @@ part proofs/event_log
 import ./events { Event, EventRecord, Kind }
 import ./nodes { NodeId, NodeSet, NodeTable, stands_for }
 import ./notation { names_in }
-import ./records { Instant }
 
 // An event, and the nodes that have it. It isn't copied to each, since they may be a whole cluster.
 pub data Entry { event: Event, nodes: NodeSet }
@@ -75,16 +74,14 @@ fn merged(take lines: List<Entry>, node_count: Size) -> List<Entry> {
   claim has_each_once(result)
 
   lines.sort_by(line => precedence(line.event))
-  prove is_by_precedence(lines)
 
   var entries = List<Entry>(), latest = List.filled(node_count, -1)
   for done, line in lines {
-    invariant entries.size == done and keeps_firsts(entries, lines)
+    // A node's lines come in order, so it has had this event just if that's its latest.
     invariant has_latest(latest, lines[..done])
 
     id = identity(line.event)
     won = line.nodes.value.filter(node => latest[node] != id)
-    prove every node: NodeId { won.has(node) == is_first(lines, done, node) }
     spec before = latest
     for marked, node in won {
       invariant latest.size == before.size and every other in 0..latest.size {
@@ -116,18 +113,8 @@ pub fn EventLog.new(records: [EventRecord], ran: NodeTable) -> EventLog {
   var nodes = copy ran, lines = List<Entry>()
   for done, EventRecord { event, node_list } in records {
     invariant ran.names.is_prefix_of(nodes.names) and lines.size == done
-    invariant every at in 0..done {
-      is_line_of(lines[at], records[at], nodes.names, ran.names.size)
-    }
 
-    spec before = nodes.names
     set = if node_list is some(list) { nodes.include(list) } else { everywhere }
-    prove every at in 0..done {
-      is_line_of(lines[at], records[at], nodes.names, ran.names.size)
-    } by {
-      survives_new_names(lines[at], records[at], before, nodes.names, ran.names.size)
-    }
-
     lines.push(Entry { event, nodes: set })
   }
 

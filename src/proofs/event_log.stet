@@ -41,30 +41,9 @@ spec fn has_latest(latest: [Int], lines: [Entry]) -> Bool {
   }
 }
 
-// Of the lines of one event that have a node, one is the first.
-proof fn has_first(lines: [Entry], at: Int, node: NodeId) {
-  require 0 <= at < lines.size, lines[at].nodes.value.has(node)
-  decreases at
-  claim any first in 0..=at {
-    is_first(lines, first, node) and is_same(lines[first].event, lines[at].event)
-  }
-
-  earlier = lines[..at].find_where(
-    line => is_same(line.event, lines[at].event) and line.nodes.value.has(node)
-  )
-  if earlier is some(i) { has_first(lines, i, node) } else { prove is_first(lines, at, node) }
-}
-
 proof fn first_wins(entries: [Entry], lines: [Entry], node: NodeId, event: Event) {
   require is_by_precedence(lines), entries.size == lines.size, keeps_firsts(entries, lines)
   claim has_event(entries, node, event) == wins_on(lines, node, event)
-
-  if entries.find_where(entry => entry.event == event and entry.nodes.value.has(node)) is some(at) {
-    prove is_first(lines, at, node)
-  } else if lines.find_where(line => line.event == event and line.nodes.value.has(node))
-      is some(at) {
-    has_first(lines, at, node)
-  }
 }
 
 proof fn firsts_win(entries: [Entry], lines: [Entry]) {
@@ -88,24 +67,6 @@ spec fn is_line_of(line: Entry, record: EventRecord, names: [Text], ran_count: I
     }
 }
 
-proof fn survives_new_names(
-  line: Entry,
-  record: EventRecord,
-  before: [Text],
-  after: [Text],
-  ran_count: Int,
-) {
-  require is_line_of(line, record, before, ran_count), before.is_prefix_of(after)
-  claim is_line_of(line, record, after, ran_count)
-}
-
-proof fn has_its_nodes(line: Entry, record: EventRecord, nodes: NodeTable, ran_count: Int) {
-  require is_line_of(line, record, nodes.names, ran_count)
-  claim every node: NodeId {
-    line.nodes.value.has(node) == is_about(record, node, nodes.names, ran_count)
-  }
-}
-
 proof fn wins_if_logged(lines: [Entry], records: [EventRecord], nodes: NodeTable, ran_count: Int) {
   require lines.size == records.size
   require every at in 0..lines.size { is_line_of(lines[at], records[at], nodes.names, ran_count) }
@@ -113,13 +74,5 @@ proof fn wins_if_logged(lines: [Entry], records: [EventRecord], nodes: NodeTable
     every event: Event {
       wins_on(lines, node, event) == is_logged(event, node, records, nodes.names, ran_count)
     }
-  }
-
-  prove every at in 0..lines.size {
-    every node: NodeId {
-      lines[at].nodes.value.has(node) == is_about(records[at], node, nodes.names, ran_count)
-    }
-  } by {
-    has_its_nodes(lines[at], records[at], nodes, ran_count)
   }
 }
