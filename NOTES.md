@@ -51,25 +51,14 @@ None.
   failures that steps placed on other nodes. So the counts can be lower than in `usage --by node`.
 - Of two nodes with one score, the one with fewer completed attempts is the suspect first. Rows
   with one score are in the order that they were found.
-- Every command that reads records takes a log, as `--events FILE`. It needs the columns Event,
-  Start, End and NodeList, and is read as a dump is. It can't be `-`, for standard input.
-- An event is `repair` or `outage`, in lower case. It needs a start and nodes, and can't end before
-  it starts. With no end it lasts forever. Only an outage may have `*`, for every node on which
-  something ran.
-- On each node, lines with the same Event and Start are one event. The latest End wins, and any End
-  beats `Unknown`.
+- A log's Event is in lower case. A log can't be `-`, for standard input. If `--events` is given
+  more than once, the files are read as one log. `expand` and `compress` refuse it, and `repairs`
+  refuses to run without it, with exit code 2.
 - Every command that's given a log names the logged nodes on which nothing ran, on standard error.
   That doesn't change the exit code.
-- Before ranking, an attempt is set aside whole if a node that it counts for or against has a repair
-  that ends after it starts, or an outage that ends after it starts and starts no later than it ends.
 - `suspects`, `repairs` and `report` say on standard error how many attempts the log set aside, if
-  any. One that neither completed nor failed says nothing anyway, and isn't in that count.
-- `repairs` needs a log. For each repaired node it shows how many repairs it has had, their latest
-  end, the attempts that the log leaves against and for it, and a result: `open`, else `strong` or
-  `weak` as in `suspects`, else `passed` if more completed than failed, else `unproven`. Given a log,
-  `report` ends with this table.
+  any, as in `set aside 1,200 attempts`. One that neither completed nor failed isn't in that count.
 - In `repairs`, nodes whose other cells all agree share a row. Rows are in the order of their first
   nodes, as `compress` sorts names. With none, it prints `No repairs.`
-- An event has a row in each of its nodes' timelines. Rows go by start, and in one second outages
-  come first, then repairs, then attempts. A node on which nothing ran has no timeline.
-- A log of 10,000 lines adds little to the time for ranking a million jobs.
+- A timeline's rows go by start, and in one second outages come first, then repairs, then attempts.
+  An open event's end is `Unknown`. A node on which nothing ran has no timeline, even with events.

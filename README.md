@@ -1,7 +1,8 @@
 # sifter
 
 Reads a Slurm cluster's job accounting records, rebuilds each node's history, adds up usage, and
-ranks the nodes that different users' failed jobs have in common.
+ranks the nodes that different users' failed jobs have in common. Given a log of repairs and
+outages, it takes account of them, and shows whether each repair worked.
 
     stet build -o tmp/sifter
     tmp/sifter report examples/day.txt
@@ -25,6 +26,7 @@ RANK  SCORE  EVIDENCE  USERS  FAILED  COMPLETED  LAST-FAILURE         NODES
 The other commands:
 
     tmp/sifter suspects --weak 1 --list examples/day.txt   # as one node list: cn009
+    tmp/sifter repairs --events examples/log.txt examples/day.txt
     tmp/sifter usage --by node examples/day.txt
     tmp/sifter timeline --nodes 'cn[008-009]' examples/day.txt
     tmp/sifter jobs --job 102 examples/day.txt             # its attempts, and their steps
@@ -84,6 +86,52 @@ Each suspect adds to that, so 2,000 bad nodes among them take a minute or more.
 A node that broke recently stands out more in a shorter dump. Nodes that are kept for risky work,
 such as a debug partition, can look bad without being so.
 
+## Repairs and outages
+Every command that reads records takes a log, as `--events FILE`. This is examples/log.txt:
+
+```
+Event|Start|End|NodeList|Note
+repair|2027-01-04T08:30:00|Unknown|cn[008-009]|new memory
+repair|2027-01-04T08:30:00|2027-01-04T09:00:00|cn008|
+outage|2027-01-04T10:15:00|2027-01-04T10:45:00|gpu[01-02]|cooling
+```
+
+The first four columns are needed. Headers, times, node lists, bad lines, a missing last newline and
+`--skip-bad` work as in a dump. An event is a `repair` or an `outage`. It needs a start and nodes,
+and can't end before it starts. With no end it's open, and lasts forever. Only an outage may have
+`*` for its nodes, which means every node on which something ran.
+
+You can append to the log. On each node, lines with the same Event and Start are one event. The
+latest End wins, and any End beats `Unknown`. So to make an End earlier, edit its line.
+
+Before ranking, an attempt is set aside if any node that it counts for or against has:
+- a repair that ends after the attempt starts, or
+- an outage that ends after the attempt starts, and starts no later than the attempt ends.
+
+It's set aside whole, whether it failed or completed, so that neighbors don't inherit the blame. A
+failure that steps placed only on other nodes stays. An open repair sets aside all that counts on
+its node, and so does one whose end is far in the future.
+
+`repairs` needs a log, and covers each node that has a repair, even if nothing ran there. Given a
+log, `report` ends with the same table, and a timeline has a row for each of its node's events.
+
+```
+REPAIRS  LAST-REPAIR          FAILED  COMPLETED  RESULT  NODES
+      1  2027-01-04T09:00:00       0          1  passed  cn008
+      1  Unknown                   0          0  open    cn009
+```
+
+- REPAIRS counts open ones too. LAST-REPAIR is their latest end, or `Unknown` if one is open.
+- FAILED and COMPLETED are the attempts that count against and for the node, and that the log
+  doesn't set aside. Suspects take none away.
+- RESULT is `open` if a repair is open. Otherwise it's `strong` or `weak` if `suspects` would list
+  the node so, with the same `--weak N`. Otherwise it's `passed` if COMPLETED exceeds FAILED, or
+  else `unproven`.
+
+On 10,000 nodes, a log of 10,000 lines adds little to the time for ranking a million jobs, even if
+every line has `*`. But each different node list is expanded, as in a dump, so 10,000 different
+lists of 5,000 nodes each add about three seconds.
+
 ## What's proved, and what isn't
 The proofs cover calls that return, so they don't rule out a panic or running out of memory. The
 numbers are those of the rules in NOTES.md.
@@ -100,8 +148,8 @@ program's code. A range is each whole number in it, padded with zeros to the wid
   exactly what it means. A compressed list is well formed, and means the names that went into it and
   no others.
 - Proved: an attempt or a step has just the nodes in its record's list. The list in each row of
-  `jobs`, `usage --by node` and `suspects`, and that of `suspects --list`, means just the nodes that
-  it's for.
+  `jobs`, `usage --by node`, `suspects` and `repairs`, and that of `suspects --list`, means just the
+  nodes that it's for.
 - Only tested: that a compressed list is sorted, has no repeats and merges its ranges, and how
   `expand` and `compress` read their input and print.
 
@@ -128,15 +176,34 @@ program's code. A range is each whole number in it, padded with zeros to the wid
   user. The exceptions are a blank line, a header, and a job or step that never ran. One that
   completed or failed on some nodes is never such an exception, even with no start. After a refusal,
   a complaint goes to standard error and the exit code isn't 0.
+- Proved: a log's line that isn't refused, blank or a header adds one record, with the line's Event
+  and node list. A refusal there has a complaint and an exit code too.
 - Only tested: that every line of every file is read, reading states and times, which lines are
   refused, and that each has a complaint of its own that says why.
 
-**6. A damaged dump makes up no record.**
+**6. A damaged dump or log makes up no record.**
 - Proved: a line with no newline adds no record, and is refused unless it's blank or a header.
 - Proved: a line is read by the columns that the latest header names. After a header that lacks one,
   no line can be read until another header comes.
 - Only tested: telling whether a line had a newline, that a whole header is accepted, and that one
   which lacks a column stops the run with no output.
+
+**7. A failure from before a repair's end blames no node.**
+- Proved: the attempts that are set aside are just those that the rule above names. Given those, the
+  users who blame a node, as in 3, all have failures there that weren't set aside.
+- Proved: given those too, FAILED and COMPLETED in `repairs` count just the other attempts that
+  count against and for the node. A node that's a suspect never has `passed`, and nor does one whose
+  COMPLETED doesn't exceed its FAILED.
+- Only tested: that an attempt which is set aside moves no score, that each command passes on what's
+  set aside and says how many, which nodes `repairs` covers, and the rest of its cells and order.
+
+**8. The log changes neither usage nor jobs.** The code for those tables isn't given the log. That
+they print the same with one, and that the answers without one are as before, is only tested.
+
+**9. The log's order and repeats change no table.**
+- Proved: a node has just the events that some line gives it and that no other line of that event
+  beats there, each once. That doesn't depend on the lines' order or repeats.
+- Only tested: that the tables then come out the same, and the events' rows in a timeline.
 
 The proofs about tables stop at their cells, so lining those up and printing them is only tested.
 So is `jobs --job`. The tests use hand-written and generated records in sacct's format, and not a
