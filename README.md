@@ -129,8 +129,9 @@ REPAIRS  LAST-REPAIR          FAILED  COMPLETED  RESULT  NODES
   else `unproven`.
 
 On 10,000 nodes, a log of 10,000 lines adds little to the time for ranking a million jobs, even if
-every line has `*`. But each different node list is expanded, as in a dump, so 10,000 different
-lists of 5,000 nodes each add about three seconds.
+every line has `*`. The cost grows with each line's nodes, so on a million nodes that log would add
+20 seconds. And each different node list is expanded, as in a dump, so 10,000 different lists of
+5,000 nodes each add about three seconds.
 
 ## What's proved, and what isn't
 The proofs cover calls that return, so they don't rule out a panic or running out of memory. The
