@@ -1,7 +1,11 @@
 # Notes
 
 ## Open questions
-None.
+- **Should one user's failures be enough for a relapse?** The ticket asks only for three failures
+  and no success since the repair. If they're all one user's, that would drain a node for what may
+  be a broken job, against rule 3, which the ticket doesn't lift. So such a node stays `unproven`
+  until a second user fails there. Different job ids don't help, since a job that's submitted again
+  gets a new one.
 
 ## Rules that must always hold
 1. A job's steps never add to the time already counted for the job.
@@ -17,6 +21,8 @@ None.
    or any other.
 8. The log never changes the usage or jobs tables, and without one every answer is as before.
 9. The order of the log's events, and repeating them, change no table.
+10. A node that `repairs` calls relapsed is always in `suspects --list`, whatever `--weak` is.
+11. A relapse changes no suspect's score or rank.
 
 ## Other rules
 - A name has only ASCII letters, digits, `-`, `_` and `.`. A range takes its width from its first
@@ -58,6 +64,10 @@ None.
   That doesn't change the exit code.
 - `suspects`, `repairs` and `report` say on standard error how many attempts the log set aside, if
   any, as in `set aside 1,200 attempts`. One that neither completed nor failed isn't in that count.
+- A node has relapsed if it has a repair and none that's open, its FAILED in `repairs` is at least 3
+  and its COMPLETED is 0, those failures are from at least two users, and it isn't a strong suspect.
+- A relapsed node has `relapsed` for its RESULT, and is in `suspects --list`. `suspects` and `report`
+  name all such nodes on a `Relapsed:` line after the suspects, or in place of `No suspect nodes.`
 - In `repairs`, nodes whose other cells all agree share a row. Rows are in the order of their first
   nodes, as `compress` sorts names. With none, it prints `No repairs.`
 - A timeline's rows go by start, and in one second outages come first, then repairs, then attempts.
