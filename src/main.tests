@@ -769,6 +769,118 @@ test "repairs needs a log, which may have none" with scenarios {
   })
 }
 
+// Each node but n1 lacks one thing for a relapse.
+fn write_five_repairs() {
+  write_file("dump", dump([
+    "1|ann|FAILED|2027-01-04T03:00:00|2027-01-04T04:00:00|n1",
+    "2|bob|FAILED|2027-01-04T04:00:00|2027-01-04T05:00:00|n1",
+    "3|ann|NODE_FAIL|2027-01-04T05:00:00|2027-01-04T06:00:00|n1",
+    "4|cat|FAILED|2027-01-04T03:00:00|2027-01-04T04:00:00|n2",
+    "5|dan|FAILED|2027-01-04T04:00:00|2027-01-04T05:00:00|n2",
+    "6|eve|FAILED|2027-01-04T03:00:00|2027-01-04T04:00:00|n3",
+    "7|fay|FAILED|2027-01-04T04:00:00|2027-01-04T05:00:00|n3",
+    "8|eve|FAILED|2027-01-04T05:00:00|2027-01-04T06:00:00|n3",
+    "9|fay|COMPLETED|2027-01-04T06:00:00|2027-01-04T07:00:00|n3",
+    "10|gus|FAILED|2027-01-04T03:00:00|2027-01-04T04:00:00|n4",
+    "11|hal|FAILED|2027-01-04T04:00:00|2027-01-04T05:00:00|n4",
+    "12|ida|FAILED|2027-01-04T05:00:00|2027-01-04T06:00:00|n4",
+    "13|jon|FAILED|2027-01-04T03:00:00|2027-01-04T04:00:00|n5",
+    "14|kim|FAILED|2027-01-04T04:00:00|2027-01-04T05:00:00|n5",
+    "15|jon|FAILED|2027-01-04T05:00:00|2027-01-04T06:00:00|n5",
+  ]))
+  write_file("log", log([
+    "repair|2027-01-04T01:00:00|2027-01-04T02:00:00|n[1-5]",
+    "repair|2027-01-04T07:00:00|Unknown|n5",
+  ]))
+}
+
+test "a node has relapsed after three failures and no success" with scenarios {
+  with_tool(() => {
+    write_five_repairs()
+    expected = """
+      REPAIRS  LAST-REPAIR          FAILED  COMPLETED  RESULT    NODES
+            1  2027-01-04T02:00:00       3          0  relapsed  n1
+            1  2027-01-04T02:00:00       2          0  weak      n2
+            1  2027-01-04T02:00:00       3          1  weak      n3
+            1  2027-01-04T02:00:00       3          0  strong    n4
+            2  Unknown                   0          0  open      n5
+      """
+    expect run_command("repairs --events log dump")
+      == CommandResult { ..printed(expected), stderr: "sifter: set aside 3 attempts\n" }
+  })
+}
+
+// One failure doesn't count on n1, and one on n3. Nor does n2's success. n5 had no repair.
+fn write_near_misses() {
+  write_file("dump", dump([
+    "1|ann|FAILED|2027-01-04T01:59:59|2027-01-04T03:00:00|n1",
+    "2|bob|FAILED|2027-01-04T03:00:00|2027-01-04T04:00:00|n1",
+    "3|cat|FAILED|2027-01-04T04:00:00|2027-01-04T05:00:00|n1",
+    "4|dan|FAILED|2027-01-04T02:00:00|2027-01-04T03:00:00|n2",
+    "5|eve|FAILED|2027-01-04T03:00:00|2027-01-04T04:00:00|n2",
+    "6|dan|FAILED|2027-01-04T04:00:00|2027-01-04T05:00:00|n2",
+    "7|eve|COMPLETED|2027-01-04T06:00:00|2027-01-04T07:00:00|n2",
+    "8|fay|FAILED|2027-01-04T03:00:00|2027-01-04T04:00:00|n3",
+    "9|gus|FAILED|2027-01-04T04:00:00|2027-01-04T05:00:00|n3",
+    "10|hal|FAILED|2027-01-04T05:00:00|2027-01-04T06:00:00|n[3-4]",
+    "10.0||FAILED|2027-01-04T05:00:00|2027-01-04T06:00:00|n4",
+    "11|ida|FAILED|2027-01-04T03:00:00|2027-01-04T04:00:00|n5",
+    "12|jon|FAILED|2027-01-04T04:00:00|2027-01-04T05:00:00|n5",
+    "13|ida|FAILED|2027-01-04T05:00:00|2027-01-04T06:00:00|n5",
+  ]))
+  write_file("log", log([
+    "repair|2027-01-04T01:00:00|2027-01-04T02:00:00|n[1-3]",
+    "outage|2027-01-04T06:30:00|2027-01-04T08:00:00|n2",
+    "outage|2027-01-04T01:00:00|2027-01-04T02:00:00|n5",
+  ]))
+}
+
+test "a relapse goes by the attempts that count" with scenarios {
+  with_tool(() => {
+    write_near_misses()
+    expected = """
+      REPAIRS  LAST-REPAIR          FAILED  COMPLETED  RESULT    NODES
+            1  2027-01-04T02:00:00       2          0  unproven  n[1,3]
+            1  2027-01-04T02:00:00       3          0  relapsed  n2
+      """
+    expect run_command("repairs --weak 0 --events log dump")
+      == CommandResult { ..printed(expected), stderr: "sifter: set aside 2 attempts\n" }
+  })
+}
+
+test "one user's failures are no relapse, until a second user's counts" with scenarios {
+  with_tool(() => {
+    ids = each(["1", "1", "1"], ["1", "2", "3"], ["1_1", "1_2", "1_3"])
+    write_file("log", log(["repair|0|10|n1", "outage|90|95|n1"]))
+    write_file("dump", dump([
+      "{ids[0]}|ann|FAILED|20|21|n1",
+      "{ids[1]}|ann|NODE_FAIL|30|31|n1",
+      "{ids[2]}|ann|FAILED|40|41|n1",
+    ]))
+
+    // None of these is another user's failure that counts against n1.
+    write_file(
+      "more",
+      dump(
+        each(
+          List<Str>(),
+          ["{ids[0]}|1001|FAILED|20|21|n1"],
+          ["4|bob|FAILED|9|50|n1"],
+          ["4|bob|FAILED|80|90|n1"],
+          ["4|bob|TIMEOUT|50|51|n1"],
+          ["4|bob|FAILED|50|51|n[1-2]", "4.0||FAILED|50|51|n2"],
+        )
+      ),
+    )
+    expect run_command("repairs --events log dump more").stdout
+      .ends_with(" 3          0  unproven  n1\n")
+
+    write_file("more", dump(["4|bob|FAILED|{each(10, 25, 50)}|51|n1"]))
+    expect run_command("repairs --events log dump more").stdout
+      .ends_with(" 4          0  relapsed  n1\n")
+  })
+}
+
 const day: [u8] = embed "../examples/day.txt"
 const day_log: [u8] = embed "../examples/log.txt"
 const readme: [u8] = embed "../README.md"

@@ -392,6 +392,21 @@ fn rows_of(printed: Str) -> List<Text> {
   printed.lines()[1..].map(row => row.words().list().join(" "))
 }
 
+// The ticket's rule, and rule 3 of NOTES.md.
+fn has_relapsed(node: Int, jobs: [Job], log: [Logged]) -> Bool {
+  ends = events_on(node, log).filter(event => event.1 is :repair).map(event => event.2)
+  left = kept(jobs, log)
+  here = left.filter(job => job.judged().has(node))
+  history = rebuilt(lines_of(left, true))
+  strong = suspects.rank(history, names.size).filter(suspect => suspect.evidence.is_strong())
+  not ends.is_empty()
+    and not ends.has(forever)
+    and here.size >= 3
+    and here.all(job => job.has_failed())
+    and Set.of(here.map(job => job.user)).size >= 2
+    and not strong.any(suspect => suspect.nodes.any(id => position_of(history, id) == node))
+}
+
 fn model_repairs(jobs: [Job], log: [Logged], max_weak: Int) -> List<Text> {
   left = kept(jobs, log)
   history = rebuilt(lines_of(left, true))
@@ -406,6 +421,8 @@ fn model_repairs(jobs: [Job], log: [Logged], max_weak: Int) -> List<Text> {
     failed = here.count(job => job.has_failed())
     result = if last == forever {
       "open"
+    } else if has_relapsed(node, jobs, log) {
+      "relapsed"
     } else if listed.first_where(row => nodelist.expand(row[7]).has(name)) is some(row) {
       row[2][..]
     } else if here.size - failed > failed {
@@ -479,6 +496,31 @@ test "so do they when the log leaves many attempts" (seed: u64) {
   var rng = random.new(seed)
   jobs = narrow_jobs(edit rng)
   expect_model_tables(jobs, short_log(edit rng))
+}
+
+// Few of `narrow_jobs` leave a node with no success. Here nearly every job fails, and there may be
+// few users.
+fn failing_jobs(edit rng: random.Rng) -> List<Job> {
+  user_count = 1 + rng.below(4)
+  var jobs = narrow_jobs(edit rng)
+  jobs.truncate(8 + rng.below(24))
+  for edit job in jobs {
+    job.user = User.all[rng.below(user_count)]
+    if job.ending is :completed and rng.below(4) > 0 { job.ending = :failed }
+  }
+
+  jobs
+}
+
+fn early_repair(edit rng: random.Rng) -> Logged {
+  Logged { kind: :repair, start: 0, length: Length(rng.below(4)), nodes: Mask(1 + rng.below(31)) }
+}
+
+test "so do they when repaired nodes go on failing" (seed: u64) {
+  var rng = random.new(seed)
+  jobs = failing_jobs(edit rng)
+  log = short_log(edit rng)
+  expect_model_tables(jobs, log + [early_repair(edit rng)])
 }
 
 // The suspects and the repairs.

@@ -7,7 +7,9 @@ import ./nodes { NodeId, is_rising }
 import ./records { Instant }
 import ./suspects { Suspect }
 
-pub type Verdict = open | strong | weak | passed | unproven
+pub type Verdict = open | strong | relapsed | weak | passed | unproven
+
+const failures_to_relapse = 3
 
 // A node's repairs, and the attempts that the log leaves it. `last_end` is none if a repair is
 // open.
@@ -18,13 +20,18 @@ pub data Standing {
   successes: Int = 0,
 }
 
-// `against` is the node's evidence, if it's listed as a suspect.
-fn Standing.verdict(self, against: Evidence?) -> Verdict {
-  if @last_end is none { return :open }
-  if against is some(evidence) {
-    return if evidence.is_strong() { :strong } else { :weak }
-  }
+// Whose attempts have failed on a node. It isn't part of a Standing, since nodes that differ only
+// in this can share a row.
+type FailedUsers = nobody | one(Str) | several
 
+// `against` is the node's evidence, if it's listed as a suspect.
+fn Standing.verdict(self, against: Evidence?, users: FailedUsers) -> Verdict {
+  if @last_end is none { return :open }
+  if against is some(evidence) and evidence.is_strong() { return :strong }
+
+  // One user's failures never blame a node, even one that was bad before.
+  if @failures >= failures_to_relapse and @successes == 0 and users is :several { return :relapsed }
+  if against is not none { return :weak }
   if @successes > @failures { :passed } else { :unproven }
 }
 
@@ -86,6 +93,23 @@ fn standings(history: History, log: EventLog, aside: Set<Size>) -> List<Standing
   by_node
 }
 
+fn failed_users(attempts: [Attempt], aside: Set<Size>, node_count: Size) -> List<FailedUsers> {
+  var by_node = List.filled(node_count, FailedUsers.nobody)
+  for at, attempt in attempts {
+    if not attempt.has_failed() or aside.has(at) { continue }
+    nodes = nodes_on_trial(attempt) else continue
+    for node in nodes.value {
+      by_node[node] = match by_node[node] {
+        :nobody => :one(attempt.user)
+        :one(user) if user == attempt.user => :one(user)
+        else => :several
+      }
+    }
+  }
+
+  by_node
+}
+
 fn evidence_by_node(ranked: [Suspect]) -> Map<NodeId, Evidence> {
   claim every suspect in ranked {
     every node in suspect.nodes { result.has(node) }
@@ -124,6 +148,7 @@ pub fn by_standing(
 
   listed = evidence_by_node(ranked)
   by_node = standings(history, log, aside)
+  users = failed_users(history.attempts, aside, by_node.size)
   var repaired = List.filled_by(by_node.size, id => NodeId(id))
   repaired.retain(node => by_node[node].repairs > 0)
   repaired.sort_by(node => name_order(log.nodes.names[node]))
@@ -137,7 +162,8 @@ pub fn by_standing(
     }
 
     standing = by_node[node]
-    groups.get_or_insert((standing, standing.verdict(listed.get(node))), []).push(node)
+    verdict = standing.verdict(listed.get(node), users[node])
+    groups.get_or_insert((standing, verdict), []).push(node)
   }
 
   groups
