@@ -10,6 +10,7 @@ import ./nodelist
 import ./nodes { NodeId }
 import ./notation { are_names }
 import ./records { BadLine, Reader, Records }
+import ./repairs
 import ./report
 import ./suspects
 import ./timeline { NodeEvents, StepCounts, Timelines }
@@ -39,11 +40,12 @@ const default_weak = 10
 
 data SuspectsOptions {
   weak: WeakCount = default_weak,  // list at most N weak suspects, after all the strong ones
-  list: Bool,                      // print only one node list, with all of them in it
+  list: Bool,                      // print only one node list, with them and any relapsed nodes
 }
 
 data RepairsOptions {
-  weak: WeakCount = default_weak,  // call a node weak if `suspects --weak N` would
+  // call a node weak if `suspects --weak N` would, unless it relapsed
+  weak: WeakCount = default_weak,
 }
 
 type WeakCount = Int where it >= 0
@@ -203,12 +205,14 @@ fn set_aside(history: History, log: EventLog?) -> Set<Size> {
 
 fn print_suspects(input: Input, options: SuspectsOptions) {
   Input { history, log } = input
-  ranked = suspects.rank(history, options.weak, set_aside(history, log))
+  left_out = set_aside(history, log)
+  ranked = suspects.rank(history, options.weak, left_out)
+  relapsed = repairs.relapsed(history, log, left_out, ranked)
   print(
     if options.list {
-      report.suspect_list(history, ranked)
+      report.suspect_list(history, ranked, relapsed)
     } else {
-      report.suspect_table(history, ranked)
+      report.suspect_table(history, ranked, relapsed)
     }
   )
 }
@@ -224,7 +228,7 @@ fn print_report(input: Input) {
   Input { history, log } = input
   left_out = set_aside(history, log)
   ranked = suspects.rank(history, default_weak, left_out)
-  print(report.summary(history, ranked))
+  print(report.summary(history, ranked, repairs.relapsed(history, log, left_out, ranked)))
   if log is some(given) {
     print("\nRepairs\n{report.repair_table(history, given, left_out, ranked)}")
   }

@@ -845,6 +845,8 @@ test "a relapse goes by the attempts that count" with scenarios {
       """
     expect run_command("repairs --weak 0 --events log dump")
       == CommandResult { ..printed(expected), stderr: "sifter: set aside 2 attempts\n" }
+    expect run_command("suspects --list --weak 0 --events log dump")
+      == CommandResult { ..printed("n2"), stderr: "sifter: set aside 2 attempts\n" }
   })
 }
 
@@ -874,10 +876,94 @@ test "one user's failures are no relapse, until a second user's counts" with sce
     )
     expect run_command("repairs --events log dump more").stdout
       .ends_with(" 3          0  unproven  n1\n")
+    expect run_command("suspects --events log dump more").stdout == "No suspect nodes.\n"
+    expect run_command("suspects --list --events log dump more").stdout == ""
 
     write_file("more", dump(["4|bob|FAILED|{each(10, 25, 50)}|51|n1"]))
     expect run_command("repairs --events log dump more").stdout
       .ends_with(" 4          0  relapsed  n1\n")
+    expect run_command("suspects --list --weak 0 --events log dump more").stdout == "n1\n"
+  })
+}
+
+test "a relapsed node is listed with the suspects, and keeps its row" with scenarios {
+  with_tool(() => {
+    write_five_repairs()
+    expected = """
+      RANK  SCORE  EVIDENCE  USERS  FAILED  COMPLETED  LAST-FAILURE         NODES
+         1   3.00  strong        3       3          0  2027-01-04T06:00:00  n4
+         2   2.00  weak          2       3          0  2027-01-04T06:00:00  n1
+         3   2.00  weak          2       2          0  2027-01-04T05:00:00  n2
+         4   1.50  weak          2       3          1  2027-01-04T06:00:00  n3
+      Relapsed: n1
+      """
+    told = "sifter: set aside 3 attempts\n"
+    expect run_command("suspects --events log dump")
+      == CommandResult { ..printed(expected), stderr: told }
+    expect run_command("suspects --list --weak 0 --events log dump")
+      == CommandResult { ..printed("n[1,4]"), stderr: told }
+
+    // It still counts as a weak suspect, and is listed once.
+    expect run_command("suspects --list --weak 1 --events log dump").stdout == "n[1,4]\n"
+    expect run_command("suspects --list --weak 2 --events log dump").stdout == "n[1-2,4]\n"
+  })
+}
+
+test "with no suspects, only the relapsed nodes are printed" with scenarios {
+  with_tool(() => {
+    write_file("dump", dump([
+      "1|cat|COMPLETED|2027-01-04T00:00:00|2027-01-04T01:00:00|cn[009-010]",
+      "2|ann|FAILED|2027-01-04T03:00:00|2027-01-04T04:00:00|cn[009-010]",
+      "3|cat|TIMEOUT|2027-01-04T04:00:00|2027-01-04T05:00:00|cn[009-010]",
+      "4|bob|FAILED|2027-01-04T05:00:00|2027-01-04T06:00:00|cn[009-010]",
+      "5|cat|CANCELLED|2027-01-04T06:00:00|2027-01-04T07:00:00|cn009",
+      "6|bob|BOOT_FAIL|2027-01-04T07:00:00|2027-01-04T08:00:00|cn[009-010]",
+    ]))
+    write_file("log", log(["repair|2027-01-04T01:00:00|2027-01-04T02:00:00|cn[009-010]"]))
+    told = "sifter: set aside 1 attempt\n"
+    expect run_command("suspects --weak 0 --events log dump")
+      == CommandResult { ..printed("Relapsed: cn[009-010]"), stderr: told }
+
+    expected = """
+      Usage
+      USER     JOBS  ATTEMPTS  FAILED  NODE-HOURS  FAILED-HOURS
+      cat         3         3       0        5.00          0.00
+      bob         2         2       2        4.00          4.00
+      ann         1         1       1        2.00          2.00
+      (total)     6         6       3       11.00          6.00
+
+      Suspects
+      RANK  SCORE  EVIDENCE  USERS  FAILED  COMPLETED  LAST-FAILURE         NODES
+         1   0.56  weak          2       3          0  2027-01-04T08:00:00  cn[009-010]
+      Relapsed: cn[009-010]
+
+      Repairs
+      REPAIRS  LAST-REPAIR          FAILED  COMPLETED  RESULT    NODES
+            1  2027-01-04T02:00:00       3          0  relapsed  cn[009-010]
+      """
+    expect run_command("report --events log dump")
+      == CommandResult { ..printed(expected), stderr: told }
+  })
+}
+
+test "a suspect takes no failures away from a relapsed neighbor" with scenarios {
+  with_tool(() => {
+    write_file("dump", dump([
+      "1|ann|FAILED|2027-01-04T03:00:00|2027-01-04T04:00:00|n1",
+      "2|bob|FAILED|2027-01-04T04:00:00|2027-01-04T05:00:00|n1",
+      "3|cat|FAILED|2027-01-04T05:00:00|2027-01-04T06:00:00|n1",
+      "4|dan|FAILED|2027-01-04T06:00:00|2027-01-04T07:00:00|n1",
+      "5|eve|FAILED|2027-01-04T07:00:00|2027-01-04T08:00:00|n[1-2]",
+      "6|fay|FAILED|2027-01-04T08:00:00|2027-01-04T09:00:00|n[1-2]",
+      "7|gus|FAILED|2027-01-04T09:00:00|2027-01-04T10:00:00|n2",
+    ]))
+    write_file("log", log(["repair|2027-01-04T01:00:00|2027-01-04T02:00:00|n2"]))
+    expected = """
+      RANK  SCORE  EVIDENCE  USERS  FAILED  COMPLETED  LAST-FAILURE         NODES
+         1   3.53  strong        6       6          0  2027-01-04T09:00:00  n1
+      Relapsed: n2
+      """
+    expect run_command("suspects --events log dump") == printed(expected)
   })
 }
 

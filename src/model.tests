@@ -5,6 +5,7 @@ import ./event_log { EventLog }
 import ./evidence { Evidence, Trials }
 import ./history { History }
 import ./nodelist
+import ./repairs
 import ./report
 import ./samples { history_of, log_of }
 import ./suspects
@@ -438,6 +439,18 @@ fn model_repairs(jobs: [Job], log: [Logged], max_weak: Int) -> List<Text> {
   rows.map((cells, group) => "{cells} {nodelist.compress(group)}")
 }
 
+// The table and the list. But for the relapsed nodes, they're those of the jobs that the log
+// leaves.
+fn model_suspects(jobs: [Job], log: [Logged], max_weak: Int) -> (Text, Text) {
+  history = rebuilt(lines_of(kept(jobs, log), true))
+  plain = report.suspect_table(history, suspects.rank(history, max_weak))
+  relapsed = [0, 1, 2, 3, 4].filter(node => has_relapsed(node, jobs, log)).map(node => names[node])
+  listed = rows_of(plain).flat_map(row => nodelist.expand(row.words().list()[7])) + relapsed
+  list = if listed.is_empty() { "" } else { "{nodelist.compress(listed)}\n" }
+  if relapsed.is_empty() { return (plain, list) }
+  ("{plain.trim_prefix("No suspect nodes.\n")}Relapsed: {nodelist.compress(relapsed)}\n", list)
+}
+
 // Each row's start, end and state.
 fn model_timeline(node: Int, jobs: [Job], log: [Logged]) -> List<Text> {
   var rows =
@@ -477,6 +490,12 @@ fn expect_model_tables(jobs: [Job], lines: [Logged]) {
     ranked = suspects.rank(history, max_weak, left_out)
     expect rows_of(report.repair_table(history, log, left_out, ranked))
       == model_repairs(jobs, lines, max_weak)
+
+    relapsed = repairs.relapsed(history, log, left_out, ranked)
+    expect (
+      report.suspect_table(history, ranked, relapsed),
+      report.suspect_list(history, ranked, relapsed),
+    ) == model_suspects(jobs, lines, max_weak)
   }
 
   for id, printed in timelines_of(history, log) {
@@ -529,7 +548,8 @@ fn verdicts(jobs: [Job], lines: [Logged]) -> Text {
   log = merged(lines, history)
   left_out = aside.attempts(history, log)
   ranked = suspects.rank(history, 10, left_out)
-  report.suspect_table(history, ranked) + report.repair_table(history, log, left_out, ranked)
+  report.suspect_table(history, ranked, repairs.relapsed(history, log, left_out, ranked))
+    + report.repair_table(history, log, left_out, ranked)
 }
 
 test "repeating or reordering a log's events changes no table" (seed: u64, log: Lines) {

@@ -168,3 +168,19 @@ pub fn by_standing(
 
   groups
 }
+
+// These are the nodes that `by_standing` calls so. Something ran on each, so the History has its
+// id.
+pub fn relapsed(
+  history: History,
+  log: EventLog?,
+  aside: Set<Size>,
+  ranked: [Suspect],
+) -> List<NodeId> {
+  var found = List<NodeId>()
+  for (_, verdict), nodes in by_standing(history, log else return found, aside, ranked) {
+    if verdict is :relapsed { found.extend(nodes) }
+  }
+
+  found
+}

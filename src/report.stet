@@ -205,7 +205,11 @@ fn score_text(score: F64) -> Text { ((score * 100.0).floor() / 100.0).to_fixed(2
 
 expect score_text(2.999) == "2.99" and score_text(3.0) == "3.00"
 
-pub fn suspect_table(history: History, ranked: [Suspect]) -> Text {
+fn relapse_line(history: History, relapsed: [NodeId]) -> Text {
+  if relapsed.is_empty() { "" } else { "Relapsed: {history.nodes.compress(relapsed)}\n" }
+}
+
+pub fn suspect_table(history: History, ranked: [Suspect], relapsed: [NodeId] = []) -> Text {
   // Each suspect has a row, which lists just its nodes.
   claim before table_text(_, shown) {
     shown.size == ranked.size and every at, row in shown {
@@ -213,7 +217,10 @@ pub fn suspect_table(history: History, ranked: [Suspect]) -> Text {
     }
   }
 
-  if ranked.is_empty() { return "No suspect nodes.\n" }
+  last_line = relapse_line(history, relapsed)
+  if ranked.is_empty() {
+    return if relapsed.is_empty() { "No suspect nodes.\n" } else { last_line }
+  }
 
   var rows = List<List<Text>>()
   for at, Suspect { nodes, evidence, last_failure } in ranked {
@@ -229,21 +236,21 @@ pub fn suspect_table(history: History, ranked: [Suspect]) -> Text {
     ])
   }
 
-  table_text(">RANK >SCORE EVIDENCE >USERS >FAILED >COMPLETED LAST-FAILURE NODES", rows)
+  table_text(">RANK >SCORE EVIDENCE >USERS >FAILED >COMPLETED LAST-FAILURE NODES", rows) + last_line
 }
 
-// One node list with every suspect in it, or nothing at all.
-pub fn suspect_list(history: History, ranked: [Suspect]) -> Text {
-  claim ranked.size == 0
+// One node list with every suspect and every relapsed node in it, or nothing at all.
+pub fn suspect_list(history: History, ranked: [Suspect], relapsed: [NodeId] = []) -> Text {
+  claim ranked.size == 0 and relapsed.size == 0
     or result.size > 0
       and stands_for(
         result.bytes[..result.size - 1],
-        ranked.flat_map(suspect => suspect.nodes),
+        ranked.flat_map(suspect => suspect.nodes) + relapsed,
         history.nodes.names,
       )
 
-  if ranked.is_empty() { return "" }
-  "{history.nodes.compress(ranked.flat_map(suspect => suspect.nodes))}\n"
+  if ranked.is_empty() and relapsed.is_empty() { return "" }
+  "{history.nodes.compress(ranked.flat_map(suspect => suspect.nodes) + relapsed)}\n"
 }
 
 spec fn shows_repairs(
@@ -286,6 +293,6 @@ pub fn repair_table(history: History, log: EventLog, aside: Set<Size>, ranked: [
   table_text(">REPAIRS LAST-REPAIR >FAILED >COMPLETED RESULT NODES", rows)
 }
 
-pub fn summary(history: History, ranked: [Suspect]) -> Text {
-  "Usage\n{usage_by_user(history)}\nSuspects\n{suspect_table(history, ranked)}"
+pub fn summary(history: History, ranked: [Suspect], relapsed: [NodeId] = []) -> Text {
+  "Usage\n{usage_by_user(history)}\nSuspects\n{suspect_table(history, ranked, relapsed)}"
 }
