@@ -54,3 +54,19 @@ grep -q ' strong  *cn0999$' repairs
 grep -q ' 0  *0  unproven  cn1500$' repairs
 test "$("$PROGRAM" suspects --weak 0 --list --events log records)" = cn0999
 test "$("$PROGRAM" timeline --nodes cn1500 --events log records | grep -c outage)" -eq 4000
+
+# Ten nodes are mended after those jobs, and each then fails three more. On five, they're one user's.
+awk 'BEGIN {
+  print "JobID|User|State|Start|End|NodeList"
+  for (at = 1; at <= 3; at++) {
+    printf "%d|u%d|FAILED|1803000000|1803000009|cn[0100-0104]\n", 300000 + at, at
+    printf "%d|u0|FAILED|1803000000|1803000009|cn[0105-0109]\n", 400000 + at
+  }
+}' > later
+echo 'repair|1803000000|1803000000|cn[0100-0109]' >> log
+
+test "$("$PROGRAM" suspects --weak 0 --list --events log records later)" = 'cn[0100-0104,0999]'
+"$PROGRAM" report --events log records later > report
+grep -q '^Relapsed: cn\[0100-0104\]$' report
+grep -q ' 3  *0  relapsed  cn\[0100-0104\]$' report
+grep -q ' 3  *0  unproven  cn\[0105-0109\]$' report
