@@ -1,6 +1,6 @@
 // Says whether each repair worked, by what has run on the node since.
-import ./event_log { EventLog }
-import ./evidence { Evidence, counts_on, kept, nodes_on_trial }
+import ./event_log { Entry, EventLog }
+import ./evidence { Evidence, counts_on, kept, nodes_on_trial, two_users_failed_on }
 import ./history { Attempt, History }
 import ./nodelist { name_order }
 import ./nodes { NodeId, is_rising }
@@ -46,9 +46,54 @@ spec fn Standing.counts(self, attempts: [Attempt], node: NodeId) -> Bool {
     and @successes == attempts.count(one => counts_on(one, node) and one.state is :completed)
 }
 
+spec fn is_repair_of(entry: Entry, node: NodeId) -> Bool {
+  entry.event.kind is :repair and entry.nodes.value.has(node)
+}
+
+spec fn has_repair(entries: [Entry], node: NodeId) -> Bool {
+  any entry in entries { is_repair_of(entry, node) }
+}
+
+spec fn has_open_repair(entries: [Entry], node: NodeId) -> Bool {
+  any entry in entries { is_repair_of(entry, node) and entry.event.end is none }
+}
+
+spec fn Standing.knows_repairs(self, entries: [Entry], node: NodeId) -> Bool {
+  @repairs >= 0
+    and (@repairs > 0) == has_repair(entries, node)
+    and (@last_end is none) == has_open_repair(entries, node)
+}
+
+spec fn counts_against(attempt: Attempt, node: NodeId) -> Bool {
+  counts_on(attempt, node) and attempt.state is not :completed
+}
+
+spec fn two_users_count_against(attempts: [Attempt], node: NodeId) -> Bool {
+  any a in attempts {
+    any b in attempts {
+      a.user != b.user and counts_against(a, node) and counts_against(b, node)
+    }
+  }
+}
+
+// All that a relapse needs, except that the node isn't a strong suspect. So `--weak` has no part in
+// it.
+spec fn is_still_broken(node: NodeId, entries: [Entry], attempts: [Attempt]) -> Bool {
+  has_repair(entries, node)
+    and not has_open_repair(entries, node)
+    and attempts.count(one => counts_on(one, node) and one.state is not :completed) >= 3
+    and attempts.count(one => counts_on(one, node) and one.state is :completed) == 0
+    and two_users_count_against(attempts, node)
+}
+
 fn add_attempt(edit by_node: List<Standing>, attempt: Attempt) {
   proved require is_rising(attempt.nodes.value)
   claim by_node.size == old by_node.size
+  claim every node, standing in by_node {
+    standing.repairs == (old by_node)[node].repairs
+      and standing.last_end == (old by_node)[node].last_end
+  }
+
   claim every node, standing in by_node {
     standing.failures
         == (old by_node)[node].failures
@@ -75,11 +120,34 @@ fn add_attempt(edit by_node: List<Standing>, attempt: Attempt) {
 
 fn standings(history: History, log: EventLog, aside: Set<Size>) -> List<Standing> {
   claim every node, standing in result { standing.counts(kept(history.attempts, aside), node) }
+  claim every node, standing in result { standing.knows_repairs(log.entries, node) }
+  claim every node: NodeId {
+    if has_repair(log.entries, node) { node < result.size }
+  }
 
   var by_node = List.filled(log.nodes.names.size, Standing {})
-  for entry in log.entries {
+  for done, entry in log.entries {
+    invariant every node, standing in by_node { standing.knows_repairs(log.entries[..done], node) }
+    invariant every node: NodeId {
+      if has_repair(log.entries[..done], node) { node < by_node.size }
+    }
+
     if entry.event.kind is not :repair { continue }
-    for node in entry.nodes.value { by_node[node].add_repair(entry.event.end) }
+    spec before = by_node
+    for marked, node in entry.nodes.value {
+      invariant by_node.size == before.size
+        and every other in entry.nodes.value[..marked] { other < by_node.size }
+      invariant every other, standing in by_node {
+        standing.repairs >= 0
+          and (standing.repairs > 0)
+            == (before[other].repairs > 0 or entry.nodes.value[..marked].has(other))
+          and (standing.last_end is none)
+            == (before[other].last_end is none
+              or entry.event.end is none and entry.nodes.value[..marked].has(other))
+      }
+
+      by_node[node].add_repair(entry.event.end)
+    }
   }
 
   for at, attempt in history.attempts {
@@ -93,17 +161,46 @@ fn standings(history: History, log: EventLog, aside: Set<Size>) -> List<Standing
   by_node
 }
 
+spec fn FailedUsers.are_those_of(self, attempts: [Attempt], node: NodeId) -> Bool {
+  match self {
+    :nobody => every one in attempts { not counts_against(one, node) }
+    :one(user) => (any one in attempts { counts_against(one, node) }) and every one in attempts {
+      if counts_against(one, node) { one.user == user }
+    }
+    :several => two_users_count_against(attempts, node)
+  }
+}
+
+fn FailedUsers.and_also(self, user: Str) -> FailedUsers {
+  match self {
+    :nobody => :one(user)
+    :one(first) if first == user => self
+    else => :several
+  }
+}
+
 fn failed_users(attempts: [Attempt], aside: Set<Size>, node_count: Size) -> List<FailedUsers> {
+  claim result.size == node_count
+  claim every node, users in result { users.are_those_of(kept(attempts, aside), node) }
+
   var by_node = List.filled(node_count, FailedUsers.nobody)
   for at, attempt in attempts {
+    invariant every node, users in by_node { users.are_those_of(kept(attempts[..at], aside), node) }
+
     if not attempt.has_failed() or aside.has(at) { continue }
     nodes = nodes_on_trial(attempt) else continue
-    for node in nodes.value {
-      by_node[node] = match by_node[node] {
-        :nobody => :one(attempt.user)
-        :one(user) if user == attempt.user => :one(user)
-        else => :several
+    spec before = by_node
+    for done, node in nodes.value {
+      invariant by_node.size == before.size and every other, users in by_node {
+        users
+          == if nodes.value[..done].has(other) {
+            before[other].and_also(attempt.user)
+          } else {
+            before[other]
+          }
       }
+
+      by_node[node] = by_node[node].and_also(attempt.user)
     }
   }
 
@@ -115,12 +212,22 @@ fn evidence_by_node(ranked: [Suspect]) -> Map<NodeId, Evidence> {
     every node in suspect.nodes { result.has(node) }
   }
 
+  claim every node, evidence in result {
+    any suspect in ranked {
+      suspect.nodes.has(node) and identical(suspect.evidence, evidence)
+    }
+  }
+
   var listed = Map<NodeId, Evidence>()
   for suspect in ranked {
     for node in suspect.nodes { listed[node] = suspect.evidence }
   }
 
   listed
+}
+
+spec fn is_strong_suspect(node: NodeId, ranked: [Suspect]) -> Bool {
+  any suspect in ranked { suspect.nodes.has(node) and suspect.evidence.is_strong() }
 }
 
 // Groups the nodes that have a repair, in the order of their names. The ids are the log's.
@@ -146,6 +253,22 @@ pub fn by_standing(
     }
   }
 
+  // Only a node that's still broken is called relapsed, and each is, unless it's a strong suspect.
+  claim every key, nodes in result {
+    if key.1 is :relapsed {
+      every node in nodes {
+        is_still_broken(node, log.entries, kept(history.attempts, aside))
+      }
+    }
+  }
+
+  claim every node: NodeId {
+    if is_still_broken(node, log.entries, kept(history.attempts, aside)) {
+      is_strong_suspect(node, ranked)
+        or any key, nodes in result { key.1 is :relapsed and nodes.has(node) }
+    }
+  }
+
   listed = evidence_by_node(ranked)
   by_node = standings(history, log, aside)
   users = failed_users(history.attempts, aside, by_node.size)
@@ -154,7 +277,14 @@ pub fn by_standing(
   repaired.sort_by(node => name_order(log.nodes.names[node]))
 
   var groups = Map<(Standing, Verdict), List<NodeId>>()
-  for node in repaired {
+  for done, node in repaired {
+    invariant every other in repaired[..done] {
+      if is_still_broken(other, log.entries, kept(history.attempts, aside))
+          and not is_strong_suspect(other, ranked) {
+        groups.get((by_node[other], :relapsed)) is some(nodes) and nodes.has(other)
+      }
+    }
+
     invariant every key, nodes in groups {
       if key.1 is :passed {
         every other in nodes { not listed.has(other) }
@@ -177,9 +307,30 @@ pub fn relapsed(
   aside: Set<Size>,
   ranked: [Suspect],
 ) -> List<NodeId> {
+  // One user's failures never get a node drained, and those that are set aside don't help.
+  claim every node in result { two_users_failed_on(kept(history.attempts, aside), node) }
+
+  claim every node in result {
+    log is some(given) and is_still_broken(node, given.entries, kept(history.attempts, aside))
+  }
+
+  // Whichever suspects `repairs` was given, a node that it calls relapsed is here or in `ranked`.
+  claim every node: NodeId {
+    if log is some(given) and is_still_broken(node, given.entries, kept(history.attempts, aside)) {
+      result.has(node) or is_strong_suspect(node, ranked)
+    }
+  }
+
+  groups = by_standing(history, log else return [], aside, ranked)
   var found = List<NodeId>()
-  for (_, verdict), nodes in by_standing(history, log else return found, aside, ranked) {
-    if verdict is :relapsed { found.extend(nodes) }
+  for key, nodes in groups {
+    invariant every other, group in groups {
+      if other.1 is :relapsed and not _rest.has(other) {
+        every node in group { found.has(node) }
+      }
+    }
+
+    if key.1 is :relapsed { found.extend(nodes) }
   }
 
   found

@@ -206,6 +206,12 @@ fn score_text(score: F64) -> Text { ((score * 100.0).floor() / 100.0).to_fixed(2
 expect score_text(2.999) == "2.99" and score_text(3.0) == "3.00"
 
 fn relapse_line(history: History, relapsed: [NodeId]) -> Text {
+  claim if relapsed.size > 0 {
+    start = "Relapsed: ".size
+    result.size > start
+      and stands_for(result.bytes[start..result.size - 1], relapsed, history.nodes.names)
+  }
+
   if relapsed.is_empty() { "" } else { "Relapsed: {history.nodes.compress(relapsed)}\n" }
 }
 
