@@ -55,7 +55,7 @@ grep -q ' 0  *0  unproven  cn1500$' repairs
 test "$("$PROGRAM" suspects --weak 0 --list --events log records)" = cn0999
 test "$("$PROGRAM" timeline --nodes cn1500 --events log records | grep -c outage)" -eq 4000
 
-# Ten nodes are mended after those jobs, and each then fails three more. On five, they're one user's.
+# Ten nodes are mended after those jobs, and three more fail on each. On five, they're one user's.
 awk 'BEGIN {
   print "JobID|User|State|Start|End|NodeList"
   for (at = 1; at <= 3; at++) {
