@@ -64,10 +64,6 @@
   That doesn't change the exit code.
 - `suspects`, `repairs` and `report` say on standard error how many attempts the log set aside, if
   any, as in `set aside 1,200 attempts`. One that neither completed nor failed isn't in that count.
-- A node has relapsed if it has a repair and none that's open, its FAILED in `repairs` is at least 3
-  and its COMPLETED is 0, those failures are from at least two users, and it isn't a strong suspect.
-- A relapsed node has `relapsed` for its RESULT, and is in `suspects --list`. `suspects` and `report`
-  name all such nodes on a `Relapsed:` line after the suspects, or in place of `No suspect nodes.`
 - In `repairs`, nodes whose other cells all agree share a row. Rows are in the order of their first
   nodes, as `compress` sorts names. With none, it prints `No repairs.`
 - A timeline's rows go by start, and in one second outages come first, then repairs, then attempts.

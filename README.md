@@ -124,9 +124,22 @@ REPAIRS  LAST-REPAIR          FAILED  COMPLETED  RESULT  NODES
 - REPAIRS counts open ones too. LAST-REPAIR is their latest end, or `Unknown` if one is open.
 - FAILED and COMPLETED are the attempts that count against and for the node, and that the log
   doesn't set aside. Suspects take none away.
-- RESULT is `open` if a repair is open. Otherwise it's `strong` or `weak` if `suspects` would list
-  the node so, with the same `--weak N`. Otherwise it's `passed` if COMPLETED exceeds FAILED, or
-  else `unproven`.
+- RESULT is `open` if a repair is open, and `relapsed` if the node has relapsed. Otherwise it's
+  `strong` or `weak` if `suspects` would list the node so, with the same `--weak N`. Otherwise it's
+  `passed` if COMPLETED exceeds FAILED, or else `unproven`.
+
+A node has **relapsed**, so its repair didn't take, if all of these are true:
+- It has a repair, and none that's open.
+- Its FAILED is at least 3, and its COMPLETED is 0.
+- Those failures are from at least two users. One user's may be a broken job, so however many there
+  are, they leave the node `unproven`.
+- It isn't a strong suspect.
+
+`suspects --list` has the relapsed nodes as well as the suspects, whatever `--weak` is. `suspects`
+and `report` name them on one line, such as `Relapsed: cn[009-010]`, straight after the suspects'
+table or in place of `No suspect nodes.` A relapse changes no row of that table, so a relapsed node
+that's a weak suspect still counts toward `--weak N`. Since suspects take no failures away, a node
+can relapse by jobs that it shared with a bad neighbor.
 
 On 10,000 nodes, a log of 10,000 lines adds little to the time for ranking a million jobs, even if
 every line has `*`. The cost grows with each line's nodes, so on a million nodes that log would add
@@ -149,8 +162,8 @@ program's code. A range is each whole number in it, padded with zeros to the wid
   exactly what it means. A compressed list is well formed, and means the names that went into it and
   no others.
 - Proved: an attempt or a step has just the nodes in its record's list. The list in each row of
-  `jobs`, `usage --by node`, `suspects` and `repairs`, and that of `suspects --list`, means just the
-  nodes that it's for.
+  `jobs`, `usage --by node`, `suspects` and `repairs`, and those of `suspects --list` and the
+  `Relapsed:` line, mean just the nodes that they're for.
 - Only tested: that a compressed list is sorted, has no repeats and merges its ranges, and how
   `expand` and `compress` read their input and print.
 
@@ -159,6 +172,7 @@ program's code. A range is each whole number in it, padded with zeros to the wid
   up to at most USERS, which is never more than the number of users who failed there, however often
   they did. So a strong suspect has at least three. One user's vote can still tip a node that
   others have nearly made strong.
+- Proved: every relapsed node has failures of two different users that count against it.
 - Only tested: the size of each vote, the scores and their order, the figures and the word in each
   suspect's row, that `--weak` hides no strong suspect, and that bad nodes are found.
 
@@ -191,7 +205,8 @@ program's code. A range is each whole number in it, padded with zeros to the wid
 
 **7. A failure from before a repair's end blames no node.**
 - Proved: the attempts that are set aside are just those that the rule above names. Given those, the
-  users who blame a node, as in 3, all have failures there that weren't set aside.
+  users who blame a node or make it relapse, as in 3, all have failures there that weren't set
+  aside.
 - Proved: given those too, FAILED and COMPLETED in `repairs` count just the other attempts that
   count against and for the node. A node that's a suspect never has `passed`, and nor does one whose
   COMPLETED doesn't exceed its FAILED.
@@ -205,6 +220,16 @@ they print the same with one, and that the answers without one are as before, is
 - Proved: a node has just the events that some line gives it and that no other line of that event
   beats there, each once. That doesn't depend on the lines' order or repeats.
 - Only tested: that the tables then come out the same, and the events' rows in a timeline.
+
+**10. A relapsed node is always in `suspects --list`.**
+- Proved: a node is only called relapsed if it meets the first three conditions above. Whichever
+  suspects are listed, a node that meets those is relapsed or is a strong one among them. The list
+  has all the suspects and relapsed nodes that it's given.
+- Only tested: that a strong suspect isn't called relapsed, that each command passes the relapsed
+  nodes on, and where the `Relapsed:` line goes.
+
+**11. A relapse changes no score or rank.** Relapses are found after the ranking, which isn't given
+them. That the suspects' rows print the same is only tested.
 
 The proofs about tables stop at their cells, so lining those up and printing them is only tested.
 So is `jobs --job`. The tests use hand-written and generated records in sacct's format, and not a
