@@ -147,8 +147,11 @@ every line has `*`. The cost grows with each line's nodes, so on a million nodes
 5,000 nodes each add about three seconds.
 
 ## What's proved, and what isn't
-The proofs cover calls that return, so they don't rule out a panic or running out of memory. The
-numbers are those of the rules in NOTES.md.
+The numbers are those of the rules in NOTES.md. Three limits apply throughout:
+- The proofs don't rule out a panic, or running out of memory.
+- The proofs about tables stop at their cells. Lining those up and printing them is only tested.
+- The proofs know users and jobs only as the records name them. So, as Input says, one person under
+  two names can blame a node alone, and a run under two names or two ids counts twice.
 
 **1. Steps add no time.**
 - Proved: attaching steps never adds an attempt or a node, or changes an attempt's user, state,
@@ -168,23 +171,26 @@ program's code. A range is each whole number in it, padded with zeros to the wid
   `expand` and `compress` read their input and print.
 
 **3. One user can't blame a node.**
-- Proved: every suspect node was in failed attempts of two different users. The votes against it add
-  up to at most USERS, which is never more than the number of users who failed there, however often
-  they did. So a strong suspect has at least three. One user's vote can still tip a node that
-  others have nearly made strong.
+- Proved: a suspect was in failed attempts of at least two users, and a strong one of at least
+  three. Its votes add up to at most one for each user who failed there, however often they did.
 - Proved: every relapsed node has failures of two different users that count against it.
-- Only tested: the size of each vote, the scores and their order, the figures and the word in each
-  suspect's row, that `--weak` hides no strong suspect, and that bad nodes are found.
+- One user can still supply nearly all the evidence, since the second user's part may be one failure
+  on the whole cluster.
+- Only tested: that a failure which steps placed on other nodes makes no suspect, the size of each
+  vote, the scores and their order, the figures and the word in each suspect's row, that `--weak`
+  hides no strong suspect, and that bad nodes are found.
 
 **4. Each attempt counts once.**
 - Proved: however the records repeat, are ordered or write their lists, each job record matches
-  exactly one attempt. Each attempt has the state, and any end, of its latest record. Its user is
-  the first name that the record's number meets, or else the record's own user.
-- Proved: the search for a step's attempt finds the latest one that could have run it, if there is
-  one. A node's timeline has each of its attempts once, in the order that they started.
-- Only tested: numbering restarts, the end of an attempt that has none, merging a step's records,
-  that each step is then listed under that attempt or counted as left out, the states and times that
-  `jobs` shows, a timeline's gaps and rows, and that the output is the same in any order.
+  exactly one attempt. Each attempt has the state, and any end, of its latest record. A user's
+  number is replaced by a name just as Input says.
+- Proved: the search for a step's attempt finds the latest one that could have run it, if any could.
+- Proved: a node's attempts are each found once, in the order that they started. Making its timeline
+  from those, with the gaps and events, is only tested.
+- Only tested: numbering restarts (and so JOBS), the end of an attempt that has none (and so its
+  hours), merging a step's records, that each step is listed under its attempt or counted as left
+  out, the states and times that `jobs` shows, `jobs --job`, and that the output is the same in any
+  order.
 
 **5. No line is left out in silence.**
 - Proved: a line that isn't refused adds one record, with the line's id and node list, and a job's
@@ -198,18 +204,20 @@ program's code. A range is each whole number in it, padded with zeros to the wid
 
 **6. A damaged dump or log makes up no record.**
 - Proved: a line with no newline adds no record, and is refused unless it's blank or a header.
-- Proved: a line is read by the columns that the latest header names. After a header that lacks one,
-  no line can be read until another header comes.
+- Proved: the columns are where the latest header names them. After a header that lacks one, no line
+  can be read until another header comes.
 - Only tested: telling whether a line had a newline, that a whole header is accepted, and that one
   which lacks a column stops the run with no output.
+- Rules 5 and 6 can fail if you join dumps with `cat` and one is cut short, since its last line runs
+  into the next header. The cut line may be dropped in silence, or with `--skip-bad` the next dump
+  may be read by the wrong columns. So give each dump as a file of its own.
 
 **7. A failure from before a repair's end blames no node.**
-- Proved: the attempts that are set aside are just those that the rule above names. Given those, the
-  users who blame a node or make it relapse, as in 3, all have failures there that weren't set
-  aside.
-- Proved: given those too, FAILED and COMPLETED in `repairs` count just the other attempts that
-  count against and for the node. A node that's a suspect never has `passed`, and nor does one whose
-  COMPLETED doesn't exceed its FAILED.
+- Proved: the log sets aside just the attempts that "Repairs and outages" says it does. Those
+  attempts don't help to make up the two or three users that rule 3 needs.
+- Proved: FAILED and COMPLETED in `repairs` count just the remaining attempts against and for the
+  node. A node has `passed` only if COMPLETED exceeds FAILED and it isn't a listed suspect. A weak
+  suspect that `--weak N` leaves off the list can still pass.
 - Only tested: that an attempt which is set aside moves no score, that each command passes on what's
   set aside and says how many, which nodes `repairs` covers, and the rest of its cells and order.
 
@@ -217,20 +225,20 @@ program's code. A range is each whole number in it, padded with zeros to the wid
 they print the same with one, and that the answers without one are as before, is only tested.
 
 **9. The log's order and repeats change no table.**
-- Proved: a node has just the events that some line gives it and that no other line of that event
-  beats there, each once. That doesn't depend on the lines' order or repeats.
-- Only tested: that the tables then come out the same, and the events' rows in a timeline.
+- Proved: whatever the lines' order or repeats, a node has each of its logged events once, and no
+  others. Each has the latest End that a line gives it there, and is open only if none does.
+- Only tested: that the tables then come out the same.
 
 **10. A relapsed node is always in `suspects --list`.**
-- Proved: a node is only called relapsed if it meets the first three conditions above. Whichever
-  suspects are listed, a node that meets those is relapsed or is a strong one among them. The list
-  has all the suspects and relapsed nodes that it's given.
+- Proved: a node is only called relapsed if it meets the first three conditions for a relapse.
+  Whatever `--weak` is, a node that meets them is either relapsed or a listed strong suspect.
+- Proved: the list has all the suspects and relapsed nodes that are passed to it.
 - Only tested: that a strong suspect isn't called relapsed, that each command passes the relapsed
   nodes on, and where the `Relapsed:` line goes.
 
 **11. A relapse changes no score or rank.** Relapses are found after the ranking, which isn't given
 them. That the suspects' rows print the same is only tested.
 
-The proofs about tables stop at their cells, so lining those up and printing them is only tested.
-So is `jobs --job`. The tests use hand-written and generated records in sacct's format, and not a
-real cluster's. Those in src/overlap.tests and src/model.tests compare the program with slow models.
+The tests use hand-written and generated records in sacct's format, and not a real cluster's. Those
+in src/overlap.tests and src/model.tests compare the program with slow models. REVIEWS.md lists the
+known bugs.
