@@ -85,3 +85,70 @@ Wrong totals with no warning:
   its failure on another node stays, and can blame that node. That seems right, and the words loose.
 - One job with 40,000 steps, each on all its 9,408 nodes, is a dump of 2 MB. `report` takes 4 s on
   it, and `jobs` 27 s. If the job's own line is missing, `usage` takes 38 s to leave the steps out.
+
+## 2027-01-09, of bb82d6b
+The last review checked the program against README.md's formula, so I checked its answers against
+clusters whose health I knew: some 1,700 drawn healthy ones, and 250 with broken nodes planted under
+a simulated queue. I also cut 600 known histories into overlapping, shuffled dumps. Their tables
+matched the whole dump's, and `jobs` had each attempt and step. By hand I tried links, pipes, closed
+streams, odd file names and times, 300,000 bad lines, and a large `--weak`. Nothing panicked. I had
+no real cluster's dump. The code hasn't changed since the last review, so its three bugs stand.
+
+### Bugs
+Both follow README.md's formula, but I don't think that any owner would accept the answers.
+
+**4. If many users have few jobs each, every node of a healthy cluster can be strong, and so be
+drained.** Here 200 users, as in a class, run one job each, and a tenth fail on every node:
+
+    awk 'BEGIN { print "JobID|User|State|Start|End|NodeList"
+      for (j = 0; j < 200; j++)
+        printf "%d|u%d|%s|%d|%d|n%d\n", j, j, j % 10 ? "COMPLETED" : "FAILED", j, j, j / 50 }' |
+      tmp/main suspects --list --weak 0
+
+- Right: nothing. Each node has 5 failed and 45 completed, so none stands out. README.md says that
+  a strong score is strong evidence "on a cluster of any size", and that chance lifts only "a few
+  just past 3" among 10,000 nodes.
+- Seen: `n[0-3]`, which is the whole cluster. Each node is `5.00 strong`.
+- It doesn't need one job each. I gave 500 users three jobs each on 8 nodes, and failed a tenth at
+  random, whatever the node. All 8 nodes were strong in 19 draws of 20. On 100 nodes, some were
+  strong in 17 draws of 20. With ten jobs each on 8 nodes, some were in only 2 draws of 20.
+- If 100 users run one job each on a repaired node and 97 complete, `repairs` says `strong`.
+
+**5. Two nodes that kill every job hide each other, so neither is drained.** A node that fails jobs
+at once is always free, and so takes most of the queue. Here 30 users each complete 20 jobs on 100
+sound nodes, and lose 100 jobs on each broken one:
+
+    awk -v bad=2 'function job(state, n) { printf "%d|u%d|%s|%d|%d|%s\n", ++j, u, state, j, j, n }
+      BEGIN { print "JobID|User|State|Start|End|NodeList"
+        for (u = 0; u < 30; u++) {
+          for (k = 0; k < 20; k++) job("COMPLETED", "n" (u * 20 + k) % 100)
+          for (k = 0; k < 100 * bad; k++) job("FAILED", "bad" k % bad) } }' |
+      tmp/main suspects --list --weak 0
+
+- Right: `bad[0-1]`. Each failed 3,000 jobs of 30 users and completed none, and nothing failed on
+  any other node. These are SPEC.md's "machines that keep turning up". With `bad=1`, the one broken
+  node is `30.00 strong`.
+- Seen: nothing. Each is `1.02 weak`, which README.md says "may be chance".
+- In a simulated day on 100 nodes, with 30 users, two nodes that began at noon to fail each job in
+  10 s were both left in service in 20 draws of 20. One such node was drained in all 20.
+- README.md warns that "many" bad nodes can keep each other weak, and says to raise `--weak`. But
+  two are enough. Raising it doesn't make them strong, and in that simulation it lists sound nodes
+  too: with the default, two at 1.21 were followed by four sound ones.
+
+### For the owner to decide
+README.md or NOTES.md allows each of these, and I tried them all.
+- A date written as `20270105` is read as seconds since 1970, with no warning. With the log line
+  `repair|20270104|20270105|cn009` and examples/day.txt, the failures from before the repair count,
+  and cn009 is `relapsed`.
+- An open outage on `*` is never closed by a line whose Start is a second off. All later attempts
+  are set aside, so the answer is `No suspect nodes.`, with only a count on standard error.
+- If an extra column such as SubmitLine holds a newline, a user's own text is read as lines. One
+  that's just `end` is taken for a header, and stops the run even with `--skip-bad`. One that looks
+  like another user's record is believed. The columns in README.md's command are safe from this.
+- README.md says to raise `--weak`, but each suspect costs time. On a million jobs and 10,000
+  healthy nodes, the default took 5 s, `--weak 1000` 79 s, and `--weak 10000` four minutes.
+
+### Not counted as bugs
+- `timeline --nodes cn001 --nodes cn002` shows only cn002, and `jobs --job 102,103` shows no rows.
+  Neither says anything on standard error.
+- `compress n9 n10 n01` gives `n[9,01,10]`, where `n[01,9-10]` is shorter. No name is lost.
