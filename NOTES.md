@@ -1,17 +1,14 @@
 # Notes
 
 ## Open questions
-- **Should one user's failures be enough for a relapse?** The ticket asks only for three failures
-  and no success since the repair. If they're all one user's, that would drain a node for what may
-  be a broken job, against rule 3, which the ticket doesn't lift. So such a node stays `unproven`
-  until a second user fails there. Different job ids don't help, since a job that's submitted again
-  gets a new one.
+None.
 
 ## Rules that must always hold
 1. A job's steps never add to the time already counted for the job.
 2. Expanding and recompressing a node list within the limit preserves every name, including leading
    zeros.
-3. One user's repeatedly failing job is never enough to blame a node.
+3. One user's repeatedly failing job is never enough to blame a node. Each user has one vote at
+   most, a strong suspect needs three users, and a relapse needs two.
 4. Every attempt that ran is counted once, even if the dumps overlap or come in another order. If
    one gives a run to my name and another to my number, it counts once, and I'm one user.
 5. A line that can't be read is never left out without my being told.
