@@ -148,6 +148,45 @@ test "a suspect's row counts attempts, and has its latest failure" with scenario
   })
 }
 
+// A whole dump with a job for each user, state and node list. They run one after another.
+fn dump_of_jobs(jobs: [Text]) -> Text {
+  var lines = List<Text>()
+  for at, job in jobs {
+    [user, state, list] = job.words().list() else panic("a job has three words")
+    lines.push("{at + 1}|{user}|{state}|{at * 100 + 100}|{at * 100 + 150}|{list}")
+  }
+
+  dump(lines.map(line => line[..]))
+}
+
+test "a score of exactly 3 is strong" with scenarios {
+  with_tool(() => {
+    jobs: List<Text> = [
+      "ann FAILED n1", "bob FAILED n1",
+      "cat FAILED n1", "cat FAILED n1", "cat COMPLETED n1",
+      "dan FAILED n1", "dan COMPLETED n1", "dan COMPLETED n1",
+    ]
+    expected = """
+      RANK  SCORE  EVIDENCE  USERS  FAILED  COMPLETED  LAST-FAILURE         NODES
+         1   3.00  strong        4       5          3  1970-01-01T00:10:50  n1
+      """
+    expect run_command("suspects", input: dump_of_jobs(jobs)) == printed(expected)
+    expect run_command("suspects --list --weak 0", input: dump_of_jobs(jobs)) == printed("n1")
+    expect run_command("suspects", input: dump_of_jobs(jobs[2..])).stdout.contains(" 1.00  weak ")
+  })
+}
+
+test "votes that add up to exactly zero make no suspect" with scenarios {
+  with_tool(() => {
+    input = dump_of_jobs([
+      "ann FAILED n1", "ann FAILED n2", "ann COMPLETED n1", "ann COMPLETED n2",
+      "bob FAILED n1", "bob FAILED n3", "bob COMPLETED n1", "bob COMPLETED n3",
+      "cat FAILED n4", "cat COMPLETED n1", "cat COMPLETED n4",
+    ])
+    expect run_command("suspects", input: input) == printed("No suspect nodes.")
+  })
+}
+
 test "report has the usage and the suspects" with scenarios {
   with_tool(() => {
     input = each(crashes, header)
