@@ -75,6 +75,8 @@ Each suspect adds to that, so 2,000 bad nodes among them take a minute or more.
 - A suspect needs two users whose votes are above zero (USERS), and votes that add up to more than
   zero. SCORE is that sum, divided by √(1 + the sum of the users' rates elsewhere). A wide job
   counts too, so one failure on the whole cluster can be a weak suspect's second user.
+- A score is rounded to nine decimal places, so 2/3 + 1/3 is 1, and one that rounds to zero makes no
+  suspect. The table shows the first two places.
 - From a score of 3 the evidence is **strong**, on a cluster of any size. A **weak** suspect may be
   chance, and a large, healthy cluster will have some. Among 10,000 nodes, chance can lift a few
   just past 3 as well. Every strong suspect is listed, and up to ten weak ones, or `--weak N`.

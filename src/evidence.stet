@@ -7,8 +7,9 @@ import ./history { Attempt, History, Step }
 import ./nodes { NodeId, NodeSet, has_node, is_rising, share_a_node }
 import ./records { Instant }
 
-// Rates are in millionths, so that their sums are exact and equal evidence compares as equal.
-const whole = 1_000_000
+// Rates are whole numbers, so that their sums don't depend on the order. They have 18 decimal
+// places, so that what's lost from millions of them doesn't reach the nine places of a score.
+pub const whole = 1_000_000_000_000_000_000
 type Rate = Int where 0 <= it <= whole
 
 // A score counts standard deviations, roughly, so chance seldom reaches this one.
@@ -95,8 +96,8 @@ pub spec fn Trials.is_backed_by(self, attempts: [Attempt]) -> Bool {
 // - `max_score` limits the score, whatever the votes add up to.
 pub data Evidence {
   witnesses: Int = 0,
-  observed: Int = 0,
-  expected: Int = 0,
+  observed: i128 = 0,
+  expected: i128 = 0,
   failures: Int = 0,
   successes: Int = 0,
   max_score: F64 = F64.infinity(),
@@ -283,13 +284,15 @@ pub fn Trials.failures_on(self, node: NodeId) -> List<Trial> {
   @all.filter(trial => trial.has_failed and has_node(trial.nodes.value, node))
 }
 
-// The sum of the votes, divided by about how far chance could move it.
+// The sum of the votes, divided by about how far chance could move it. It's rounded to nine places,
+// so that 2/3 + 1/3 is 1. Decide by this, and not by the sums, whose last digits are inexact.
 pub fn Evidence.score(self) -> F64 {
   votes = F64(@observed - @expected) / F64(whole)
-  min(votes / (F64(@expected) / F64(whole) + 1.0).sqrt(), @max_score)
+  spread = (F64(@expected) / F64(whole) + 1.0).sqrt()
+  min((votes / spread * 1e9).round() / 1e9, @max_score)
 }
 
-pub fn Evidence.blames_node(self) -> Bool { @witnesses >= 2 and @observed > @expected }
+pub fn Evidence.blames_node(self) -> Bool { @witnesses >= 2 and @score() > 0.0 }
 
 pub fn Evidence.is_strong(self) -> Bool {
   claim if result {

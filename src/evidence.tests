@@ -11,7 +11,7 @@ test "each user's rate on the node is set against their rate elsewhere" {
     "3|bob|NODE_FAIL|0|1|n[1-2]", "4|bob|COMPLETED|0|1|n[3-4]",  // 1/1 and 1/4
     "5|cat|COMPLETED|0|1|n1", "6|cat|BOOT_FAIL|0|1|n2",          // 0/1 and 1/2
   ])
-  expect (evidence.observed, evidence.expected) == (1_500_000, 750_000)
+  expect (evidence.observed, evidence.expected) == (whole * 3 / 2, whole * 3 / 4)
   expect (evidence.witnesses, evidence.failures, evidence.successes) == (2, 2, 2)
   expect evidence.score().to_fixed(3) == "0.567"
   expect evidence.blames_node() and not evidence.is_strong()

@@ -2,7 +2,7 @@
 import random
 import ./aside
 import ./event_log { EventLog }
-import ./evidence { Evidence, Trials }
+import ./evidence { Evidence, Trials, whole }
 import ./history { History }
 import ./nodelist
 import ./repairs
@@ -133,15 +133,15 @@ fn model_verdict(jobs: [Job], node: Int) -> Verdict? {
     (rate_here, rate_elsewhere) = (share(here), share(elsewhere))
     observed += rate_here
     expected += rate_elsewhere
-    if rate_here > rate_elsewhere { witnesses += 1 }
+    if rate_here > rate_elsewhere + 1e-12 { witnesses += 1 }
   }
 
-  if witnesses < 2 or observed <= expected { return none }
-  Verdict { score: (observed - expected) / (expected + 1e6).sqrt() / 1e3, users: witnesses }
+  score = ((observed - expected) / (expected + 1.0).sqrt() * 1e9).round() / 1e9
+  if witnesses < 2 or score <= 0.0 { return none }
+  Verdict { score, users: witnesses }
 }
 
-// In whole millionths.
-fn share(flags: [Bool]) -> F64 { F64(flags.count(flag => flag) * 1_000_000 / flags.size) }
+fn share(flags: [Bool]) -> F64 { F64(flags.count(flag => flag)) / F64(flags.size) }
 
 // USERS, FAILED, COMPLETED and LAST-FAILURE for a node that these jobs blame.
 fn model_figures(jobs: [Job], node: Int) -> Text {
@@ -272,7 +272,7 @@ test "one more user adds at most one vote, however they retry" (jobs: List<Job>,
   for name in names {
     (before, after) = (evidence_against(name, without), evidence_against(name, with_eve))
     expect after.witnesses <= before.witnesses + 1
-    expect after.observed - after.expected <= before.observed - before.expected + 1_000_000
+    expect after.observed - after.expected <= before.observed - before.expected + whole
     if before.witnesses == 0 { expect not after.blames_node() }
     if before.witnesses <= 1 { expect not after.is_strong() }
   }

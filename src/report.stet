@@ -200,8 +200,12 @@ pub fn usage_by_node(history: History) -> Text {
   table_text(">ATTEMPTS >FAILED >BUSY-HOURS NODES", rows)
 }
 
-// Rounds down, so that a weak suspect never shows the score of a strong one.
-fn score_text(score: F64) -> Text { ((score * 100.0).floor() / 100.0).to_fixed(2) }
+// Rounds down, so that a weak suspect never shows the score of a strong one. It drops digits from
+// the score's nine places, since as floats 0.29 * 100 is less than 29.
+fn score_text(score: F64) -> Text {
+  text = score.to_fixed(9)
+  text[..text.size - 7]
+}
 
 expect score_text(2.999) == "2.99" and score_text(3.0) == "3.00"
 
