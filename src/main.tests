@@ -187,6 +187,30 @@ test "votes that add up to exactly zero make no suspect" with scenarios {
   })
 }
 
+fn drained(jobs: [Text]) -> CommandResult {
+  run_command("suspects --list --weak 0", input: dump_of_jobs(jobs))
+}
+
+test "two nodes that kill every job are both drained" with scenarios {
+  with_tool(() => {
+    completed = List.filled_by(120, at => "u{at / 10} COMPLETED n{at % 20}")
+    killed = List.filled_by(480, at => "u{at / 40} FAILED bad{at % 2}")
+    expect drained(completed + killed) == printed("bad[0-1]")
+  })
+}
+
+test "so are three that completed jobs before they broke" with scenarios {
+  with_tool(() => {
+    before = List.filled_by(240, at => {
+      (user, node) = (at / 20, at % 20)
+      "u{user} {if node == user + 3 { "FAILED" } else { "COMPLETED" }} n{node}"
+    })
+
+    killed = List.filled_by(540, at => "u{at / 3 % 12} FAILED n{at % 3}")
+    expect drained(before + killed) == printed("n[0-2]")
+  })
+}
+
 test "report has the usage and the suspects" with scenarios {
   with_tool(() => {
     input = each(crashes, header)
