@@ -72,6 +72,9 @@ Each suspect adds to that, so 2,000 bad nodes among them take a minute or more.
 - Each user has one vote on a node: their failure rate there, less their rate on the other nodes.
   An attempt counts once for each of its nodes, and each user is given one extra success elsewhere.
   So a job that fails everywhere has a small vote on each node, and repeating it makes that smaller.
+- **The rate elsewhere is an average over nodes,** so a node that takes most of the queue still
+  counts once. It counts less if nearly everyone fails there: if its users' failure rates add up to
+  F and their success rates to S, its weight is (S + 5) / F, or 1 if that's less.
 - A suspect needs two users whose votes are above zero (USERS), and votes that add up to more than
   zero. SCORE is that sum, divided by √(1 + the sum of the users' rates elsewhere). A wide job
   counts too, so one failure on the whole cluster can be a weak suspect's second user.

@@ -5,12 +5,11 @@
 // often they tried, and it's close to nothing if their jobs fail wherever they run.
 import ./history { Attempt, History, Step }
 import ./nodes { NodeId, NodeSet, has_node, is_rising, share_a_node }
+import ./rates { Baseline, Rate, Tally, whole }
 import ./records { Instant }
 
-// Rates are whole numbers, so that their sums don't depend on the order. They have 18 decimal
-// places, so that what's lost from millions of them doesn't reach the nine places of a score.
-pub const whole = 1_000_000_000_000_000_000
-type Rate = Int where 0 <= it <= whole
+// Two rates that are this close differ only by rounding.
+const rounding_error = whole / 1_000_000_000_000
 
 // A score counts standard deviations, roughly, so chance seldom reaches this one.
 const strong_score = 3.0
@@ -18,16 +17,13 @@ const strong_score = 3.0
 // An attempt that completed or failed, and the nodes that it says something about.
 pub data Trial { user: Size, has_failed: Bool, end: Instant, nodes: NodeSet }
 
-// A user's trials, each counted once for each node.
-data Tally { runs: Size = 0, failures: Size = 0 } where failures <= runs
-
-// `by_node` and `by_user` add up the trials in `all`. A node has a tally for each user who ran
+// `by_node` and `baseline` add up the trials in `all`. A node has a tally for each user who ran
 // there.
 pub type Trials {
   user_ids: Map<Text, Size>,
   all: List<Trial>,
   by_node: List<Map<Size, Tally>>,
-  by_user: List<Tally>,
+  baseline: Baseline,
 }
 
 spec fn failed_on(attempt: Attempt, node: Int) -> Bool {
@@ -154,14 +150,6 @@ pub fn nodes_on_trial(attempt: Attempt) -> NodeSet? {
   Frozen.of(attempt.nodes.value.filter(node => implicated.has(node)))
 }
 
-// A negative count takes runs away.
-fn Tally.add(edit self, runs: Int, has_failed: Bool) {
-  self = Tally {
-    runs: @runs + runs,
-    failures: if has_failed { @failures + runs } else { @failures },
-  }
-}
-
 fn Trials.add(edit self, take trial: Trial) {
   claim identical(@user_ids, old @user_ids)
   claim every node: Int {
@@ -176,8 +164,6 @@ fn Trials.add(edit self, take trial: Trial) {
     @by_node[node].get_or_insert(trial.user, Tally {}).add(1, trial.has_failed)
   }
 
-  @by_user.grow_to(trial.user + 1, Tally {})
-  @by_user[trial.user].add(trial.nodes.value.size, trial.has_failed)
   @all.push(trial)
 }
 
@@ -195,7 +181,7 @@ pub fn Trials.new(history: History, aside: Set<Size> = Set()) -> Trials {
     user_ids: Map(),
     all: [],
     by_node: List.filled(history.nodes.names.size, Map<Size, Tally>()),
-    by_user: [],
+    baseline: Baseline.new([], 0),
   }
 
   for at, attempt in history.attempts {
@@ -207,6 +193,7 @@ pub fn Trials.new(history: History, aside: Set<Size> = Set()) -> Trials {
     trials.add(Trial { user, has_failed: attempt.has_failed(), end: attempt.end, nodes })
   }
 
+  trials.baseline = Baseline.new(trials.by_node, trials.user_ids.size)
   trials
 }
 
@@ -223,20 +210,19 @@ pub fn Trials.set_aside(edit self, nodes: [NodeId]) {
 
   for trial in @all {
     if not share_a_node(trial.nodes.value, nodes) { continue }
-    @by_user[trial.user].add(-trial.nodes.value.size, trial.has_failed)
     for node in trial.nodes.value {
       edit here = @by_node[node].get(trial.user) else panic("every trial is in its nodes' tallies")
+      before = here
       here.add(-1, trial.has_failed)
+      @baseline.update(trial.user, node, before, here)
     }
   }
 
   @all.retain(trial => not share_a_node(trial.nodes.value, nodes))
 }
 
-fn rate(failures: Int, runs: Int) -> Rate { Rate(i128(failures) * whole / runs) }
-
-// Adds the vote of a user, given their tally on this node and on all nodes.
-fn Evidence.add_vote(edit self, here: Tally, everywhere: Tally) {
+// Adds the vote of a user, given their tally on this node and their rate on the others.
+fn Evidence.add_vote(edit self, here: Tally, elsewhere: Rate) {
   // A user is one witness at most, and only if they failed here.
   claim @witnesses <= old @witnesses + Int(here.failures > 0)
 
@@ -244,10 +230,12 @@ fn Evidence.add_vote(edit self, here: Tally, everywhere: Tally) {
   claim @observed - @expected <= old (@observed - @expected) + (@witnesses - old @witnesses) * whole
   claim @observed >= old @observed and @expected >= old @expected
 
-  rate_here = rate(here.failures, here.runs)
-
-  // One imagined success gives a rate even to a user who ran nowhere else.
-  rate_elsewhere = rate(everywhere.failures - here.failures, everywhere.runs - here.runs + 1)
+  rate_here = here.share_of(whole)
+  rate_elsewhere = if (rate_here - elsewhere).abs() < rounding_error {
+    rate_here
+  } else {
+    elsewhere
+  }
 
   @failures += here.failures
   @successes += here.runs - here.failures
@@ -272,12 +260,21 @@ pub fn Trials.evidence(self, node: NodeId) -> Evidence {
     // `second` is the one before.
     invariant if evidence.witnesses >= 2 { @counts_failure(second, node) and first != second }
 
-    if here.runs > 0 { evidence.add_vote(here, @by_user[user]) }
+    if here.runs > 0 {
+      evidence.add_vote(here, @baseline.rate_elsewhere(user, node, here))
+    }
+
     spec second = if here.failures > 0 { first } else { second }
     spec first = if here.failures > 0 { user } else { first }
   }
 
   evidence
+}
+
+// Each user has the same results on both nodes, in the trials that are left.
+pub fn Trials.have_same_tallies(self, a: NodeId, b: NodeId) -> Bool {
+  @by_node[a].all((user, tally) => tally == (@by_node[b].get(user) else Tally {}))
+    and @by_node[b].all((user, tally) => tally.runs == 0 or @by_node[a].has(user))
 }
 
 pub fn Trials.failures_on(self, node: NodeId) -> List<Trial> {

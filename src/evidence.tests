@@ -5,16 +5,35 @@ fn against(name: Str, lines: [Str]) -> Evidence {
   Trials.new(history).evidence(history.nodes.id_of(name) else panic("the sample has this node"))
 }
 
+// To twelve places.
+fn rounded(sum: i128) -> F64 { (F64(sum) / F64(whole) * 1e12).round() / 1e12 }
+
 test "each user's rate on the node is set against their rate elsewhere" {
   evidence = against("n1", [
     "1|ann|FAILED|0|1|n1", "2|ann|COMPLETED|0|1|n[1-3]",         // 1/2 here, and 0/3 elsewhere
     "3|bob|NODE_FAIL|0|1|n[1-2]", "4|bob|COMPLETED|0|1|n[3-4]",  // 1/1 and 1/4
     "5|cat|COMPLETED|0|1|n1", "6|cat|BOOT_FAIL|0|1|n2",          // 0/1 and 1/2
   ])
-  expect (evidence.observed, evidence.expected) == (whole * 3 / 2, whole * 3 / 4)
+  expect (rounded(evidence.observed), rounded(evidence.expected)) == (1.5, 0.75)
   expect (evidence.witnesses, evidence.failures, evidence.successes) == (2, 2, 2)
   expect evidence.score().to_fixed(3) == "0.567"
   expect evidence.blames_node() and not evidence.is_strong()
+}
+
+test "each other node counts once, however many attempts it took" {
+  lines = [
+    "1|ann|FAILED|0|1|n[1-2]", "2|ann|FAILED|0|1|n2", "3|ann|FAILED|0|1|n2",
+    "4|ann|COMPLETED|0|1|n3",
+  ]
+  expect rounded(against("n1", lines).expected) == 0.4  // 1/2 over four attempts, and a success
+}
+
+test "a node where nearly every user fails counts for less" {
+  var lines: List<Text> = ["1|u0|COMPLETED|0|1|n[1-2]"]
+  for user in 0..15 { lines.push("{user + 2}|u{user}|FAILED|0|1|n3") }
+
+  // n3 counts 5/15, so u0's average is 1/4. That's over two attempts, and a success.
+  expect rounded(against("n1", lines.map(line => line[..])).expected * 6) == 1.0
 }
 
 test "a user has one vote, however often they fail" {

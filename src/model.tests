@@ -2,9 +2,10 @@
 import random
 import ./aside
 import ./event_log { EventLog }
-import ./evidence { Evidence, Trials, whole }
+import ./evidence { Evidence, Trials }
 import ./history { History }
 import ./nodelist
+import ./rates { whole }
 import ./repairs
 import ./report
 import ./samples { history_of, log_of }
@@ -118,19 +119,26 @@ fn Job.judged(self) -> List<Int> {
 
 data Verdict { score: F64, users: Int }
 
+// Whether each of the user's jobs on the node failed.
+fn results(jobs: [Job], user: User, node: Int) -> List<Bool> {
+  jobs.filter(job => job.user == user and job.judged().has(node)).map(job => job.has_failed())
+}
+
 // Returns none for a node that can't be blamed.
 fn model_verdict(jobs: [Job], node: Int) -> Verdict? {
   var observed = 0.0, expected = 0.0, witnesses = 0
   for user in User.all {
-    var here = List<Bool>(), elsewhere: List<Bool> = [false]
-    for job in jobs.filter(one => one.user == user) {
-      for other in job.judged() {
-        if other == node { here.push(job.has_failed()) } else { elsewhere.push(job.has_failed()) }
-      }
-    }
-
+    here = results(jobs, user, node)
     if here.is_empty() { continue }
-    (rate_here, rate_elsewhere) = (share(here), share(elsewhere))
+
+    // With so few users, every node counts in full.
+    others = [0, 1, 2, 3, 4]
+      .filter(other => other != node)
+      .map(other => results(jobs, user, other))
+      .filter(flags => not flags.is_empty())
+    runs = F64(others.sum(flags => flags.size))
+    average = others.sum(flags => share(flags) / F64(others.size))
+    (rate_here, rate_elsewhere) = (share(here), average * runs / (runs + 1.0))
     observed += rate_here
     expected += rate_elsewhere
     if rate_here > rate_elsewhere + 1e-12 { witnesses += 1 }

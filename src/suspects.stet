@@ -38,8 +38,12 @@ fn worst(trials: Trials, node_count: Size) -> Suspect? {
 
   evidence = against[first]
   failures = trials.failures_on(first)
+
+  // The baseline remembers what's set aside, so two nodes' evidence can differ by that alone.
   nodes = blamed.filter(
-    node => against[node] == evidence and failures.all(trial => has_node(trial.nodes.value, node))
+    node => against[node].witnesses >= evidence.witnesses
+      and failures.all(trial => has_node(trial.nodes.value, node))
+      and (against[node] == evidence or trials.have_same_tallies(first, node))
   )
   prove is_rising(nodes)
   last_failure = failures.map(trial => trial.end).max() else panic("a blamed node has failures")

@@ -26,6 +26,18 @@ test "nodes that the records can't tell apart are listed together" {
   expect ranked(lines) == "n03"
 }
 
+test "they're listed together even if just one shared jobs with an earlier suspect" {
+  var lines = List<Text>()
+  for user in 0..40 {
+    lines.push("{lines.size}|u{user}|COMPLETED|0|1|n[10-19]")
+    lines.push("{lines.size}|u{user}|FAILED|0|1|n1")
+    if user < 20 { lines.push("{lines.size}|u{user}|FAILED|0|1|n[2-3]") }
+    if user is 20..=23 { lines.push("{lines.size}|u{user}|FAILED|0|1|n[1-2]") }
+  }
+
+  expect ranked(lines.map(line => line[..])) == "n1 n[2-3]"
+}
+
 test "a neighbor needs failures of its own" {
   lines = [
     "1|ann|FAILED|0|1|n[1-2]", "2|bob|FAILED|2|3|n[1-2]", "3|cat|FAILED|4|5|n2",
