@@ -211,6 +211,21 @@ test "so are three that completed jobs before they broke" with scenarios {
   })
 }
 
+// 200 users run one job each on four nodes. One in ten fails, except on n3.
+fn class_jobs(tenths_failing_on_n3: Int) -> List<Text> {
+  List.filled_by(200, user => {
+    has_failed = user % 10 < if user < 150 { 1 } else { tenths_failing_on_n3 }
+    "u{user} {if has_failed { "FAILED" } else { "COMPLETED" }} n{user / 50}"
+  })
+}
+
+test "if each user has one job, only a node that stands out is drained" with scenarios {
+  with_tool(() => {
+    expect drained(class_jobs(1)) == CommandResult {}
+    expect drained(class_jobs(6)) == printed("n3")
+  })
+}
+
 test "report has the usage and the suspects" with scenarios {
   with_tool(() => {
     input = each(crashes, header)
