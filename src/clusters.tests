@@ -78,3 +78,56 @@ test "no node is strong because broken jobs were repeated on whichever nodes wer
 
   expect strong_nodes(jobs) == []
 }
+
+test "a healthy cluster seldom has a strong node, however few jobs its users have" {
+  workload = each(
+    Workload { users: 500, jobs_each: 3, nodes: 8, percent_failing: 10 },
+    Workload { users: 200, jobs_each: 1, nodes: 4, percent_failing: 10 },
+    Workload { users: 40, jobs_each: 1, nodes: 4, percent_failing: 20 },
+    Workload { users: 400, jobs_each: 2, nodes: 2, percent_failing: 30 },
+    Workload { users: 600, jobs_each: 1, nodes: 50, percent_failing: 10 },
+    Workload { users: 600, jobs_each: 1, nodes: 6, percent_failing: 70 },
+  )
+
+  var rng = random.new(1), drained = 0
+  for _ in 0..20 {
+    if not strong_nodes(workload.draw(edit rng)).is_empty() { drained += 1 }
+  }
+
+  expect drained <= 1
+}
+
+test "newcomers who fail more than the regular users make no node strong" {
+  var rng = random.new(u64(each(0..3)))
+  regulars = Workload { users: 100, jobs_each: 20, nodes: 4, percent_failing: 2 }.draw(edit rng)
+  newcomers = Workload { users: 200, jobs_each: 1, nodes: 4, percent_failing: 30 }.draw(edit rng)
+  expect strong_nodes(newcomers + regulars.map(job => Job { ..job, user: job.user + 200 })) == []
+}
+
+test "among users with few jobs, just the bad nodes are strong, whatever one more user does" {
+  var rng = random.new(u64(each(0..2)))
+  (bad, nodes) = each((1, 2), (1, 4), (3, 8))
+  var jobs =
+    Workload { users: 400, jobs_each: each(1, 3), nodes, percent_failing: 10 }.draw(edit rng)
+  for edit job in jobs {
+    if job.node < bad { job.has_failed = rng.below(100) < 60 }
+  }
+
+  // That user may run on every node, and on many that nobody else uses.
+  if each(none, true, false) is some(has_failed) {
+    for run in 0..1000 { jobs.push(Job { user: 400, node: run % 200, has_failed }) }
+  }
+
+  expect strong_nodes(jobs) == first_nodes(bad)
+}
+
+test "broken nodes that take most of the users' only jobs are still strong" {
+  var rng = random.new(u64(each(0..3)))
+  broken = each(2, 3, 5)
+  var jobs = Workload { users: 100, jobs_each: 1, nodes: 20, percent_failing: 5 }.draw(edit rng)
+  for user in 100..500 {
+    jobs.push(Job { user, node: rng.below(broken), has_failed: true })
+  }
+
+  expect strong_nodes(jobs) == first_nodes(broken)
+}
