@@ -70,14 +70,19 @@ Each suspect adds to that, so 2,000 bad nodes among them take a minute or more.
   states say nothing. If numbered steps failed in the same state as their attempt, only their nodes
   count.
 - Each user has one vote on a node: their failure rate there, less their rate on the other nodes.
-  An attempt counts once for each of its nodes, and each user is given one extra success elsewhere.
+  An attempt counts once for each of its nodes, and each user is given one extra attempt elsewhere.
   So a job that fails everywhere has a small vote on each node, and repeating it makes that smaller.
 - **The rate elsewhere is an average over nodes,** so a node that takes most of the queue still
   counts once. It counts less if nearly everyone fails there: if its users' failure rates add up to
   F and their success rates to S, its weight is (S + 5) / F, or 1 if that's less.
+- **The extra attempt fails at the cluster's usual rate,** so a user with one job is compared with
+  other users. That's the average failure rate of each user on each other node, weighted by the
+  node's weight, over 1 + the user's attempts off that node. It's zero if there's no other node, or
+  if fewer than ten users completed anything.
 - A suspect needs two users whose votes are above zero (USERS), and votes that add up to more than
-  zero. SCORE is that sum, divided by √(1 + the sum of the users' rates elsewhere). A wide job
-  counts too, so one failure on the whole cluster can be a weak suspect's second user.
+  zero. SCORE is that sum, divided by √(1 + the sum of the users' rates elsewhere), where
+  the extra attempts' part counts twice. A wide job counts too, so one failure on the whole cluster
+  can be a weak suspect's second user.
 - A score is rounded to nine decimal places, so 2/3 + 1/3 is 1, and one that rounds to zero makes no
   suspect. The table shows the first two places.
 - From a score of 3 the evidence is **strong**, on a cluster of any size. A **weak** suspect may be
@@ -86,10 +91,20 @@ Each suspect adds to that, so 2,000 bad nodes among them take a minute or more.
 - Once a node is listed, the attempts that ran on it are set aside, so a neighbor that only shared
   its jobs isn't blamed. Nodes that the records can't tell apart share a row.
 - A weak suspect may not have caused its failures, so no node that's found after it scores higher.
-  Many bad nodes can keep each other weak in this way, so raise `--weak` if you expect many.
 
-A node that broke recently stands out more in a shorter dump. Nodes that are kept for risky work,
-such as a debug partition, can look bad without being so.
+Records can't always tell bad luck from a bad node, and the two rules in bold have their limits:
+- Broken nodes still keep each other weak if they're too many for their users. If each user
+  completed a job on each of ten sound nodes, twelve users make up to 16 broken nodes strong, six
+  up to 4, and three only one. Raise `--weak` to see the rest.
+- A broken node stays weak if the wide jobs that it kills reach most of the other nodes.
+- Chance still lifts a sound node now and then. With 500 users of three jobs each, and a tenth
+  failing at random, one was strong in 8 draws of 1,000 on 8 nodes, and in 79 on 100 nodes.
+- Where the usual rate is zero, three users who fail their only jobs make a node strong, however
+  many others completed there. Where it's above zero, that takes more users.
+- Nodes that are kept for risky work, such as a debug partition or a class's own nodes, can look bad
+  without being so. So can those in an outage that isn't in the log.
+
+A node that broke recently stands out more in a shorter dump.
 
 ## Repairs and outages
 Every command that reads records takes a log, as `--events FILE`. This is examples/log.txt:

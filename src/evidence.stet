@@ -5,7 +5,7 @@
 // often they tried, and it's close to nothing if their jobs fail wherever they run.
 import ./history { Attempt, History, Step }
 import ./nodes { NodeId, NodeSet, has_node, is_rising, share_a_node }
-import ./rates { Baseline, Rate, Tally, whole }
+import ./rates { Baseline, Estimate, Tally, whole }
 import ./records { Instant }
 
 // Two rates that are this close differ only by rounding.
@@ -89,11 +89,13 @@ pub spec fn Trials.is_backed_by(self, attempts: [Attempt]) -> Bool {
 
 // - `witnesses` counts the users who failed more often here than elsewhere.
 // - `observed` adds up the users' failure rates here, and `expected` their rates elsewhere.
+// - `imagined` is the part of `expected` that comes from imagined attempts.
 // - `max_score` limits the score, whatever the votes add up to.
 pub data Evidence {
   witnesses: Int = 0,
   observed: i128 = 0,
   expected: i128 = 0,
+  imagined: i128 = 0,
   failures: Int = 0,
   successes: Int = 0,
   max_score: F64 = F64.infinity(),
@@ -101,7 +103,10 @@ pub data Evidence {
 
 // The votes add up to at most one for each witness.
 pub spec fn Evidence.has_one_vote_each(self) -> Bool {
-  @expected >= 0 and @observed >= 0 and @observed - @expected <= @witnesses * whole
+  @expected >= 0
+    and @observed >= 0
+    and @imagined >= 0
+    and @observed - @expected <= @witnesses * whole
 }
 
 // The batch and extern steps only wrap the job, so their failure doesn't show where it went wrong.
@@ -222,25 +227,26 @@ pub fn Trials.set_aside(edit self, nodes: [NodeId]) {
 }
 
 // Adds the vote of a user, given their tally on this node and their rate on the others.
-fn Evidence.add_vote(edit self, here: Tally, elsewhere: Rate) {
+fn Evidence.add_vote(edit self, here: Tally, elsewhere: Estimate) {
   // A user is one witness at most, and only if they failed here.
   claim @witnesses <= old @witnesses + Int(here.failures > 0)
 
   // However many runs they had, they add at most one vote, and none unless they're a witness.
   claim @observed - @expected <= old (@observed - @expected) + (@witnesses - old @witnesses) * whole
-  claim @observed >= old @observed and @expected >= old @expected
+  claim @observed >= old @observed and @expected >= old @expected and @imagined >= old @imagined
 
   rate_here = here.share_of(whole)
-  rate_elsewhere = if (rate_here - elsewhere).abs() < rounding_error {
+  rate_elsewhere = if (rate_here - elsewhere.rate).abs() < rounding_error {
     rate_here
   } else {
-    elsewhere
+    elsewhere.rate
   }
 
   @failures += here.failures
   @successes += here.runs - here.failures
   @observed += rate_here
   @expected += rate_elsewhere
+  @imagined += elsewhere.imagined
   if rate_here > rate_elsewhere { @witnesses += 1 }
 }
 
@@ -261,7 +267,7 @@ pub fn Trials.evidence(self, node: NodeId) -> Evidence {
     invariant if evidence.witnesses >= 2 { @counts_failure(second, node) and first != second }
 
     if here.runs > 0 {
-      evidence.add_vote(here, @baseline.rate_elsewhere(user, node, here))
+      evidence.add_vote(here, @baseline.elsewhere(user, node, here))
     }
 
     spec second = if here.failures > 0 { first } else { second }
@@ -285,7 +291,9 @@ pub fn Trials.failures_on(self, node: NodeId) -> List<Trial> {
 // so that 2/3 + 1/3 is 1. Decide by this, and not by the sums, whose last digits are inexact.
 pub fn Evidence.score(self) -> F64 {
   votes = F64(@observed - @expected) / F64(whole)
-  spread = (F64(@expected) / F64(whole) + 1.0).sqrt()
+
+  // The imagined part counts twice, since the rate behind it is open to chance too.
+  spread = (F64(@expected + @imagined) / F64(whole) + 1.0).sqrt()
   min((votes / spread * 1e9).round() / 1e9, @max_score)
 }
 
@@ -293,7 +301,7 @@ pub fn Evidence.blames_node(self) -> Bool { @witnesses >= 2 and @score() > 0.0 }
 
 pub fn Evidence.is_strong(self) -> Bool {
   claim if result {
-    @observed - @expected > 2 * whole or @expected < 0 or @observed < 0
+    @observed - @expected > 2 * whole or @expected < 0 or @observed < 0 or @imagined < 0
   }
 
   @score() >= strong_score

@@ -131,7 +131,8 @@ fn model_verdict(jobs: [Job], node: Int) -> Verdict? {
     here = results(jobs, user, node)
     if here.is_empty() { continue }
 
-    // With so few users, every node counts in full.
+    // With so few users, each node counts in full, and the extra attempt is a success.
+    // rates.tests has a model for more users.
     others = [0, 1, 2, 3, 4]
       .filter(other => other != node)
       .map(other => results(jobs, user, other))

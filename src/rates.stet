@@ -2,6 +2,9 @@
 //
 // It's an average over nodes, and not over attempts. A node that kills jobs at once takes most of
 // the queue, and by attempts its users would seem to fail everywhere.
+//
+// A user with few attempts shows little, so each is given one imagined attempt elsewhere, which
+// fails as often as the rest of the cluster's do.
 import ./nodes { NodeId }
 
 // Rates are whole numbers, so that their sums don't depend on the order. They're right to some 16
@@ -11,6 +14,9 @@ pub type Rate = Int where 0 <= it <= whole
 
 // A node counts in full unless its users' failures outnumber their successes by more than this.
 const spare_failures = 5
+
+// Until this many users have completed something, the cluster has no usual rate of failure.
+const users_for_usual_rate = 10
 
 // A user's attempts on one node.
 pub data Tally { runs: Size = 0, failures: Size = 0 } where failures <= runs
@@ -70,8 +76,31 @@ fn weight_of(tallies: Map<Size, Tally>) -> Rate {
   if failed <= allowed { whole } else { ratio(allowed, failed) }
 }
 
-// The nodes' weights stay as they were before any suspect was set aside.
-pub type Baseline { weights: List<Rate>, by_user: List<Average> }
+// For each node, the rate at which the imagined attempts fail. It's the average over the others.
+fn usual_rates(by_node: [Map<Size, Tally>], weights: [Rate], by_user: [Average]) -> List<Rate> {
+  var sums = List<Average>(), total = Average {}
+  var has_completed = List.filled(by_user.size, false)
+  for node, tallies in by_node {
+    var sum = Average {}
+    for user, tally in tallies {
+      // A tally counts as far as its vote rests on the imagined attempt. So users with few jobs are
+      // compared with their like, and no user counts for more than one.
+      runs_elsewhere = by_user[user].runs - tally.runs
+      sum = sum.plus(Average.of(tally, weights[node] / (runs_elsewhere + 1)))
+      if tally.failures < tally.runs { has_completed[user] = true }
+    }
+
+    sums.push(sum)
+    total = total.plus(sum)
+  }
+
+  is_known = has_completed.count(has => has) >= users_for_usual_rate
+  sums.map(sum => if is_known { total.minus(sum).rate() } else { 0 })
+}
+
+// `weights` and `usual` stay as they were before any suspect was set aside, or the last node left
+// would have nothing to be compared with.
+pub type Baseline { weights: List<Rate>, usual: List<Rate>, by_user: List<Average> }
 
 // Each node has a tally for each user who ran there.
 pub fn Baseline.new(by_node: [Map<Size, Tally>], user_count: Size) -> Baseline {
@@ -83,7 +112,7 @@ pub fn Baseline.new(by_node: [Map<Size, Tally>], user_count: Size) -> Baseline {
     }
   }
 
-  Baseline { weights, by_user }
+  Baseline { weights, usual: usual_rates(by_node, weights, by_user), by_user }
 }
 
 fn Baseline.without(self, user: Size, node: NodeId, here: Tally) -> Average {
@@ -95,10 +124,12 @@ pub fn Baseline.update(edit self, user: Size, node: NodeId, before: Tally, after
   @by_user[user] = @without(user, node, before).plus(Average.of(after, @weights[node]))
 }
 
-// `here` is the user's tally on this node.
-pub fn Baseline.rate_elsewhere(self, user: Size, node: NodeId, here: Tally) -> Rate {
-  others = @without(user, node, here)
+// A user's rate elsewhere, and the part of it that comes from the imagined attempt.
+pub data Estimate { rate: Rate, imagined: Rate }
 
-  // One imagined success gives a rate even to a user who ran nowhere else.
-  Rate(i128(others.rate()) * others.runs / (others.runs + 1))
+// `here` is the user's tally on this node.
+pub fn Baseline.elsewhere(self, user: Size, node: NodeId, here: Tally) -> Estimate {
+  others = @without(user, node, here)
+  (own, imagined) = (others.rate(), @usual[node] / (others.runs + 1))
+  Estimate { rate: own - own / (others.runs + 1) + imagined, imagined }
 }
