@@ -344,6 +344,24 @@ test "a later header with Account in place of User stops the run" with scenarios
   })
 }
 
+const joined = "a line that's cut short runs into a header"
+
+test "a cut line that runs into a header with other columns stops the run" with scenarios {
+  with_tool(() => {
+    cut = dump(["1|ann|FAILED|100|150|n1"]) + "2|ann|FAI"
+    write_file("joined", "{cut}JobID|NodeList|State|Start|End|User\n3|n1|FAILED|200|250|bob\n")
+    expect run_command("jobs --skip-bad joined") == refused("joined:3: {joined}")
+  })
+}
+
+test "so does one that's cut inside a job's name" with scenarios {
+  with_tool(() => {
+    cut = "JobName|{header}\nrelax|1|ann|FAILED|100|150|n1\nrel"
+    write_file("joined", "{cut}JobName|{header}\nanneal|3|bob|FAILED|200|250|n1\n")
+    expect run_command("usage joined") == refused("joined:3: {joined}")
+  })
+}
+
 table Heading | text: Str  | value: Str {
   id          | "JobID"    | "2"
   raw_id      | "jobidraw" | "2"
@@ -567,6 +585,14 @@ test "wherever a log is cut, only its whole lines are used, and I'm told" with s
       expect run_command("timeline --skip-bad --events cut monday")
         == CommandResult { ..expected, stdout }
     }
+  })
+}
+
+test "a log's cut line that runs into a header stops the run" with scenarios {
+  with_tool(() => {
+    cut = "Note|{log_header}\nfans|repair|5|9|n01\n{each("new mem", "new memory|repair|5")}"
+    write_file("log", "{cut}Note|{log_header}\npower|outage|5|9|n02\n")
+    expect run_command("repairs --skip-bad --events log monday") == refused("log:3: {joined}")
   })
 }
 
