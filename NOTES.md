@@ -1,7 +1,10 @@
 # Notes
 
 ## Open questions
-None.
+- **Is a heading such as OldJobName a join?** After a dump that begins with JobName, it's the same
+  text as a job named `Old` that's cut short. The ticket wants the cut line to stop the run, and
+  whole dumps to work whatever their columns. By rule 5 it stops the run, unless the heading is one
+  of sacct's own. The same goes for a log that begins with Note, and then one with RepairNote.
 
 ## Rules that must always hold
 1. A job's steps never add to the time already counted for the job.
@@ -13,7 +16,7 @@ None.
    one gives a run to my name and another to my number, it counts once, and I'm one user.
 5. A line that can't be read is never left out without my being told.
 6. A record that's cut short, or is under a header that lacks a column, never reaches a table, and
-   I'm told.
+   I'm told. If a cut line runs into a header, the run stops, wherever the text can show the join.
 7. A failure that counts against a node, and began before its repair ended, never blames that node
    or any other.
 8. The log never changes the usage or jobs tables, and without one every answer is as before.

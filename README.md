@@ -58,6 +58,23 @@ A dump's last line is bad if it has no newline, since it may be cut short, unles
 header. A dump that's cut just after a newline looks whole. An end that's far in the future is
 believed, and lengthens every attempt that's still running.
 
+Dumps may be joined with `cat`. If one is cut short, its last line runs into the next header. That
+stops the run with exit code 1 and no output, even with `--skip-bad`. It's known by any of these:
+- After its last number, a line names all but one of the six columns, or names two and is bad.
+- A header's first records lack its first columns, and can be read by the rest.
+- A later header begins with text and then a heading, as `relJobName` does, and a line of the dump
+  before it could begin with that text. The heading has to be a common one of sacct's, or in the
+  previous header, and in the same case. sacct's own, such as AdminComment, are let through.
+
+The text can't always show a join. It's safest to put JobID first, or to give each dump as a file of
+its own. Otherwise:
+- A line that's cut before its first number can be lost in silence. That happens if it's cut in its
+  first field, and what's left makes a real heading (`Admin` and `Comment`) or runs into an unknown
+  one. It also happens if it's cut in a later field, and the next dump has no records.
+- A whole dump that begins with a column of your own, such as OldJobName, looks like a join.
+
+Wherever JobID is, a cut line that runs into a blank line or a record is judged as any other line.
+
 One node list may stand for at most 1,000,000 names, counting repeats, whether it's in a record or
 given to `expand`, `compress` or `--nodes`. Their total has no limit, so a list that's printed may
 be too long to read back.
@@ -116,10 +133,10 @@ repair|2027-01-04T08:30:00|2027-01-04T09:00:00|cn008|
 outage|2027-01-04T10:15:00|2027-01-04T10:45:00|gpu[01-02]|cooling
 ```
 
-The first four columns are needed. Headers, times, node lists, bad lines, a missing last newline and
-`--skip-bad` work as in a dump. An event is a `repair` or an `outage`. It needs a start and nodes,
-and can't end before it starts. With no end it's open, and lasts forever. Only an outage may have
-`*` for its nodes, which means every node on which something ran.
+The first four columns are needed. Headers, times, node lists, bad lines, a missing last newline,
+joins and `--skip-bad` work as in a dump. An event is a `repair` or an `outage`. It needs a start
+and nodes, and can't end before it starts. With no end it's open, and lasts forever. Only an outage
+may have `*` for its nodes, which means every node on which something ran.
 
 You can append to the log. On each node, lines with the same Event and Start are one event. The
 latest End wins, and any End beats `Unknown`. So to make an End earlier, edit its line.
@@ -224,13 +241,12 @@ program's code. A range is each whole number in it, padded with zeros to the wid
 
 **6. A damaged dump or log makes up no record.**
 - Proved: a line with no newline adds no record, and is refused unless it's blank or a header.
-- Proved: the columns are where the latest header names them. After a header that lacks one, no line
-  can be read until another header comes.
+- Proved: a line is only read by the columns that the latest header names. After a header that lacks
+  one, no line can be read until another header comes.
 - Only tested: telling whether a line had a newline, that a whole header is accepted, and that one
   which lacks a column stops the run with no output.
-- Rules 5 and 6 can fail if you join dumps with `cat` and one is cut short, since its last line runs
-  into the next header. The cut line may be dropped in silence, or with `--skip-bad` the next dump
-  may be read by the wrong columns. So give each dump as a file of its own.
+- Only tested: that a cut line which runs into a header stops the run, and that whole dumps can be
+  joined. Rules 5 and 6 can fail where the text can't show a join, as Input says.
 
 **7. A failure from before a repair's end blames no node.**
 - Proved: the log sets aside just the attempts that "Repairs and outages" says it does. Those

@@ -1,5 +1,6 @@
 // Reads the lines of the operators' log of repairs and outages. As in a dump, a header names the
 // columns.
+import ./joins { Joins }
 import ./records {
   BadLine, Instant, check_node_list, fields_in, find_column, has_heading, last_instant, parse_time,
 }
@@ -19,7 +20,7 @@ pub data EventRecord { event: Event, node_list: Text? }
 // Where each column is in a line of `count` fields.
 data Columns { count: Size, kind: Size, start: Size, end: Size, nodes: Size }
 
-pub type LogReader { columns: Columns? }
+pub type LogReader { columns: Columns?, joins: Joins }
 
 const column_names: List<Text> = ["Event", "Start", "End", "NodeList"]
 
@@ -87,9 +88,22 @@ fn Columns.parse_record(self, fields: [Str]) -> EventRecord {
   EventRecord { event, node_list }
 }
 
-pub fn LogReader.new() -> LogReader { LogReader { columns: none } }
+fn reads_under(headings: [Str], fields: [Str]) -> Bool {
+  columns = parse_header(headings) else return false
+  _ = columns.parse_record(fields) catch _ { return false }
+  true
+}
 
-// It has none before the first header, or after one that lacks a column.
+// Whether a line could begin with this text, which doesn't begin with a digit.
+fn Columns.could_begin(self, text: Str) -> Bool {
+  if @kind == 0 { Kind.all.any(kind => kind.name.starts_with(text)) } else { @start > 0 }
+}
+
+pub fn LogReader.new() -> LogReader {
+  LogReader { columns: none, joins: Joins.new(column_names, 4) }
+}
+
+// It has none before the first header, after one that lacks a column, or after a join.
 pub fn LogReader.has_header(self) -> Bool { @columns is not none }
 
 // It names a column that's read, and has nothing that could be a time.
@@ -136,17 +150,24 @@ pub fn LogReader.read_line(
       fails
     }
   } else {
-    self == old self
+    @columns == old @columns or fails and @columns is none
   }
 
   text = line.utf8_lossy()
-  if text.is_blank() { return }
+  if text.is_blank() { return @joins.skip_blank_line() }
 
   fields = text.split('|').map(field => field.trim())
   if is_header(fields) {
+    previous = @columns.take()
+    @joins.check_header(fields, cut => previous is some(columns) and columns.could_begin(cut))
     @columns = parse_header(fields)
     if @columns is none { fail no_header() }
     return
+  }
+
+  @joins.check_record(fields, headings => reads_under(headings, fields)) catch join {
+    @columns = none
+    fail join
   }
 
   if not has_newline {

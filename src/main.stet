@@ -9,7 +9,7 @@ import ./history { History }
 import ./nodelist
 import ./nodes { NodeId }
 import ./notation { are_names }
-import ./records { BadLine, Reader, Records }
+import ./records { BadLine, Reader, Records, byte_order_mark }
 import ./repairs
 import ./report
 import ./suspects
@@ -88,8 +88,6 @@ type Loader { skips_bad_lines: Bool, log_files: List<cli.File>, has_skipped: Boo
 
 data Input { history: History, log: EventLog? }
 
-const byte_order_mark = "\u{feff}"
-
 // Passes on each line with its number, and whether it had a newline, which `each_line` doesn't say.
 fn for_each_line<E>(path: Path?, handle: fn(Int, [u8], Bool) fails E) {
   var input = io.reader_or_stdin(path), line_number = 0
@@ -118,7 +116,7 @@ fn Loader.read_file(edit self, name: Str, path: Path?, edit records: Records) {
   var reader = Reader.new()
   for_each_line(path, (line_number, line, has_newline) => {
     reader.read_line(line, has_newline, edit records) catch BadLine(bad) {
-      @skip_or_stop("{name}:{line_number}: {bad.reason}", reader.has_header())
+      @skip_or_stop("{name}:{line_number - bad.lines_above}: {bad.reason}", reader.has_header())
     }
   })
 
@@ -134,7 +132,10 @@ fn Loader.read_log(edit self, file: cli.File, edit logged: List<EventRecord>) {
   var reader = LogReader.new()
   for_each_line(file.path(), (line_number, line, has_newline) => {
     reader.read_line(line, has_newline, edit logged) catch BadLine(bad) {
-      @skip_or_stop("{file.text()}:{line_number}: {bad.reason}", reader.has_header())
+      @skip_or_stop(
+        "{file.text()}:{line_number - bad.lines_above}: {bad.reason}",
+        reader.has_header(),
+      )
     }
   })
 

@@ -1,5 +1,6 @@
 // Reads the lines that `sacct --parsable2 --duplicates` prints. A header names the columns.
 import time
+import ./joins { Joins }
 import ./nodelist
 
 // What an attempt's end says about its nodes. A time limit, a lack of memory or a cancellation
@@ -43,13 +44,16 @@ pub data JobRecord { user: Text, run: Run }
 pub data StepRecord { name: Text, run: Run }
 pub data Records { jobs: List<JobRecord> = [], steps: List<StepRecord> = [] }
 
-pub data BadLine { reason: Text }
+// What's wrong with a line may only show at a later one, which then says how far above it is.
+pub data BadLine { reason: Text, lines_above: Int = 0 }
+
+pub const byte_order_mark = "\u{feff}"
 
 // Where each column is in a line of `count` fields.
 data Columns { count: Size, id: Size, user: Size, state: Size, start: Size, end: Size, nodes: Size }
 
 // Reads one file. Each file has a header of its own.
-pub type Reader { columns: Columns? }
+pub type Reader { columns: Columns?, joins: Joins }
 
 pub fn find_column(fields: [Str], name: Str) -> Size? {
   fields.find_where(field => field.equals_no_case_ascii(name))
@@ -196,9 +200,16 @@ fn Columns.add_record(self, fields: [Str], edit records: Records) {
   }
 }
 
-pub fn Reader.new() -> Reader { Reader { columns: none } }
+fn reads_under(headings: [Str], fields: [Str]) -> Bool {
+  columns = parse_header(headings) else return false
+  var unused = Records {}
+  columns.add_record(fields, edit unused) catch _ { return false }
+  true
+}
 
-// It has none before the first header, or after one that lacks a column.
+pub fn Reader.new() -> Reader { Reader { columns: none, joins: Joins.new(column_names, 6) } }
+
+// It has none before the first header, after one that lacks a column, or after a join.
 pub fn Reader.has_header(self) -> Bool { @columns is not none }
 
 pub spec fn fields_in(line: [u8]) -> [[u8]] {
@@ -259,7 +270,7 @@ pub fn Reader.read_line(edit self, line: [u8], has_newline: Bool, edit records: 
         fails
       }
   } else {
-    self == old self
+    @columns == old @columns or fails and @columns is none
   }
 
   // No line removes or changes an earlier record, and a refused one adds none.
@@ -268,13 +279,21 @@ pub fn Reader.read_line(edit self, line: [u8], has_newline: Bool, edit records: 
   claim if fails { records == old records }
 
   text = line.utf8_lossy()
-  if text.is_blank() { return }
+  if text.is_blank() { return @joins.skip_blank_line() }
 
   fields = text.split('|').map(field => field.trim())
   if is_header(fields) {
+    // A line that begins with its job's id isn't taken for a header.
+    previous = @columns.take()
+    @joins.check_header(fields, _ => previous is some(columns) and columns.id > 0)
     @columns = parse_header(fields)
     if @columns is none { fail no_header() }
     return
+  }
+
+  @joins.check_record(fields, headings => reads_under(headings, fields)) catch join {
+    @columns = none
+    fail join
   }
 
   // What's left of a node list may still be well formed, as cn01 is of cn0123.
