@@ -87,27 +87,25 @@ pub spec fn Trials.is_backed_by(self, attempts: [Attempt]) -> Bool {
   }
 }
 
+// Adds up a rate for each user.
+type Sum = i128 where it >= 0
+
 // - `witnesses` counts the users who failed more often here than elsewhere.
 // - `observed` adds up the users' failure rates here, and `expected` their rates elsewhere.
 // - `imagined` is the part of `expected` that comes from imagined attempts.
 // - `max_score` limits the score, whatever the votes add up to.
 pub data Evidence {
   witnesses: Int = 0,
-  observed: i128 = 0,
-  expected: i128 = 0,
-  imagined: i128 = 0,
+  observed: Sum = 0,
+  expected: Sum = 0,
+  imagined: Sum = 0,
   failures: Int = 0,
   successes: Int = 0,
   max_score: F64 = F64.infinity(),
 }
 
 // The votes add up to at most one for each witness.
-pub spec fn Evidence.has_one_vote_each(self) -> Bool {
-  @expected >= 0
-    and @observed >= 0
-    and @imagined >= 0
-    and @observed - @expected <= @witnesses * whole
-}
+pub spec fn Evidence.has_one_vote_each(self) -> Bool { @observed - @expected <= @witnesses * whole }
 
 // The batch and extern steps only wrap the job, so their failure doesn't show where it went wrong.
 fn is_numbered(step: Step) -> Bool { step.name.get(0) is some('0'..='9') }
@@ -233,7 +231,6 @@ fn Evidence.add_vote(edit self, here: Tally, elsewhere: Estimate) {
 
   // However many runs they had, they add at most one vote, and none unless they're a witness.
   claim @observed - @expected <= old (@observed - @expected) + (@witnesses - old @witnesses) * whole
-  claim @observed >= old @observed and @expected >= old @expected and @imagined >= old @imagined
 
   rate_here = here.share_of(whole)
   rate_elsewhere = if (rate_here - elsewhere.rate).abs() < rounding_error {
@@ -287,22 +284,31 @@ pub fn Trials.failures_on(self, node: NodeId) -> List<Trial> {
   @all.filter(trial => trial.has_failed and has_node(trial.nodes.value, node))
 }
 
+// It's in two parts because the prover can't follow a large i128 into a float.
+fn to_float(sum: i128) -> F64 {
+  claim -1e19 <= result <= 1e19
+  claim if sum >= 0 { result >= 0.0 }
+  claim if sum <= 2 * whole { result <= 2.1 }
+
+  F64(Int(sum / whole)) + F64(Int(sum % whole)) / F64(whole)
+}
+
 // The sum of the votes, divided by about how far chance could move it. It's rounded to nine places,
 // so that 2/3 + 1/3 is 1. Decide by this, and not by the sums, whose last digits are inexact.
 pub fn Evidence.score(self) -> F64 {
-  votes = F64(@observed - @expected) / F64(whole)
+  claim if result >= strong_score { @observed - @expected > 2 * whole }
+
+  votes = to_float(@observed - @expected)
 
   // The imagined part counts twice, since the rate behind it is open to chance too.
-  spread = (F64(@expected + @imagined) / F64(whole) + 1.0).sqrt()
+  spread = (to_float(@expected + @imagined) + 1.0).sqrt()
   min((votes / spread * 1e9).round() / 1e9, @max_score)
 }
 
 pub fn Evidence.blames_node(self) -> Bool { @witnesses >= 2 and @score() > 0.0 }
 
 pub fn Evidence.is_strong(self) -> Bool {
-  claim if result {
-    @observed - @expected > 2 * whole or @expected < 0 or @observed < 0 or @imagined < 0
-  }
+  claim if result { @observed - @expected > 2 * whole }
 
   @score() >= strong_score
 }
