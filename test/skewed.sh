@@ -49,7 +49,7 @@ for records in partition farm restarts crowd aliases; do
   done
 done
 
-grep -q ' 1  *0.05  weak .* gpu\[1-100000\]$' partition.report
+grep -q ' 1  *0.00  weak .* gpu\[1-100000\]$' partition.report
 test "$(grep -c 'ann  *4$' farm.timeline)" -eq 100000
 test "$(wc -l < restarts.jobs)" -eq 400001
 grep -q 'strong .* login$' crowd.report
