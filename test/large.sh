@@ -70,3 +70,20 @@ test "$("$PROGRAM" suspects --weak 0 --list --events log records later)" = 'cn[0
 grep -q '^Relapsed: cn\[0100-0104\]$' report
 grep -q ' 3  *0  relapsed  cn\[0100-0104\]$' report
 grep -q ' 3  *0  unproven  cn\[0105-0109\]$' report
+
+# 500,000 users run two jobs each. A tenth fail on 20 sound nodes, and four more nodes kill most of
+# the queue.
+awk 'function draw(n) { seed = seed * 16807 % 2147483647; return seed % n }
+BEGIN {
+  seed = 1
+  print "JobID|User|State|Start|End|NodeList"
+  for (job = 1; job <= 1000000; job++) {
+    killed = draw(10) < 7
+    state = (killed || !draw(10)) ? "FAILED" : "COMPLETED"
+    node = killed ? "bad" draw(4) : "cn" draw(20)
+    printf "%d|u%d|%s|%d|%d|%s\n", job, job % 500000, state, job, job + 9, node
+  }
+}' > class
+
+test "$(timeout 60 "$PROGRAM" suspects --weak 0 --list class)" = 'bad[0-3]'
+test -z "$(grep -v bad class | timeout 60 "$PROGRAM" suspects --weak 0 --list)"
