@@ -106,7 +106,8 @@ Each suspect adds to that, so 2,000 bad nodes among them take a minute or more.
   chance, and a large, healthy cluster will have some. Among 10,000 nodes, chance can lift a few
   just past 3 as well. Every strong suspect is listed, and up to ten weak ones, or `--weak N`.
 - Once a node is listed, the attempts that ran on it are set aside, so a neighbor that only shared
-  its jobs isn't blamed. Nodes that the records can't tell apart share a row.
+  its jobs isn't blamed. That changes no weight or usual rate. Nodes that the records can't tell
+  apart share a row.
 - A weak suspect may not have caused its failures, so no node that's found after it scores higher.
 
 Records can't always tell bad luck from a bad node, and the two rules in bold have their limits:
@@ -212,10 +213,11 @@ program's code. A range is each whole number in it, padded with zeros to the wid
   three. Its votes add up to at most one for each user who failed there, however often they did.
 - Proved: every relapsed node has failures of two different users that count against it.
 - One user can still supply nearly all the evidence, since the second user's part may be one failure
-  on the whole cluster.
+  on the whole cluster. A user also has one user's part in the weights and the usual rate, and so
+  can move the others' votes.
 - Only tested: that a failure which steps placed on other nodes makes no suspect, the size of each
   vote, the scores and their order, the figures and the word in each suspect's row, that `--weak`
-  hides no strong suspect, and that bad nodes are found.
+  hides no strong suspect, that bad nodes are found, and that sound ones seldom are.
 
 **4. Each attempt counts once.**
 - Proved: however the records repeat, are ordered or write their lists, each job record matches
@@ -276,5 +278,6 @@ they print the same with one, and that the answers without one are as before, is
 them. That the suspects' rows print the same is only tested.
 
 The tests use hand-written and generated records in sacct's format, and not a real cluster's. Those
-in src/overlap.tests and src/model.tests compare the program with slow models. REVIEWS.md lists the
-known bugs.
+in src/overlap.tests, src/model.tests, src/rates.tests and src/exact.tests compare the program with
+slow models, and those in src/clusters.tests use clusters whose health is known. REVIEWS.md lists
+the known gaps.

@@ -1,4 +1,6 @@
 # Reviews
+Bugs 1 to 5 below have been fixed, within the limits that README.md gives. The owner has decided
+that a relapse needs two users, and that the other gaps stay as they are.
 
 ## 2027-01-09, of 395e89b
 I compared the built program with a separate model of README.md and NOTES.md, which uses exact
