@@ -71,9 +71,9 @@ its own. Otherwise:
 - A line that's cut before its first number can be lost in silence. That happens if it's cut in its
   first field, and what's left makes a real heading (`Admin` and `Comment`) or runs into an unknown
   one. It also happens if it's cut in a later field, and the next dump has no records.
-- A whole dump that begins with a column of your own, such as OldJobName, looks like a join.
+- A whole dump that begins with a column of your own, such as OldJobName, can look like a join.
 
-Wherever JobID is, a cut line that runs into a blank line or a record is judged as any other line.
+A cut line that runs into a blank line or a record, and not a header, is judged as any other line.
 
 One node list may stand for at most 1,000,000 names, counting repeats, whether it's in a record or
 given to `expand`, `compress` or `--nodes`. Their total has no limit, so a list that's printed may
@@ -97,9 +97,9 @@ Each suspect adds to that, so 2,000 bad nodes among them take a minute or more.
   node's weight, over 1 + the user's attempts off that node. It's zero if there's no other node, or
   if fewer than ten users completed anything.
 - A suspect needs two users whose votes are above zero (USERS), and votes that add up to more than
-  zero. SCORE is that sum, divided by √(1 + the sum of the users' rates elsewhere), where
-  the extra attempts' part counts twice. A wide job counts too, so one failure on the whole cluster
-  can be a weak suspect's second user.
+  zero. SCORE is that sum, divided by √(1 + the sum of the users' rates elsewhere), where the
+  extra attempts' part counts twice. A wide job counts too, so one failure on the whole cluster can
+  be a weak suspect's second user.
 - A score is rounded to nine decimal places, so 2/3 + 1/3 is 1, and one that rounds to zero makes no
   suspect. The table shows the first two places.
 - From a score of 3 the evidence is **strong**, on a cluster of any size. A **weak** suspect may be
@@ -114,7 +114,8 @@ Records can't always tell bad luck from a bad node, and the two rules in bold ha
 - Broken nodes still keep each other weak if they're too many for their users. If each user
   completed a job on each of ten sound nodes, twelve users make up to 16 broken nodes strong, six
   up to 4, and three only one. Raise `--weak` to see the rest.
-- A broken node stays weak if the wide jobs that it kills reach most of the other nodes.
+- A broken node stays weak if the wide jobs that it kills cover most of the nodes that their users
+  ran on, however many jobs those users completed on the few others.
 - Chance still lifts a sound node now and then. With 500 users of three jobs each, and a tenth
   failing at random, one was strong in 8 draws of 1,000 on 8 nodes, and in 79 on 100 nodes.
 - Where the usual rate is zero, three users who fail their only jobs make a node strong, however
