@@ -1,11 +1,5 @@
 # Notes
 
-## Open questions
-- **Is a heading such as OldJobName a join?** After a dump that begins with JobName, it's the same
-  text as a job named `Old` that's cut short. The ticket wants the cut line to stop the run, and
-  whole dumps to work whatever their columns. By rule 5 it stops the run, unless the heading is one
-  of sacct's own. The same goes for a log that begins with Note, and then one with RepairNote.
-
 ## Rules that must always hold
 1. A job's steps never add to the time already counted for the job.
 2. Expanding and recompressing a node list within the limit preserves every name, including leading
@@ -14,15 +8,15 @@
    most, a strong suspect needs three users, and a relapse needs two.
 4. Every attempt that ran is counted once, even if the dumps overlap or come in another order. If
    one gives a run to my name and another to my number, it counts once, and I'm one user.
-5. A line that can't be read is never left out without my being told.
-6. A record that's cut short, or is under a header that lacks a column, never reaches a table, and
-   I'm told. If a cut line runs into a header, the run stops, wherever the text can show the join.
-7. A failure that counts against a node, and began before its repair ended, never blames that node
+5. A line that can't be read never reaches a table, and is never left out without my being told.
+   That includes one that's cut short, or is under a header that lacks a column. If a cut line runs
+   into a header, the run stops, wherever the text can show the join.
+6. A failure that counts against a node, and began before its repair ended, never blames that node
    or any other.
-8. The log never changes the usage or jobs tables, and without one every answer is as before.
-9. The order of the log's events, and repeating them, change no table.
-10. A node that `repairs` calls relapsed is always in `suspects --list`, whatever `--weak` is.
-11. A relapse changes no suspect's score or rank.
+7. The log never changes the usage or jobs tables.
+8. The order of the log's events, and repeating them, change no table.
+9. A node that `repairs` calls relapsed is always in `suspects --list`, whatever `--weak` is.
+10. A relapse changes no suspect's score or rank.
 
 ## Other rules
 - A name has only ASCII letters, digits, `-`, `_` and `.`. A range takes its width from its first
@@ -36,15 +30,14 @@
 - A job or step that's COMPLETED, FAILED, NODE_FAIL or BOOT_FAIL and has no start is bad, unless its
   node list is empty or `None assigned`. Any other that's pending, has no start or was assigned no
   nodes isn't counted anywhere.
-- Records with the same job id, user, start and nodes are one attempt. A finished record wins over
-  an unfinished one, then the later end, and then a failure over any other state. No end counts as
-  earlier than any end.
+- Records with the same job id, start and nodes are one attempt if they have the same user, or one
+  step if they have the same step name. A finished record wins over an unfinished one, then the
+  later end, and then a failure over any other state. No end counts as earlier than any end.
 - Each task of an array, and each component of a heterogeneous job, is a job. An id that comes up
   again under another user is another job, and if it then returns to the first user, a third.
 - Attempts of one job that start in the same second are numbered by their ends, with no end last.
 - An attempt with no end counts until the job's next attempt starts, or else until the latest time
   in any job's record. That time is shown as its end.
-- Records with the same job id, step name, start and nodes are one step, and merge as attempts do.
 - A step goes to its job's latest attempt that was running when it began and has all its nodes. An
   unfinished attempt that wasn't restarted counts as still running. Steps that fit none are left out
   and counted on standard error, and the exit code stays 0.

@@ -71,7 +71,9 @@ its own. Otherwise:
 - A line that's cut before its first number can be lost in silence. That happens if it's cut in its
   first field, and what's left makes a real heading (`Admin` and `Comment`) or runs into an unknown
   one. It also happens if it's cut in a later field, and the next dump has no records.
-- A whole dump that begins with a column of your own, such as OldJobName, can look like a join.
+- A whole dump that begins with a column of your own, such as OldJobName, stops the run if it follows
+  one that begins with JobName. It's the same text as a job named `Old` that's cut short. The same
+  goes for a log that begins with Note, and then one that begins with RepairNote.
 
 A cut line that runs into a blank line or a record, and not a header, is judged as any other line.
 
@@ -232,26 +234,24 @@ program's code. A range is each whole number in it, padded with zeros to the wid
   out, the states and times that `jobs` shows, `jobs --job`, and that the output is the same in any
   order.
 
-**5. No line is left out in silence.**
+**5. No line is left out in silence, and a damaged one makes up no record.**
 - Proved: a line that isn't refused adds one record, with the line's id and node list, and a job's
   user. The exceptions are a blank line, a header, and a job or step that never ran. One that
   completed or failed on some nodes is never such an exception, even with no start. After a refusal,
   a complaint goes to standard error and the exit code isn't 0.
 - Proved: a log's line that isn't refused, blank or a header adds one record, with the line's Event
   and node list. A refusal there has a complaint and an exit code too.
-- Only tested: that every line of every file is read, reading states and times, which lines are
-  refused, and that each has a complaint of its own that says why.
-
-**6. A damaged dump or log makes up no record.**
 - Proved: a line with no newline adds no record, and is refused unless it's blank or a header.
 - Proved: a line is only read by the columns that the latest header names. After a header that lacks
   one, no line can be read until another header comes.
+- Only tested: that every line of every file is read, reading states and times, which lines are
+  refused, and that each has a complaint of its own that says why.
 - Only tested: telling whether a line had a newline, that a whole header is accepted, and that one
   which lacks a column stops the run with no output.
 - Only tested: that a cut line which runs into a header stops the run, and that whole dumps can be
-  joined. Rules 5 and 6 can fail where the text can't show a join, as Input says.
+  joined. Rule 5 can fail where the text can't show a join, as Input says.
 
-**7. A failure from before a repair's end blames no node.**
+**6. A failure from before a repair's end blames no node.**
 - Proved: the log sets aside just the attempts that "Repairs and outages" says it does. Those
   attempts don't help to make up the two or three users that rule 3 needs.
 - Proved: FAILED and COMPLETED in `repairs` count just the remaining attempts against and for the
@@ -260,22 +260,22 @@ program's code. A range is each whole number in it, padded with zeros to the wid
 - Only tested: that an attempt which is set aside moves no score, that each command passes on what's
   set aside and says how many, which nodes `repairs` covers, and the rest of its cells and order.
 
-**8. The log changes neither usage nor jobs.** The code for those tables isn't given the log. That
-they print the same with one, and that the answers without one are as before, is only tested.
+**7. The log changes neither usage nor jobs.** The code for those tables isn't given the log. That
+they print the same with one is only tested.
 
-**9. The log's order and repeats change no table.**
+**8. The log's order and repeats change no table.**
 - Proved: whatever the lines' order or repeats, a node has each of its logged events once, and no
   others. Each has the latest End that a line gives it there, and is open only if none does.
 - Only tested: that the tables then come out the same.
 
-**10. A relapsed node is always in `suspects --list`.**
+**9. A relapsed node is always in `suspects --list`.**
 - Proved: a node is only called relapsed if it meets the first three conditions for a relapse.
   Whatever `--weak` is, a node that meets them is either relapsed or a listed strong suspect.
 - Proved: the list has all the suspects and relapsed nodes that are passed to it.
 - Only tested: that a strong suspect isn't called relapsed, that each command passes the relapsed
   nodes on, and where the `Relapsed:` line goes.
 
-**11. A relapse changes no score or rank.** Relapses are found after the ranking, which isn't given
+**10. A relapse changes no score or rank.** Relapses are found after the ranking, which isn't given
 them. That the suspects' rows print the same is only tested.
 
 The tests use hand-written and generated records in sacct's format, and not a real cluster's. Those

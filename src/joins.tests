@@ -125,6 +125,14 @@ test "a heading is no join if no line before it could begin that way" with scena
   })
 }
 
+test "a heading of your own stops the run if it could be a cut line and a heading" with scenarios {
+  with_tool(() => {
+    (dump, log) = (dump_headers[2], log_headers[1])
+    expect_stop_at(4, dump_command, file_of(dump, 1) + file_of("Old{dump}", 3))
+    expect_stop_at(4, log_command, file_of(log, 1) + file_of("Repair{log}", 3))
+  })
+}
+
 test "a record whose words are headings is read, and a bad line can be skipped" with scenarios {
   with_tool(() => {
     header = "JobName|JobID|State|Start|End|User|NodeList|Account|Comment"
