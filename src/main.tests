@@ -69,6 +69,56 @@ test "timeline shows each node's attempts and the gaps between them" with scenar
   })
 }
 
+// Task 7_2 is restarted, and its step 1 begins between its attempts.
+const restarted_task = """
+  JobID|User|State|Start|End|NodeList
+  7_2|ann|COMPLETED|2027-01-04T03:00:00|2027-01-04T05:00:00|n[2-3]
+  7_2.0||COMPLETED|2027-01-04T03:00:00|2027-01-04T05:00:00|n3
+  7_2|ann|NODE_FAIL|2027-01-04T01:00:00|2027-01-04T02:00:00|n[1-2]
+  7_2.batch||CANCELLED|2027-01-04T01:00:00|2027-01-04T02:00:00|n1
+  7_2.0||NODE_FAIL|2027-01-04T01:10:00|2027-01-04T02:00:00|n2
+  7_2.1||FAILED|2027-01-04T02:30:00|2027-01-04T02:40:00|n2
+  7_10|ann|TIMEOUT|2027-01-04T04:00:00|2027-01-04T06:00:00|n2
+  70|bob|FAILED|2027-01-04T07:00:00|2027-01-04T08:00:00|n2
+
+  """
+
+const left_out_step = "sifter: left out 1 step with no matching attempt\n"
+
+test "jobs --job lists an array's tasks, with each step under its own attempt" with scenarios {
+  with_tool(() => {
+    expected = """
+      JOB        ATTEMPT  USER  STATE      START                END                  NODES
+      7_2              1  ann   NODE_FAIL  2027-01-04T01:00:00  2027-01-04T02:00:00  n[1-2]
+      7_2.batch        1  ann   CANCELLED  2027-01-04T01:00:00  2027-01-04T02:00:00  n1
+      7_2.0            1  ann   NODE_FAIL  2027-01-04T01:10:00  2027-01-04T02:00:00  n2
+      7_2              2  ann   COMPLETED  2027-01-04T03:00:00  2027-01-04T05:00:00  n[2-3]
+      7_2.0            2  ann   COMPLETED  2027-01-04T03:00:00  2027-01-04T05:00:00  n3
+      7_10             1  ann   TIMEOUT    2027-01-04T04:00:00  2027-01-04T06:00:00  n2
+      """
+    expect run_command("jobs --job 7", input: restarted_task)
+      == CommandResult { ..printed(expected), stderr: left_out_step }
+  })
+}
+
+test "a timeline counts each attempt's steps, and n02 isn't n2" with scenarios {
+  with_tool(() => {
+    expected = """
+      NODE  START                END                  STATE      JOB   ATTEMPT  USER  STEPS
+      n2    2027-01-04T01:00:00  2027-01-04T02:00:00  NODE_FAIL  7_2         1  ann       1
+      n2    2027-01-04T02:00:00  2027-01-04T03:00:00  idle
+      n2    2027-01-04T03:00:00  2027-01-04T05:00:00  COMPLETED  7_2         2  ann       0
+      n2    2027-01-04T04:00:00  2027-01-04T06:00:00  TIMEOUT    7_10        1  ann       0
+      n2    2027-01-04T06:00:00  2027-01-04T07:00:00  idle
+      n2    2027-01-04T07:00:00  2027-01-04T08:00:00  FAILED     70          1  bob       0
+      """
+    expect run_command("timeline --nodes n[2,02]", input: restarted_task) == CommandResult {
+      ..printed(expected),
+      stderr: "{left_out_step}sifter: nothing ran on n02\n",
+    }
+  })
+}
+
 test "usage adds up by user or by node" with scenarios {
   with_tool(() => {
     by_user = """
@@ -86,6 +136,25 @@ test "usage adds up by user or by node" with scenarios {
     expect run_command("usage monday tuesday") == printed(by_user)
     brief = dump(["8|cat|COMPLETED|0|0|n[03-04]", "9|cat|COMPLETED|0|43200|n04"])
     expect run_command("usage --by node monday tuesday -", input: brief) == printed(by_node)
+  })
+}
+
+test "busy time leaves steps out, counts shared time once, and includes a running job"
+    with scenarios {
+  with_tool(() => {
+    input = dump([
+      "1|ann|COMPLETED|2027-01-04T01:00:00|2027-01-04T03:00:00|n[1-3]",
+      "1.extern||COMPLETED|2027-01-04T01:00:00|2027-01-04T09:00:00|n[1-3]",
+      "2|bob|FAILED|2027-01-04T02:00:00|2027-01-04T04:30:00|n3",
+      "3|cat|RUNNING|2027-01-04T04:00:00|Unknown|n4",
+    ])
+    expected = """
+      ATTEMPTS  FAILED  BUSY-HOURS  NODES
+             1       0        2.00  n[1-2]
+             2       1        3.50  n3
+             1       0        0.50  n4
+      """
+    expect run_command("usage --by node", input: input) == printed(expected)
   })
 }
 
@@ -226,6 +295,34 @@ test "if each user has one job, only a node that stands out is drained" with sce
   })
 }
 
+test "where others fail too, three users who fail their only jobs are weak evidence"
+    with scenarios {
+  with_tool(() => {
+    input = dump([
+      "1|u0|FAILED|2027-01-04T01:00:00|2027-01-04T02:00:00|n1",
+      "2|u1|FAILED|2027-01-04T02:00:00|2027-01-04T03:00:00|n1",
+      "3|u2|FAILED|2027-01-04T03:00:00|2027-01-04T04:00:00|n1",
+      "4|u3|FAILED|2027-01-04T05:00:00|2027-01-04T06:00:00|n2",
+      "5|u4|FAILED|2027-01-04T05:00:00|2027-01-04T06:00:00|n2",
+      "6|u5|COMPLETED|2027-01-04T05:00:00|2027-01-04T06:00:00|n2",
+      "7|u6|COMPLETED|2027-01-04T05:00:00|2027-01-04T06:00:00|n2",
+      "8|u7|COMPLETED|2027-01-04T05:00:00|2027-01-04T06:00:00|n2",
+      "9|u8|COMPLETED|2027-01-04T05:00:00|2027-01-04T06:00:00|n2",
+      "10|u9|COMPLETED|2027-01-04T05:00:00|2027-01-04T06:00:00|n2",
+      "11|u10|COMPLETED|2027-01-04T05:00:00|2027-01-04T06:00:00|n2",
+      "12|u11|COMPLETED|2027-01-04T05:00:00|2027-01-04T06:00:00|n2",
+      "13|u12|COMPLETED|2027-01-04T05:00:00|2027-01-04T06:00:00|n2",
+      "14|u13|COMPLETED|2027-01-04T05:00:00|2027-01-04T06:00:00|n2",
+      "15|u14|COMPLETED|2027-01-04T05:00:00|2027-01-04T06:00:00|n2",
+    ])
+    expected = """
+      RANK  SCORE  EVIDENCE  USERS  FAILED  COMPLETED  LAST-FAILURE         NODES
+         1   1.76  weak          3       3          0  2027-01-04T04:00:00  n1
+      """
+    expect run_command("suspects", input: input) == printed(expected)
+  })
+}
+
 test "report has the usage and the suspects" with scenarios {
   with_tool(() => {
     input = each(crashes, header)
@@ -341,6 +438,26 @@ test "a later header with Account in place of User stops the run" with scenarios
     ])
     expect run_command(each("usage --skip-bad", "usage"), input: input)
       == refused("-:3: expected a header with JobID, User, State, Start, End and NodeList")
+  })
+}
+
+test "a run counts once in joined dumps that begin with Comment and AdminComment" with scenarios {
+  with_tool(() => {
+    input = """
+      Comment|JobID|User|State|Start|End|NodeList
+      first try|1|ann|RUNNING|2027-01-04T01:00:00|Unknown|n[1-2]
+      AdminComment|NodeList|End|Start|State|User|JobID
+      |n2,n1|2027-01-04T03:00:00|2027-01-04T01:00:00|FAILED|ann|1
+      moved|n3|2027-01-04T02:30:00|2027-01-04T02:00:00|COMPLETED|bob|2
+
+      """
+    expected = """
+      USER     JOBS  ATTEMPTS  FAILED  NODE-HOURS  FAILED-HOURS
+      ann         1         1       1        4.00          4.00
+      bob         1         1       0        0.50          0.00
+      (total)     2         2       1        4.50          4.00
+      """
+    expect run_command("usage", input: input) == printed(expected)
   })
 }
 
@@ -483,6 +600,13 @@ test "expand prints a name on each line" with scenarios {
   })
 }
 
+test "expand keeps the order, the repeats and the zeros" with scenarios {
+  with_tool(() => {
+    expect run_command("expand r[1-2]n[09-10] n[1,01],n1")
+      == printed("r1n09\nr1n10\nr2n09\nr2n10\nn1\nn01\nn1")
+  })
+}
+
 test "compress reads its operands, or else standard input" with scenarios {
   with_tool(() => {
     expect run_command("compress n[01-03] n04 n4") == CommandResult { stdout: "n[4,01-04]\n" }
@@ -491,6 +615,13 @@ test "compress reads its operands, or else standard input" with scenarios {
     expect run_command("compress", input: "") == CommandResult {}
     expect run_command("compress", input: "n[1")
       == refused(`bad node list "n[1": a '[' is never closed`)
+  })
+}
+
+test "compress sorts, drops repeats and keeps the zeros" with scenarios {
+  with_tool(() => {
+    expect run_command("compress", input: "n10 n9 n009\nn[010-011],gpu1 n9\n")
+      == printed("gpu1,n[9-10,009-011]")
   })
 }
 
@@ -593,6 +724,15 @@ test "a log's cut line that runs into a header stops the run" with scenarios {
     cut = "Note|{log_header}\nfans|repair|5|9|n01\n{each("new mem", "new memory|repair|5")}"
     write_file("log", "{cut}Note|{log_header}\npower|outage|5|9|n02\n")
     expect run_command("repairs --skip-bad --events log monday") == refused("log:3: {joined}")
+  })
+}
+
+test "a log that's cut inside a time, and joined to the next, stops the run" with scenarios {
+  with_tool(() => {
+    cut = log(["repair|2027-01-04T01:00:00|2027-01-04T02:00:00|n1"]) + "repair|2027-01-04T0"
+    write_file("log", cut + log(["outage|2027-01-04T05:00:00|2027-01-04T06:00:00|*"]))
+    write_file("dump", dump(["1|ann|COMPLETED|2027-01-04T03:00:00|2027-01-04T04:00:00|n1"]))
+    expect run_command("repairs --skip-bad --events log dump") == refused("log:3: {joined}")
   })
 }
 
