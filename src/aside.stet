@@ -3,8 +3,8 @@ import ./event_log { Entry, EventLog }
 import ./events { Event }
 import ./evidence { counts_on, nodes_on_trial }
 import ./history { Attempt, History }
+import ./instants { Instant }
 import ./nodes { NodeId }
-import ./records { Instant }
 
 spec fn explains(event: Event, attempt: Attempt) -> Bool {
   (if event.end is some(end) { end > attempt.start })

@@ -1,9 +1,8 @@
 // Reads the lines of the operators' log of repairs and outages. As in a dump, a header names the
 // columns.
+import ./instants { Instant, last_instant }
 import ./joins { Joins }
-import ./records {
-  BadLine, Instant, check_node_list, fields_in, find_column, has_heading, last_instant, parse_time,
-}
+import ./syntax { BadLine, check_node_list, fields_in, find_column, has_heading, parse_time }
 
 // A timeline shows the events of one second in this order.
 pub type Kind = outage | repair

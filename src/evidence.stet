@@ -4,9 +4,9 @@
 // node, and how often on all the others? The difference is their vote. It's at most one however
 // often they tried, and it's close to nothing if their jobs fail wherever they run.
 import ./history { Attempt, History, Step }
+import ./instants { Instant }
 import ./nodes { NodeId, NodeSet, has_node, is_rising, share_a_node }
 import ./rates { Baseline, Estimate, Tally, whole }
-import ./records { Instant }
 
 // Two rates that are this close differ only by rounding.
 const rounding_error = whole / 1_000_000_000_000

@@ -1,10 +1,11 @@
 // Rebuilds what ran on the cluster from records that may repeat, and may come in any order.
 part proofs/history
 
+import ./instants { Instant }
 import ./nodelist { is_number }
 import ./nodes { NodeSet, NodeTable, has_node, has_one_set, is_rising, recompressed, stands_for }
 import ./notation { has_just, is_digits, names_in }
-import ./records { Instant, JobRecord, Records, Run, State, StepRecord }
+import ./records { JobRecord, Records, Run, State, StepRecord }
 
 // A part of an attempt. Its times are only shown, and nothing adds them up.
 pub data Step { name: Text, state: State, start: Instant, end: Instant?, nodes: NodeSet }

@@ -2,7 +2,7 @@
 //
 // If the cut line got as far as a number, the two look like a record that ends in headings. If not,
 // they look like a header, with a longer first heading or with more columns than its records have.
-import ./records { BadLine, byte_order_mark, find_column }
+import ./syntax { BadLine, byte_order_mark, find_column }
 
 // These can follow a cut, and are no sign of one, though AdminComment ends in Comment.
 const sacct_headings: List<Text> = """

@@ -9,10 +9,11 @@ import ./history { History }
 import ./nodelist
 import ./nodes { NodeId }
 import ./notation { are_names }
-import ./records { BadLine, Reader, Records, byte_order_mark }
+import ./records { Reader, Records }
 import ./repairs
 import ./report
 import ./suspects
+import ./syntax { BadLine, byte_order_mark }
 import ./timeline { NodeEvents, StepCounts, Timelines }
 
 // Sifts a cluster's job accounting records, from the files or else from standard input.

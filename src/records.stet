@@ -1,7 +1,7 @@
 // Reads the lines that `sacct --parsable2 --duplicates` prints. A header names the columns.
-import time
+import ./instants { Instant }
 import ./joins { Joins }
-import ./nodelist
+import ./syntax { BadLine, check_node_list, fields_in, find_column, has_heading, parse_time }
 
 // What an attempt's end says about its nodes. A time limit, a lack of memory or a cancellation
 // comes from the job or from a person, so it says nothing either way.
@@ -33,10 +33,6 @@ claim every a: State {
   }
 }
 
-// Seconds since 1970, up to the end of the year 9999.
-pub const last_instant = 253_402_300_799
-pub type Instant = Int where 0 <= it <= last_instant
-
 // What the line of a job and the line of a step both say. `end` is none while it's still running.
 pub data Run { job: Text, state: State, start: Instant, end: Instant?, node_list: Text }
 
@@ -44,20 +40,11 @@ pub data JobRecord { user: Text, run: Run }
 pub data StepRecord { name: Text, run: Run }
 pub data Records { jobs: List<JobRecord> = [], steps: List<StepRecord> = [] }
 
-// What's wrong with a line may only show at a later one, which then says how far above it is.
-pub data BadLine { reason: Text, lines_above: Int = 0 }
-
-pub const byte_order_mark = "\u{feff}"
-
 // Where each column is in a line of `count` fields.
 data Columns { count: Size, id: Size, user: Size, state: Size, start: Size, end: Size, nodes: Size }
 
 // Reads one file. Each file has a header of its own.
 pub type Reader { columns: Columns?, joins: Joins }
-
-pub fn find_column(fields: [Str], name: Str) -> Size? {
-  fields.find_where(field => field.equals_no_case_ascii(name))
-}
 
 const column_names: List<Text> = ["JobID", "JobIDRaw", "User", "State", "Start", "End", "NodeList"]
 
@@ -93,25 +80,6 @@ fn parse_state(text: Str) -> State {
   word = if text.starts_with("CANCELLED by ") { "CANCELLED" } else { text }
   State.all.first_where(state => state.word == word)
     else fail BadLine { reason: "unknown state \"{text}\"" }
-}
-
-fn parse_instant(text: Str) -> Instant? {
-  if text.parse_digits(10) is some(seconds) { return Instant.of(seconds) }
-  (day, some(clock)) = text.cut('T') else return none
-  Instant.of((try time.Date.parse(day)).at(try time.TimeOfDay.parse(clock)).seconds())
-}
-
-// Returns none for a time that hasn't come.
-pub fn parse_time(text: Str) -> Instant? {
-  if text is "Unknown" | "None" { return none }
-  instant = parse_instant(text) else fail BadLine { reason: "bad time \"{text}\"" }
-  instant
-}
-
-pub fn check_node_list(text: Str) {
-  _ = nodelist.parse(text) catch problem {
-    fail BadLine { reason: "bad node list \"{text}\": {problem.message}" }
-  }
 }
 
 fn is_job_id(text: Str) -> Bool {
@@ -212,10 +180,6 @@ pub fn Reader.new() -> Reader { Reader { columns: none, joins: Joins.new(column_
 // It has none before the first header, after one that lacks a column, or after a join.
 pub fn Reader.has_header(self) -> Bool { @columns is not none }
 
-pub spec fn fields_in(line: [u8]) -> [[u8]] {
-  line.utf8_lossy().parts('|').map(field => field.trim())
-}
-
 // It names a column that's read, and has nothing that could be a job id.
 spec fn looks_like_header(fields: [[u8]]) -> Bool {
   (any field in fields {
@@ -227,10 +191,6 @@ spec fn looks_like_header(fields: [[u8]]) -> Bool {
       or field.equals_no_case_ascii("End")
       or field.equals_no_case_ascii("NodeList")
   }) and every field in fields { field.size == 0 or not ('0' <= field[0] <= '9') }
-}
-
-pub spec fn has_heading(header: [[u8]], at: Int, name: [u8]) -> Bool {
-  header.get(at) is some(field) and field.equals_no_case_ascii(name)
 }
 
 // Each column is where this header has its name.

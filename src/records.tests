@@ -1,3 +1,4 @@
+import time
 import ./samples { header, read_lines, read_text }
 
 fn refusal(line: Str) -> Text {

@@ -2,9 +2,9 @@
 import ./event_log { Entry, EventLog }
 import ./evidence { Evidence, counts_on, kept, nodes_on_trial, two_users_failed_on }
 import ./history { Attempt, History }
+import ./instants { Instant }
 import ./nodelist { name_order }
 import ./nodes { NodeId, is_rising }
-import ./records { Instant }
 import ./suspects { Suspect }
 
 pub type Verdict = open | strong | relapsed | weak | passed | unproven

@@ -4,8 +4,8 @@ import unicode { Align }
 import ./event_log { EventLog }
 import ./events { Event }
 import ./history { Attempt, History }
+import ./instants { Instant }
 import ./nodes { NodeId, stands_for }
-import ./records { Instant }
 import ./repairs { Standing, Verdict }
 import ./suspects { Suspect }
 import ./timeline { StepCounts, Timelines }

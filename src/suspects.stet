@@ -9,8 +9,8 @@ import ./evidence {
   Evidence, Trials, counts_users, enough_users_failed_on, kept, two_users_failed_on,
 }
 import ./history { Attempt, History }
+import ./instants { Instant }
 import ./nodes { NodeId, has_node, is_rising }
-import ./records { Instant }
 
 // It has several nodes if the records can't tell them apart.
 pub data Suspect { nodes: List<NodeId>, evidence: Evidence, last_failure: Instant }

@@ -2,8 +2,8 @@
 import ./event_log { EventLog }
 import ./events { Event }
 import ./history { Attempt, History }
+import ./instants { Instant }
 import ./nodes { NodeId }
-import ./records { Instant }
 
 // For each node, the positions of its attempts in the History, sorted by start.
 pub type Timelines { pub readonly by_node: List<List<Size>> }

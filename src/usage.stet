@@ -2,8 +2,8 @@
 part proofs/usage
 
 import ./history { Attempt, History, same_but_for_steps, time_held }
+import ./instants { last_instant }
 import ./nodes { NodeId }
-import ./records { last_instant }
 import ./timeline { Timelines, is_timeline }
 
 // An attempt's time counts once for each of its nodes. `failed_seconds` is the part of
