@@ -1,8 +1,10 @@
-// Reads the lines of the operators' log of repairs and outages. As in a dump, a header names the
-// columns.
+// What the lines of the operators' log of repairs and outages mean.
 import ./instants { Instant, last_instant }
-import ./joins { Joins }
-import ./syntax { BadLine, check_node_list, fields_in, find_column, has_heading, parse_time }
+import ./reader { Columns }
+import ./syntax {
+  BadLine, Headings, check_field_count, check_node_list, check_time_order, find_column, has_heading,
+  parse_time,
+}
 
 // A timeline shows the events of one second in this order.
 pub type Kind = outage | repair
@@ -17,39 +19,10 @@ pub fn Event.until(self) -> Int { @end else (last_instant + 1) }
 pub data EventRecord { event: Event, node_list: Text? }
 
 // Where each column is in a line of `count` fields.
-data Columns { count: Size, kind: Size, start: Size, end: Size, nodes: Size }
-
-pub type LogReader { columns: Columns?, joins: Joins }
-
-const column_names: List<Text> = ["Event", "Start", "End", "NodeList"]
-
-// An event's start begins with a digit, so it's never taken for a header, whatever its note says.
-fn is_header(fields: [Str]) -> Bool {
-  claim result == looks_like_header(fields)
-
-  not fields.any(field => field.get(0) is some('0'..='9'))
-    and column_names.any(name => find_column(fields, name) is not none)
-}
-
-// Returns none if the header lacks a column.
-fn parse_header(fields: [Str]) -> Columns? {
-  claim if result is some(columns) { columns.are_named_by(fields) }
-
-  Columns {
-    count: fields.size,
-    kind: try find_column(fields, "Event"),
-    start: try find_column(fields, "Start"),
-    end: try find_column(fields, "End"),
-    nodes: try find_column(fields, "NodeList"),
-  }
-}
-
-fn no_header() -> BadLine {
-  BadLine { reason: "expected a header with Event, Start, End and NodeList" }
-}
+pub type LogColumns { count: Size, kind: Size, start: Size, end: Size, nodes: Size }
 
 // The record has the line's kind and node list, and only an outage has `*`.
-spec fn Columns.is_recorded(self, fields: [[u8]], record: EventRecord) -> Bool {
+spec fn LogColumns.is_recorded(self, fields: [[u8]], record: EventRecord) -> Bool {
   fields.size == @count
     and fields.get(@kind)
       == (if record.event.kind is :repair { "repair".bytes } else { "outage".bytes })
@@ -60,18 +33,15 @@ spec fn Columns.is_recorded(self, fields: [[u8]], record: EventRecord) -> Bool {
     }
 }
 
-fn Columns.parse_record(self, fields: [Str]) -> EventRecord {
+fn LogColumns.parse_record(self, fields: [Str]) -> EventRecord {
   claim if succeeds { @is_recorded(fields, result) }
 
-  if fields.size != @count {
-    fail BadLine { reason: "expected {@count} fields, but found {fields.size}" }
-  }
-
+  check_field_count(fields, @count)
   kind = Kind.from_name(fields[@kind])
     else fail BadLine { reason: "unknown event \"{fields[@kind]}\"" }
   start = parse_time(fields[@start]) else fail BadLine { reason: "it has no start" }
   end = parse_time(fields[@end])
-  if end is some(ended) and ended < start { fail BadLine { reason: "it ends before it starts" } }
+  check_time_order(start, end)
 
   event = Event { kind, start, end }
   node_list = fields[@nodes]
@@ -87,92 +57,54 @@ fn Columns.parse_record(self, fields: [Str]) -> EventRecord {
   EventRecord { event, node_list }
 }
 
-fn reads_under(headings: [Str], fields: [Str]) -> Bool {
-  columns = parse_header(headings) else return false
-  _ = columns.parse_record(fields) catch _ { return false }
-  true
-}
+pub LogColumns is Columns {
+  Records = List<EventRecord>
+  noun = "log"
 
-// Whether a line could begin with this text, which doesn't begin with a digit.
-fn Columns.could_begin(self, text: Str) -> Bool {
-  if @kind == 0 { Kind.all.any(kind => kind.name.starts_with(text)) } else { @start > 0 }
-}
-
-pub fn LogReader.new() -> LogReader {
-  LogReader { columns: none, joins: Joins.new(column_names, 4) }
-}
-
-// It has none before the first header, after one that lacks a column, or after a join.
-pub fn LogReader.has_header(self) -> Bool { @columns is not none }
-
-// It names a column that's read, and has nothing that could be a time.
-spec fn looks_like_header(fields: [[u8]]) -> Bool {
-  (any field in fields {
+  spec fn is_heading(field: [u8]) -> Bool {
     field.equals_no_case_ascii("Event")
       or field.equals_no_case_ascii("Start")
       or field.equals_no_case_ascii("End")
       or field.equals_no_case_ascii("NodeList")
-  }) and every field in fields { field.size == 0 or not ('0' <= field[0] <= '9') }
-}
-
-// Each column is where this header has its name.
-spec fn Columns.are_named_by(self, header: [[u8]]) -> Bool {
-  @count == header.size
-    and has_heading(header, @kind, "Event")
-    and has_heading(header, @start, "Start")
-    and has_heading(header, @end, "End")
-    and has_heading(header, @nodes, "NodeList")
-}
-
-pub fn LogReader.read_line(
-  edit self,
-  line: [u8],
-  has_newline: Bool,
-  edit records: List<EventRecord>,
-) {
-  // A line that's neither blank nor a header is refused, or else it's whole and adds one record.
-  claim if fails or line.utf8_lossy().is_blank() or looks_like_header(fields_in(line)) {
-    records == old records
-  } else {
-    has_newline
-      and @columns is some(columns)
-      and records.last() is some(record)
-      and records == old records + [record]
-      and columns.is_recorded(fields_in(line), record)
   }
 
-  // A line is only ever read by the latest header, so after one that's refused, none can be read.
-  claim if not line.utf8_lossy().is_blank() and looks_like_header(fields_in(line)) {
-    if @columns is some(columns) {
-      succeeds and columns.are_named_by(fields_in(line))
-    } else {
-      fails
+  fn headings() -> Headings { Headings { required: ["Event", "Start", "End", "NodeList"] } }
+
+  spec fn are_named_by(self, header: [[u8]]) -> Bool {
+    @count == header.size
+      and has_heading(header, @kind, "Event")
+      and has_heading(header, @start, "Start")
+      and has_heading(header, @end, "End")
+      and has_heading(header, @nodes, "NodeList")
+  }
+
+  fn from_header(fields: [Str]) -> LogColumns? {
+    LogColumns {
+      count: fields.size,
+      kind: try find_column(fields, "Event"),
+      start: try find_column(fields, "Start"),
+      end: try find_column(fields, "End"),
+      nodes: try find_column(fields, "NodeList"),
     }
-  } else {
-    @columns == old @columns or fails and @columns is none
   }
 
-  text = line.utf8_lossy()
-  if text.is_blank() { return @joins.skip_blank_line() }
+  fn no_records() -> List<EventRecord> { [] }
 
-  fields = text.split('|').map(field => field.trim())
-  if is_header(fields) {
-    previous = @columns.take()
-    @joins.check_header(fields, cut => previous is some(columns) and columns.could_begin(cut))
-    @columns = parse_header(fields)
-    if @columns is none { fail no_header() }
-    return
+  // Each line adds one record.
+  spec fn is_read(
+    self,
+    fields: [[u8]],
+    before: List<EventRecord>,
+    after: List<EventRecord>,
+  ) -> Bool {
+    after.last() is some(record) and after == before + [record] and @is_recorded(fields, record)
   }
 
-  @joins.check_record(fields, headings => reads_under(headings, fields)) catch join {
-    @columns = none
-    fail join
+  fn add_record(self, fields: [Str], edit records: List<EventRecord>) {
+    records.push(@parse_record(fields))
   }
 
-  if not has_newline {
-    fail BadLine { reason: "it has no newline, so the log may be cut short" }
+  fn could_begin(self, text: Str) -> Bool {
+    if @kind == 0 { Kind.all.any(kind => kind.name.starts_with(text)) } else { @start > 0 }
   }
-
-  columns = @columns else fail no_header()
-  records.push(columns.parse_record(fields))
 }

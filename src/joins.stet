@@ -2,7 +2,7 @@
 //
 // If the cut line got as far as a number, the two look like a record that ends in headings. If not,
 // they look like a header, with a longer first heading or with more columns than its records have.
-import ./syntax { BadLine, byte_order_mark, find_column }
+import ./syntax { BadLine, Headings, byte_order_mark, find_column }
 
 // These can follow a cut, and are no sign of one, though AdminComment ends in Comment.
 const sacct_headings: List<Text> = """
@@ -28,7 +28,9 @@ pub type Joins {
   has_fitted_line: Bool = false,
 }
 
-pub fn Joins.new(take names: List<Text>, needed: Int) -> Joins { Joins { names, needed } }
+pub fn Joins.new(wanted: Headings) -> Joins {
+  Joins { names: wanted.required + wanted.stand_ins, needed: wanted.required.size }
+}
 
 fn joined(lines_above: Int) -> BadLine {
   BadLine { reason: "a line that's cut short runs into a header", lines_above }

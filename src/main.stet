@@ -4,12 +4,13 @@ import io
 import system
 import ./aside
 import ./event_log { EventLog }
-import ./events { EventRecord, LogReader }
+import ./events { EventRecord, LogColumns }
 import ./history { History }
 import ./nodelist
 import ./nodes { NodeId }
 import ./notation { are_names }
-import ./records { Reader, Records }
+import ./reader { Columns, Reader }
+import ./records { DumpColumns, Records }
 import ./repairs
 import ./report
 import ./suspects
@@ -109,12 +110,13 @@ fn Loader.skip_or_stop(edit self, message: Str, has_header: Bool) {
   @has_skipped = true
 }
 
-fn Loader.read_file(edit self, name: Str, path: Path?, edit records: Records) {
+fn Loader.read_file<C: Columns>(edit self, name: Str, path: Path?, edit records: C.Records) {
   claim if succeeds {
     @has_skipped == (old @has_skipped or Reader.read_line failed _)
+      and after Reader.read_line(_, _, _, _) failed _ { complain called }
   }
 
-  var reader = Reader.new()
+  var reader = Reader<C>.new()
   for_each_line(path, (line_number, line, has_newline) => {
     reader.read_line(line, has_newline, edit records) catch BadLine(bad) {
       @skip_or_stop("{name}:{line_number - bad.lines_above}: {bad.reason}", reader.has_header())
@@ -123,24 +125,6 @@ fn Loader.read_file(edit self, name: Str, path: Path?, edit records: Records) {
 
   // sacct prints a header even if no job matches, so an empty file means that it failed.
   if not reader.has_header() { fail BadInput { message: "{name}: it's empty" } }
-}
-
-fn Loader.read_log(edit self, file: cli.File, edit logged: List<EventRecord>) {
-  claim if succeeds {
-    @has_skipped == (old @has_skipped or LogReader.read_line failed _)
-  }
-
-  var reader = LogReader.new()
-  for_each_line(file.path(), (line_number, line, has_newline) => {
-    reader.read_line(line, has_newline, edit logged) catch BadLine(bad) {
-      @skip_or_stop(
-        "{file.text()}:{line_number - bad.lines_above}: {bad.reason}",
-        reader.has_header(),
-      )
-    }
-  })
-
-  if not reader.has_header() { fail BadInput { message: "{file.text()}: it's empty" } }
 }
 
 // A node that no record names is mentioned in case it's a typo.
@@ -152,15 +136,21 @@ fn mention_unknown(names: [Text]) {
 
 fn Loader.load(edit self, files: Files) -> Input {
   claim if succeeds {
-    @has_skipped == (old @has_skipped or Reader.read_line failed _ or LogReader.read_line failed _)
+    @has_skipped == (old @has_skipped or Reader.read_line failed _)
+      and after Reader.read_line(_, _, _, _) failed _ { complain called }
   }
 
   var logged = List<EventRecord>()
-  for file in copy @log_files { @read_log(file, edit logged) }
+  for file in copy @log_files {
+    @read_file<LogColumns>(file.text(), file.path(), edit logged)
+  }
 
   var records = Records {}
-  if files.is_empty() { @read_file("-", none, edit records) }
-  for file in files { @read_file(file.text(), file.path(), edit records) }
+  if files.is_empty() { @read_file<DumpColumns>("-", none, edit records) }
+  for file in files {
+    @read_file<DumpColumns>(file.text(), file.path(), edit records)
+  }
+
   history = History.new(records)
   if history.stray_steps > 0 {
     complain("left out {history.stray_steps.with_noun("step", "steps")} with no matching attempt")
@@ -279,10 +269,7 @@ fn run(command: Command, edit loader: Loader) {
 fn main() -> u8 {
   // A line that can't be read is followed by a complaint, and the exit code isn't 0.
   claim after Reader.read_line(_, _, _, _) failed _ { complain called }
-  claim after LogReader.read_line(_, _, _, _) failed _ { complain called }
-  claim if result == 0 {
-    Reader.read_line never failed and LogReader.read_line never failed
-  }
+  claim if result == 0 { Reader.read_line never failed }
 
   options = cli.read<Options>("sifter") catch e { return cli.report(e) }
   var loader = Loader { skips_bad_lines: options.skip_bad, log_files: options.events }

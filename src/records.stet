@@ -1,7 +1,10 @@
-// Reads the lines that `sacct --parsable2 --duplicates` prints. A header names the columns.
+// What the lines of a dump mean. A dump is what `sacct --parsable2 --duplicates` prints.
 import ./instants { Instant }
-import ./joins { Joins }
-import ./syntax { BadLine, check_node_list, fields_in, find_column, has_heading, parse_time }
+import ./reader { Columns }
+import ./syntax {
+  BadLine, Headings, check_field_count, check_node_list, check_time_order, find_column, has_heading,
+  parse_time,
+}
 
 // What an attempt's end says about its nodes. A time limit, a lack of memory or a cancellation
 // comes from the job or from a person, so it says nothing either way.
@@ -41,39 +44,14 @@ pub data StepRecord { name: Text, run: Run }
 pub data Records { jobs: List<JobRecord> = [], steps: List<StepRecord> = [] }
 
 // Where each column is in a line of `count` fields.
-data Columns { count: Size, id: Size, user: Size, state: Size, start: Size, end: Size, nodes: Size }
-
-// Reads one file. Each file has a header of its own.
-pub type Reader { columns: Columns?, joins: Joins }
-
-const column_names: List<Text> = ["JobID", "JobIDRaw", "User", "State", "Start", "End", "NodeList"]
-
-// No column's name begins with a digit, and every job id does. So a record is never taken for a
-// header, even if its job is named after the columns, or its line has run into a header's.
-fn is_header(fields: [Str]) -> Bool {
-  claim result == looks_like_header(fields)
-
-  not fields.any(field => field.get(0) is some('0'..='9'))
-    and column_names.any(name => find_column(fields, name) is not none)
-}
-
-// Returns none if the header lacks a column.
-fn parse_header(fields: [Str]) -> Columns? {
-  claim if result is some(columns) { columns.are_named_by(fields) }
-
-  Columns {
-    count: fields.size,
-    id: try (find_column(fields, "JobID") else find_column(fields, "JobIDRaw")),
-    user: try find_column(fields, "User"),
-    state: try find_column(fields, "State"),
-    start: try find_column(fields, "Start"),
-    end: try find_column(fields, "End"),
-    nodes: try find_column(fields, "NodeList"),
-  }
-}
-
-fn no_header() -> BadLine {
-  BadLine { reason: "expected a header with JobID, User, State, Start, End and NodeList" }
+pub type DumpColumns {
+  count: Size,
+  id: Size,
+  user: Size,
+  state: Size,
+  start: Size,
+  end: Size,
+  nodes: Size,
 }
 
 fn parse_state(text: Str) -> State {
@@ -93,7 +71,7 @@ fn is_name(text: Str) -> Bool {
 
 // The line is whole, and says that its job is pending, was assigned no nodes or has no start. But a
 // job that completed or failed on some nodes did run, whatever its start says.
-spec fn Columns.says_never_ran(self, fields: [[u8]]) -> Bool {
+spec fn DumpColumns.says_never_ran(self, fields: [[u8]]) -> Bool {
   state = fields.get(@state)
   has_result =
     state == "COMPLETED" or state == "FAILED" or state == "NODE_FAIL" or state == "BOOT_FAIL"
@@ -105,7 +83,7 @@ spec fn Columns.says_never_ran(self, fields: [[u8]]) -> Bool {
 }
 
 // `after` is `before` and one more record, which has the line's id, user and node list.
-spec fn Columns.is_recorded(self, fields: [[u8]], before: Records, after: Records) -> Bool {
+spec fn DumpColumns.is_recorded(self, fields: [[u8]], before: Records, after: Records) -> Bool {
   is_new_job = after.jobs.last() is some(job)
     and after.jobs == before.jobs + [job]
     and after.steps == before.steps
@@ -121,7 +99,7 @@ spec fn Columns.is_recorded(self, fields: [[u8]], before: Records, after: Record
 }
 
 // Returns none if the job never ran.
-fn Columns.parse_run(self, job: Str, fields: [Str]) -> Run? {
+fn DumpColumns.parse_run(self, job: Str, fields: [Str]) -> Run? {
   state = parse_state(fields[@state])
   start_if_any = parse_time(fields[@start])
   end = parse_time(fields[@end])
@@ -133,7 +111,7 @@ fn Columns.parse_run(self, job: Str, fields: [Str]) -> Run? {
   }
 
   if not is_job_id(job) { fail BadLine { reason: "bad job id \"{job}\"" } }
-  if end is some(ended) and ended < start { fail BadLine { reason: "it ends before it starts" } }
+  check_time_order(start, end)
   if end is none and state.outcome is not :unfinished {
     fail BadLine { reason: "it's {state.word}, but has no end" }
   }
@@ -142,47 +120,11 @@ fn Columns.parse_run(self, job: Str, fields: [Str]) -> Run? {
   Run { job, state, start, end, node_list }
 }
 
-fn Columns.add_record(self, fields: [Str], edit records: Records) {
-  claim if fails { records == old records }
-  claim if succeeds {
-    if @says_never_ran(fields) {
-      records == old records
-    } else {
-      @is_recorded(fields, old records, records)
-    }
-  }
+pub DumpColumns is Columns {
+  Records = Records
+  noun = "dump"
 
-  if fields.size != @count {
-    fail BadLine { reason: "expected {@count} fields, but found {fields.size}" }
-  }
-
-  (job, step) = fields[@id].cut('.')
-  run = @parse_run(job, fields) else return
-  if step is some(name) {
-    if not is_name(name) { fail BadLine { reason: "bad step name \"{name}\"" } }
-    records.steps.push(StepRecord { name, run })
-  } else {
-    user = fields[@user]
-    if not is_name(user) { fail BadLine { reason: "bad user \"{user}\"" } }
-    records.jobs.push(JobRecord { user, run })
-  }
-}
-
-fn reads_under(headings: [Str], fields: [Str]) -> Bool {
-  columns = parse_header(headings) else return false
-  var unused = Records {}
-  columns.add_record(fields, edit unused) catch _ { return false }
-  true
-}
-
-pub fn Reader.new() -> Reader { Reader { columns: none, joins: Joins.new(column_names, 6) } }
-
-// It has none before the first header, after one that lacks a column, or after a join.
-pub fn Reader.has_header(self) -> Bool { @columns is not none }
-
-// It names a column that's read, and has nothing that could be a job id.
-spec fn looks_like_header(fields: [[u8]]) -> Bool {
-  (any field in fields {
+  spec fn is_heading(field: [u8]) -> Bool {
     field.equals_no_case_ascii("JobID")
       or field.equals_no_case_ascii("JobIDRaw")
       or field.equals_no_case_ascii("User")
@@ -190,77 +132,58 @@ spec fn looks_like_header(fields: [[u8]]) -> Bool {
       or field.equals_no_case_ascii("Start")
       or field.equals_no_case_ascii("End")
       or field.equals_no_case_ascii("NodeList")
-  }) and every field in fields { field.size == 0 or not ('0' <= field[0] <= '9') }
-}
+  }
 
-// Each column is where this header has its name.
-spec fn Columns.are_named_by(self, header: [[u8]]) -> Bool {
-  @count == header.size
-    and (has_heading(header, @id, "JobID") or has_heading(header, @id, "JobIDRaw"))
-    and has_heading(header, @user, "User")
-    and has_heading(header, @state, "State")
-    and has_heading(header, @start, "Start")
-    and has_heading(header, @end, "End")
-    and has_heading(header, @nodes, "NodeList")
-}
-
-// A header may come again, as it does when several dumps are joined into one stream.
-pub fn Reader.read_line(edit self, line: [u8], has_newline: Bool, edit records: Records) {
-  // A line that isn't refused adds one record, unless it's blank, a header or a job that never ran.
-  claim if succeeds {
-    if not line.utf8_lossy().is_blank() and not looks_like_header(fields_in(line)) {
-      @columns is some(columns)
-        and (columns.says_never_ran(fields_in(line))
-          or columns.is_recorded(fields_in(line), old records, records))
+  fn headings() -> Headings {
+    Headings {
+      required: ["JobID", "User", "State", "Start", "End", "NodeList"],
+      stand_ins: ["JobIDRaw"],
     }
   }
 
-  // A line that may be cut short adds no record, and is refused unless it's blank or a header.
-  claim if not has_newline {
-    records == old records
-      and (fails or line.utf8_lossy().is_blank() or looks_like_header(fields_in(line)))
+  spec fn are_named_by(self, header: [[u8]]) -> Bool {
+    @count == header.size
+      and (has_heading(header, @id, "JobID") or has_heading(header, @id, "JobIDRaw"))
+      and has_heading(header, @user, "User")
+      and has_heading(header, @state, "State")
+      and has_heading(header, @start, "Start")
+      and has_heading(header, @end, "End")
+      and has_heading(header, @nodes, "NodeList")
   }
 
-  // A line is only ever read by the latest header, so after one that's refused, none can be read.
-  claim if not line.utf8_lossy().is_blank() and looks_like_header(fields_in(line)) {
-    records == old records
-      and if @columns is some(columns) {
-        succeeds and columns.are_named_by(fields_in(line))
-      } else {
-        fails
-      }
-  } else {
-    @columns == old @columns or fails and @columns is none
+  fn from_header(fields: [Str]) -> DumpColumns? {
+    DumpColumns {
+      count: fields.size,
+      id: try (find_column(fields, "JobID") else find_column(fields, "JobIDRaw")),
+      user: try find_column(fields, "User"),
+      state: try find_column(fields, "State"),
+      start: try find_column(fields, "Start"),
+      end: try find_column(fields, "End"),
+      nodes: try find_column(fields, "NodeList"),
+    }
   }
 
-  // No line removes or changes an earlier record, and a refused one adds none.
-  claim (old records.jobs).is_prefix_of(records.jobs)
-  claim (old records.steps).is_prefix_of(records.steps)
-  claim if fails { records == old records }
+  fn no_records() -> Records { Records {} }
 
-  text = line.utf8_lossy()
-  if text.is_blank() { return @joins.skip_blank_line() }
-
-  fields = text.split('|').map(field => field.trim())
-  if is_header(fields) {
-    // A line that begins with its job's id isn't taken for a header.
-    previous = @columns.take()
-    @joins.check_header(fields, _ => previous is some(columns) and columns.id > 0)
-    @columns = parse_header(fields)
-    if @columns is none { fail no_header() }
-    return
+  // A line adds one record, unless its job never ran.
+  spec fn is_read(self, fields: [[u8]], before: Records, after: Records) -> Bool {
+    if @says_never_ran(fields) { after == before } else { @is_recorded(fields, before, after) }
   }
 
-  @joins.check_record(fields, headings => reads_under(headings, fields)) catch join {
-    @columns = none
-    fail join
+  fn add_record(self, fields: [Str], edit records: Records) {
+    check_field_count(fields, @count)
+    (job, step) = fields[@id].cut('.')
+    run = @parse_run(job, fields) else return
+    if step is some(name) {
+      if not is_name(name) { fail BadLine { reason: "bad step name \"{name}\"" } }
+      records.steps.push(StepRecord { name, run })
+    } else {
+      user = fields[@user]
+      if not is_name(user) { fail BadLine { reason: "bad user \"{user}\"" } }
+      records.jobs.push(JobRecord { user, run })
+    }
   }
 
-  // What's left of a node list may still be well formed, as cn01 is of cn0123.
-  if not has_newline {
-    fail BadLine { reason: "it has no newline, so the dump may be cut short" }
-  }
-
-  columns = @columns else fail no_header()
-  columns.add_record(fields, edit records)
+  // Every job id begins with a digit.
+  fn could_begin(self, _text: Str) -> Bool { @id > 0 }
 }

@@ -1,4 +1,5 @@
 import time
+import ./reader { Reader }
 import ./samples { header, read_lines, read_text }
 
 fn refusal(line: Str) -> Text {
@@ -98,7 +99,7 @@ fn is_time(field: Str, instant: Instant?) -> Bool {
 
 // A line has to be refused, or else give one record that says just what the line does.
 fn expect_read_or_refused(line: [u8]) {
-  var reader = Reader.new(), found = Records {}
+  var reader = Reader<DumpColumns>.new(), found = Records {}
   reader.read_line(header, true, edit found)
   reader.read_line(line, true, edit found) catch _ {
     expect found == Records {}
