@@ -11,7 +11,7 @@ spec fn explains(event: Event, attempt: Attempt) -> Bool {
     and (event.kind is :repair or event.start <= attempt.end)
 }
 
-spec fn is_explained(attempt: Attempt, entries: [Entry]) -> Bool {
+pub spec fn is_explained(attempt: Attempt, entries: [Entry]) -> Bool {
   any entry in entries {
     explains(entry.event, attempt) and any node in entry.nodes.value { counts_on(attempt, node) }
   }

@@ -15,7 +15,7 @@ fn strong_nodes(jobs: [Job]) -> List<Int> {
   }
 
   history = history_of(lines.map(line => line[..]))
-  ids = suspects.rank(history, 0).flat_map(suspect => suspect.nodes)
+  ids = suspects.rank(history, 0, Set()).flat_map(suspect => suspect.nodes)
   ids.map(id => history.nodes.names[id][1..].to_int() else panic("a node has a number")).sorted()
 }
 

@@ -177,7 +177,7 @@ pub spec fn kept(attempts: [Attempt], aside: Set<Size>) -> [Attempt] {
   if aside.has(attempts.size - 1) { earlier } else { earlier + [last] }
 }
 
-pub fn Trials.new(history: History, aside: Set<Size> = Set()) -> Trials {
+pub fn Trials.new(history: History, aside: Set<Size>) -> Trials {
   claim result.is_backed_by(kept(history.attempts, aside))
 
   var trials = Trials {

@@ -2,7 +2,8 @@ import ./samples { history_of }
 
 fn against(name: Str, lines: [Str]) -> Evidence {
   history = history_of(lines)
-  Trials.new(history).evidence(history.nodes.id_of(name) else panic("the sample has this node"))
+  Trials.new(history, Set())
+    .evidence(history.nodes.id_of(name) else panic("the sample has this node"))
 }
 
 // To twelve places.

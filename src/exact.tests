@@ -1,8 +1,8 @@
 // Compares the printed score with one that's worked out in exact fractions.
 import random
+import ./ranking { Ranking }
 import ./report
 import ./samples { history_of }
-import ./suspects
 
 // One user's jobs on n1, and on a node that nobody else uses.
 data Share { failures: Int, runs: Int }
@@ -21,7 +21,7 @@ fn printed_cells(voters: [Voter]) -> Text? {
   }
 
   history = history_of(lines.map(line => line[..]))
-  row = try report.suspect_table(history, suspects.rank(history, 10)).lines().get(1)
+  row = try report.suspect_table(Ranking.new(history, none, 10)).lines().get(1)
   row.words().list()[1..4].join(" ")
 }
 

@@ -2,18 +2,16 @@
 import cli
 import io
 import system
-import ./aside
 import ./event_log { EventLog }
 import ./events { EventRecord, LogColumns }
 import ./history { History }
 import ./nodelist
 import ./nodes { NodeId }
 import ./notation { are_names }
+import ./ranking { Ranking }
 import ./reader { Columns, Reader }
 import ./records { DumpColumns, Records }
-import ./repairs
 import ./report
-import ./suspects
 import ./syntax { BadLine, byte_order_mark }
 import ./timeline { NodeEvents, StepCounts, Timelines }
 
@@ -185,45 +183,19 @@ fn print_compressed(lists: [Text]) {
   if not names.is_empty() { print_lines([nodelist.compress(names)]) }
 }
 
-// Finds the attempts that a ranking leaves out, and says how many there are.
-fn set_aside(history: History, log: EventLog?) -> Set<Size> {
-  found = aside.attempts(history, log else return Set())
-  if not found.is_empty() {
-    complain("set aside {found.size.with_noun("attempt", "attempts")}")
+// Also says how many attempts the log set aside.
+fn rank(input: Input, max_weak: WeakCount) -> Ranking {
+  ranking = Ranking.new(input.history, input.log, max_weak)
+  if not ranking.aside.is_empty() {
+    complain("set aside {ranking.aside.size.with_noun("attempt", "attempts")}")
   }
 
-  found
+  ranking
 }
 
 fn print_suspects(input: Input, options: SuspectsOptions) {
-  Input { history, log } = input
-  left_out = set_aside(history, log)
-  ranked = suspects.rank(history, options.weak, left_out)
-  relapsed = repairs.relapsed(history, log, left_out, ranked)
-  print(
-    if options.list {
-      report.suspect_list(history, ranked, relapsed)
-    } else {
-      report.suspect_table(history, ranked, relapsed)
-    }
-  )
-}
-
-fn print_repairs(input: Input, options: RepairsOptions) {
-  Input { history, log: some(log) } = input else panic("the options have a log for this command")
-  left_out = set_aside(history, input.log)
-  ranked = suspects.rank(history, options.weak, left_out)
-  print(report.repair_table(history, log, left_out, ranked))
-}
-
-fn print_report(input: Input) {
-  Input { history, log } = input
-  left_out = set_aside(history, log)
-  ranked = suspects.rank(history, default_weak, left_out)
-  print(report.summary(history, ranked, repairs.relapsed(history, log, left_out, ranked)))
-  if log is some(given) {
-    print("\nRepairs\n{report.repair_table(history, given, left_out, ranked)}")
-  }
+  ranking = rank(input, options.weak)
+  print(if options.list { report.suspect_list(ranking) } else { report.suspect_table(ranking) })
 }
 
 // A node that no record names has no timeline.
@@ -248,9 +220,9 @@ fn print_timelines(history: History, log: EventLog?, nodes: [NodeId]) {
 
 fn run(command: Command, edit loader: Loader) {
   match command {
-    :report(files) => print_report(loader.load(files))
+    :report(files) => print(report.summary(rank(loader.load(files), default_weak)))
     :suspects(files, options) => print_suspects(loader.load(files), options)
-    :repairs(files, options) => print_repairs(loader.load(files), options)
+    :repairs(files, options) => print(report.repair_table(rank(loader.load(files), options.weak)))
     :usage(files, options) => match options.by {
       :user => print(report.usage_by_user(loader.load(files).history))
       :node => print(report.usage_by_node(loader.load(files).history))

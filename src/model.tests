@@ -1,15 +1,14 @@
 // Compares the program with a slow model, on a cluster so small that jobs often meet.
 import random
-import ./aside
 import ./event_log { EventLog }
 import ./evidence { Evidence, Trials }
 import ./history { History }
 import ./nodelist
+import ./ranking { Ranking }
 import ./rates { whole }
-import ./repairs
 import ./report
 import ./samples { history_of, log_of }
-import ./suspects
+import ./suspects { Suspect }
 import ./timeline { NodeEvents, StepCounts, Timelines }
 import ./usage
 
@@ -76,8 +75,13 @@ test "usage agrees with counting each second on each node" (jobs: List<Job>) {
   expect busy == expected
 }
 
+// With no log.
+fn suspects_in(history: History, max_weak: Int) -> List<Suspect> {
+  Ranking.new(history, none, max_weak).suspects
+}
+
 fn everything(history: History) -> Text {
-  report.summary(history, suspects.rank(history, 10))
+  report.summary(Ranking.new(history, none, 10))
     + report.jobs(history, none)
     + report.usage_by_node(history)
 }
@@ -162,11 +166,12 @@ fn model_figures(jobs: [Job], node: Int) -> Text {
 }
 
 // The ranking is sorted at the end, so this looks for the suspect that has each round's best score.
-fn expect_model_ranking(jobs: [Job], log: [Logged] = []) {
+fn expect_model_ranking(jobs: [Job], log: [Logged]) {
   history = rebuilt(lines_of(jobs, true))
-  ranked = suspects.rank(history, 10, aside.attempts(history, merged(log, history)))
-  var rows = copy report.suspect_table(history, ranked).lines()[1..]
-  var unseen = copy ranked, left = kept(jobs, log), weak_scores = List<F64>()
+  events = merged(log, history)
+  ranking = Ranking.new(history, events, 10)
+  var rows = copy report.suspect_table(ranking).lines()[1..]
+  var unseen = copy ranking.suspects, left = kept(jobs, log), weak_scores = List<F64>()
   while [0, 1, 2, 3, 4].filter_map(node => model_verdict(left, node)?.score).max_by(score => score)
       is some(best) {
     shown = (weak_scores + [best]).min() else panic("it has the best score")
@@ -186,7 +191,7 @@ fn expect_model_ranking(jobs: [Job], log: [Logged] = []) {
 }
 
 test "the suspects agree with scoring every node afresh" (jobs: List<Job>) {
-  expect_model_ranking(jobs)
+  expect_model_ranking(jobs, [])
 }
 
 // Drawn jobs are wide, so the first suspect usually takes every failure with it. Here most jobs
@@ -210,7 +215,7 @@ fn narrow_jobs(edit rng: random.Rng) -> List<Job> {
 
 test "so do the rows that are found after another is set aside" (seed: u64) {
   var rng = random.new(seed)
-  expect_model_ranking(narrow_jobs(edit rng))
+  expect_model_ranking(narrow_jobs(edit rng), [])
 }
 
 fn position_of(history: History, id: Size) -> Int {
@@ -219,7 +224,7 @@ fn position_of(history: History, id: Size) -> Int {
 
 test "a node is never blamed unless two users failed on it" (jobs: List<Job>, with_steps: Bool) {
   history = rebuilt(lines_of(jobs, with_steps))
-  for suspect in suspects.rank(history, 10) {
+  for suspect in suspects_in(history, 10) {
     for id in suspect.nodes {
       here =
         jobs.filter(job => job.has_failed() and nodes_in(job.nodes).has(position_of(history, id)))
@@ -231,9 +236,9 @@ test "a node is never blamed unless two users failed on it" (jobs: List<Job>, wi
 // What `suspects` prints is read back by name, so this doesn't rely on how nodes are numbered.
 test "the printed suspects have the failures that their rows say" (jobs: List<Job>) {
   history = rebuilt(lines_of(jobs, true))
-  ranked = suspects.rank(history, 10)
+  ranking = Ranking.new(history, none, 10)
   var listed = List<Text>()
-  for line in report.suspect_table(history, ranked).lines()[1..] {
+  for line in report.suspect_table(ranking).lines()[1..] {
     [_, score, strength, users, _, _, _, list] = line.words().list() else panic("a row is short")
     for name in nodelist.expand(list) {
       here = jobs.filter(job => job.has_failed() and job.judged().any(node => names[node] == name))
@@ -245,7 +250,7 @@ test "the printed suspects have the failures that their rows say" (jobs: List<Jo
     }
   }
 
-  as_one_list = report.suspect_list(history, ranked)
+  as_one_list = report.suspect_list(ranking)
   expect as_one_list.words().list().flat_map(list => nodelist.expand(list)).sorted()
     == listed.sorted()
 }
@@ -256,7 +261,7 @@ type Retries = List<Retry> where it.size <= 4
 
 fn evidence_against(name: Str, history: History) -> Evidence {
   node = history.nodes.id_of(name) else return Evidence {}
-  Trials.new(history).evidence(node)
+  Trials.new(history, Set()).evidence(node)
 }
 
 test "one more user adds at most one vote, however they retry" (jobs: List<Job>, retries: Retries) {
@@ -307,7 +312,7 @@ test "if it makes no difference where a job runs, no node is strong" (
     }
   }
 
-  expect suspects.rank(rebuilt(lines), node_count).all(suspect => not suspect.evidence.is_strong())
+  expect suspects_in(rebuilt(lines), node_count).all(suspect => not suspect.evidence.is_strong())
 }
 
 // Bit i says whether a job of this user's failed on names[i].
@@ -324,7 +329,7 @@ test "room for one more weak suspect adds just that, at the end" (
 
   history = rebuilt(lines)
   for max_weak in 0..names.size {
-    (fewer, more) = (suspects.rank(history, max_weak), suspects.rank(history, max_weak + 1))
+    (fewer, more) = (suspects_in(history, max_weak), suspects_in(history, max_weak + 1))
     expect more.first_items(fewer.size) == fewer
     added = more[fewer.size..]
     expect added.size <= 1 and added.all(suspect => not suspect.evidence.is_strong())
@@ -408,7 +413,7 @@ fn has_relapsed(node: Int, jobs: [Job], log: [Logged]) -> Bool {
   left = kept(jobs, log)
   here = left.filter(job => job.judged().has(node))
   history = rebuilt(lines_of(left, true))
-  strong = suspects.rank(history, names.size).filter(suspect => suspect.evidence.is_strong())
+  strong = suspects_in(history, names.size).filter(suspect => suspect.evidence.is_strong())
   not ends.is_empty()
     and not ends.has(forever)
     and here.size >= 3
@@ -420,7 +425,7 @@ fn has_relapsed(node: Int, jobs: [Job], log: [Logged]) -> Bool {
 fn model_repairs(jobs: [Job], log: [Logged], max_weak: Int) -> List<Text> {
   left = kept(jobs, log)
   history = rebuilt(lines_of(left, true))
-  listed = rows_of(report.suspect_table(history, suspects.rank(history, max_weak)))
+  listed = rows_of(report.suspect_table(Ranking.new(history, none, max_weak)))
     .map(row => row.words().map(word => "{word}"))
 
   var rows = Map<Text, List<Text>>()
@@ -452,7 +457,7 @@ fn model_repairs(jobs: [Job], log: [Logged], max_weak: Int) -> List<Text> {
 // leaves.
 fn model_suspects(jobs: [Job], log: [Logged], max_weak: Int) -> (Text, Text) {
   history = rebuilt(lines_of(kept(jobs, log), true))
-  plain = report.suspect_table(history, suspects.rank(history, max_weak))
+  plain = report.suspect_table(Ranking.new(history, none, max_weak))
   relapsed = [0, 1, 2, 3, 4].filter(node => has_relapsed(node, jobs, log)).map(node => names[node])
   listed = rows_of(plain).flat_map(row => nodelist.expand(row.words().list()[7])) + relapsed
   list = if listed.is_empty() { "" } else { "{nodelist.compress(listed)}\n" }
@@ -493,18 +498,12 @@ fn expect_model_tables(jobs: [Job], lines: [Logged]) {
 
   history = rebuilt(lines_of(jobs, true))
   log = merged(lines, history)
-  left_out = aside.attempts(history, log)
-  for at, job in jobs { expect left_out.has(at) == job.is_set_aside(lines) }
   for max_weak in [0, 1, 10] {
-    ranked = suspects.rank(history, max_weak, left_out)
-    expect rows_of(report.repair_table(history, log, left_out, ranked))
-      == model_repairs(jobs, lines, max_weak)
-
-    relapsed = repairs.relapsed(history, log, left_out, ranked)
-    expect (
-      report.suspect_table(history, ranked, relapsed),
-      report.suspect_list(history, ranked, relapsed),
-    ) == model_suspects(jobs, lines, max_weak)
+    ranking = Ranking.new(history, log, max_weak)
+    for at, job in jobs { expect ranking.aside.has(at) == job.is_set_aside(lines) }
+    expect rows_of(report.repair_table(ranking)) == model_repairs(jobs, lines, max_weak)
+    expect (report.suspect_table(ranking), report.suspect_list(ranking))
+      == model_suspects(jobs, lines, max_weak)
   }
 
   for id, printed in timelines_of(history, log) {
@@ -555,10 +554,8 @@ test "so do they when repaired nodes go on failing" (seed: u64) {
 fn verdicts(jobs: [Job], lines: [Logged]) -> Text {
   history = rebuilt(lines_of(jobs, true))
   log = merged(lines, history)
-  left_out = aside.attempts(history, log)
-  ranked = suspects.rank(history, 10, left_out)
-  report.suspect_table(history, ranked, repairs.relapsed(history, log, left_out, ranked))
-    + report.repair_table(history, log, left_out, ranked)
+  ranking = Ranking.new(history, log, 10)
+  report.suspect_table(ranking) + report.repair_table(ranking)
 }
 
 test "repeating or reordering a log's events changes no table" (seed: u64, log: Lines) {

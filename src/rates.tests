@@ -85,7 +85,7 @@ test "each node's score is the model's, before and after a node is set aside" (s
   }
 
   history = history_of(lines.map(line => line[..]))
-  var trials = Trials.new(history), left = copy jobs
+  var trials = Trials.new(history, Set()), left = copy jobs
   for suspect in 0..node_count {
     for node in 0..node_count {
       id = history.nodes.id_of("n{node}") else continue

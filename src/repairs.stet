@@ -1,6 +1,6 @@
 // Says whether each repair worked, by what has run on the node since.
 import ./event_log { Entry, EventLog }
-import ./evidence { Evidence, counts_on, kept, nodes_on_trial, two_users_failed_on }
+import ./evidence { Evidence, counts_on, kept, nodes_on_trial }
 import ./history { Attempt, History }
 import ./instants { Instant }
 import ./nodelist { name_order }
@@ -78,7 +78,7 @@ spec fn two_users_count_against(attempts: [Attempt], node: NodeId) -> Bool {
 
 // All that a relapse needs, except that the node isn't a strong suspect. So `--weak` has no part in
 // it.
-spec fn is_still_broken(node: NodeId, entries: [Entry], attempts: [Attempt]) -> Bool {
+pub spec fn is_still_broken(node: NodeId, entries: [Entry], attempts: [Attempt]) -> Bool {
   has_repair(entries, node)
     and not has_open_repair(entries, node)
     and attempts.count(one => counts_on(one, node) and one.state is not :completed) >= 3
@@ -226,7 +226,7 @@ fn evidence_by_node(ranked: [Suspect]) -> Map<NodeId, Evidence> {
   listed
 }
 
-spec fn is_strong_suspect(node: NodeId, ranked: [Suspect]) -> Bool {
+pub spec fn is_strong_suspect(node: NodeId, ranked: [Suspect]) -> Bool {
   any suspect in ranked { suspect.nodes.has(node) and suspect.evidence.is_strong() }
 }
 
@@ -299,29 +299,12 @@ pub fn by_standing(
   groups
 }
 
-// These are the nodes that `by_standing` calls so. Something ran on each, so the History has its
-// id.
-pub fn relapsed(
-  history: History,
-  log: EventLog?,
-  aside: Set<Size>,
-  ranked: [Suspect],
-) -> List<NodeId> {
-  // One user's failures never get a node drained, and those that are set aside don't help.
-  claim every node in result { two_users_failed_on(kept(history.attempts, aside), node) }
-
-  claim every node in result {
-    log is some(given) and is_still_broken(node, given.entries, kept(history.attempts, aside))
-  }
-
-  // Whichever suspects `repairs` was given, a node that it calls relapsed is here or in `ranked`.
+// The nodes that `by_standing` calls so. Something ran on each, so the History has its id.
+pub fn relapsed(groups: Map<(Standing, Verdict), List<NodeId>>) -> List<NodeId> {
   claim every node: NodeId {
-    if log is some(given) and is_still_broken(node, given.entries, kept(history.attempts, aside)) {
-      result.has(node) or is_strong_suspect(node, ranked)
-    }
+    result.has(node) == any key, nodes in groups { key.1 is :relapsed and nodes.has(node) }
   }
 
-  groups = by_standing(history, log else return [], aside, ranked)
   var found = List<NodeId>()
   for key, nodes in groups {
     invariant every other, group in groups {

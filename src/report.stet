@@ -1,11 +1,11 @@
 // Lays out what the commands print.
 import time
 import unicode { Align }
-import ./event_log { EventLog }
 import ./events { Event }
 import ./history { Attempt, History }
 import ./instants { Instant }
 import ./nodes { NodeId, stands_for }
+import ./ranking { Ranking }
 import ./repairs { Standing, Verdict }
 import ./suspects { Suspect }
 import ./timeline { StepCounts, Timelines }
@@ -219,14 +219,15 @@ fn relapse_line(history: History, relapsed: [NodeId]) -> Text {
   if relapsed.is_empty() { "" } else { "Relapsed: {history.nodes.compress(relapsed)}\n" }
 }
 
-pub fn suspect_table(history: History, ranked: [Suspect], relapsed: [NodeId] = []) -> Text {
+pub fn suspect_table(ranking: Ranking) -> Text {
   // Each suspect has a row, which lists just its nodes.
   claim before table_text(_, shown) {
-    shown.size == ranked.size and every at, row in shown {
-      lists_nodes(row, "{at + 1}", ranked[at].nodes, history.nodes.names)
+    shown.size == ranking.suspects.size and every at, row in shown {
+      lists_nodes(row, "{at + 1}", ranking.suspects[at].nodes, ranking.history.nodes.names)
     }
   }
 
+  Ranking { history, suspects: ranked, relapsed, .. } = ranking
   last_line = relapse_line(history, relapsed)
   if ranked.is_empty() {
     return if relapsed.is_empty() { "No suspect nodes.\n" } else { last_line }
@@ -250,15 +251,16 @@ pub fn suspect_table(history: History, ranked: [Suspect], relapsed: [NodeId] = [
 }
 
 // One node list with every suspect and every relapsed node in it, or nothing at all.
-pub fn suspect_list(history: History, ranked: [Suspect], relapsed: [NodeId] = []) -> Text {
-  claim ranked.size == 0 and relapsed.size == 0
+pub fn suspect_list(ranking: Ranking) -> Text {
+  claim ranking.suspects.size == 0 and ranking.relapsed.size == 0
     or result.size > 0
       and stands_for(
         result.bytes[..result.size - 1],
-        ranked.flat_map(suspect => suspect.nodes) + relapsed,
-        history.nodes.names,
+        ranking.suspects.flat_map(suspect => suspect.nodes) + ranking.relapsed,
+        ranking.history.nodes.names,
       )
 
+  Ranking { history, suspects: ranked, relapsed, .. } = ranking
   if ranked.is_empty() and relapsed.is_empty() { return "" }
   "{history.nodes.compress(ranked.flat_map(suspect => suspect.nodes) + relapsed)}\n"
 }
@@ -277,18 +279,19 @@ spec fn shows_repairs(
     and lists_nodes(row, "{standing.repairs}", ids, names)
 }
 
-pub fn repair_table(history: History, log: EventLog, aside: Set<Size>, ranked: [Suspect]) -> Text {
+pub fn repair_table(ranking: Ranking) -> Text {
   // There's a row for each group of nodes, with its figures and a list of just those nodes.
   claim before table_text(_, shown) {
-    last repairs.by_standing returned groups
-      and shown.size == groups.size
-      and every at, group in groups.entry_list() {
+    ranking.log is some(log)
+      and shown.size == ranking.repairs.size
+      and every at, group in ranking.repairs.entry_list() {
         shows_repairs(shown[at], group.key.0, group.key.1, group.value, log.nodes.names)
       }
   }
 
+  log = ranking.log else panic("a table of repairs needs a log")
   var rows = List<List<Text>>()
-  for (standing, verdict), ids in repairs.by_standing(history, log, aside, ranked) {
+  for (standing, verdict), ids in ranking.repairs {
     rows.push([
       "{standing.repairs}",
       end_text(standing.last_end),
@@ -303,6 +306,7 @@ pub fn repair_table(history: History, log: EventLog, aside: Set<Size>, ranked: [
   table_text(">REPAIRS LAST-REPAIR >FAILED >COMPLETED RESULT NODES", rows)
 }
 
-pub fn summary(history: History, ranked: [Suspect], relapsed: [NodeId] = []) -> Text {
-  "Usage\n{usage_by_user(history)}\nSuspects\n{suspect_table(history, ranked, relapsed)}"
+pub fn summary(ranking: Ranking) -> Text {
+  text = "Usage\n{usage_by_user(ranking.history)}\nSuspects\n{suspect_table(ranking)}"
+  if ranking.log is none { text } else { "{text}\nRepairs\n{repair_table(ranking)}" }
 }

@@ -52,7 +52,7 @@ fn worst(trials: Trials, node_count: Size) -> Suspect? {
 
 // Returns the suspects from the worst down, and stops before it has over `max_weak` weak ones.
 // `aside` has the positions of the attempts that the log sets aside.
-pub fn rank(history: History, max_weak: Int, aside: Set<Size> = Set()) -> List<Suspect> {
+pub fn rank(history: History, max_weak: Int, aside: Set<Size>) -> List<Suspect> {
   // One user's failures are never enough to blame a node, and those that are set aside don't help.
   claim every suspect in result {
     every node in suspect.nodes { two_users_failed_on(kept(history.attempts, aside), node) }

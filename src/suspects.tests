@@ -3,7 +3,7 @@ import ./samples { history_of }
 
 fn ranked(lines: [Str], max_weak: Size = 10) -> Text {
   history = history_of(lines)
-  rank(history, max_weak).map(suspect => history.nodes.compress(suspect.nodes)).join(" ")
+  rank(history, max_weak, Set()).map(suspect => history.nodes.compress(suspect.nodes)).join(" ")
 }
 
 test "the node that different users' failures have in common is blamed" {
@@ -74,7 +74,7 @@ test "a node that's found after a weak one scores no higher" {
   expect ranked(lines, 0) == ""
   expect ranked(lines, 1) == "n1"
   expect ranked(lines, 2) == "n1 n2"
-  expect rank(history_of(lines), 2).map(suspect => suspect.evidence.score().to_fixed(2))
+  expect rank(history_of(lines), 2, Set()).map(suspect => suspect.evidence.score().to_fixed(2))
     == ["0.95", "0.95"]
 }
 
@@ -102,7 +102,7 @@ test "three users whose jobs fail everywhere don't make the last node strong" {
     for user in ["dan", "eve"] { lines.push("{lines.size}|{user}|COMPLETED|0|1|n{node}") }
   }
 
-  found = rank(history_of(lines.map(line => line[..])), 10)
+  found = rank(history_of(lines.map(line => line[..])), 10, Set())
   expect found.count(suspect => suspect.evidence.is_strong()) == 0
 }
 

@@ -67,12 +67,7 @@ fn Entry.span(self, history: History) -> (Instant, Int) {
   }
 }
 
-pub fn Timelines.entries(
-  self,
-  history: History,
-  node: NodeId,
-  events: [Event] = [],
-) -> List<Entry> {
+pub fn Timelines.entries(self, history: History, node: NodeId, events: [Event]) -> List<Entry> {
   // The sort is stable, so in one second the events stay before the attempts.
   var covered =
     events.map(event => Entry.event(event)) + @by_node[node].map(at => Entry.attempt(at))

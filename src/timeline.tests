@@ -9,9 +9,9 @@ test "a node's attempts are in order, with a gap only where none of them ran" {
     "5|ann|FAILED|50|60|n2",
   ])
   timelines = Timelines.new(history)
-  expect timelines.entries(history, 0)
+  expect timelines.entries(history, 0, [])
     == [:attempt(1), :attempt(2), :attempt(3), :gap(50, 70), :attempt(0)]
-  expect timelines.entries(history, 1) == [:attempt(1), :attempt(4)]
+  expect timelines.entries(history, 1, []) == [:attempt(1), :attempt(4)]
 }
 
 test "events may come before and after every attempt, and an open one leaves no later gap" {
