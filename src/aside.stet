@@ -1,7 +1,7 @@
 // Finds the attempts that the log sets aside, since a repair or an outage may explain them.
+import ./attribution { counts_on, nodes_on_trial }
 import ./event_log { Entry, EventLog }
 import ./events { Event }
-import ./evidence { counts_on, nodes_on_trial }
 import ./history { Attempt, History }
 import ./instants { Instant }
 import ./nodes { NodeId }
@@ -15,6 +15,13 @@ pub spec fn is_explained(attempt: Attempt, entries: [Entry]) -> Bool {
   any entry in entries {
     explains(entry.event, attempt) and any node in entry.nodes.value { counts_on(attempt, node) }
   }
+}
+
+// The attempts whose positions aren't in `aside`.
+pub spec fn kept(attempts: [Attempt], aside: Set<Size>) -> [Attempt] {
+  last = attempts.last() else return []
+  earlier = kept(attempts[..attempts.size - 1], aside)
+  if aside.has(attempts.size - 1) { earlier } else { earlier + [last] }
 }
 
 // An event only bears on the attempts that end at this time or later. A repair bears on all that

@@ -1,4 +1,5 @@
 import ./samples { history_of }
+import ./trials { Trials }
 
 fn against(name: Str, lines: [Str]) -> Evidence {
   history = history_of(lines)

@@ -1,7 +1,7 @@
 // Compares the program with a slow model, on a cluster so small that jobs often meet.
 import random
 import ./event_log { EventLog }
-import ./evidence { Evidence, Trials }
+import ./evidence { Evidence }
 import ./history { History }
 import ./nodelist
 import ./ranking { Ranking }
@@ -10,6 +10,7 @@ import ./report
 import ./samples { history_of, log_of }
 import ./suspects { Suspect }
 import ./timeline { NodeEvents, StepCounts, Timelines }
+import ./trials { Trials }
 import ./usage
 
 // Some of these differ only in their zeros. They're in the order that the program sorts them.

@@ -1,7 +1,7 @@
 // Puts together all that `suspects`, `repairs` and `report` say about the nodes.
-import ./aside { is_explained }
+import ./aside { is_explained, kept }
+import ./attribution { two_users_failed_on }
 import ./event_log { EventLog }
-import ./evidence { kept, two_users_failed_on }
 import ./history { History }
 import ./nodes { NodeId }
 import ./repairs { Standing, Verdict, is_still_broken, is_strong_suspect }

@@ -1,7 +1,7 @@
 // Compares scores with README.md's formula, among enough users for all of it to apply.
 import random
-import ./evidence { Trials }
 import ./samples { history_of }
+import ./trials { Trials }
 
 const node_count = 4
 const user_count = 24

@@ -1,6 +1,8 @@
 // Says whether each repair worked, by what has run on the node since.
+import ./aside { kept }
+import ./attribution { counts_on, nodes_on_trial }
 import ./event_log { Entry, EventLog }
-import ./evidence { Evidence, counts_on, kept, nodes_on_trial }
+import ./evidence { Evidence }
 import ./history { Attempt, History }
 import ./instants { Instant }
 import ./nodelist { name_order }

@@ -5,12 +5,13 @@
 //
 // A weak suspect may not have caused its failures. Without them, a user who fails everywhere looks
 // ever more like one who fails in one place. So no node that's found after it gets a higher score.
-import ./evidence {
-  Evidence, Trials, counts_users, enough_users_failed_on, kept, two_users_failed_on,
-}
+import ./aside { kept }
+import ./attribution { enough_users_failed_on, two_users_failed_on }
+import ./evidence { Evidence }
 import ./history { Attempt, History }
 import ./instants { Instant }
 import ./nodes { NodeId, has_node, is_rising }
+import ./trials { Trials, counts_users }
 
 // It has several nodes if the records can't tell them apart.
 pub data Suspect { nodes: List<NodeId>, evidence: Evidence, last_failure: Instant }
