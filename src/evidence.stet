@@ -11,13 +11,16 @@ const rounding_error = whole / 1_000_000_000_000
 // A score counts standard deviations, roughly, so chance seldom reaches this one.
 const strong_score = 3.0
 
+// A score is rounded to this many places, so that 2/3 + 1/3 is 1.
+pub const score_places = 9
+const score_scale = F64(10.pow(score_places))
+
 // Adds up a rate for each user.
 type Sum = i128 where it >= 0
 
 // - `witnesses` counts the users who failed more often here than elsewhere.
 // - `observed` adds up the users' failure rates here, and `expected` their rates elsewhere.
 // - `imagined` is the part of `expected` that comes from imagined attempts.
-// - `max_score` limits the score, whatever the votes add up to.
 pub data Evidence {
   witnesses: Int = 0,
   observed: Sum = 0,
@@ -25,7 +28,6 @@ pub data Evidence {
   imagined: Sum = 0,
   failures: Int = 0,
   successes: Int = 0,
-  max_score: F64 = F64.infinity(),
 }
 
 // The votes add up to at most one for each witness.
@@ -63,22 +65,18 @@ fn to_float(sum: i128) -> F64 {
   F64(Int(sum / whole)) + F64(Int(sum % whole)) / F64(whole)
 }
 
-// The sum of the votes, divided by about how far chance could move it. It's rounded to nine places,
-// so that 2/3 + 1/3 is 1. Decide by this, and not by the sums, whose last digits are inexact.
+// The sum of the votes, divided by about how far chance could move it. Decide by this, and not by
+// the sums, whose last digits are inexact.
 pub fn Evidence.score(self) -> F64 {
-  claim if result >= strong_score { @observed - @expected > 2 * whole }
+  claim if is_strong(result) { @observed - @expected > 2 * whole }
 
   votes = to_float(@observed - @expected)
 
   // The imagined part counts twice, since the rate behind it is open to chance too.
   spread = (to_float(@expected + @imagined) + 1.0).sqrt()
-  min((votes / spread * 1e9).round() / 1e9, @max_score)
+  (votes / spread * score_scale).round() / score_scale
 }
 
 pub fn Evidence.blames_node(self) -> Bool { @witnesses >= 2 and @score() > 0.0 }
 
-pub fn Evidence.is_strong(self) -> Bool {
-  claim if result { @observed - @expected > 2 * whole }
-
-  @score() >= strong_score
-}
+pub fn is_strong(score: F64) -> Bool { score >= strong_score }

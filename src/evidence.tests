@@ -19,7 +19,7 @@ test "each user's rate on the node is set against their rate elsewhere" {
   expect (rounded(evidence.observed), rounded(evidence.expected)) == (1.5, 0.75)
   expect (evidence.witnesses, evidence.failures, evidence.successes) == (2, 2, 2)
   expect evidence.score().to_fixed(3) == "0.567"
-  expect evidence.blames_node() and not evidence.is_strong()
+  expect evidence.blames_node() and not is_strong(evidence.score())
 }
 
 test "each other node counts once, however many attempts it took" {
@@ -65,8 +65,8 @@ test "a user who fails less here than elsewhere is no witness" {
 
 test "it takes three users to make strong evidence" {
   lines = ["1|ann|FAILED|0|1|n1", "2|bob|FAILED|0|1|n1", "3|cat|FAILED|0|1|n1"]
-  expect against("n1", lines).is_strong()
-  expect not against("n1", lines[..2]).is_strong()
+  expect is_strong(against("n1", lines).score())
+  expect not is_strong(against("n1", lines[..2]).score())
 }
 
 test "an end that isn't the node's doing says nothing" {

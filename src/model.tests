@@ -1,7 +1,7 @@
 // Compares the program with a slow model, on a cluster so small that jobs often meet.
 import random
 import ./event_log { EventLog }
-import ./evidence { Evidence }
+import ./evidence { Evidence, is_strong }
 import ./history { History }
 import ./nodelist
 import ./ranking { Ranking }
@@ -179,7 +179,7 @@ fn expect_model_ranking(jobs: [Job], log: [Logged]) {
     if shown < 3.0 { weak_scores.push(shown) }
     found = unseen.find_where(suspect => suspect.nodes.all(id => {
       score = model_verdict(left, position_of(history, id))?.score else return false
-      (score - best).abs() < 1e-9 and (suspect.evidence.score() - shown).abs() < 1e-9
+      (score - best).abs() < 1e-9 and (suspect.score - shown).abs() < 1e-9
     })) else panic("no suspect has the best score")
 
     listed = unseen.remove(found).nodes.map(id => position_of(history, id))
@@ -289,7 +289,7 @@ test "one more user adds at most one vote, however they retry" (jobs: List<Job>,
     expect after.witnesses <= before.witnesses + 1
     expect after.observed - after.expected <= before.observed - before.expected + whole
     if before.witnesses == 0 { expect not after.blames_node() }
-    if before.witnesses <= 1 { expect not after.is_strong() }
+    if before.witnesses <= 1 { expect not is_strong(after.score()) }
   }
 }
 
@@ -313,7 +313,7 @@ test "if it makes no difference where a job runs, no node is strong" (
     }
   }
 
-  expect suspects_in(rebuilt(lines), node_count).all(suspect => not suspect.evidence.is_strong())
+  expect suspects_in(rebuilt(lines), node_count).all(suspect => not suspect.is_strong())
 }
 
 // Bit i says whether a job of this user's failed on names[i].
@@ -333,7 +333,7 @@ test "room for one more weak suspect adds just that, at the end" (
     (fewer, more) = (suspects_in(history, max_weak), suspects_in(history, max_weak + 1))
     expect more.first_items(fewer.size) == fewer
     added = more[fewer.size..]
-    expect added.size <= 1 and added.all(suspect => not suspect.evidence.is_strong())
+    expect added.size <= 1 and added.all(suspect => not suspect.is_strong())
   }
 }
 
@@ -414,7 +414,7 @@ fn has_relapsed(node: Int, jobs: [Job], log: [Logged]) -> Bool {
   left = kept(jobs, log)
   here = left.filter(job => job.judged().has(node))
   history = rebuilt(lines_of(left, true))
-  strong = suspects_in(history, names.size).filter(suspect => suspect.evidence.is_strong())
+  strong = suspects_in(history, names.size).filter(suspect => suspect.is_strong())
   not ends.is_empty()
     and not ends.has(forever)
     and here.size >= 3

@@ -2,7 +2,7 @@
 import ./aside { kept }
 import ./attribution { counts_on, nodes_on_trial }
 import ./event_log { Entry, EventLog }
-import ./evidence { Evidence }
+import ./evidence { is_strong }
 import ./history { Attempt, History }
 import ./instants { Instant }
 import ./nodelist { name_order }
@@ -26,14 +26,14 @@ pub data Standing {
 // in this can share a row.
 type FailedUsers = nobody | one(Str) | several
 
-// `against` is the node's evidence, if it's listed as a suspect.
-fn Standing.verdict(self, against: Evidence?, users: FailedUsers) -> Verdict {
+// The node has a score if it's listed as a suspect.
+fn Standing.verdict(self, score: F64?, users: FailedUsers) -> Verdict {
   if @last_end is none { return :open }
-  if against is some(evidence) and evidence.is_strong() { return :strong }
+  if score is some(listed) and is_strong(listed) { return :strong }
 
   // One user's failures never blame a node, even one that was bad before.
   if @failures >= failures_to_relapse and @successes == 0 and users is :several { return :relapsed }
-  if against is not none { return :weak }
+  if score is not none { return :weak }
   if @successes > @failures { :passed } else { :unproven }
 }
 
@@ -209,27 +209,25 @@ fn failed_users(attempts: [Attempt], aside: Set<Size>, node_count: Size) -> List
   by_node
 }
 
-fn evidence_by_node(ranked: [Suspect]) -> Map<NodeId, Evidence> {
+fn scores_by_node(ranked: [Suspect]) -> Map<NodeId, F64> {
   claim every suspect in ranked {
     every node in suspect.nodes { result.has(node) }
   }
 
-  claim every node, evidence in result {
-    any suspect in ranked {
-      suspect.nodes.has(node) and identical(suspect.evidence, evidence)
-    }
+  claim every node, score in result {
+    any suspect in ranked { suspect.nodes.has(node) and identical(suspect.score, score) }
   }
 
-  var listed = Map<NodeId, Evidence>()
+  var listed = Map<NodeId, F64>()
   for suspect in ranked {
-    for node in suspect.nodes { listed[node] = suspect.evidence }
+    for node in suspect.nodes { listed[node] = suspect.score }
   }
 
   listed
 }
 
 pub spec fn is_strong_suspect(node: NodeId, ranked: [Suspect]) -> Bool {
-  any suspect in ranked { suspect.nodes.has(node) and suspect.evidence.is_strong() }
+  any suspect in ranked { suspect.nodes.has(node) and suspect.is_strong() }
 }
 
 // Groups the nodes that have a repair, in the order of their names. The ids are the log's.
@@ -271,7 +269,7 @@ pub fn by_standing(
     }
   }
 
-  listed = evidence_by_node(ranked)
+  listed = scores_by_node(ranked)
   by_node = standings(history, log, aside)
   users = failed_users(history.attempts, aside, by_node.size)
   var repaired = List.filled_by(by_node.size, id => NodeId(id))

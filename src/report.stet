@@ -2,6 +2,7 @@
 import time
 import unicode { Align }
 import ./events { Event }
+import ./evidence { is_strong, score_places }
 import ./history { Attempt, History }
 import ./instants { Instant }
 import ./nodes { NodeId, stands_for }
@@ -200,11 +201,13 @@ pub fn usage_by_node(history: History) -> Text {
   table_text(">ATTEMPTS >FAILED >BUSY-HOURS NODES", rows)
 }
 
+const shown_places = 2
+
 // Rounds down, so that a weak suspect never shows the score of a strong one. It drops digits from
-// the score's nine places, since as floats 0.29 * 100 is less than 29.
+// the text, since as floats 0.29 * 100 is less than 29.
 fn score_text(score: F64) -> Text {
-  text = score.to_fixed(9)
-  text[..text.size - 7]
+  text = score.to_fixed(score_places)
+  text[..text.size - (score_places - shown_places)]
 }
 
 expect score_text(2.999) == "2.99" and score_text(3.0) == "3.00"
@@ -234,11 +237,11 @@ pub fn suspect_table(ranking: Ranking) -> Text {
   }
 
   var rows = List<List<Text>>()
-  for at, Suspect { nodes, evidence, last_failure } in ranked {
+  for at, Suspect { nodes, evidence, score, last_failure } in ranked {
     rows.push([
       "{at + 1}",
-      score_text(evidence.score()),
-      if evidence.is_strong() { "strong" } else { "weak" },
+      score_text(score),
+      if is_strong(score) { "strong" } else { "weak" },
       "{evidence.witnesses}",
       "{evidence.failures}",
       "{evidence.successes}",

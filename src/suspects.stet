@@ -7,19 +7,22 @@
 // ever more like one who fails in one place. So no node that's found after it gets a higher score.
 import ./aside { kept }
 import ./attribution { enough_users_failed_on, two_users_failed_on }
-import ./evidence { Evidence }
+import ./evidence { Evidence, is_strong }
 import ./history { Attempt, History }
 import ./instants { Instant }
 import ./nodes { NodeId, has_node, is_rising }
 import ./trials { Trials, counts_users }
 
-// It has several nodes if the records can't tell them apart.
-pub data Suspect { nodes: List<NodeId>, evidence: Evidence, last_failure: Instant }
+// It has several nodes if the records can't tell them apart. Its score is its evidence's, or that
+// of a weak suspect found before it, if that's lower.
+pub data Suspect { nodes: List<NodeId>, evidence: Evidence, score: F64, last_failure: Instant }
+
+pub fn Suspect.is_strong(self) -> Bool { is_strong(@score) }
 
 // Of two nodes with one score, the likelier cause is the one that has completed fewer attempts.
 fn rank_of(evidence: Evidence) -> (F64, Int) { (-evidence.score(), evidence.successes) }
 
-fn worst(trials: Trials, node_count: Size) -> Suspect? {
+fn worst(trials: Trials, node_count: Size, max_score: F64) -> Suspect? {
   claim if result is some(suspect) {
     every node in suspect.nodes { trials.counts_two_users(node) }
   }
@@ -30,6 +33,8 @@ fn worst(trials: Trials, node_count: Size) -> Suspect? {
       and suspect.evidence.has_one_vote_each()
       and every node in suspect.nodes { suspect.evidence.witnesses <= trials.failing_users(node) }
   }
+
+  claim if result is some(suspect) and suspect.is_strong() { suspect.evidence.witnesses >= 3 }
 
   against = List.filled_by(node_count, node => trials.evidence(NodeId(node)))
   blamed =
@@ -48,7 +53,7 @@ fn worst(trials: Trials, node_count: Size) -> Suspect? {
   )
   prove is_rising(nodes)
   last_failure = failures.map(trial => trial.end).max() else panic("a blamed node has failures")
-  Suspect { nodes, evidence, last_failure }
+  Suspect { nodes, evidence, score: min(evidence.score(), max_score), last_failure }
 }
 
 // Returns the suspects from the worst down, and stops before it has over `max_weak` weak ones.
@@ -68,20 +73,19 @@ pub fn rank(history: History, max_weak: Int, aside: Set<Size>) -> List<Suspect> 
 
   // So neither one user nor two can make a node strong.
   claim every suspect in result {
-    if suspect.evidence.is_strong() { suspect.evidence.witnesses >= 3 }
+    if suspect.is_strong() { suspect.evidence.witnesses >= 3 }
   }
 
   var trials = Trials.new(history, aside), suspects = List<Suspect>()
   var weak = 0, max_score = F64.infinity()
-  while worst(trials, history.nodes.names.size) is some(found) {
+  while worst(trials, history.nodes.names.size, max_score) is some(suspect) {
     // Setting a suspect aside only takes failures away, so those that are left are still real.
     invariant trials.is_backed_by(kept(history.attempts, aside))
 
-    suspect = Suspect { ..found, evidence: Evidence { ..found.evidence, max_score } }
-    if not suspect.evidence.is_strong() {
+    if not suspect.is_strong() {
       if weak >= max_weak { break }
       weak += 1
-      max_score = suspect.evidence.score()
+      max_score = suspect.score
     }
 
     proof is_founded_by_tallies(suspect, trials, kept(history.attempts, aside))
@@ -91,7 +95,7 @@ pub fn rank(history: History, max_weak: Int, aside: Set<Size>) -> List<Suspect> 
 
   // Setting a strong suspect aside can make the next one stand out more than it did. Those with one
   // score stay in the order that they were found.
-  suspects.sort_by(suspect => -suspect.evidence.score())
+  suspects.sort_by(suspect => -suspect.score)
   suspects
 }
 

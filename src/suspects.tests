@@ -74,7 +74,7 @@ test "a node that's found after a weak one scores no higher" {
   expect ranked(lines, 0) == ""
   expect ranked(lines, 1) == "n1"
   expect ranked(lines, 2) == "n1 n2"
-  expect rank(history_of(lines), 2, Set()).map(suspect => suspect.evidence.score().to_fixed(2))
+  expect rank(history_of(lines), 2, Set()).map(suspect => suspect.score.to_fixed(2))
     == ["0.95", "0.95"]
 }
 
@@ -103,7 +103,7 @@ test "three users whose jobs fail everywhere don't make the last node strong" {
   }
 
   found = rank(history_of(lines.map(line => line[..])), 10, Set())
-  expect found.count(suspect => suspect.evidence.is_strong()) == 0
+  expect found.count(suspect => suspect.is_strong()) == 0
 }
 
 // 40 users share 64 nodes, and a tenth of their jobs fail anyway. Two more users always fail, and

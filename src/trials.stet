@@ -123,7 +123,6 @@ pub fn Trials.set_aside(edit self, nodes: [NodeId]) {
 pub fn Trials.evidence(self, node: NodeId) -> Evidence {
   claim if result.witnesses >= 2 { @counts_two_users(node) }
   claim result.has_one_vote_each() and result.witnesses <= @failing_users(node)
-  claim result.max_score == F64.infinity()
 
   var evidence = Evidence {}
   spec var first: Size = 0
