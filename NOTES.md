@@ -46,8 +46,8 @@
 - `idle` fills just the time between a timeline's rows that no attempt or event covers. The node may
   still have been down.
 - A suspect's FAILED and COMPLETED count attempts, and LAST-FAILURE is the latest end of those that
-  failed. They leave out the attempts set aside by the log or for an earlier suspect, and the
-  failures that steps placed on other nodes. So the counts can be lower than in `usage --by node`.
+  failed. They leave out the attempts that the log sets aside or an earlier suspect takes away, and
+  the failures that steps placed on other nodes. So they can be lower than in `usage --by node`.
 - Of two nodes with one score, the one with fewer completed attempts is the suspect first. Rows
   with one score are in the order that they were found.
 - A log's Event is in lower case. A log can't be `-`, for standard input. If `--events` is given

@@ -107,9 +107,10 @@ Each suspect adds to that, so 2,000 bad nodes among them take a minute or more.
 - From a score of 3 the evidence is **strong**, on a cluster of any size. A **weak** suspect may be
   chance, and a large, healthy cluster will have some. Among 10,000 nodes, chance can lift a few
   just past 3 as well. Every strong suspect is listed, and up to ten weak ones, or `--weak N`.
-- Once a node is listed, the attempts that ran on it are set aside, so a neighbor that only shared
-  its jobs isn't blamed. That changes no weight or usual rate. Nodes that the records can't tell
-  apart share a row.
+- Once a node is listed, it takes away the attempts that count for or against it, so a neighbor that
+  only shared its jobs isn't blamed. An attempt that ran there stays if its steps placed its failure
+  elsewhere. That changes no weight or usual rate. Nodes that the records can't tell apart share a
+  row.
 - A weak suspect may not have caused its failures, so no node that's found after it scores higher.
 
 Records can't always tell bad luck from a bad node, and the two rules in bold have their limits:

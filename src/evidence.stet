@@ -20,12 +20,12 @@ type Sum = i128 where it >= 0
 
 // - `witnesses` counts the users who failed more often here than elsewhere.
 // - `observed` adds up the users' failure rates here, and `expected` their rates elsewhere.
-// - `imagined` is the part of `expected` that comes from imagined attempts.
+// - `extra` is the part of `expected` that comes from each user's extra attempt.
 pub data Evidence {
   witnesses: Int = 0,
   observed: Sum = 0,
   expected: Sum = 0,
-  imagined: Sum = 0,
+  extra: Sum = 0,
   failures: Int = 0,
   successes: Int = 0,
 }
@@ -52,7 +52,7 @@ pub fn Evidence.add_vote(edit self, here: Tally, elsewhere: Estimate) {
   @successes += here.runs - here.failures
   @observed += rate_here
   @expected += rate_elsewhere
-  @imagined += elsewhere.imagined
+  @extra += elsewhere.extra
   if rate_here > rate_elsewhere { @witnesses += 1 }
 }
 
@@ -72,8 +72,8 @@ pub fn Evidence.score(self) -> F64 {
 
   votes = to_float(@observed - @expected)
 
-  // The imagined part counts twice, since the rate behind it is open to chance too.
-  spread = (to_float(@expected + @imagined) + 1.0).sqrt()
+  // The extra attempts' part counts twice, since the rate behind it is open to chance too.
+  spread = (to_float(@expected + @extra) + 1.0).sqrt()
   (votes / spread * score_scale).round() / score_scale
 }
 

@@ -38,14 +38,14 @@ test "a node where nearly every user fails counts for less" {
   expect rounded(against("n1", lines.map(line => line[..])).expected * 6) == 1.0
 }
 
-test "once ten users have completed something, the imagined attempt fails at the usual rate" {
+test "once ten users have completed something, the extra attempt fails at the usual rate" {
   var lines: List<Text> = ["1|ann|FAILED|0|1|n1", "2|bob|FAILED|0|1|n1", "3|cat|FAILED|0|1|n2"]
   for user in 0..9 { lines.push("{user + 4}|u{user}|COMPLETED|0|1|n2") }
   expect against("n1", lines.map(line => line[..])).score() == 2.0
 
   lines.push("13|dan|COMPLETED|0|1|n1")
   evidence = against("n1", lines.map(line => line[..]))
-  expect (rounded(evidence.expected), rounded(evidence.imagined)) == (0.3, 0.3)
+  expect (rounded(evidence.expected), rounded(evidence.extra)) == (0.3, 0.3)
   expect evidence.score().to_fixed(3) == "1.344"  // (2 - 0.3) / √1.6
 }
 

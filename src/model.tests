@@ -214,7 +214,7 @@ fn narrow_jobs(edit rng: random.Rng) -> List<Job> {
   jobs
 }
 
-test "so do the rows that are found after another is set aside" (seed: u64) {
+test "the suspects agree with the model after an earlier one takes its attempts away" (seed: u64) {
   var rng = random.new(seed)
   expect_model_ranking(narrow_jobs(edit rng), [])
 }

@@ -3,12 +3,12 @@
 // It's an average over nodes, and not over attempts. A node that kills jobs at once takes most of
 // the queue, and by attempts its users would seem to fail everywhere.
 //
-// A user with few attempts shows little, so each is given one imagined attempt elsewhere, which
+// A user with few attempts shows little, so each is given one extra attempt elsewhere, which
 // fails as often as the rest of the cluster's do.
 import ./nodes { NodeId }
 
 // Rates are whole numbers, so that their sums don't depend on the order. They're right to some 16
-// places, so that what's lost from a million of them doesn't reach the nine places of a score.
+// places, so that what's lost from a million of them doesn't reach a score's last place.
 pub const whole = 1_000_000_000_000_000_000
 pub type Rate = Int where 0 <= it <= whole
 
@@ -76,14 +76,14 @@ fn weight_of(tallies: Map<Size, Tally>) -> Rate {
   if failed <= allowed { whole } else { ratio(allowed, failed) }
 }
 
-// For each node, the rate at which the imagined attempts fail. It's the average over the others.
+// For each node, the rate at which the extra attempts fail. It's the average over the others.
 fn usual_rates(by_node: [Map<Size, Tally>], weights: [Rate], by_user: [Average]) -> List<Rate> {
   var sums = List<Average>(), total = Average {}
   var has_completed = List.filled(by_user.size, false)
   for node, tallies in by_node {
     var sum = Average {}
     for user, tally in tallies {
-      // A tally counts as far as its vote rests on the imagined attempt. So users with few jobs are
+      // A tally counts as far as its vote rests on the extra attempt. So users with few jobs are
       // compared with their like, and no user counts for more than one.
       runs_elsewhere = by_user[user].runs - tally.runs
       sum = sum.plus(Average.of(tally, weights[node] / (runs_elsewhere + 1)))
@@ -98,8 +98,8 @@ fn usual_rates(by_node: [Map<Size, Tally>], weights: [Rate], by_user: [Average])
   sums.map(sum => if is_known { total.minus(sum).rate() } else { 0 })
 }
 
-// `weights` and `usual` stay as they were before any suspect was set aside, or the last node left
-// would have nothing to be compared with.
+// `weights` and `usual` stay as they were before any suspect took its attempts away, or the last
+// node left would have nothing to be compared with.
 pub type Baseline { weights: List<Rate>, usual: List<Rate>, by_user: List<Average> }
 
 // Each node has a tally for each user who ran there.
@@ -124,12 +124,12 @@ pub fn Baseline.update(edit self, user: Size, node: NodeId, before: Tally, after
   @by_user[user] = @without(user, node, before).plus(Average.of(after, @weights[node]))
 }
 
-// A user's rate elsewhere, and the part of it that comes from the imagined attempt.
-pub data Estimate { rate: Rate, imagined: Rate }
+// A user's rate elsewhere, and the part of it that comes from the extra attempt.
+pub data Estimate { rate: Rate, extra: Rate }
 
 // `here` is the user's tally on this node.
 pub fn Baseline.elsewhere(self, user: Size, node: NodeId, here: Tally) -> Estimate {
   others = @without(user, node, here)
-  (own, imagined) = (others.rate(), @usual[node] / (others.runs + 1))
-  Estimate { rate: own - own / (others.runs + 1) + imagined, imagined }
+  (own, extra) = (others.rate(), @usual[node] / (others.runs + 1))
+  Estimate { rate: own - own / (others.runs + 1) + extra, extra }
 }

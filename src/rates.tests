@@ -39,7 +39,7 @@ fn average(cells: [Cell], weight: fn(Cell) -> F64) -> F64 {
   }
 }
 
-// `left` has the jobs that no suspect has set aside.
+// `left` has the jobs that no suspect has taken away.
 fn model_score(node: Int, jobs: [Job], left: [Job]) -> F64 {
   (all, cells) = (cells_of(jobs), cells_of(left))
   weights = List.filled_by(node_count, at => {
@@ -68,7 +68,7 @@ fn model_score(node: Int, jobs: [Job], left: [Job]) -> F64 {
   votes / variance.sqrt()
 }
 
-test "each node's score is the model's, before and after a node is set aside" (seed: u64) {
+test "each node's score is the model's, before and after a suspect's jobs go" (seed: u64) {
   var rng = random.new(seed), jobs = List<Job>()
   tenths_failing = List.filled_by(node_count, _ => rng.below(11))
   for _ in 0..1 + rng.below(100) {
@@ -92,7 +92,7 @@ test "each node's score is the model's, before and after a node is set aside" (s
       expect (trials.evidence(id).score() - model_score(node, jobs, left)).abs() < 1e-9
     }
 
-    trials.set_aside([history.nodes.id_of("n{suspect}") else continue])
+    trials.take_away([history.nodes.id_of("n{suspect}") else continue])
     left.retain(job => not job.ran_on(suspect))
   }
 }

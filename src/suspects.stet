@@ -1,7 +1,7 @@
 // Ranks the nodes that keep turning up in different users' failures.
 //
-// A bad node's neighbors share its jobs, and so its failures. So once a node is listed, the
-// attempts that ran on it are set aside, and any other node has to be blamed by what's left.
+// A bad node's neighbors share its jobs, and so its failures. So a suspect takes away the attempts
+// that count for or against it, and any other node has to be blamed by what's left.
 //
 // A weak suspect may not have caused its failures. Without them, a user who fails everywhere looks
 // ever more like one who fails in one place. So no node that's found after it gets a higher score.
@@ -45,7 +45,7 @@ fn worst(trials: Trials, node_count: Size, max_score: F64) -> Suspect? {
   evidence = against[first]
   failures = trials.failures_on(first)
 
-  // The baseline remembers what's set aside, so two nodes' evidence can differ by that alone.
+  // The baseline remembers what's taken away, so two nodes' evidence can differ by that alone.
   nodes = blamed.filter(
     node => against[node].witnesses >= evidence.witnesses
       and failures.all(trial => has_node(trial.nodes.value, node))
@@ -79,7 +79,7 @@ pub fn rank(history: History, max_weak: Int, aside: Set<Size>) -> List<Suspect> 
   var trials = Trials.new(history, aside), suspects = List<Suspect>()
   var weak = 0, max_score = F64.infinity()
   while worst(trials, history.nodes.names.size, max_score) is some(suspect) {
-    // Setting a suspect aside only takes failures away, so those that are left are still real.
+    // A suspect only takes trials away, so the failures that are left are still real.
     invariant trials.is_backed_by(kept(history.attempts, aside))
 
     if not suspect.is_strong() {
@@ -89,12 +89,12 @@ pub fn rank(history: History, max_weak: Int, aside: Set<Size>) -> List<Suspect> 
     }
 
     proof is_founded_by_tallies(suspect, trials, kept(history.attempts, aside))
-    trials.set_aside(suspect.nodes)
+    trials.take_away(suspect.nodes)
     suspects.push(suspect)
   }
 
-  // Setting a strong suspect aside can make the next one stand out more than it did. Those with one
-  // score stay in the order that they were found.
+  // Without a strong suspect's attempts, the next can stand out more than that one did. Those with
+  // one score stay in the order that they were found.
   suspects.sort_by(suspect => -suspect.score)
   suspects
 }

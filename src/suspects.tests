@@ -88,7 +88,7 @@ test "weak suspects stay in the order that they were found" {
   expect ranked(lines) == "n1 n2 n3"
 }
 
-test "a node may still become strong once a strong one is set aside" {
+test "a node may still become strong once a strong one's attempts are taken away" {
   var lines = List<Text>()
   for user in 0..8 { lines.push("{lines.size}|u{user}|FAILED|0|1|n1") }
   for user in 0..3 { lines.push("{lines.size}|u{user}|FAILED|0|1|n2") }

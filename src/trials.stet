@@ -96,9 +96,9 @@ pub fn Trials.new(history: History, aside: Set<Size>) -> Trials {
   trials
 }
 
-// Leaves out every trial that ran on one of these nodes. That includes the successes, since to drop
-// only the failures would lower the users' rates elsewhere, and so raise every score.
-pub fn Trials.set_aside(edit self, nodes: [NodeId]) {
+// Takes away every trial that counts on one of these nodes. That includes the successes, since to
+// drop only the failures would lower the users' rates elsewhere, and so raise every score.
+pub fn Trials.take_away(edit self, nodes: [NodeId]) {
   proved require is_rising(nodes)
   claim identical(@user_ids, old @user_ids)
   claim every node: Int {
