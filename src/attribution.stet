@@ -45,6 +45,14 @@ pub spec fn counts_on(attempt: Attempt, node: NodeId) -> Bool {
       }
 }
 
+pub spec fn counts_for(attempt: Attempt, node: NodeId) -> Bool {
+  counts_on(attempt, node) and attempt.state is :completed
+}
+
+pub spec fn counts_against(attempt: Attempt, node: NodeId) -> Bool {
+  counts_on(attempt, node) and attempt.state is not :completed
+}
+
 // Returns none unless the attempt completed or failed. If some of a failed attempt's steps failed
 // in the same way, only their nodes are implicated.
 pub fn nodes_on_trial(attempt: Attempt) -> NodeSet? {

@@ -1,20 +1,19 @@
 // Puts together all that `suspects`, `repairs` and `report` say about the nodes.
 import ./aside { is_explained, kept }
-import ./attribution { two_users_failed_on }
 import ./event_log { EventLog }
 import ./history { History }
 import ./nodes { NodeId }
-import ./repairs { Standing, Verdict, is_still_broken, is_strong_suspect }
+import ./repairs { Groups, is_still_broken, is_strong_suspect }
 import ./suspects { Suspect }
 
-// `aside` has the positions of the attempts that the log sets aside. `repairs` has the log's ids
-// for its nodes. With no log, those two and `relapsed` are empty.
+// `aside` has the positions of the attempts that the log sets aside. With no log, it's empty, and
+// so are `repairs` and `relapsed`.
 pub type Ranking {
   pub readonly history: read History,
   pub readonly log: read EventLog?,
   pub readonly aside: Set<Size>,
   pub readonly suspects: List<Suspect>,
-  pub readonly repairs: Map<(Standing, Verdict), List<NodeId>> = Map(),
+  pub readonly repairs: Groups = Map(),
   pub readonly relapsed: List<NodeId> = [],
 }
 
@@ -32,11 +31,8 @@ pub fn Ranking.new(history: read History, log: read EventLog?, max_weak: Int) ->
     identical(result.repairs, repairs.by_standing(history, given, result.aside, result.suspects))
   }
 
-  // One user's failures never get a node drained, and those that are set aside don't help.
-  claim every node in result.relapsed {
-    two_users_failed_on(kept(history.attempts, result.aside), node)
-  }
-
+  // Only a node that's still broken is relapsed. So one user's failures never get a node drained,
+  // and those that are set aside don't help.
   claim every node in result.relapsed {
     log is some(given)
       and is_still_broken(node, given.entries, kept(history.attempts, result.aside))

@@ -7,7 +7,7 @@ import ./history { Attempt, History }
 import ./instants { Instant }
 import ./nodes { NodeId, stands_for }
 import ./ranking { Ranking }
-import ./repairs { Standing, Verdict }
+import ./repairs { Assessment }
 import ./suspects { Suspect }
 import ./timeline { StepCounts, Timelines }
 import ./usage { NodeUsage, Usage, run_by }
@@ -268,13 +268,8 @@ pub fn suspect_list(ranking: Ranking) -> Text {
   "{history.nodes.compress(ranked.flat_map(suspect => suspect.nodes) + relapsed)}\n"
 }
 
-spec fn shows_repairs(
-  row: [Text],
-  standing: Standing,
-  verdict: Verdict,
-  ids: [NodeId],
-  names: [Text],
-) -> Bool {
+spec fn shows_repairs(row: [Text], assessment: Assessment, ids: [NodeId], names: [Text]) -> Bool {
+  Assessment { standing, verdict } = assessment
   row.size == 6
     and row[2] == "{standing.failures}"
     and row[3] == "{standing.successes}"
@@ -288,13 +283,13 @@ pub fn repair_table(ranking: Ranking) -> Text {
     ranking.log is some(log)
       and shown.size == ranking.repairs.size
       and every at, group in ranking.repairs.entry_list() {
-        shows_repairs(shown[at], group.key.0, group.key.1, group.value, log.nodes.names)
+        shows_repairs(shown[at], group.key, group.value, log.nodes.names)
       }
   }
 
   log = ranking.log else panic("a table of repairs needs a log")
   var rows = List<List<Text>>()
-  for (standing, verdict), ids in ranking.repairs {
+  for Assessment { standing, verdict }, ids in ranking.repairs {
     rows.push([
       "{standing.repairs}",
       end_text(standing.last_end),
