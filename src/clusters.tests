@@ -1,7 +1,7 @@
 // Checks which nodes are strong on clusters whose health is known. Nothing here knows how a score
 // is worked out. The seeds are fixed, since any rule is sometimes fooled by chance.
 import random
-import ./samples { history_of }
+import ./samples { add_job, history_of }
 import ./suspects
 
 data Job { user: Int, node: Int, has_failed: Bool }
@@ -9,12 +9,11 @@ data Job { user: Int, node: Int, has_failed: Bool }
 // The numbers of the strong nodes, in order.
 fn strong_nodes(jobs: [Job]) -> List<Int> {
   var lines = List<Text>()
-  for id, job in jobs {
-    state = if job.has_failed { "FAILED" } else { "COMPLETED" }
-    lines.push("{id}|u{job.user}|{state}|0|1|n{job.node}")
+  for job in jobs {
+    add_job(edit lines, "u{job.user}", "n{job.node}", job.has_failed)
   }
 
-  history = history_of(lines.map(line => line[..]))
+  history = history_of(lines)
   ids = suspects.rank(history, 0, Set()).flat_map(suspect => suspect.nodes)
   ids.map(id => history.nodes.names[id][1..].to_int() else panic("a node has a number")).sorted()
 }

@@ -1,7 +1,7 @@
 import ./samples { history_of }
 import ./trials { Trials }
 
-fn against(name: Str, lines: [Str]) -> Evidence {
+fn against(name: Str, lines: [any Shown]) -> Evidence {
   history = history_of(lines)
   Trials.new(history, Set())
     .evidence(history.nodes.id_of(name) else panic("the sample has this node"))
@@ -35,23 +35,23 @@ test "a node where nearly every user fails counts for less" {
   for user in 0..15 { lines.push("{user + 2}|u{user}|FAILED|0|1|n3") }
 
   // n3 counts 5/15, so u0's average is 1/4. That's over two attempts, and a success.
-  expect rounded(against("n1", lines.map(line => line[..])).expected * 6) == 1.0
+  expect rounded(against("n1", lines).expected * 6) == 1.0
 }
 
 test "once ten users have completed something, the extra attempt fails at the usual rate" {
   var lines: List<Text> = ["1|ann|FAILED|0|1|n1", "2|bob|FAILED|0|1|n1", "3|cat|FAILED|0|1|n2"]
   for user in 0..9 { lines.push("{user + 4}|u{user}|COMPLETED|0|1|n2") }
-  expect against("n1", lines.map(line => line[..])).score() == 2.0
+  expect against("n1", lines).score() == 2.0
 
   lines.push("13|dan|COMPLETED|0|1|n1")
-  evidence = against("n1", lines.map(line => line[..]))
+  evidence = against("n1", lines)
   expect (rounded(evidence.expected), rounded(evidence.extra)) == (0.3, 0.3)
   expect evidence.score().to_fixed(3) == "1.344"  // (2 - 0.3) / √1.6
 }
 
 test "a user has one vote, however often they fail" {
   lines = List.filled_by(500, i => "{i}|ann|FAILED|{i}|{i}|n1")
-  evidence = against("n1", lines.map(line => line[..]))
+  evidence = against("n1", lines)
   expect (evidence.witnesses, evidence.score()) == (1, 1.0)
   expect not evidence.blames_node()
 }

@@ -2,7 +2,7 @@
 import random
 import ./ranking { Ranking }
 import ./report
-import ./samples { history_of }
+import ./samples { add_job, history_of }
 
 // One user's jobs on n1, and on a node that nobody else uses.
 data Share { failures: Int, runs: Int }
@@ -14,13 +14,12 @@ fn printed_cells(voters: [Voter]) -> Text? {
   for user, voter in voters {
     for (node, share) in [("n1", voter.here), ("own{user}", voter.elsewhere)] {
       for run in 0..share.runs {
-        state = if run < share.failures { "FAILED" } else { "COMPLETED" }
-        lines.push("{lines.size}|u{user}|{state}|0|1|{node}")
+        add_job(edit lines, "u{user}", node, has_failed: run < share.failures)
       }
     }
   }
 
-  history = history_of(lines.map(line => line[..]))
+  history = history_of(lines)
   row = try report.suspect_table(Ranking.new(history, none, 10)).lines().get(1)
   row.words().list()[1..4].join(" ")
 }

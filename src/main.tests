@@ -1,6 +1,6 @@
 // These tests run the real main on a simulated machine.
 import server/scenarios { CommandResult, run_command, start_command, write_file }
-import ./samples { header, log_header }
+import ./samples { dump, header, log, log_header }
 
 const monday = """
   JobID|User|State|Start|End|NodeList
@@ -20,9 +20,6 @@ const tuesday = """
 fn with_tool(scene: fn()) {
   scenarios.run(main, autostart: false, files: [("monday", monday), ("tuesday", tuesday)], scene)
 }
-
-// A whole dump of these records.
-fn dump(lines: [Str]) -> Text { "{header}\n{lines.map(line => "{line}\n").join("")}" }
 
 fn printed(text: Str) -> CommandResult { CommandResult { stdout: "{text}\n" } }
 
@@ -225,7 +222,7 @@ fn dump_of_jobs(jobs: [Text]) -> Text {
     lines.push("{at + 1}|{user}|{state}|{at * 100 + 100}|{at * 100 + 150}|{list}")
   }
 
-  dump(lines.map(line => line[..]))
+  dump(lines)
 }
 
 test "a score of exactly 3 is strong" with scenarios {
@@ -664,9 +661,6 @@ test "a reader that goes away ends the tool with 141" with scenarios {
   })
 }
 
-// A whole log of these events.
-fn log(lines: [Str]) -> Text { "{log_header}\n{lines.map(line => "{line}\n").join("")}" }
-
 const readers: List<Text> = [
   "report", "suspects", "repairs", "usage", "usage --by node", "timeline", "jobs",
 ]
@@ -756,7 +750,7 @@ test "a log has to exist, and to have a whole header" with scenarios {
 
 test "expand and compress take no log" with scenarios {
   with_tool(() => {
-    write_file("log", log([]))
+    write_file("log", log(List<Str>()))
     ran = run_command("{each("expand", "compress")} --events log n1")
     expect (ran.exit_code, ran.stdout) == (2, "")
   })
@@ -1008,7 +1002,7 @@ test "repairs needs a log, which may have none" with scenarios {
   with_tool(() => {
     ran = run_command("repairs monday")
     expect (ran.exit_code, ran.stdout) == (2, "") and ran.stderr.contains("--events")
-    write_file("log", log([]))
+    write_file("log", log(List<Str>()))
     expect run_command("repairs --events log monday") == printed("No repairs.")
   })
 }

@@ -7,7 +7,7 @@ import ./nodelist
 import ./ranking { Ranking }
 import ./rates { whole }
 import ./report
-import ./samples { history_of, log_of }
+import ./samples { add_job, history_of, log_of, rows_of }
 import ./suspects { Suspect }
 import ./timeline { NodeEvents, StepCounts, Timelines }
 import ./trials { Trials }
@@ -50,10 +50,8 @@ fn lines_of(jobs: [Job], with_steps: Bool) -> List<Text> {
   lines
 }
 
-fn rebuilt(lines: [Text]) -> History { history_of(lines.map(line => line[..])) }
-
 test "usage agrees with counting each second on each node" (jobs: List<Job>) {
-  history = rebuilt(lines_of(jobs, true))
+  history = history_of(lines_of(jobs, true))
   for (user, used) in usage.by_user(history.attempts) {
     own = jobs.filter(job => job.user.name == user)
     expect (used.jobs, used.failures) == (own.size, own.count(job => job.has_failed()))
@@ -90,7 +88,7 @@ fn everything(history: History) -> Text {
 test "repeating or reordering lines changes nothing" (jobs: List<Job>, cut: u8) {
   lines = lines_of(jobs, true)
   overlap = copy lines.last_items(Int(cut) % (lines.size + 1))
-  expect everything(rebuilt(overlap + lines.reversed())) == everything(rebuilt(lines))
+  expect everything(history_of(overlap + lines.reversed())) == everything(history_of(lines))
 }
 
 // Which dumps have a job: the one with names, the one with numbers, or both.
@@ -110,9 +108,9 @@ test "a user whose number is in some dumps is still one user" (jobs: List<(Job, 
     }
   }
 
-  expected = everything(rebuilt(lines_of(jobs.map(((job, _)) => job), false)))
-  expect everything(rebuilt(lines)) == expected
-  expect everything(rebuilt(lines.reversed())) == expected
+  expected = everything(history_of(lines_of(jobs.map(((job, _)) => job), false)))
+  expect everything(history_of(lines)) == expected
+  expect everything(history_of(lines.reversed())) == expected
 }
 
 // The nodes that a job is evidence about, as README.md describes them.
@@ -168,7 +166,7 @@ fn model_figures(jobs: [Job], node: Int) -> Text {
 
 // The ranking is sorted at the end, so this looks for the suspect that has each round's best score.
 fn expect_model_ranking(jobs: [Job], log: [Logged]) {
-  history = rebuilt(lines_of(jobs, true))
+  history = history_of(lines_of(jobs, true))
   events = merged(log, history)
   ranking = Ranking.new(history, events, 10)
   var rows = copy report.suspect_table(ranking).lines()[1..]
@@ -224,7 +222,7 @@ fn position_of(history: History, id: Size) -> Int {
 }
 
 test "a node is never blamed unless two users failed on it" (jobs: List<Job>, with_steps: Bool) {
-  history = rebuilt(lines_of(jobs, with_steps))
+  history = history_of(lines_of(jobs, with_steps))
   for suspect in suspects_in(history, 10) {
     for id in suspect.nodes {
       here =
@@ -236,7 +234,7 @@ test "a node is never blamed unless two users failed on it" (jobs: List<Job>, wi
 
 // What `suspects` prints is read back by name, so this doesn't rely on how nodes are numbered.
 test "the printed suspects have the failures that their rows say" (jobs: List<Job>) {
-  history = rebuilt(lines_of(jobs, true))
+  history = history_of(lines_of(jobs, true))
   ranking = Ranking.new(history, none, 10)
   var listed = List<Text>()
   for line in report.suspect_table(ranking).lines()[1..] {
@@ -267,7 +265,7 @@ fn evidence_against(name: Str, history: History) -> Evidence {
 
 test "one more user adds at most one vote, however they retry" (jobs: List<Job>, retries: Retries) {
   var lines = lines_of(jobs, true)
-  without = rebuilt(lines)
+  without = history_of(lines)
   for Retry { how, times, has_failed, nodes } in retries {
     state = if has_failed { "NODE_FAIL" } else { "COMPLETED" }
     list = nodes_in(nodes).map(node => names[node]).join(",")
@@ -283,7 +281,7 @@ test "one more user adds at most one vote, however they retry" (jobs: List<Job>,
     }
   }
 
-  with_eve = rebuilt(lines)
+  with_eve = history_of(lines)
   for name in names {
     (before, after) = (evidence_against(name, without), evidence_against(name, with_eve))
     expect after.witnesses <= before.witnesses + 1
@@ -307,13 +305,12 @@ test "if it makes no difference where a job runs, no node is strong" (
   for node in 0..node_count {
     for user, Habit { failures, successes } in habits {
       for run in 0..failures + successes {
-        state = if run < failures { "FAILED" } else { "COMPLETED" }
-        lines.push("{lines.size}|u{user}|{state}|0|1|n{node}")
+        add_job(edit lines, "u{user}", "n{node}", has_failed: run < failures)
       }
     }
   }
 
-  expect suspects_in(rebuilt(lines), node_count).all(suspect => not suspect.is_strong())
+  expect suspects_in(history_of(lines), node_count).all(suspect => not suspect.is_strong())
 }
 
 // Bit i says whether a job of this user's failed on names[i].
@@ -325,10 +322,12 @@ test "room for one more weak suspect adds just that, at the end" (
 ) {
   var lines = lines_of(jobs, true)
   for user, mask in failures {
-    for node in nodes_in(mask) { lines.push("{lines.size}|u{user}|FAILED|0|1|{names[node]}") }
+    for node in nodes_in(mask) {
+      add_job(edit lines, "u{user}", names[node], has_failed: true)
+    }
   }
 
-  history = rebuilt(lines)
+  history = history_of(lines)
   for max_weak in 0..names.size {
     (fewer, more) = (suspects_in(history, max_weak), suspects_in(history, max_weak + 1))
     expect more.first_items(fewer.size) == fewer
@@ -357,8 +356,7 @@ fn Logged.line(self) -> Text {
 }
 
 fn merged(log: [Logged], history: History) -> EventLog {
-  lines = log.map(one => one.line())
-  log_of(lines.map(line => line[..]), history)
+  log_of(log.map(one => one.line()), history)
 }
 
 // A few events, mostly on one node each, so that some of `narrow_jobs` are left.
@@ -404,16 +402,12 @@ fn time_text(second: Int) -> Text {
   if second == forever { "Unknown" } else { "1970-01-01T00:00:{second.zero_pad(2)}" }
 }
 
-fn rows_of(printed: Str) -> List<Text> {
-  printed.lines()[1..].map(row => row.words().list().join(" "))
-}
-
 // The ticket's rule, and rule 3 of NOTES.md.
 fn has_relapsed(node: Int, jobs: [Job], log: [Logged]) -> Bool {
   ends = events_on(node, log).filter(event => event.1 is :repair).map(event => event.2)
   left = kept(jobs, log)
   here = left.filter(job => job.judged().has(node))
-  history = rebuilt(lines_of(left, true))
+  history = history_of(lines_of(left, true))
   strong = suspects_in(history, names.size).filter(suspect => suspect.is_strong())
   not ends.is_empty()
     and not ends.has(forever)
@@ -425,7 +419,7 @@ fn has_relapsed(node: Int, jobs: [Job], log: [Logged]) -> Bool {
 
 fn model_repairs(jobs: [Job], log: [Logged], max_weak: Int) -> List<Text> {
   left = kept(jobs, log)
-  history = rebuilt(lines_of(left, true))
+  history = history_of(lines_of(left, true))
   listed = rows_of(report.suspect_table(Ranking.new(history, none, max_weak)))
     .map(row => row.words().map(word => "{word}"))
 
@@ -457,7 +451,7 @@ fn model_repairs(jobs: [Job], log: [Logged], max_weak: Int) -> List<Text> {
 // The table and the list. But for the relapsed nodes, they're those of the jobs that the log
 // leaves.
 fn model_suspects(jobs: [Job], log: [Logged], max_weak: Int) -> (Text, Text) {
-  history = rebuilt(lines_of(kept(jobs, log), true))
+  history = history_of(lines_of(kept(jobs, log), true))
   plain = report.suspect_table(Ranking.new(history, none, max_weak))
   relapsed = [0, 1, 2, 3, 4].filter(node => has_relapsed(node, jobs, log)).map(node => names[node])
   listed = rows_of(plain).flat_map(row => nodelist.expand(row.words().list()[7])) + relapsed
@@ -497,7 +491,7 @@ fn timelines_of(history: History, log: EventLog) -> List<Text> {
 fn expect_model_tables(jobs: [Job], lines: [Logged]) {
   expect_model_ranking(jobs, lines)
 
-  history = rebuilt(lines_of(jobs, true))
+  history = history_of(lines_of(jobs, true))
   log = merged(lines, history)
   for max_weak in [0, 1, 10] {
     ranking = Ranking.new(history, log, max_weak)
@@ -553,7 +547,7 @@ test "so do they when repaired nodes go on failing" (seed: u64) {
 
 // The suspects and the repairs.
 fn verdicts(jobs: [Job], lines: [Logged]) -> Text {
-  history = rebuilt(lines_of(jobs, true))
+  history = history_of(lines_of(jobs, true))
   log = merged(lines, history)
   ranking = Ranking.new(history, log, 10)
   report.suspect_table(ranking) + report.repair_table(ranking)
@@ -566,7 +560,7 @@ test "repeating or reordering a log's events changes no table" (seed: u64, log: 
   rng.shuffle(edit shuffled)
   expect verdicts(jobs, shuffled) == verdicts(jobs, log)
 
-  history = rebuilt(lines_of(jobs, true))
+  history = history_of(lines_of(jobs, true))
   expect timelines_of(history, merged(shuffled, history))
     == timelines_of(history, merged(log, history))
 }

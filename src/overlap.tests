@@ -1,8 +1,7 @@
 // Draws dumps that overlap, and compares what's printed with a slow model of NOTES.md's rules.
 // There are so few ids, times and nodes that restarts, ties and reused ids are common.
-import ./history { History }
 import ./report
-import ./samples { history_of }
+import ./samples { history_of, rows_of }
 import ./timeline { StepCounts, Timelines }
 
 // Each set of three nodes, written as the program prints it and in two other ways. They're in the
@@ -109,8 +108,6 @@ fn Dumps.lines(self, unit: Int = 1) -> List<Text> {
   lines.sorted_by(line => line.0).map(line => line.1)
 }
 
-fn rebuilt(lines: [Text]) -> History { history_of(lines.map(line => line[..])) }
-
 // A finished record wins, then the later end, and then the state.
 fn winner(seen: [Sighting]) -> Sighting? {
   try seen.max_by(one => (one.is_finished(), one.end(0) else -1, Int(one.state)))
@@ -191,11 +188,6 @@ fn Dumps.parts(self) -> List<Part> {
 
 fn time_text(second: Int) -> Text { "1970-01-01T00:00:{second.zero_pad(2)}" }
 
-// A table's rows, without its headings and its padding.
-fn rows_of(printed: Str) -> List<Text> {
-  printed.lines()[1..].map(line => line.words().list().join(" "))
-}
-
 fn Dumps.job_rows(self) -> List<Text> {
   var rows = List<Text>()
   parts = @parts()
@@ -217,7 +209,7 @@ fn Dumps.job_rows(self) -> List<Text> {
 test "jobs lists each attempt and step once, whatever the order of its records" (dumps: Dumps) {
   lines = dumps.lines()
   for input in [lines, lines.reversed(), lines + lines] {
-    history = rebuilt(input)
+    history = history_of(input)
     expect rows_of(report.jobs(history, none)) == dumps.job_rows()
     expect history.stray_steps == dumps.parts().count(part => part.owner is none)
   }
@@ -251,7 +243,7 @@ fn Dumps.timeline_rows(self, node: Nodes) -> List<Text> {
 }
 
 test "a node's timeline has its attempts, their steps and the gaps between them" (dumps: Dumps) {
-  history = rebuilt(dumps.lines())
+  history = history_of(dumps.lines())
   timelines = Timelines.new(history)
   expect history.nodes.names == dumps.used_nodes().map(node => "{node.printed}")
   for id, node in dumps.used_nodes() {
@@ -276,7 +268,7 @@ test "usage has a row for each user, which no step or repeated record changes" (
   tries = dumps.tries()
   var users = tries.group_by(one => one.user).map((user, own) => (user, own))
   users.sort_by(((user, own)) => (-node_hours(own), Int(user)))
-  expect rows_of(report.usage_by_user(rebuilt(dumps.lines(3600))))
+  expect rows_of(report.usage_by_user(history_of(dumps.lines(3600))))
     == users.map(((user, own)) => usage_row(user.text, own)) + [usage_row("(total)", tries)]
 }
 
@@ -289,8 +281,9 @@ test "usage has each node in one row, which no step or repeated record changes" 
     masks.get_or_insert(totals, 0) += node.mask
   }
 
-  expect rows_of(report.usage_by_node(rebuilt(dumps.lines(3600)))) == masks.map((totals, mask) => {
-    nodes = Nodes.all.first_where(one => one.mask == mask) else panic("every set is in the table")
-    "{totals} {nodes.printed}"
-  })
+  expect rows_of(report.usage_by_node(history_of(dumps.lines(3600))))
+    == masks.map((totals, mask) => {
+      nodes = Nodes.all.first_where(one => one.mask == mask) else panic("every set is in the table")
+      "{totals} {nodes.printed}"
+    })
 }

@@ -1,6 +1,6 @@
 // Compares scores with README.md's formula, among enough users for all of it to apply.
 import random
-import ./samples { history_of }
+import ./samples { add_job, history_of }
 import ./trials { Trials }
 
 const node_count = 4
@@ -79,12 +79,11 @@ test "each node's score is the model's, before and after a suspect's jobs go" (s
   }
 
   var lines = List<Text>()
-  for id, job in jobs {
-    state = if job.has_failed { "FAILED" } else { "COMPLETED" }
-    lines.push("{id}|u{job.user}|{state}|0|1|n[{job.first}-{job.last}]")
+  for job in jobs {
+    add_job(edit lines, "u{job.user}", "n[{job.first}-{job.last}]", job.has_failed)
   }
 
-  history = history_of(lines.map(line => line[..]))
+  history = history_of(lines)
   var trials = Trials.new(history, Set()), left = copy jobs
   for suspect in 0..node_count {
     for node in 0..node_count {

@@ -1,7 +1,7 @@
 import random
-import ./samples { history_of }
+import ./samples { add_job, history_of }
 
-fn ranked(lines: [Str], max_weak: Size = 10) -> Text {
+fn ranked(lines: [any Shown], max_weak: Size = 10) -> Text {
   history = history_of(lines)
   rank(history, max_weak, Set()).map(suspect => history.nodes.compress(suspect.nodes)).join(" ")
 }
@@ -9,7 +9,7 @@ fn ranked(lines: [Str], max_weak: Size = 10) -> Text {
 test "the node that different users' failures have in common is blamed" {
   expect ranked(["1|ann|FAILED|0|1|n[1-3]", "2|bob|FAILED|2|3|n[3-5]"]) == "n3"
   expect ranked(["1|ann|FAILED|0|1|n[1-2]", "2|bob|FAILED|2|3|n[3-5]"]) == ""
-  expect ranked([]) == ""
+  expect ranked(List<Str>()) == ""
 }
 
 test "one user's restarts, jobs and steps never blame a node" {
@@ -29,13 +29,13 @@ test "nodes that the records can't tell apart are listed together" {
 test "they're listed together even if just one shared jobs with an earlier suspect" {
   var lines = List<Text>()
   for user in 0..40 {
-    lines.push("{lines.size}|u{user}|COMPLETED|0|1|n[10-19]")
-    lines.push("{lines.size}|u{user}|FAILED|0|1|n1")
-    if user < 20 { lines.push("{lines.size}|u{user}|FAILED|0|1|n[2-3]") }
-    if user is 20..=23 { lines.push("{lines.size}|u{user}|FAILED|0|1|n[1-2]") }
+    add_job(edit lines, "u{user}", "n[10-19]", has_failed: false)
+    add_job(edit lines, "u{user}", "n1", has_failed: true)
+    if user < 20 { add_job(edit lines, "u{user}", "n[2-3]", has_failed: true) }
+    if user is 20..=23 { add_job(edit lines, "u{user}", "n[1-2]", has_failed: true) }
   }
 
-  expect ranked(lines.map(line => line[..])) == "n1 n[2-3]"
+  expect ranked(lines) == "n1 n[2-3]"
 }
 
 test "a neighbor needs failures of its own" {
@@ -90,19 +90,19 @@ test "weak suspects stay in the order that they were found" {
 
 test "a node may still become strong once a strong one's attempts are taken away" {
   var lines = List<Text>()
-  for user in 0..8 { lines.push("{lines.size}|u{user}|FAILED|0|1|n1") }
-  for user in 0..3 { lines.push("{lines.size}|u{user}|FAILED|0|1|n2") }
-  expect ranked(lines.map(line => line[..]), 0) == "n1 n2"
+  for user in 0..8 { add_job(edit lines, "u{user}", "n1", has_failed: true) }
+  for user in 0..3 { add_job(edit lines, "u{user}", "n2", has_failed: true) }
+  expect ranked(lines, 0) == "n1 n2"
 }
 
 test "three users whose jobs fail everywhere don't make the last node strong" {
   var lines = List<Text>()
   for node in 1..=8 {
-    for user in ["ann", "bob", "cat"] { lines.push("{lines.size}|{user}|FAILED|0|1|n{node}") }
-    for user in ["dan", "eve"] { lines.push("{lines.size}|{user}|COMPLETED|0|1|n{node}") }
+    for user in ["ann", "bob", "cat"] { add_job(edit lines, user, "n{node}", has_failed: true) }
+    for user in ["dan", "eve"] { add_job(edit lines, user, "n{node}", has_failed: false) }
   }
 
-  found = rank(history_of(lines.map(line => line[..])), 10, Set())
+  found = rank(history_of(lines), 10, Set())
   expect found.count(suspect => suspect.is_strong()) == 0
 }
 
@@ -110,13 +110,13 @@ test "three users whose jobs fail everywhere don't make the last node strong" {
 // one of them always runs on n05. A bad node kills seven in ten of its jobs.
 fn busy_cluster(seed: u64, bad_nodes: [Int]) -> List<Text> {
   var rng = random.new(seed), lines = List<Text>()
-  for job in 0..3000 {
+  for _ in 0..3000 {
     user = rng.below(42)
     first = if user == 0 { 5 } else { rng.below(57) }
     last = if user == 0 { 5 } else { first + rng.below(8) }
     is_killed = bad_nodes.any(bad => first <= bad <= last) and rng.below(10) < 7
-    state = if user < 2 or is_killed or rng.below(10) == 0 { "FAILED" } else { "COMPLETED" }
-    lines.push("{job}|u{user}|{state}|{job}|{job + 1}|n[{first.zero_pad(2)}-{last.zero_pad(2)}]")
+    has_failed = user < 2 or is_killed or rng.below(10) == 0
+    add_job(edit lines, "u{user}", "n[{first.zero_pad(2)}-{last.zero_pad(2)}]", has_failed)
   }
 
   lines
@@ -124,8 +124,6 @@ fn busy_cluster(seed: u64, bad_nodes: [Int]) -> List<Text> {
 
 test "on a busy cluster, the bad nodes are strong suspects, and no others are" {
   seed = u64(each(0..5))
-  healthy = busy_cluster(seed, [])
-  expect ranked(healthy.map(line => line[..]), 0) == ""
-  sick = busy_cluster(seed, [20, 41])
-  expect ranked(sick.map(line => line[..]), 0) is "n20 n41" | "n41 n20"
+  expect ranked(busy_cluster(seed, []), 0) == ""
+  expect ranked(busy_cluster(seed, [20, 41]), 0) is "n20 n41" | "n41 n20"
 }

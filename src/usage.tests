@@ -8,7 +8,7 @@ const lines: List<Text> = [
 ]
 
 test "every attempt counts once for each of its nodes" {
-  attempts = history_of(lines.map(line => line[..])).attempts
+  attempts = history_of(lines).attempts
   ann = Usage { jobs: 1, attempts: 2, failures: 1, node_seconds: 120, failed_seconds: 30 }
   bob = Usage { jobs: 2, attempts: 2, failures: 1, node_seconds: 163, failed_seconds: 3 }
   expect by_user(attempts) == [("bob", bob), ("ann", ann)]
@@ -17,7 +17,7 @@ test "every attempt counts once for each of its nodes" {
 }
 
 test "a shared node is busy once" {
-  expect by_node(history_of(lines.map(line => line[..]))) == Map.of_pairs([
+  expect by_node(history_of(lines)) == Map.of_pairs([
     (NodeUsage { attempts: 2, failures: 1, busy_seconds: 40 }, [0, 1]),
     (NodeUsage { attempts: 4, failures: 2, busy_seconds: 190 }, [2]),
   ])
