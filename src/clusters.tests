@@ -43,7 +43,7 @@ test "broken nodes are all strong, however many jobs they kill" {
   expect strong_nodes(jobs) == first_nodes(broken)
 }
 
-test "so are nodes that break in a busy day, and then take most of the queue" {
+test "nodes that break in a busy day, and then take most of the queue, are all strong" {
   var rng = random.new(u64(each(0..3)))
   (broken, nodes) = each((2, 8), (2, 100), (4, 20), (10, 100))
   var jobs = Workload { users: 30, jobs_each: 30, nodes, percent_failing: 5 }.draw(edit rng)

@@ -66,14 +66,15 @@ test "wherever a dump's record is cut, a header that follows stops the run" with
   })
 }
 
-test "the same goes for a log" with scenarios {
+test "wherever a log's event is cut, a header that follows stops the run" with scenarios {
   with_tool(() => {
     next = each(log_headers + ["Event|Start|NodeList"])
     expect_each_cut_to_stop(log_command, each(log_headers), file_of(next, 3))
   })
 }
 
-test "and for a header that's cut after its first column" with scenarios {
+test "a header that's cut after its first column, and runs into another, stops the run"
+    with scenarios {
   with_tool(() => {
     (first, next) = (each(dump_headers), file_of(each(dump_headers), 3))
     for size in first.cut('|').0.size + 1..=first.size {
@@ -109,7 +110,7 @@ test "whole dumps read the same joined or apart" with scenarios {
   })
 }
 
-test "so do whole logs" with scenarios {
+test "whole logs read the same joined or apart" with scenarios {
   with_tool(() => {
     headers = log_headers + ["Who|{log_headers[1]}", "Footnote|Event|Start|End|NodeList"]
     apart = "repairs --events b --events c dump"

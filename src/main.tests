@@ -265,7 +265,7 @@ test "two nodes that kill every job are both drained" with scenarios {
   })
 }
 
-test "so are three that completed jobs before they broke" with scenarios {
+test "three nodes that completed jobs before they broke are all drained" with scenarios {
   with_tool(() => {
     before = List.filled_by(240, at => {
       (user, node) = (at / 20, at % 20)
@@ -468,7 +468,7 @@ test "a cut line that runs into a header with other columns stops the run" with 
   })
 }
 
-test "so does one that's cut inside a job's name" with scenarios {
+test "a line that's cut inside a job's name, and joined to a header, stops the run" with scenarios {
   with_tool(() => {
     cut = "JobName|{header}\nrelax|1|ann|FAILED|100|150|n1\nrel"
     write_file("joined", "{cut}JobName|{header}\nanneal|3|bob|FAILED|200|250|n1\n")

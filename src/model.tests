@@ -402,7 +402,7 @@ fn time_text(second: Int) -> Text {
   if second == forever { "Unknown" } else { "1970-01-01T00:00:{second.zero_pad(2)}" }
 }
 
-// The ticket's rule, and rule 3 of NOTES.md.
+// README.md's four conditions for a relapse.
 fn has_relapsed(node: Int, jobs: [Job], log: [Logged]) -> Bool {
   ends = events_on(node, log).filter(event => event.1 is :repair).map(event => event.2)
   left = kept(jobs, log)
@@ -514,7 +514,7 @@ test "with a log, suspects, repairs and timelines agree with the model" (
   expect_model_tables(jobs, log)
 }
 
-test "so do they when the log leaves many attempts" (seed: u64) {
+test "the tables agree with the model when the log leaves many attempts" (seed: u64) {
   var rng = random.new(seed)
   jobs = narrow_jobs(edit rng)
   expect_model_tables(jobs, short_log(edit rng))
@@ -538,7 +538,7 @@ fn early_repair(edit rng: random.Rng) -> Logged {
   Logged { kind: :repair, start: 0, length: Length(rng.below(4)), nodes: Mask(1 + rng.below(31)) }
 }
 
-test "so do they when repaired nodes go on failing" (seed: u64) {
+test "the tables agree with the model when repaired nodes go on failing" (seed: u64) {
   var rng = random.new(seed)
   jobs = failing_jobs(edit rng)
   log = short_log(edit rng)

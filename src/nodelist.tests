@@ -90,7 +90,7 @@ test "a list is refused just when it has over a million names" (patterns: Patter
   expect is_accepted(parts.join(",")) == (total <= 1_000_000)
 }
 
-test "the limit is exactly a million" {
+test "a list's limit is exactly a million names" {
   list = each("n[1-1000000]", "r[1-1000]n[000-999]", "n[1-500000,1-500000]", "n,n[2-1000000]")
   expect is_accepted(list) and not is_accepted("{list},x")
   expect not is_accepted(each("n[0-1000000]", "n[1-{"9".repeat(40)}]", "[0-1]".repeat(64)))

@@ -26,7 +26,7 @@ test "nodes that the records can't tell apart are listed together" {
   expect ranked(lines) == "n03"
 }
 
-test "they're listed together even if just one shared jobs with an earlier suspect" {
+test "like nodes are listed together even if just one shared jobs with an earlier suspect" {
   var lines = List<Text>()
   for user in 0..40 {
     add_job(edit lines, "u{user}", "n[10-19]", has_failed: false)
@@ -56,7 +56,7 @@ test "wide jobs that one bad node killed don't hide another" {
   ]) is "n1 x" | "x n1"
 }
 
-test "the limit only cuts off weak suspects" {
+test "--weak never cuts off a strong suspect" {
   lines = [
     "1|ann|FAILED|0|1|n3", "2|bob|FAILED|0|1|n3", "3|cat|FAILED|0|1|n3",
     "4|dan|FAILED|0|1|n2", "5|eve|FAILED|0|1|n2", "6|fay|FAILED|0|1|n1", "7|gus|FAILED|0|1|n[0-1]",
