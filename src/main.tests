@@ -1,170 +1,7 @@
 // These tests run the real main on a simulated machine.
 import server/scenarios { CommandResult, run_command, start_command, write_file }
+import ./commands/harness { crashes, monday, printed, refused, with_tool }
 import ./samples { dump, header, log, log_header }
-
-const monday = """
-  JobID|User|State|Start|End|NodeList
-  7|ann|NODE_FAIL|2027-01-04T10:00:00|2027-01-04T11:00:00|n[01-02]
-  7|ann|RUNNING|2027-01-04T12:00:00|Unknown|n[02-03]
-
-  """
-
-const tuesday = """
-  JobID|User|State|Start|End|NodeList
-  7|ann|COMPLETED|2027-01-04T12:00:00|2027-01-05T00:00:00|n[02-03]
-  7.0||COMPLETED|2027-01-04T12:00:05|2027-01-05T00:00:09|n03
-  70_1|bob|FAILED|2027-01-04T23:00:00|2027-01-05T00:30:00|n02
-
-  """
-
-fn with_tool(scene: fn()) {
-  scenarios.run(main, autostart: false, files: [("monday", monday), ("tuesday", tuesday)], scene)
-}
-
-fn printed(text: Str) -> CommandResult { CommandResult { stdout: "{text}\n" } }
-
-fn refused(message: Str) -> CommandResult {
-  CommandResult { exit_code: 1, stderr: "sifter: {message}\n" }
-}
-
-test "jobs lists the attempts in several dumps" with scenarios {
-  with_tool(() => {
-    expected = """
-      JOB   ATTEMPT  USER  STATE      START                END                  NODES
-      7           1  ann   NODE_FAIL  2027-01-04T10:00:00  2027-01-04T11:00:00  n[01-02]
-      7           2  ann   COMPLETED  2027-01-04T12:00:00  2027-01-05T00:00:00  n[02-03]
-      7.0         2  ann   COMPLETED  2027-01-04T12:00:05  2027-01-05T00:00:09  n03
-      70_1        1  bob   FAILED     2027-01-04T23:00:00  2027-01-05T00:30:00  n02
-      """
-    expect run_command("jobs monday tuesday") == printed(expected)
-    expect run_command("jobs tuesday -", input: monday) == printed(expected)
-    expect run_command("jobs", input: monday + tuesday) == printed(expected)
-    expect not run_command("jobs --job 7 tuesday").stdout.contains("bob")
-    expect run_command("jobs --job 70 tuesday").stdout.contains("bob")
-    expect run_command("jobs --job 8", input: dump(["8+1|cat|FAILED|5|9|n1"])).stdout
-      .contains("cat")
-  })
-}
-
-test "timeline shows each node's attempts and the gaps between them" with scenarios {
-  with_tool(() => {
-    expected = """
-      NODE  START                END                  STATE      JOB   ATTEMPT  USER  STEPS
-      n02   2027-01-04T10:00:00  2027-01-04T11:00:00  NODE_FAIL  7           1  ann       0
-      n02   2027-01-04T11:00:00  2027-01-04T12:00:00  idle
-      n02   2027-01-04T12:00:00  2027-01-05T00:00:00  COMPLETED  7           2  ann       0
-      n02   2027-01-04T23:00:00  2027-01-05T00:30:00  FAILED     70_1        1  bob       0
-
-      NODE  START                END                  STATE      JOB  ATTEMPT  USER  STEPS
-      n03   2027-01-04T12:00:00  2027-01-05T00:00:00  COMPLETED  7          2  ann       1
-      """
-    expect run_command("timeline --nodes n[02-05],n02 monday tuesday")
-      == CommandResult { ..printed(expected), stderr: "sifter: nothing ran on n[04-05]\n" }
-    expect run_command("timeline monday tuesday")
-      == run_command("timeline --nodes n[01-03] monday tuesday")
-    expect run_command("timeline --nodes n[ monday").exit_code == 1
-  })
-}
-
-// Task 7_2 is restarted, and its step 1 begins between its attempts.
-const restarted_task = """
-  JobID|User|State|Start|End|NodeList
-  7_2|ann|COMPLETED|2027-01-04T03:00:00|2027-01-04T05:00:00|n[2-3]
-  7_2.0||COMPLETED|2027-01-04T03:00:00|2027-01-04T05:00:00|n3
-  7_2|ann|NODE_FAIL|2027-01-04T01:00:00|2027-01-04T02:00:00|n[1-2]
-  7_2.batch||CANCELLED|2027-01-04T01:00:00|2027-01-04T02:00:00|n1
-  7_2.0||NODE_FAIL|2027-01-04T01:10:00|2027-01-04T02:00:00|n2
-  7_2.1||FAILED|2027-01-04T02:30:00|2027-01-04T02:40:00|n2
-  7_10|ann|TIMEOUT|2027-01-04T04:00:00|2027-01-04T06:00:00|n2
-  70|bob|FAILED|2027-01-04T07:00:00|2027-01-04T08:00:00|n2
-
-  """
-
-const left_out_step = "sifter: left out 1 step with no matching attempt\n"
-
-test "jobs --job lists an array's tasks, with each step under its own attempt" with scenarios {
-  with_tool(() => {
-    expected = """
-      JOB        ATTEMPT  USER  STATE      START                END                  NODES
-      7_2              1  ann   NODE_FAIL  2027-01-04T01:00:00  2027-01-04T02:00:00  n[1-2]
-      7_2.batch        1  ann   CANCELLED  2027-01-04T01:00:00  2027-01-04T02:00:00  n1
-      7_2.0            1  ann   NODE_FAIL  2027-01-04T01:10:00  2027-01-04T02:00:00  n2
-      7_2              2  ann   COMPLETED  2027-01-04T03:00:00  2027-01-04T05:00:00  n[2-3]
-      7_2.0            2  ann   COMPLETED  2027-01-04T03:00:00  2027-01-04T05:00:00  n3
-      7_10             1  ann   TIMEOUT    2027-01-04T04:00:00  2027-01-04T06:00:00  n2
-      """
-    expect run_command("jobs --job 7", input: restarted_task)
-      == CommandResult { ..printed(expected), stderr: left_out_step }
-  })
-}
-
-test "a timeline counts each attempt's steps, and n02 isn't n2" with scenarios {
-  with_tool(() => {
-    expected = """
-      NODE  START                END                  STATE      JOB   ATTEMPT  USER  STEPS
-      n2    2027-01-04T01:00:00  2027-01-04T02:00:00  NODE_FAIL  7_2         1  ann       1
-      n2    2027-01-04T02:00:00  2027-01-04T03:00:00  idle
-      n2    2027-01-04T03:00:00  2027-01-04T05:00:00  COMPLETED  7_2         2  ann       0
-      n2    2027-01-04T04:00:00  2027-01-04T06:00:00  TIMEOUT    7_10        1  ann       0
-      n2    2027-01-04T06:00:00  2027-01-04T07:00:00  idle
-      n2    2027-01-04T07:00:00  2027-01-04T08:00:00  FAILED     70          1  bob       0
-      """
-    expect run_command("timeline --nodes n[2,02]", input: restarted_task) == CommandResult {
-      ..printed(expected),
-      stderr: "{left_out_step}sifter: nothing ran on n02\n",
-    }
-  })
-}
-
-test "usage adds up by user or by node" with scenarios {
-  with_tool(() => {
-    by_user = """
-      USER     JOBS  ATTEMPTS  FAILED  NODE-HOURS  FAILED-HOURS
-      ann         1         2       1       26.00          2.00
-      bob         1         1       1        1.50          1.50
-      (total)     2         3       2       27.50          3.50
-      """
-    by_node = """
-      ATTEMPTS  FAILED  BUSY-HOURS  NODES
-             1       1        1.00  n01
-             3       2       13.50  n02
-             2       0       12.00  n[03-04]
-      """
-    expect run_command("usage monday tuesday") == printed(by_user)
-    brief = dump(["8|cat|COMPLETED|0|0|n[03-04]", "9|cat|COMPLETED|0|43200|n04"])
-    expect run_command("usage --by node monday tuesday -", input: brief) == printed(by_node)
-  })
-}
-
-test "busy time leaves steps out, counts shared time once, and includes a running job"
-    with scenarios {
-  with_tool(() => {
-    input = dump([
-      "1|ann|COMPLETED|2027-01-04T01:00:00|2027-01-04T03:00:00|n[1-3]",
-      "1.extern||COMPLETED|2027-01-04T01:00:00|2027-01-04T09:00:00|n[1-3]",
-      "2|bob|FAILED|2027-01-04T02:00:00|2027-01-04T04:30:00|n3",
-      "3|cat|RUNNING|2027-01-04T04:00:00|Unknown|n4",
-    ])
-    expected = """
-      ATTEMPTS  FAILED  BUSY-HOURS  NODES
-             1       0        2.00  n[1-2]
-             2       1        3.50  n3
-             1       0        0.50  n4
-      """
-    expect run_command("usage --by node", input: input) == printed(expected)
-  })
-}
-
-const crashes = """
-  JobID|User|State|Start|End|NodeList
-  1|ann|FAILED|0|60|gpu9
-  2|bob|FAILED|60|120|gpu9
-  3|cat|NODE_FAIL|120|180|gpu9
-  4|dan|FAILED|0|90|n[007-008]
-  5|eve|FAILED|90|99|n[007-008]
-  6|fay|COMPLETED|100|200|n[007-008]
-
-  """
 
 test "suspects are ranked, and written as node lists" with scenarios {
   with_tool(() => {
@@ -327,47 +164,6 @@ test "report has the usage and the suspects" with scenarios {
     ranking = run_command("suspects", input: input).stdout
     expect run_command("report", input: input)
       == CommandResult { stdout: "Usage\n{totals}\nSuspects\n{ranking}" }
-  })
-}
-
-test "a run under a name and a number counts once, and blames no node" with scenarios {
-  with_tool(() => {
-    write_file("named", dump(["1|ann|FAILED|2027-01-04T01:00:00|2027-01-04T02:00:00|n5"]))
-    write_file("numbered", dump([
-      "1|1001|FAILED|2027-01-04T01:00:00|2027-01-04T02:00:00|n5",
-      "2|1001|FAILED|2027-01-04T03:00:00|2027-01-04T05:00:00|n5",
-    ]))
-    expected = """
-      Usage
-      USER     JOBS  ATTEMPTS  FAILED  NODE-HOURS  FAILED-HOURS
-      ann         2         2       2        3.00          3.00
-      (total)     2         2       2        3.00          3.00
-
-      Suspects
-      No suspect nodes.
-      """
-    expect run_command("report named numbered") == printed(expected)
-    expect run_command("report numbered named") == printed(expected)
-  })
-}
-
-test "a number stands for a name only if they share a run" with scenarios {
-  with_tool(() => {
-    write_file("named", dump(["7|ann|RUNNING|2027-01-04T01:00:00|Unknown|n2,n1"]))
-    write_file("numbered", dump([
-      "7|1001|NODE_FAIL|2027-01-04T01:00:00|2027-01-04T02:00:00|n[1-2]",
-      "7|1001|COMPLETED|2027-01-04T03:00:00|2027-01-04T04:00:00|n[2-3]",
-      "8|1002|COMPLETED|2027-01-04T01:00:00|2027-01-04T02:00:00|n4",
-      "8|bob|FAILED|2027-01-04T05:00:00|2027-01-04T06:00:00|n4",
-    ]))
-    expected = """
-      JOB  ATTEMPT  USER  STATE      START                END                  NODES
-      7          1  ann   NODE_FAIL  2027-01-04T01:00:00  2027-01-04T02:00:00  n[1-2]
-      7          2  ann   COMPLETED  2027-01-04T03:00:00  2027-01-04T04:00:00  n[2-3]
-      8          1  1002  COMPLETED  2027-01-04T01:00:00  2027-01-04T02:00:00  n4
-      8          1  bob   FAILED     2027-01-04T05:00:00  2027-01-04T06:00:00  n4
-      """
-    expect run_command("jobs numbered named") == printed(expected)
   })
 }
 
@@ -568,15 +364,6 @@ test "every command reports each bad line" (first: Lines, second: Lines) with sc
   })
 }
 
-test "a step with no attempt is mentioned, and isn't an error" with scenarios {
-  with_tool(() => {
-    expect run_command("jobs", input: "{monday}9.0||FAILED|5|9|n01\n") == CommandResult {
-      stdout: run_command("jobs monday").stdout,
-      stderr: "sifter: left out 1 step with no matching attempt\n",
-    }
-  })
-}
-
 test "a file has to exist, and to have a header" with scenarios {
   with_tool(() => {
     expect run_command("jobs x")
@@ -585,71 +372,6 @@ test "a file has to exist, and to have a header" with scenarios {
     expect run_command("jobs --skip-bad", input: "1|ann|FAILED|5|9|n1\n")
       == refused("-:1: expected a header with JobID, User, State, Start, End and NodeList")
     expect run_command("jobs", input: header).exit_code == 0
-  })
-}
-
-test "expand prints a name on each line" with scenarios {
-  with_tool(() => {
-    expect run_command("expand n[09-10] gpu1") == CommandResult { stdout: "n09\nn10\ngpu1\n" }
-    expect run_command("expand n1 n[2-1]")
-      == refused(`bad node list "n[2-1]": a range runs backward`)
-    expect run_command("expand").exit_code == 2
-  })
-}
-
-test "expand keeps the order, the repeats and the zeros" with scenarios {
-  with_tool(() => {
-    expect run_command("expand r[1-2]n[09-10] n[1,01],n1")
-      == printed("r1n09\nr1n10\nr2n09\nr2n10\nn1\nn01\nn1")
-  })
-}
-
-test "compress reads its operands, or else standard input" with scenarios {
-  with_tool(() => {
-    expect run_command("compress n[01-03] n04 n4") == CommandResult { stdout: "n[4,01-04]\n" }
-    expect run_command("compress", input: "n2 n1\r\n\nn3,m")
-      == CommandResult { stdout: "m,n[1-3]\n" }
-    expect run_command("compress", input: "") == CommandResult {}
-    expect run_command("compress", input: "n[1")
-      == refused(`bad node list "n[1": a '[' is never closed`)
-  })
-}
-
-test "compress sorts, drops repeats and keeps the zeros" with scenarios {
-  with_tool(() => {
-    expect run_command("compress", input: "n10 n9 n009\nn[010-011],gpu1 n9\n")
-      == printed("gpu1,n[9-10,009-011]")
-  })
-}
-
-test "every command refuses a list with too many names" with scenarios {
-  with_tool(() => {
-    list = "n[1-500000],n[0-500000]"
-    complaint = refused("bad node list \"{list}\": it stands for more than 1000000 names")
-    expect run_command("timeline --nodes {list} monday") == complaint
-    expect run_command("expand {list}") == complaint
-    expect run_command("compress {list}") == complaint
-    expect run_command("compress", input: list) == complaint
-  })
-}
-
-test "a list at the limit is used, and longer ones are skipped" with scenarios {
-  set_time_limit(120s)
-  with_tool(() => {
-    times = "2027-01-04T01:00:00|2027-01-04T02:00:00"
-    ran = run_command("usage --skip-bad", input: dump([
-      "1|ann|COMPLETED|{times}|n[1-1000000]",
-      "2|bob|FAILED|{times}|n[1-99999999999]",
-      "3|cat|FAILED|{times}|r[1-1000]n[1-1000],x",
-      "1.0||FAILED|{times}|n[1-4294967296]m[1-4294967296]",
-    ]))
-    expected = """
-      USER     JOBS  ATTEMPTS  FAILED  NODE-HOURS  FAILED-HOURS
-      ann         1         1       0  1000000.00          0.00
-      (total)     1         1       0  1000000.00          0.00
-      """
-    expect (ran.exit_code, ran.stdout) == (1, "{expected}\n")
-    expect ran.stderr.count("more than 1000000 names\n") == 3
   })
 }
 
@@ -753,47 +475,6 @@ test "expand and compress take no log" with scenarios {
     write_file("log", log(List<Str>()))
     ran = run_command("{each("expand", "compress")} --events log n1")
     expect (ran.exit_code, ran.stdout) == (2, "")
-  })
-}
-
-test "a timeline has its node's events, and is idle only where nothing covers it" with scenarios {
-  with_tool(() => {
-    write_file("dump", dump([
-      "1|ann|FAILED|2027-01-04T01:00:00|2027-01-04T02:30:00|n[1-2]",
-      "2|bob|COMPLETED|2027-01-04T06:00:00|2027-01-04T07:00:00|n1",
-      "3|cat|COMPLETED|2027-01-04T09:00:00|2027-01-04T10:00:00|n2",
-    ]))
-    write_file("log", log([
-      "repair|2027-01-04T04:00:00|Unknown|n[1-2]",
-      "outage|2027-01-04T02:00:00|2027-01-04T03:00:00|*",
-      "repair|2027-01-04T04:00:00|2027-01-04T05:00:00|n1",
-      "repair|2027-01-04T06:00:00|2027-01-04T06:00:00|n1",
-      "outage|2027-01-04T06:00:00|2027-01-04T06:30:00|n1",
-      "repair|2027-01-04T02:00:00|2027-01-04T03:00:00|n9",
-    ]))
-    expected = """
-      NODE  START                END                  STATE      JOB  ATTEMPT  USER  STEPS
-      n1    2027-01-04T01:00:00  2027-01-04T02:30:00  FAILED     1          1  ann       0
-      n1    2027-01-04T02:00:00  2027-01-04T03:00:00  outage
-      n1    2027-01-04T03:00:00  2027-01-04T04:00:00  idle
-      n1    2027-01-04T04:00:00  2027-01-04T05:00:00  repair
-      n1    2027-01-04T05:00:00  2027-01-04T06:00:00  idle
-      n1    2027-01-04T06:00:00  2027-01-04T06:30:00  outage
-      n1    2027-01-04T06:00:00  2027-01-04T06:00:00  repair
-      n1    2027-01-04T06:00:00  2027-01-04T07:00:00  COMPLETED  2          1  bob       0
-
-      NODE  START                END                  STATE      JOB  ATTEMPT  USER  STEPS
-      n2    2027-01-04T01:00:00  2027-01-04T02:30:00  FAILED     1          1  ann       0
-      n2    2027-01-04T02:00:00  2027-01-04T03:00:00  outage
-      n2    2027-01-04T03:00:00  2027-01-04T04:00:00  idle
-      n2    2027-01-04T04:00:00  Unknown              repair
-      n2    2027-01-04T09:00:00  2027-01-04T10:00:00  COMPLETED  3          1  cat       0
-      """
-    told = "sifter: nothing ran on n9\n"
-    expect run_command("timeline --events log dump")
-      == CommandResult { ..printed(expected), stderr: told }
-    expect run_command("timeline --nodes n2 --events log dump")
-      == CommandResult { ..printed(expected.split_text("\n\n").list()[1]), stderr: told }
   })
 }
 
