@@ -1,12 +1,13 @@
 // Cuts dumps and logs at every byte, and joins them to others, as `cat` would.
 import server/scenarios { CommandResult, run_command, write_file }
-import ./main
+import ./commands/harness { refused, with_tool }
+import ./samples { dump, header, log, log_header }
 
 // A whole file with these columns, and two records.
-fn file_of(header: Str, first_id: Int) -> Text {
-  var text = "{header}\n"
+fn file_of(headings: Str, first_id: Int) -> Text {
+  var text = "{headings}\n"
   for id in first_id..first_id + 2 {
-    fields = header.split('|').map(heading => match heading {
+    fields = headings.split('|').map(heading => match heading {
       "JobID" | "JobIDRaw" => "{id}"
       "Event" => "repair"
       "User" => "ann"
@@ -40,10 +41,14 @@ const log_headers: List<Text> = [
 ]
 
 const dump_command = "jobs --skip-bad a"
-const log_command = "repairs --skip-bad --events a dump"
+const log_command = "repairs --skip-bad --events a ran"
 
-fn with_tool(scene: fn()) {
-  scenarios.run(main.main, autostart: false, files: [("dump", file_of(dump_headers[0], 1))], scene)
+// The log's commands read the dump `ran`.
+fn with_dump(scene: fn()) {
+  with_tool(() => {
+    write_file("ran", file_of(dump_headers[0], 1))
+    scene()
+  })
 }
 
 fn expect_stop_at(line_number: Int, command: Str, text: Str) {
@@ -67,7 +72,7 @@ test "wherever a dump's record is cut, a header that follows stops the run" with
 }
 
 test "wherever a log's event is cut, a header that follows stops the run" with scenarios {
-  with_tool(() => {
+  with_dump(() => {
     next = each(log_headers + ["Event|Start|NodeList"])
     expect_each_cut_to_stop(log_command, each(log_headers), file_of(next, 3))
   })
@@ -85,9 +90,9 @@ test "a header that's cut after its first column, and runs into another, stops t
 
 test "blank lines, CR LF and a byte-order mark don't hide a join" with scenarios {
   with_tool(() => {
-    header = dump_headers[2]
-    next = each("", "\u{feff}") + file_of(header, 3).replace("\n", each("\r\n", "\n\n \n"))
-    expect_each_cut_to_stop(dump_command, header, next)
+    headings = dump_headers[2]
+    next = each("", "\u{feff}") + file_of(headings, 3).replace("\n", each("\r\n", "\n\n \n"))
+    expect_each_cut_to_stop(dump_command, headings, next)
   })
 }
 
@@ -111,9 +116,9 @@ test "whole dumps read the same joined or apart" with scenarios {
 }
 
 test "whole logs read the same joined or apart" with scenarios {
-  with_tool(() => {
+  with_dump(() => {
     headers = log_headers + ["Who|{log_headers[1]}", "Footnote|Event|Start|End|NodeList"]
-    apart = "repairs --events b --events c dump"
+    apart = "repairs --events b --events c ran"
     expect_joined_as_apart(log_command, apart, each(headers), each(headers))
     expect_joined_as_apart(log_command, apart, log_headers[0], "Long{log_headers[1]}")
   })
@@ -127,23 +132,59 @@ test "a heading is no join if no line before it could begin that way" with scena
 }
 
 test "a heading of your own stops the run if it could be a cut line and a heading" with scenarios {
-  with_tool(() => {
-    (dump, log) = (dump_headers[2], log_headers[1])
-    expect_stop_at(4, dump_command, file_of(dump, 1) + file_of("Old{dump}", 3))
-    expect_stop_at(4, log_command, file_of(log, 1) + file_of("Repair{log}", 3))
+  with_dump(() => {
+    (job_name, note) = (dump_headers[2], log_headers[1])
+    expect_stop_at(4, dump_command, file_of(job_name, 1) + file_of("Old{job_name}", 3))
+    expect_stop_at(4, log_command, file_of(note, 1) + file_of("Repair{note}", 3))
   })
 }
 
 test "a record whose words are headings is read, and a bad line can be skipped" with scenarios {
   with_tool(() => {
-    header = "JobName|JobID|State|Start|End|User|NodeList|Account|Comment"
+    headings = "JobName|JobID|State|Start|End|User|NodeList|Account|Comment"
     lines = [
       "a|1|FAILED|5", "2|FAILED|5|9|user", "JobID|3|FAILED|5|9|user|end|start|State",
       "4|FAILED|5|9|ann|n1|a|b",
     ]
-    write_file("a", "{header}\n{lines.join("\n")}\n")
+    write_file("a", "{headings}\n{lines.join("\n")}\n")
     ran = run_command(dump_command)
     expect ran.stdout.lines().size == 2 and ran.stdout.ends_with(" end\n")
     expect (ran.exit_code, ran.stderr.count("expected 9 fields")) == (1, 3)
+  })
+}
+
+const join_complaint = "a line that's cut short runs into a header"
+
+test "a cut line that runs into a header with other columns stops the run" with scenarios {
+  with_tool(() => {
+    cut = dump(["1|ann|FAILED|100|150|n1"]) + "2|ann|FAI"
+    write_file("joined", "{cut}JobID|NodeList|State|Start|End|User\n3|n1|FAILED|200|250|bob\n")
+    expect run_command("jobs --skip-bad joined") == refused("joined:3: {join_complaint}")
+  })
+}
+
+test "a line that's cut inside a job's name, and joined to a header, stops the run" with scenarios {
+  with_tool(() => {
+    cut = "JobName|{header}\nrelax|1|ann|FAILED|100|150|n1\nrel"
+    write_file("joined", "{cut}JobName|{header}\nanneal|3|bob|FAILED|200|250|n1\n")
+    expect run_command("usage joined") == refused("joined:3: {join_complaint}")
+  })
+}
+
+test "a log's cut line that runs into a header stops the run" with scenarios {
+  with_tool(() => {
+    cut = "Note|{log_header}\nfans|repair|5|9|n01\n{each("new mem", "new memory|repair|5")}"
+    write_file("log", "{cut}Note|{log_header}\npower|outage|5|9|n02\n")
+    expect run_command("repairs --skip-bad --events log monday")
+      == refused("log:3: {join_complaint}")
+  })
+}
+
+test "a log that's cut inside a time, and joined to the next, stops the run" with scenarios {
+  with_tool(() => {
+    cut = log(["repair|2027-01-04T01:00:00|2027-01-04T02:00:00|n1"]) + "repair|2027-01-04T0"
+    write_file("log", cut + log(["outage|2027-01-04T05:00:00|2027-01-04T06:00:00|*"]))
+    write_file("dump", dump(["1|ann|COMPLETED|2027-01-04T03:00:00|2027-01-04T04:00:00|n1"]))
+    expect run_command("repairs --skip-bad --events log dump") == refused("log:3: {join_complaint}")
   })
 }

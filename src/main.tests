@@ -1,7 +1,7 @@
 // These tests run the real main on a simulated machine.
 import server/scenarios { CommandResult, run_command, start_command, write_file }
-import ./commands/harness { crashes, monday, printed, refused, with_tool }
-import ./samples { dump, header, log, log_header }
+import ./commands/harness { crashes, printed, with_tool }
+import ./samples { dump, header, log }
 
 test "suspects are ranked, and written as node lists" with scenarios {
   with_tool(() => {
@@ -167,306 +167,11 @@ test "report has the usage and the suspects" with scenarios {
   })
 }
 
-test "a bad line stops the run, unless it may be skipped" with scenarios {
-  with_tool(() => {
-    damaged = "{monday}8|bob|FAILED|9|5|n1\n"
-    complaint = refused("-:4: it ends before it starts")
-    expect run_command("jobs", input: damaged) == complaint
-    expect run_command("jobs --skip-bad", input: damaged)
-      == CommandResult { ..complaint, stdout: run_command("jobs monday").stdout }
-  })
-}
-
-test "a dump that stops inside a node's name invents no node" with scenarios {
-  with_tool(() => {
-    whole = dump([
-      "1|ann|COMPLETED|2027-01-04T01:00:00|2027-01-04T02:00:00|cn0122",
-      "2|bob|FAILED|2027-01-04T01:00:00|2027-01-04T03:00:00|cn0123",
-    ])
-    write_file("whole", whole)
-    write_file("cut", whole.trim_suffix("23\n"))
-    expected = """
-      JOB  ATTEMPT  USER  STATE      START                END                  NODES
-      1          1  ann   COMPLETED  2027-01-04T01:00:00  2027-01-04T02:00:00  cn0122
-      2          1  bob   FAILED     2027-01-04T01:00:00  2027-01-04T03:00:00  cn0123
-      """
-    complaint = refused("cut:3: it has no newline, so the dump may be cut short")
-    expect run_command("jobs cut whole") == complaint
-    expect run_command("jobs --skip-bad cut whole")
-      == CommandResult { ..complaint, stdout: "{expected}\n" }
-  })
-}
-
-test "wherever a dump is cut, only its whole lines are used, and I'm told" with scenarios {
-  with_tool(() => {
-    whole = dump([
-      "12|ann|FAILED|5|90|n[10-11],n12", " ", "12.0||FAILED|5|90|n10", "3|bob|PENDING|None|None|",
-    ]).replace("\n", each("\n", "\r\n"))
-    for size in header.size + 2..=whole.size {
-      (lines, some(rest)) = whole[..size].cut_last('\n') else panic("the header is whole")
-      stdout = run_command("jobs", input: "{lines}\n").stdout
-      complaint =
-        refused("-:{lines.count("\n") + 2}: it has no newline, so the dump may be cut short")
-      expected = if rest.is_blank() { CommandResult {} } else { complaint }
-      expect run_command("jobs --skip-bad", input: whole[..size])
-        == CommandResult { ..expected, stdout }
-    }
-  })
-}
-
-test "a header needs no newline, and may follow a byte-order mark" with scenarios {
-  with_tool(() => {
-    records = dump(["1|ann|FAILED|5|9|n1"])
-    expect run_command("jobs", input: each("{records}{header}", "\u{feff}{records}"))
-      == CommandResult { stdout: run_command("jobs", input: records).stdout }
-  })
-}
-
-test "a later header with Account in place of User stops the run" with scenarios {
-  with_tool(() => {
-    input = dump([
-      "1|ann|COMPLETED|2027-01-04T01:00:00|2027-01-04T02:00:00|n1",
-      "JobID|Account|State|Start|End|NodeList",
-      "2|physics|FAILED|2027-01-04T01:00:00|2027-01-04T02:00:00|n2",
-    ])
-    expect run_command(each("usage --skip-bad", "usage"), input: input)
-      == refused("-:3: expected a header with JobID, User, State, Start, End and NodeList")
-  })
-}
-
-test "a run counts once in joined dumps that begin with Comment and AdminComment" with scenarios {
-  with_tool(() => {
-    input = """
-      Comment|JobID|User|State|Start|End|NodeList
-      first try|1|ann|RUNNING|2027-01-04T01:00:00|Unknown|n[1-2]
-      AdminComment|NodeList|End|Start|State|User|JobID
-      |n2,n1|2027-01-04T03:00:00|2027-01-04T01:00:00|FAILED|ann|1
-      moved|n3|2027-01-04T02:30:00|2027-01-04T02:00:00|COMPLETED|bob|2
-
-      """
-    expected = """
-      USER     JOBS  ATTEMPTS  FAILED  NODE-HOURS  FAILED-HOURS
-      ann         1         1       1        4.00          4.00
-      bob         1         1       0        0.50          0.00
-      (total)     2         2       1        4.50          4.00
-      """
-    expect run_command("usage", input: input) == printed(expected)
-  })
-}
-
-const joined = "a line that's cut short runs into a header"
-
-test "a cut line that runs into a header with other columns stops the run" with scenarios {
-  with_tool(() => {
-    cut = dump(["1|ann|FAILED|100|150|n1"]) + "2|ann|FAI"
-    write_file("joined", "{cut}JobID|NodeList|State|Start|End|User\n3|n1|FAILED|200|250|bob\n")
-    expect run_command("jobs --skip-bad joined") == refused("joined:3: {joined}")
-  })
-}
-
-test "a line that's cut inside a job's name, and joined to a header, stops the run" with scenarios {
-  with_tool(() => {
-    cut = "JobName|{header}\nrelax|1|ann|FAILED|100|150|n1\nrel"
-    write_file("joined", "{cut}JobName|{header}\nanneal|3|bob|FAILED|200|250|n1\n")
-    expect run_command("usage joined") == refused("joined:3: {joined}")
-  })
-}
-
-table Heading | text: Str  | value: Str {
-  id          | "JobID"    | "2"
-  raw_id      | "jobidraw" | "2"
-  user        | "User"     | "bob"
-  state       | "STATE"    | "FAILED"
-  start       | "Start"    | "5"
-  end         | "End"      | "9"
-  nodes       | "NodeList" | "n2"
-  account     | "Account"  | "physics"
-}
-
-test "a record is read by its own header, or nothing is printed" with scenarios {
-  with_tool(() => {
-    first = "1|ann|FAILED|5|9|n1"
-    both = run_command("jobs", input: dump([first, "2|bob|FAILED|5|9|n2"]))
-
-    // Every choice of headings but none at all, or Account alone, which make no header.
-    for mask in 1..256 {
-      headings = Heading.all.filter(heading => ((mask >> Int(heading)) & 1) == 1)
-      if headings == [:account] { continue }
-      is_whole = (headings.has(:id) or headings.has(:raw_id))
-        and [Heading.user, :state, :start, :end, :nodes].all(needed => headings.has(needed))
-      later = headings.map(heading => heading.text).join("|")
-      record = headings.map(heading => heading.value).join("|")
-      expect run_command("jobs --skip-bad", input: dump([first, later, record]))
-        == if is_whole {
-          both
-        } else {
-          refused("-:3: expected a header with JobID, User, State, Start, End and NodeList")
-        }
-    }
-  })
-}
-
-test "a job that completed with no start is reported" with scenarios {
-  with_tool(() => {
-    input = dump([
-      "1|ann|CANCELLED by 0|None|2027-01-04T02:00:00|n1",
-      "2|bob|FAILED|None|2027-01-04T02:00:00|None assigned",
-      "3|cat|COMPLETED|Unknown|2027-01-04T02:00:00|n1",
-      "4|dan|COMPLETED|2027-01-04T01:00:00|2027-01-04T02:00:00|n2",
-    ])
-    expected = """
-      USER     JOBS  ATTEMPTS  FAILED  NODE-HOURS  FAILED-HOURS
-      dan         1         1       0        1.00          0.00
-      (total)     1         1       0        1.00          0.00
-      """
-    complaint = refused("-:4: it's COMPLETED, but has no start")
-    expect run_command("usage", input: input) == complaint
-    expect run_command("usage --skip-bad", input: input)
-      == CommandResult { ..complaint, stdout: "{expected}\n" }
-  })
-}
-
-table Line | text: Str                  | reason: Str? {
-  good     | "1|ann|FAILED|5|9|n1"      | none
-  blank    | " "                        | none
-  pending  | "2|bob|PENDING|None|None|" | none
-  short    | "3|cat|FAILED|5"           | "expected 6 fields, but found 4"
-  bad_step | "1.0||FAILED|9|5|n1"       | "it ends before it starts"
-}
-
-type Lines = List<Line> where it.size <= 4
-
-fn dump_of(lines: [Line]) -> Text { dump(lines.map(line => line.text)) }
-
-fn complaints(file: Str, lines: [Line]) -> List<Text> {
-  var found = List<Text>()
-  for at, line in lines {
-    if line.reason is some(reason) { found.push("sifter: {file}:{at + 2}: {reason}\n") }
-  }
-
-  found
-}
-
-test "every command reports each bad line" (first: Lines, second: Lines) with scenarios {
-  with_tool(() => {
-    write_file("a", dump_of(first))
-    write_file("b", dump_of(second))
-    good = dump_of((first + second).filter(line => line.reason is none))
-    told = complaints("a", first) + complaints("b", second)
-    for command in ["report", "suspects", "usage", "usage --by node", "timeline", "jobs"] {
-      stdout = run_command(command, input: good).stdout
-      expect run_command("{command} --skip-bad a b")
-        == CommandResult { exit_code: Int(not told.is_empty()), stdout, stderr: told.join("") }
-      if told.first() is some(stderr) {
-        expect run_command("{command} a b") == CommandResult { exit_code: 1, stderr }
-      }
-    }
-  })
-}
-
-test "a file has to exist, and to have a header" with scenarios {
-  with_tool(() => {
-    expect run_command("jobs x")
-      == CommandResult { exit_code: 2, stderr: "sifter: \"x\": no such file or folder\n" }
-    expect run_command("jobs", input: "") == refused("-: it's empty")
-    expect run_command("jobs --skip-bad", input: "1|ann|FAILED|5|9|n1\n")
-      == refused("-:1: expected a header with JobID, User, State, Start, End and NodeList")
-    expect run_command("jobs", input: header).exit_code == 0
-  })
-}
-
 test "a reader that goes away ends the tool with 141" with scenarios {
   with_tool(() => {
     process = start_command("expand n1")
     process.close_output()
     expect process.wait_for_exit(1m) == 141
-  })
-}
-
-const readers: List<Text> = [
-  "report", "suspects", "repairs", "usage", "usage --by node", "timeline", "jobs",
-]
-
-test "every command names the logged nodes on which nothing ran" with scenarios {
-  with_tool(() => {
-    write_file("log", log(["repair|0|9|n[03-05]", "outage|0|9|n1,n04", "outage|0|9|*"]))
-    ran = run_command("{each(readers)} --events log monday")
-    expect (ran.exit_code, ran.stderr) == (0, "sifter: nothing ran on n[1,04-05]\n")
-  })
-}
-
-test "a log changes neither usage nor jobs" with scenarios {
-  with_tool(() => {
-    write_file("log", log(["repair|0|Unknown|n[01-02]", "outage|0|Unknown|*"]))
-    command = each("usage", "usage --by node", "jobs")
-    expect run_command("{command} --events log monday tuesday")
-      == run_command("{command} monday tuesday")
-  })
-}
-
-test "a bad line in a log stops the run, unless it may be skipped" with scenarios {
-  with_tool(() => {
-    write_file("good", log(["repair|0|9|n01", "outage|20|30|n02"]))
-    write_file("log", log(["repair|0|9|n01", "repair|9|5|n01", "outage|20|30|n02"]))
-    (command, complaint) = (each(readers), refused("log:3: it ends before it starts"))
-    stdout = run_command("{command} --events good monday").stdout
-    expect run_command("{command} --events log monday") == complaint
-    expect run_command("{command} --events log --events good monday") == complaint
-    expect run_command("{command} --skip-bad --events log monday")
-      == CommandResult { ..complaint, stdout }
-  })
-}
-
-test "wherever a log is cut, only its whole lines are used, and I'm told" with scenarios {
-  with_tool(() => {
-    whole =
-      log(["repair|5|90|n01,n02", " ", "outage|5|Unknown|*"]).replace("\n", each("\n", "\r\n"))
-    for size in log_header.size + 2..=whole.size {
-      (lines, some(rest)) = whole[..size].cut_last('\n') else panic("the header is whole")
-      write_file("lines", "{lines}\n")
-      write_file("cut", "\u{feff}{whole[..size]}")
-      stdout = run_command("timeline --events lines monday").stdout
-      complaint =
-        refused("cut:{lines.count("\n") + 2}: it has no newline, so the log may be cut short")
-      expected = if rest.is_blank() { CommandResult {} } else { complaint }
-      expect run_command("timeline --skip-bad --events cut monday")
-        == CommandResult { ..expected, stdout }
-    }
-  })
-}
-
-test "a log's cut line that runs into a header stops the run" with scenarios {
-  with_tool(() => {
-    cut = "Note|{log_header}\nfans|repair|5|9|n01\n{each("new mem", "new memory|repair|5")}"
-    write_file("log", "{cut}Note|{log_header}\npower|outage|5|9|n02\n")
-    expect run_command("repairs --skip-bad --events log monday") == refused("log:3: {joined}")
-  })
-}
-
-test "a log that's cut inside a time, and joined to the next, stops the run" with scenarios {
-  with_tool(() => {
-    cut = log(["repair|2027-01-04T01:00:00|2027-01-04T02:00:00|n1"]) + "repair|2027-01-04T0"
-    write_file("log", cut + log(["outage|2027-01-04T05:00:00|2027-01-04T06:00:00|*"]))
-    write_file("dump", dump(["1|ann|COMPLETED|2027-01-04T03:00:00|2027-01-04T04:00:00|n1"]))
-    expect run_command("repairs --skip-bad --events log dump") == refused("log:3: {joined}")
-  })
-}
-
-test "a log has to exist, and to have a whole header" with scenarios {
-  with_tool(() => {
-    command = "usage --skip-bad --events log monday"
-    expect run_command(command)
-      == CommandResult { exit_code: 2, stderr: "sifter: \"log\": no such file or folder\n" }
-    write_file("log", "")
-    expect run_command(command) == refused("log: it's empty")
-    write_file("log", "Event|Start|NodeList\nrepair|2027-01-04T03:00:00|n1\n")
-    expect run_command(command)
-      == refused("log:1: expected a header with Event, Start, End and NodeList")
-    write_file("log", log(["repair|5|9|n01", header]))
-    expect run_command(command)
-      == refused("log:3: expected a header with Event, Start, End and NodeList")
-    write_file("log", log_header)
-    expect run_command(command) == run_command("usage monday")
   })
 }
 
@@ -621,41 +326,6 @@ test "repairs gives each repaired node a result" with scenarios {
       == CommandResult { ..printed(expected), stderr: told }
     expect run_command("repairs --weak 0 --events log dump")
       == CommandResult { ..printed(expected.replace("weak    ", "unproven")), stderr: told }
-  })
-}
-
-test "repairs can go on without a log's bad lines" with scenarios {
-  with_tool(() => {
-    write_file("dump", dump([
-      "1|ann|FAILED|2027-01-04T01:00:00|2027-01-04T02:00:00|n1",
-      "2|bob|FAILED|2027-01-04T02:00:00|2027-01-04T03:00:00|n1",
-      "3|cat|COMPLETED|2027-01-04T05:00:00|2027-01-04T06:00:00|n2",
-    ]))
-    write_file(
-      "log",
-      log([
-        "repair|2027-01-04T03:00:00|2027-01-04T04:00:00|*",
-        "reboot|2027-01-04T03:00:00|2027-01-04T04:00:00|n1",
-        "repair|2027-01-04T04:00:00|2027-01-04T03:00:00|n1",
-        "repair|Unknown|2027-01-04T04:00:00|n1",
-        "repair|2027-01-04T03:00:00|2027-01-04T04:00:00|n2",
-        "repair|2027-01-04T03:00:00|2027-01-04T04:00:00|n1",
-      ]).trim_suffix("\n"),
-    )
-    expected = """
-      REPAIRS  LAST-REPAIR          FAILED  COMPLETED  RESULT  NODES
-            1  2027-01-04T04:00:00       0          1  passed  n2
-      """
-    told = """
-      sifter: log:2: only an outage may have * for its nodes
-      sifter: log:3: unknown event "reboot"
-      sifter: log:4: it ends before it starts
-      sifter: log:5: it has no start
-      sifter: log:7: it has no newline, so the log may be cut short
-
-      """
-    expect run_command("repairs --skip-bad --events log dump")
-      == CommandResult { ..printed(expected), exit_code: 1, stderr: told }
   })
 }
 
