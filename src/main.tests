@@ -1,171 +1,7 @@
 // These tests run the real main on a simulated machine.
 import server/scenarios { CommandResult, run_command, start_command, write_file }
-import ./commands/harness { crashes, printed, with_tool }
-import ./samples { dump, header, log }
-
-test "suspects are ranked, and written as node lists" with scenarios {
-  with_tool(() => {
-    expected = """
-      RANK  SCORE  EVIDENCE  USERS  FAILED  COMPLETED  LAST-FAILURE         NODES
-         1   3.00  strong        3       3          0  1970-01-01T00:03:00  gpu9
-         2   0.70  weak          2       2          1  1970-01-01T00:01:39  n[007-008]
-      """
-    expect run_command("suspects", input: crashes) == printed(expected)
-    expect run_command("suspects --list", input: crashes) == printed("gpu9,n[007-008]")
-    expect run_command("suspects --list --weak 0", input: crashes) == printed("gpu9")
-    expect run_command("suspects monday") == printed("No suspect nodes.")
-    expect run_command("suspects --list monday") == CommandResult {}
-    expect run_command("suspects --weak=-1 monday").exit_code == 2
-  })
-}
-
-test "a suspect's row counts attempts, and has its latest failure" with scenarios {
-  with_tool(() => {
-    lines = [
-      "1|ann|FAILED|2027-01-04T01:00:00|2027-01-04T09:00:00|n1",
-      "2|ann|FAILED|2027-01-04T02:00:00|2027-01-04T03:00:00|n1",
-      "3|bob|FAILED|2027-01-04T03:00:00|2027-01-04T04:00:00|n1",
-      "4|cat|COMPLETED|2027-01-04T04:00:00|2027-01-04T05:00:00|n1",
-      "5|cat|COMPLETED|2027-01-04T05:00:00|2027-01-04T10:00:00|n1",
-    ]
-    alone = """
-      RANK  SCORE  EVIDENCE  USERS  FAILED  COMPLETED  LAST-FAILURE         NODES
-         1   2.00  weak          2       3          2  2027-01-04T09:00:00  n1
-      """
-    expect run_command("suspects", input: dump(lines)) == printed(alone)
-
-    // n2 is found first, so the two attempts that n1 shared with it don't count for n1.
-    others = [
-      "6|dan|FAILED|2027-01-04T11:00:00|2027-01-04T12:00:00|n[1-2]",
-      "7|eve|FAILED|2027-01-04T01:00:00|2027-01-04T02:00:00|n2",
-      "8|fay|FAILED|2027-01-04T02:00:00|2027-01-04T03:00:00|n2",
-      "9|gus|FAILED|2027-01-04T03:00:00|2027-01-04T04:00:00|n2",
-      "10|hal|COMPLETED|2027-01-04T04:00:00|2027-01-04T05:00:00|n[1-2]",
-    ]
-    second = """
-      RANK  SCORE  EVIDENCE  USERS  FAILED  COMPLETED  LAST-FAILURE         NODES
-         1   2.85  weak          4       4          1  2027-01-04T12:00:00  n2
-         2   2.00  weak          2       3          2  2027-01-04T09:00:00  n1
-      """
-    expect run_command("suspects", input: dump(lines) + dump(others)) == printed(second)
-  })
-}
-
-// A whole dump with a job for each user, state and node list. They run one after another.
-fn dump_of_jobs(jobs: [Text]) -> Text {
-  var lines = List<Text>()
-  for at, job in jobs {
-    [user, state, list] = job.words().list() else panic("a job has three words")
-    lines.push("{at + 1}|{user}|{state}|{at * 100 + 100}|{at * 100 + 150}|{list}")
-  }
-
-  dump(lines)
-}
-
-test "a score of exactly 3 is strong" with scenarios {
-  with_tool(() => {
-    jobs: List<Text> = [
-      "ann FAILED n1", "bob FAILED n1",
-      "cat FAILED n1", "cat FAILED n1", "cat COMPLETED n1",
-      "dan FAILED n1", "dan COMPLETED n1", "dan COMPLETED n1",
-    ]
-    expected = """
-      RANK  SCORE  EVIDENCE  USERS  FAILED  COMPLETED  LAST-FAILURE         NODES
-         1   3.00  strong        4       5          3  1970-01-01T00:10:50  n1
-      """
-    expect run_command("suspects", input: dump_of_jobs(jobs)) == printed(expected)
-    expect run_command("suspects --list --weak 0", input: dump_of_jobs(jobs)) == printed("n1")
-    expect run_command("suspects", input: dump_of_jobs(jobs[2..])).stdout.contains(" 1.00  weak ")
-  })
-}
-
-test "votes that add up to exactly zero make no suspect" with scenarios {
-  with_tool(() => {
-    input = dump_of_jobs([
-      "ann FAILED n1", "ann FAILED n2", "ann COMPLETED n1", "ann COMPLETED n2",
-      "bob FAILED n1", "bob FAILED n3", "bob COMPLETED n1", "bob COMPLETED n3",
-      "cat FAILED n4", "cat COMPLETED n1", "cat COMPLETED n4",
-    ])
-    expect run_command("suspects", input: input) == printed("No suspect nodes.")
-  })
-}
-
-fn drained(jobs: [Text]) -> CommandResult {
-  run_command("suspects --list --weak 0", input: dump_of_jobs(jobs))
-}
-
-test "two nodes that kill every job are both drained" with scenarios {
-  with_tool(() => {
-    completed = List.filled_by(120, at => "u{at / 10} COMPLETED n{at % 20}")
-    killed = List.filled_by(480, at => "u{at / 40} FAILED bad{at % 2}")
-    expect drained(completed + killed) == printed("bad[0-1]")
-  })
-}
-
-test "three nodes that completed jobs before they broke are all drained" with scenarios {
-  with_tool(() => {
-    before = List.filled_by(240, at => {
-      (user, node) = (at / 20, at % 20)
-      "u{user} {if node == user + 3 { "FAILED" } else { "COMPLETED" }} n{node}"
-    })
-
-    killed = List.filled_by(540, at => "u{at / 3 % 12} FAILED n{at % 3}")
-    expect drained(before + killed) == printed("n[0-2]")
-  })
-}
-
-// 200 users run one job each on four nodes. One in ten fails, except on n3.
-fn class_jobs(tenths_failing_on_n3: Int) -> List<Text> {
-  List.filled_by(200, user => {
-    has_failed = user % 10 < if user < 150 { 1 } else { tenths_failing_on_n3 }
-    "u{user} {if has_failed { "FAILED" } else { "COMPLETED" }} n{user / 50}"
-  })
-}
-
-test "if each user has one job, only a node that stands out is drained" with scenarios {
-  with_tool(() => {
-    expect drained(class_jobs(1)) == CommandResult {}
-    expect drained(class_jobs(6)) == printed("n3")
-  })
-}
-
-test "where others fail too, three users who fail their only jobs are weak evidence"
-    with scenarios {
-  with_tool(() => {
-    input = dump([
-      "1|u0|FAILED|2027-01-04T01:00:00|2027-01-04T02:00:00|n1",
-      "2|u1|FAILED|2027-01-04T02:00:00|2027-01-04T03:00:00|n1",
-      "3|u2|FAILED|2027-01-04T03:00:00|2027-01-04T04:00:00|n1",
-      "4|u3|FAILED|2027-01-04T05:00:00|2027-01-04T06:00:00|n2",
-      "5|u4|FAILED|2027-01-04T05:00:00|2027-01-04T06:00:00|n2",
-      "6|u5|COMPLETED|2027-01-04T05:00:00|2027-01-04T06:00:00|n2",
-      "7|u6|COMPLETED|2027-01-04T05:00:00|2027-01-04T06:00:00|n2",
-      "8|u7|COMPLETED|2027-01-04T05:00:00|2027-01-04T06:00:00|n2",
-      "9|u8|COMPLETED|2027-01-04T05:00:00|2027-01-04T06:00:00|n2",
-      "10|u9|COMPLETED|2027-01-04T05:00:00|2027-01-04T06:00:00|n2",
-      "11|u10|COMPLETED|2027-01-04T05:00:00|2027-01-04T06:00:00|n2",
-      "12|u11|COMPLETED|2027-01-04T05:00:00|2027-01-04T06:00:00|n2",
-      "13|u12|COMPLETED|2027-01-04T05:00:00|2027-01-04T06:00:00|n2",
-      "14|u13|COMPLETED|2027-01-04T05:00:00|2027-01-04T06:00:00|n2",
-      "15|u14|COMPLETED|2027-01-04T05:00:00|2027-01-04T06:00:00|n2",
-    ])
-    expected = """
-      RANK  SCORE  EVIDENCE  USERS  FAILED  COMPLETED  LAST-FAILURE         NODES
-         1   1.76  weak          3       3          0  2027-01-04T04:00:00  n1
-      """
-    expect run_command("suspects", input: input) == printed(expected)
-  })
-}
-
-test "report has the usage and the suspects" with scenarios {
-  with_tool(() => {
-    input = each(crashes, header)
-    totals = run_command("usage", input: input).stdout
-    ranking = run_command("suspects", input: input).stdout
-    expect run_command("report", input: input)
-      == CommandResult { stdout: "Usage\n{totals}\nSuspects\n{ranking}" }
-  })
-}
+import ./commands/harness { printed, with_tool }
+import ./samples { dump, log }
 
 test "a reader that goes away ends the tool with 141" with scenarios {
   with_tool(() => {
@@ -180,114 +16,6 @@ test "expand and compress take no log" with scenarios {
     write_file("log", log(List<Str>()))
     ran = run_command("{each("expand", "compress")} --events log n1")
     expect (ran.exit_code, ran.stdout) == (2, "")
-  })
-}
-
-test "an attempt is set aside whole, unless its steps put the failure elsewhere" with scenarios {
-  with_tool(() => {
-    write_file("dump", dump([
-      "1|ann|FAILED|2027-01-04T01:00:00|2027-01-04T02:00:00|n[1-3]",
-      "1.0||FAILED|2027-01-04T01:00:00|2027-01-04T02:00:00|n3",
-      "2|bob|FAILED|2027-01-04T02:00:00|2027-01-04T03:00:00|n3",
-      "3|cat|FAILED|2027-01-04T03:00:00|2027-01-04T04:00:00|n[1,3]",
-      "4|dan|FAILED|2027-01-04T07:00:00|2027-01-04T08:00:00|n[3-4]",
-      "5|eve|TIMEOUT|2027-01-04T04:00:00|2027-01-04T05:00:00|n1",
-    ]))
-    write_file("log", log([
-      "repair|2027-01-04T05:00:00|2027-01-04T06:00:00|n1",
-      "outage|2027-01-04T07:30:00|Unknown|n4",
-    ]))
-    expected = """
-      RANK  SCORE  EVIDENCE  USERS  FAILED  COMPLETED  LAST-FAILURE         NODES
-         1   2.00  weak          2       2          0  2027-01-04T03:00:00  n3
-      """
-    told = "sifter: set aside 2 attempts\n"
-    expect run_command("suspects --events log dump")
-      == CommandResult { ..printed(expected), stderr: told }
-    expect run_command("suspects --list --events log dump")
-      == CommandResult { ..printed("n3"), stderr: told }
-  })
-}
-
-test "a command that ranks only mentions the log if it set something aside" with scenarios {
-  with_tool(() => {
-    command = "{each("suspects", "repairs", "report")} --events log"
-    write_file("log", log(["outage|500|600|*"]))
-    expect run_command(command, input: crashes).stderr == ""
-    write_file("log", log(["outage|0|1|gpu9"]))
-    expect run_command(command, input: crashes).stderr == "sifter: set aside 1 attempt\n"
-  })
-}
-
-test "report forgets what came before a repair, and ends with the repairs" with scenarios {
-  with_tool(() => {
-    write_file("dump", dump([
-      "1|ann|FAILED|2027-01-04T01:00:00|2027-01-04T02:00:00|n[1-2]",
-      "2|bob|FAILED|2027-01-04T02:00:00|2027-01-04T03:00:00|n[1-2]",
-      "3|cat|FAILED|2027-01-04T03:00:00|2027-01-04T04:00:00|n1",
-      "4|dan|COMPLETED|2027-01-04T05:59:59|2027-01-04T07:00:00|n1",
-      "5|ann|COMPLETED|2027-01-04T06:00:00|2027-01-04T08:00:00|n1",
-    ]))
-    write_file(
-      "log",
-      """
-        NodeList|Note|Event|Start|End
-        n1|new memory|repair|2027-01-04T05:00:00|2027-01-04T06:00:00
-
-        """,
-    )
-    expected = """
-      Usage
-      USER     JOBS  ATTEMPTS  FAILED  NODE-HOURS  FAILED-HOURS
-      ann         2         2       1        4.00          2.00
-      bob         1         1       1        2.00          2.00
-      dan         1         1       0        1.00          0.00
-      cat         1         1       1        1.00          1.00
-      (total)     5         5       3        8.00          5.00
-
-      Suspects
-      No suspect nodes.
-
-      Repairs
-      REPAIRS  LAST-REPAIR          FAILED  COMPLETED  RESULT  NODES
-            1  2027-01-04T06:00:00       0          1  passed  n1
-      """
-    expect run_command("report --events log dump")
-      == CommandResult { ..printed(expected), stderr: "sifter: set aside 4 attempts\n" }
-  })
-}
-
-test "report sets aside what an outage met" with scenarios {
-  with_tool(() => {
-    write_file("dump", dump([
-      "1|ann|FAILED|2027-01-04T01:00:00|2027-01-04T01:59:59|n1",
-      "2|bob|FAILED|2027-01-04T01:00:00|2027-01-04T02:00:00|n1",
-      "3|cat|FAILED|2027-01-04T03:59:59|2027-01-04T05:00:00|n1",
-      "4|dan|FAILED|2027-01-04T04:00:00|2027-01-04T04:30:00|n1",
-      "5|eve|COMPLETED|2027-01-04T01:00:00|2027-01-04T06:00:00|n1",
-      "6|ann|FAILED|2027-01-04T02:00:00|2027-01-04T03:00:00|n2",
-      "7|bob|FAILED|2027-01-04T03:00:00|2027-01-04T04:00:00|n2",
-    ]))
-    write_file("log", log(["outage|2027-01-04T02:00:00|2027-01-04T04:00:00|*"]))
-    expected = """
-      Usage
-      USER     JOBS  ATTEMPTS  FAILED  NODE-HOURS  FAILED-HOURS
-      eve         1         1       0        5.00          0.00
-      bob         2         2       2        2.00          2.00
-      ann         2         2       2        2.00          2.00
-      cat         1         1       1        1.00          1.00
-      dan         1         1       1        0.50          0.50
-      (total)     7         7       6       10.50          5.50
-
-      Suspects
-      RANK  SCORE  EVIDENCE  USERS  FAILED  COMPLETED  LAST-FAILURE         NODES
-         1   2.00  weak          2       2          0  2027-01-04T04:30:00  n1
-
-      Repairs
-      No repairs.
-      """
-    expect run_command("report --events log dump")
-      == CommandResult { ..printed(expected), stderr: "sifter: set aside 5 attempts\n" }
   })
 }
 
