@@ -2,21 +2,23 @@
 import server/scenarios { run_command, write_file }
 import ./harness { with_tool }
 
-const day: [u8] = embed "../../examples/day.txt"
+const examples = embed "../../examples/"
 const day_log: [u8] = embed "../../examples/log.txt"
 const readme: [u8] = embed "../../README.md"
 
-test "README.md shows what its example prints" with scenarios {
+test "README.md shows each example's command, and then what it prints" with scenarios {
   with_tool(() => {
-    shown = run_command("report", input: day.utf8_lossy()).stdout
-    expect readme.contains("```\n{shown}```")
+    for (name, bytes) in examples { write_file("examples/{name}", bytes) }
+    command = each(
+      "suspects examples/week.txt",
+      "suspects --list --weak 0 examples/week.txt",
+      "report examples/day.txt",
+      "repairs --events examples/log.txt examples/day.txt",
+    )
+    ran = run_command(command)
+    expect ran.exit_code == 0
+    expect readme.contains("    tmp/sifter {command}\n\n```\n{ran.stdout}```")
   })
 }
 
-test "README.md shows its log, and the repairs in it" with scenarios {
-  with_tool(() => {
-    write_file("log", day_log)
-    shown = run_command("repairs --events log", input: day.utf8_lossy()).stdout
-    expect readme.contains("```\n{day_log.utf8_lossy()}```") and readme.contains("```\n{shown}```")
-  })
-}
+test "README.md shows its log as it is" { expect readme.contains("```\n{day_log.utf8_lossy()}```") }
