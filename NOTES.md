@@ -23,7 +23,6 @@
   number, and one that counting can't finish, such as `[1-010]` or `[5-2]`, is refused.
 - `expand` keeps a list's order and repeats. `compress` sorts, drops repeats, and brackets only a
   name's last number. With no operands it reads standard input.
-- A time is `2027-01-04T10:00:00` or seconds since 1970, and is taken as UTC.
 - A line that ends before it starts, has finished with no end, or has an unknown state is bad.
 - A file with no header is refused, even an empty one, and even with `--skip-bad`. A later header
   replaces an earlier one.
@@ -36,8 +35,6 @@
 - Each task of an array, and each component of a heterogeneous job, is a job. An id that comes up
   again under another user is another job, and if it then returns to the first user, a third.
 - Attempts of one job that start in the same second are numbered by their ends, with no end last.
-- An attempt with no end counts until the job's next attempt starts, or else until the latest time
-  in any job's record. That time is shown as its end.
 - A step goes to its job's latest attempt that was running when it began and has all its nodes. An
   unfinished attempt that wasn't restarted counts as still running. Steps that fit none are left out
   and counted on standard error, and the exit code stays 0.

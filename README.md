@@ -271,6 +271,11 @@ It's set aside whole, whether it failed or completed, so that neighbors don't in
 failure that steps placed only on other nodes stays. An open repair sets aside all that counts on
 its node, and so does one whose end is far in the future.
 
+So a slip in the log can hide a bad node, with only the count of attempts set aside, on standard
+error, to show it. If a repair's End is mistyped as 2072, the node stays `unproven` until that line
+is edited. An open outage on `*` isn't closed by a line whose Start is a second off, so all later
+attempts are set aside, and the answer is `No suspect nodes.`
+
 `repairs` covers each node that has a repair, even if nothing ran there. Given a log, `report` ends
 with the same table, and a timeline has a row for each of its node's events.
 - REPAIRS counts open ones too. LAST-REPAIR is their latest end, or `Unknown` if one is open.
@@ -289,8 +294,12 @@ A node has **relapsed**, so its repair didn't take, if all of these are true:
 
 `suspects` and `report` name the relapsed nodes on one line, such as `Relapsed: cn[009-010]`,
 straight after the suspects' table or in place of `No suspect nodes.` A relapse changes no row of
-that table, so a relapsed node that's a weak suspect still counts toward `--weak N`. Since suspects
-take no failures away, a node can relapse by jobs that it shared with a bad neighbor.
+that table, so a relapsed node that's a weak suspect still counts toward `--weak N`.
+
+A sound node can relapse. Since suspects take no failures away, it may do so by jobs that it shared
+with a bad neighbor. Wide jobs count too, so three failed jobs of two users on 1,000 repaired nodes
+make them all relapse, and one wide job can supply the second user. A broken node may not relapse.
+After one completed job, 20 failures of two users leave it only `weak`.
 
 ## Dumps in detail
 The columns may come in any order, and others are ignored. JobIDRaw may stand in for JobID, but use
@@ -298,22 +307,35 @@ the same one in every dump, or an array's tasks count twice. A line is a header 
 with a digit and some field names one of the six columns. A header that lacks one stops the run with
 exit code 1 and no output, even with `--skip-bad`.
 
-A `|` inside an extra column, such as JobName, makes a bad line.
+Extra columns that hold users' own text are a risk, which the `sacct` command above avoids. A `|`
+inside one, such as JobName, makes a bad line. If one holds a newline, as SubmitLine may, the rest
+of the text is read as lines. One that's just `end` is taken for a header, and stops the run even
+with `--skip-bad`. One that looks like another user's record is believed.
+
+A time is `2027-01-04T10:00:00` or seconds since 1970, and is taken as UTC. So a date that's written
+as `20270105` is read as a time in 1970, with no warning. If that's a repair's End, the failures
+from before the repair still count, and can make the node relapse.
 
 A user that's all digits stands for a name throughout the input, if one run (the same job id, start
 and nodes) is given to both. If it meets several names, it stands for the first in byte order. Other
 numbers stay users of their own, and two names are never merged. So someone who was renamed, or
-whose number shares no run with their name, counts as two users, who can blame a node together.
-A rename can double a run, if two dumps give it to the two names, and so can a number that meets two
-names: if 1001 stands for `ann`, a run that it shares with `bob` counts for both.
+whose number shares no run with their name, counts as two users, who can blame a node together
+or make it relapse. A rename can double a run, if two dumps give it to the two names, and so can a
+number that meets two names: if 1001 stands for `ann`, a run that it shares with `bob` counts for
+both.
 
 A dump's last line is bad if it has no newline, since it may be cut short, unless it's blank or a
 header. A dump that's cut just after a newline looks whole. An end that's far in the future is
 believed, and lengthens every attempt that's still running.
 
+An attempt with no end counts until the job's next attempt starts, or else until the latest time in
+any job's record, which is shown as its end. So a RUNNING record in an old dump, which no later dump
+closes, adds all the time since then to the usage, with no warning.
+
 One node list may stand for at most 1,000,000 names, counting repeats, whether it's in a record or
 given to `expand`, `compress` or `--nodes`. Their total has no limit, so a list that's printed may
-be too long to read back.
+be too long to read back. `compress` doesn't always find the shortest list. If `--nodes` is given
+twice, only the last counts. `--job` takes one id, so `--job 102,103` shows no rows. Neither warns.
 
 ### Joined dumps
 Dumps may be joined with `cat`. If one is cut short, its last line runs into the next header. That
@@ -337,7 +359,13 @@ A cut line that runs into a blank line or a record, and not a header, is judged 
 
 ## Time and memory
 A million jobs with two million steps on 10,000 nodes take about 15 seconds and 1 GB to rank.
-Each suspect adds to that, so 2,000 bad nodes among them take a minute or more.
+Each suspect adds to that, so 2,000 bad nodes among them take a minute or more. Weak suspects
+cost as much. On a million jobs with no steps, the default took 5 seconds, `--weak 1000` took 80,
+and `--weak 10000` up to four minutes.
+
+Many wide steps are slow too. One job with 40,000 steps, each on all its 9,408 nodes, is a dump of
+only 2 MB. `report` takes 4 seconds on it, and `jobs` about half a minute. If the job's own line is
+missing, even `usage` takes that long to leave the steps out.
 
 On 10,000 nodes, a log of 10,000 lines adds little to the time for ranking a million jobs, even if
 every line has `*`. The cost grows with each line's nodes, so on a million nodes that log would add
