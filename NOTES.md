@@ -19,13 +19,12 @@
 10. A relapse changes no suspect's score or rank.
 
 ## Other rules
-- A name has only ASCII letters, digits, `-`, `_` and `.`. A range takes its width from its first
-  number, and one that counting can't finish, such as `[1-010]` or `[5-2]`, is refused.
+- A name has only ASCII letters, digits, `-`, `_` and `.`. A range that counting can't finish, such
+  as `[1-010]` or `[5-2]`, is refused.
 - `expand` keeps a list's order and repeats. `compress` sorts, drops repeats, and brackets only a
   name's last number. With no operands it reads standard input.
 - A line that ends before it starts, has finished with no end, or has an unknown state is bad.
-- A file with no header is refused, even an empty one, and even with `--skip-bad`. A later header
-  replaces an earlier one.
+- A file with no header is refused, even an empty one, and even with `--skip-bad`.
 - A job or step that's COMPLETED, FAILED, NODE_FAIL or BOOT_FAIL and has no start is bad, unless its
   node list is empty or `None assigned`. Any other that's pending, has no start or was assigned no
   nodes isn't counted anywhere.
@@ -42,9 +41,9 @@
   BUSY-HOURS counts shared time once. Each cell is rounded by itself.
 - `idle` fills just the time between a timeline's rows that no attempt or event covers. The node may
   still have been down.
-- A suspect's FAILED and COMPLETED count attempts, and LAST-FAILURE is the latest end of those that
-  failed. They leave out the attempts that the log sets aside or an earlier suspect takes away, and
-  the failures that steps placed on other nodes. So they can be lower than in `usage --by node`.
+- A suspect's FAILED and COMPLETED leave out the attempts that the log sets aside or an earlier
+  suspect takes away, and the failures that steps placed on other nodes. So they can be lower than
+  in `usage --by node`. LAST-FAILURE is the latest end of the failures that are left.
 - Of two nodes with one score, the one with fewer completed attempts is the suspect first. Rows
   with one score are in the order that they were found.
 - A log's Event is in lower case. A log can't be `-`, for standard input. If `--events` is given
