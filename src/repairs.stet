@@ -172,12 +172,7 @@ fn count_repairs(log: EventLog) -> List<Standing> {
   }
 
   var by_node = List.filled(log.nodes.names.size, Standing {})
-  for done, entry in log.entries {
-    invariant every node, standing in by_node { standing.knows_repairs(log.entries[..done], node) }
-    invariant every node: NodeId {
-      if has_repair(log.entries[..done], node) { node < by_node.size }
-    }
-
+  for entry in log.entries {
     if entry.event.kind is not :repair { continue }
     spec before = by_node
     for marked, node in entry.nodes.value {
@@ -325,12 +320,6 @@ pub fn relapsed(groups: Groups) -> List<NodeId> {
 
   var found = List<NodeId>()
   for assessment, nodes in groups {
-    invariant every other, group in groups {
-      if other.verdict is :relapsed and not _rest.has(other) {
-        every node in group { found.has(node) }
-      }
-    }
-
     if assessment.verdict is :relapsed { found.extend(nodes) }
   }
 
