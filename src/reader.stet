@@ -1,6 +1,6 @@
 // Reads a dump or a log a line at a time. Each is a table, with a header that names its columns.
 import ./joins { Joins }
-import ./syntax { BadLine, Headings, fields_in, find_column }
+import ./syntax { BadLine, Headings, fields_in }
 
 // Where a header has put the columns of one kind of file, and what the lines under it mean.
 pub trait Columns: Owned {
